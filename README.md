@@ -1,0 +1,3 @@
+# Heirs and Marriages
+
+A dynasty game, served over HTTP. SPEC.md describes it.

@@ -1,0 +1,22 @@
+// Steps that the tests of the whole server share.
+import json
+import server/scenarios { TestClient, anonymous, as_user }
+
+pub fn sign_up(name: Str) -> TestClient {
+  as_user(name).with_login(anonymous().post("/join", "name={name}&password={name}+password", :form))
+}
+
+pub fn log_in(name: Str) -> TestClient {
+  as_user(name)
+    .with_login(anonymous().post("/login", "name={name}&password={name}+password", :form))
+}
+
+pub fn charter(name: Str = "Three Crowns", years: Int = 60) -> Text {
+  realms = `
+    [{"name":"Aldmark","law":{"order":"seniority","sexes":"men_first","adults_only":true}},
+     {"name":"Brevia","law":{"order":"youngest"}},
+     {"name":"Corvane","law":{"order":"eldest","lands":"divided"},"lands":["Fenmoor","Highfell"]}]
+    `
+
+  "\{\"name\":{json.quote(name)},\"seed\":7,\"years\":{years},\"realms\":{realms}}"
+}
