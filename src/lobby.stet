@@ -6,9 +6,10 @@ import server/http { Created, Reply, Request, Response, SignedIn }
 import server/saved_state { Tx }
 import server/verbs { Verbs }
 import ./access
-import ./charter { Charter }
+import ./charter { Charter, max_seed }
 import ./game { Game, Player }
 import ./state { database, State }
+import ./world { HouseId }
 
 pub fn add_routes(edit router: http.Router<Text>) { router.write("POST /games", create) }
 
@@ -21,9 +22,9 @@ fn create(caller: SignedIn<Text>, request: Request, charter: Charter) -> Respons
 
   database.write(request, caller, (state, tx) => {
     id = tx.new_id()
-    host = Player { member: tx.user_id, name: member_name(tx) }
+    host = Player { member: tx.user_id, name: member_name(tx), house: HouseId(0) }
     invitation = "{uuid.v4(Random.bytes(16))}"
-    state.save(id, Game { charter, invitation, players: [host] })
+    state.save(id, Game(charter, Random.below(max_seed + 1), invitation, host))
     Created(NewGame { id, name: charter.name, invitation }).respond()
   })
 }

@@ -1,13 +1,14 @@
 // These tests break each rule in `State.rules` on purpose. The routes never do, so nothing else
 // would notice if a rule were weakened or removed.
-import ./charter { Charter, RealmCharter }
+import ./charter { Charter }
 import ./game { Player }
 import ./law { Law }
+import ./samples { twin_realms }
+import ./world { HouseId }
 
 fn anns_game() -> Game {
-  realms = ["Aldmark", "Brevia"].map(name => RealmCharter { name, law: Law { order: :eldest } })
-  charter = Charter { name: "Test", realms }
-  Game { charter, invitation: "code", players: [Player { member: "ann", name: "Ann" }] }
+  charter = Charter { name: "Test", realms: twin_realms(Law { order: :eldest }) }
+  Game(charter, 7, "code", Player { member: "ann", name: "Ann", house: HouseId(0) })
 }
 
 // Returns whether the rules let Ann make this edit, starting from a State that has her game "0".

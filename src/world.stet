@@ -1,0 +1,84 @@
+// The people, houses, realms and titles of one game. Nothing is ever removed from these lists, so
+// an id is a position in one of them.
+import ./charter { Seed }
+import ./law { Law }
+
+pub type PersonId = distinct u32
+pub type HouseId = distinct u32
+pub type RealmId = distinct u32
+
+pub const first_year = 1200
+pub const adult_age = 16
+
+pub type Sex = male | female
+
+// `house` is the house that the couple's children belong to.
+pub data Marriage { spouse: PersonId, house: HouseId }
+
+pub data Person {
+  name: Text,
+  sex: Sex,
+  born: Int,
+  died: Int? = none,
+  house: HouseId? = none,  // Gentry who marry in have no house.
+  parents: List<PersonId> = [],
+  blood: List<RealmId> = [],   // The realms whose founders they descend from.
+  marriage: Marriage? = none,  // Their latest, even if a death has ended it.
+  renounced: List<RealmId> = [],
+}
+
+pub data House { name: Text, seat: RealmId }
+
+pub data Realm { name: Text, law: Law }
+
+// `last_holder` still holds the title, unless it's vacant.
+pub data Title { name: Text, realm: RealmId, last_holder: PersonId, is_vacant: Bool = false }
+
+pub data World {
+  seed: Seed,
+  year: Int = first_year,
+  realms: List<Realm> = [],
+  houses: List<House> = [],
+  people: List<Person> = [],  // Parents come before their children.
+  titles: List<Title> = [],   // Each realm's crown comes before its lands.
+}
+
+pub fn Sex.opposite(self) -> Sex {
+  if self is :male { :female } else { :male }
+}
+
+pub fn Person.is_alive(self) -> Bool { @died is none }
+
+pub fn Title.holder(self) -> PersonId? {
+  if @is_vacant { none } else { @last_holder }
+}
+
+pub fn World.person(self, id: PersonId) -> edit Person { @people[Int(id)] }
+
+pub fn World.house(self, id: HouseId) -> edit House { @houses[Int(id)] }
+
+pub fn World.realm(self, id: RealmId) -> read Realm { @realms[Int(id)] }
+
+pub fn World.age(self, id: PersonId) -> Int { (@person(id).died else @year) - @person(id).born }
+
+pub fn World.is_adult(self, id: PersonId) -> Bool { @age(id) >= adult_age }
+
+pub fn World.everyone(self) -> List<PersonId> { List.filled_by(@people.size, at => PersonId(at)) }
+
+pub fn World.living(self) -> List<PersonId> { @everyone().filter(id => @person(id).is_alive()) }
+
+// Returns none once either of the couple has died.
+pub fn World.spouse(self, id: PersonId) -> PersonId? {
+  spouse = (try @person(id).marriage).spouse
+  if @person(id).is_alive() and @person(spouse).is_alive() { spouse } else { none }
+}
+
+pub fn World.add_person(edit self, take person: Person) -> PersonId {
+  @people.push(person)
+  PersonId(@people.size - 1)
+}
+
+pub fn World.join_in_marriage(edit self, one: PersonId, other: PersonId, house: HouseId) {
+  @person(one).marriage = Marriage { spouse: other, house }
+  @person(other).marriage = Marriage { spouse: one, house }
+}
