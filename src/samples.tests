@@ -1,6 +1,7 @@
 // Worlds that the tests share.
 import ./charter { RealmCharter, Realms }
 import ./law { Law }
+import ./world { House, HouseId, Person, PersonId, Realm, RealmId, Sex, Title, World }
 
 // Two realms with this law, each with two lands.
 pub fn twin_realms(law: Law) -> Realms {
@@ -8,4 +9,49 @@ pub fn twin_realms(law: Law) -> Realms {
     RealmCharter { name: "Aldmark", law, lands: ["Fenmoor", "Highfell"] },
     RealmCharter { name: "Brevia", law, lands: ["Saltmere", "Wolds"] },
   ]
+}
+
+pub const aldmark = RealmId(0)
+
+// One realm, with a crown and two duchies that King holds. His mother Founder is dead.
+pub fn kingdom(law: Law) -> World {
+  var world = World {
+    seed: 7,
+    realms: [Realm { name: "Aldmark", law }],
+    houses: [House { name: "Valmont", seat: aldmark }],
+    people: [Person { name: "Founder", sex: :female, born: 1100, died: 1180, blood: [aldmark] }],
+  }
+
+  add(edit world, "King", :male, 1130, ["Founder"])
+  for name in ["Crown of Aldmark", "Duchy of Fenmoor", "Duchy of Highfell"] {
+    world.titles.push(Title { name, realm: aldmark, last_holder: named(world, "King") })
+  }
+
+  world
+}
+
+// Founder ─┬─ King ─┬─ Anne ─── Ada
+//          │        ├─ Bert ─── Bo
+//          │        └─ Cleo
+//          └─ Duke ──── Dora
+pub fn royal_family(law: Law) -> World {
+  var world = kingdom(law)
+  add(edit world, "Duke", :male, 1135, ["Founder"])
+  add(edit world, "Anne", :female, 1155, ["King"])
+  add(edit world, "Bert", :male, 1158, ["King"])
+  add(edit world, "Dora", :female, 1160, ["Duke"])
+  add(edit world, "Cleo", :female, 1162, ["King"])
+  add(edit world, "Ada", :female, 1180, ["Anne"])
+  add(edit world, "Bo", :male, 1190, ["Bert"])
+  world
+}
+
+// Adds a member of the first house, who has Aldmark's blood.
+pub fn add(edit world: World, name: Str, sex: Sex, born: Int, parents: [Str]) {
+  ids = parents.map(parent => named(world, parent))
+  world.people.push(Person { name, sex, born, house: HouseId(0), parents: ids, blood: [aldmark] })
+}
+
+pub fn named(world: World, name: Str) -> PersonId {
+  PersonId(world.people.find_where(person => person.name == name) else panic("no such person"))
 }

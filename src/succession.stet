@@ -1,0 +1,81 @@
+// Who may inherit a title, and in what order.
+import ./kinship { Route, RouteRank }
+import ./law { Law }
+import ./world { PersonId, RealmId, World, adult_age }
+
+// Why someone can't inherit in a realm.
+pub type Bar = dead | not_of_the_blood | renounced | wrong_sex | under_age
+
+// The least `rank` comes first.
+pub data Claimant { person: PersonId, route: Route, rank: RouteRank }
+
+pub spec fn may_inherit(world: World, realm: RealmId, id: PersonId) -> Bool {
+  person = world.people.get(Int(id)) else return false
+  law = world.realms.get(Int(realm))?.law else return false
+  person.died is none
+    and person.blood.has(realm)
+    and not person.renounced.has(realm)
+    and (law.sexes is not :men_only or person.sex is :male)
+    and (law.sexes is not :women_only or person.sex is :female)
+    and (not law.adults_only or world.year - person.born >= 16)
+}
+
+pub fn bar(world: World, realm: RealmId, id: PersonId) -> Bar? {
+  claim (result is none) == may_inherit(world, realm, id)
+
+  person = world.person(id)
+  law = world.realm(realm).law
+  if not person.is_alive() { return :dead }
+  if not person.blood.has(realm) { return :not_of_the_blood }
+  if person.renounced.has(realm) { return :renounced }
+  if (law.sexes, person.sex) is (:men_only, :female) | (:women_only, :male) { return :wrong_sex }
+  if law.adults_only and not world.is_adult(id) { return :under_age }
+  none
+}
+
+fn rank_of(world: World, law: Law, person: PersonId, route: Route) -> RouteRank {
+  match law.order {
+    :eldest | :youngest => route.rank(world, law)
+    :seniority => RouteRank { up: 0, ancestor: kinship.precedence(world, law, person) }
+  }
+}
+
+// Returns everyone who may follow `holder` in a realm, best claim first.
+pub fn claimants(world: World, realm: RealmId, holder: PersonId) -> List<Claimant> {
+  claim result.all_distinct(claimant => claimant.person)
+  claim every claimant in result {
+    claimant.person != holder and may_inherit(world, realm, claimant.person)
+  }
+
+  claim every id: PersonId {
+    if id != holder and may_inherit(world, realm, id) {
+      any claimant in result { claimant.person == id }
+    }
+  }
+
+  claim is_ranked(result)
+
+  law = world.realm(realm).law
+  routes = kinship.best_routes(world, realm, holder)
+  var found = List<Claimant>()
+  for at in 0..world.people.size {
+    person = PersonId(at)
+    if person == holder or bar(world, realm, person) is not none { continue }
+    route = routes[at] else panic("everyone of the blood descends from the founder")
+    found.push(Claimant { person, route, rank: rank_of(world, law, person, route) })
+  }
+
+  by_rank(found)
+}
+
+fn by_rank(take found: List<Claimant>) -> List<Claimant> {
+  claim is_permutation(result, old found) and is_ranked(result)
+
+  found.sorted_by(claimant => claimant.rank)
+}
+
+spec fn is_ranked(line: [Claimant]) -> Bool {
+  every behind in 0..line.size {
+    every ahead in 0..behind { line[ahead].rank <= line[behind].rank }
+  }
+}
