@@ -3,6 +3,7 @@ import random { Rng }
 import ./births
 import ./charter { Realms, Seed }
 import ./names
+import ./titles
 import ./world { House, HouseId, Person, PersonId, Realm, RealmId, Sex, Title, World }
 
 pub fn found(realms: Realms, seed: Seed) -> World {
@@ -20,6 +21,7 @@ pub fn found(realms: Realms, seed: Seed) -> World {
     }
   }
 
+  titles.settle(edit world)
   world
 }
 

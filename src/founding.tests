@@ -25,3 +25,11 @@ test "the seed decides the families" {
   expect found(realms, 1) == found(realms, 1)
   expect found(realms, 1).people != found(realms, 2).people
 }
+
+test "under any law, each realm's own house starts with all its titles" (law: Law, seed: Seed) {
+  world = found(twin_realms(law), seed)
+  for title in world.titles {
+    holder = world.person(title.holder() else panic("a title is vacant"))
+    expect holder.is_alive() and holder.house == HouseId(Int(title.realm))
+  }
+}

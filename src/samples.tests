@@ -55,3 +55,9 @@ pub fn add(edit world: World, name: Str, sex: Sex, born: Int, parents: [Str]) {
 pub fn named(world: World, name: Str) -> PersonId {
   PersonId(world.people.find_where(person => person.name == name) else panic("no such person"))
 }
+
+pub fn holders(world: World) -> Text {
+  world.titles
+    .map(title => if title.holder() is some(id) { world.person(id).name[..] } else { "vacant" })
+    .join(" ")
+}

@@ -74,7 +74,7 @@ fn by_rank(take found: List<Claimant>) -> List<Claimant> {
   found.sorted_by(claimant => claimant.rank)
 }
 
-spec fn is_ranked(line: [Claimant]) -> Bool {
+pub spec fn is_ranked(line: [Claimant]) -> Bool {
   every behind in 0..line.size {
     every ahead in 0..behind { line[ahead].rank <= line[behind].rank }
   }

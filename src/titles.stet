@@ -1,0 +1,135 @@
+// Each title's line of succession, and how titles pass along it.
+import ./succession { Claimant, is_ranked, may_inherit }
+import ./world { Person, PersonId, Title, World }
+
+// A child of an ancestor, with those who claim through that child.
+pub data Branch { ancestor: PersonId, head: PersonId }
+
+// Where lands are divided, `share_of` is the branch that this title is dealt to.
+pub data Line { claimants: List<Claimant>, share_of: Branch? = none }
+
+// Returns none for a claimant who is the holder's ancestor.
+pub fn branch_of(claimant: Claimant) -> Branch? {
+  Branch { ancestor: claimant.route.ancestor, head: try claimant.route.descent.first() }
+}
+
+// Returns who would inherit the title at position `at` if its holder died now, in order.
+pub fn line(world: World, at: Size) -> Line {
+  spec held = world.titles[at]
+  claim result.claimants.all_distinct(claimant => claimant.person)
+  claim every id: PersonId {
+    (any claimant in result.claimants { claimant.person == id })
+      == (id != held.last_holder and may_inherit(world, held.realm, id))
+  }
+
+  claim if world.realm(held.realm).law.lands is :together { is_ranked(result.claimants) }
+
+  title = world.titles[at]
+  claimants = succession.claimants(world, title.realm, title.last_holder)
+  if world.realm(title.realm).law.lands is :together { return Line { claimants } }
+
+  earlier_titles = world.titles[..at].count(
+    other => other.realm == title.realm and other.last_holder == title.last_holder
+  )
+  branch = branch_dealt(claimants, earlier_titles) else return Line { claimants }
+  Line { claimants: with_branch_first(claimants, branch), share_of: branch }
+}
+
+// A holder's titles are dealt in turn to the first heir's branch and to those of its siblings.
+// Returns none if there aren't two branches to divide them between.
+fn branch_dealt(claimants: [Claimant], turn: Size) -> Branch? {
+  first = try branch_of(try claimants.first())
+  var branches = List<Branch>()
+  for claimant in claimants {
+    branch = branch_of(claimant) else continue
+    if branch.ancestor == first.ancestor { branches.push_unique(branch) }
+  }
+
+  if branches.size < 2 { none } else { branches[turn % branches.size] }
+}
+
+fn with_branch_first(claimants: [Claimant], branch: Branch) -> List<Claimant> {
+  claim is_permutation(result, claimants)
+
+  claimants.filter(claimant => branch_of(claimant) == branch)
+    + claimants.filter(claimant => branch_of(claimant) != branch)
+}
+
+// Returns the title at position `at` as it is once it has passed, if it has to.
+fn settled(world: World, at: Size) -> Title {
+  spec held = world.titles[at]
+  claim result.name == held.name and result.realm == held.realm
+  claim result.holder()
+    == if may_inherit(world, held.realm, held.last_holder) {
+      some(held.last_holder)
+    } else {
+      line(world, at).claimants.first()?.person
+    }
+
+  claim is_rightly_held(world, result)
+
+  title = world.titles[at]
+  if succession.bar(world, title.realm, title.last_holder) is none {
+    return Title { ..title, is_vacant: false }
+  }
+
+  claimants = line(world, at).claimants
+  heir = claimants.first() else return Title { ..title, is_vacant: true }
+  Title { ..title, last_holder: heir.person, is_vacant: false }
+}
+
+// Nobody dead or barred holds the title, and it isn't vacant while anyone at all could hold it.
+pub spec fn is_rightly_held(world: World, title: Title) -> Bool {
+  if title.is_vacant {
+    every id: PersonId { not may_inherit(world, title.realm, id) }
+  } else {
+    may_inherit(world, title.realm, title.last_holder)
+  }
+}
+
+// Passes on each title that's vacant, or whose holder has died or renounced it. They're all decided
+// before any moves, so one title's passing can't affect another's.
+pub fn settle(edit world: World) {
+  claim identical(world, World { ..old world, titles: world.titles })
+  claim world.titles.size == old world.titles.size
+  claim every at, title in world.titles { title == settled(old world, at) }
+  claim every title in world.titles { is_rightly_held(world, title) }
+
+  world.titles = List.filled_by(world.titles.size, at => settled(world, at))
+}
+
+// Returns the world after a year's deaths. Everyone is buried before any title moves, so no title
+// passes through someone who dies in the same year.
+pub fn after_deaths(world: World, deaths: [PersonId]) -> World {
+  var after = buried(world, deaths)
+  settle(edit after)
+  after
+}
+
+fn buried(world: World, deaths: [PersonId]) -> World {
+  claim identical(result, World { ..world, people: result.people })
+  claim result.people.size == world.people.size
+  claim every at, person in world.people {
+    result.people[at]
+      == if deaths.any(id => Int(id) == at) {
+        Person { ..person, died: world.year }
+      } else {
+        person
+      }
+  }
+
+  var after = copy world
+  for at, edit person in after.people {
+    if deaths.any(id => Int(id) == at) { person.died = world.year }
+  }
+
+  after
+}
+
+pub proof fn order_of_deaths_is_ignored(world: World, deaths: [PersonId], reordered: [PersonId]) {
+  require is_permutation(deaths, reordered)
+
+  claim if after_deaths(world, deaths) returns after { after_deaths(world, reordered) == after }
+
+  prove identical(buried(world, deaths), buried(world, reordered))
+}
