@@ -1,4 +1,5 @@
 // Worlds that the tests share.
+import random
 import ./charter { RealmCharter, Realms }
 import ./law { Law }
 import ./world { House, HouseId, Person, PersonId, Realm, RealmId, Sex, Title, World }
@@ -60,4 +61,27 @@ pub fn holders(world: World) -> Text {
   world.titles
     .map(title => if title.holder() is some(id) { world.person(id).name[..] } else { "vacant" })
     .join(" ")
+}
+
+// A kingdom of about 30 people, with far more intermarriage and ties of age than a game has. Some
+// are dead, have renounced or aren't of the blood, and any of the blood may hold the titles.
+pub fn tangled_kingdom(law: Law, seed: Int) -> World {
+  var world = kingdom(law), rng = random.new(seed)
+  for number in 0..30 {
+    parents = rng.sample(world.everyone(), min(rng.below(8), 2))
+    world.people.push(Person {
+      name: "P{number}",
+      sex: Sex.all[rng.below(2)],
+      born: 1140 + 2 * number - rng.below(8),
+      died: if rng.below(4) == 0 { 1199 } else { none },
+      blood: if parents.any(id => world.person(id).blood.has(aldmark)) { [aldmark] } else { [] },
+      renounced: if rng.below(8) == 0 { [aldmark] } else { [] },
+      parents,
+    })
+  }
+
+  royals = world.everyone().filter(id => world.person(id).blood.has(aldmark))
+  holder = royals[rng.below(royals.size)]
+  for edit title in world.titles { title.last_holder = holder }
+  world
 }

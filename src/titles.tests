@@ -1,5 +1,7 @@
+import random
+import ./herald
 import ./law { Law }
-import ./samples { add, holders, named, royal_family }
+import ./samples { add, holders, kingdom, named, royal_family, tangled_kingdom }
 
 const divided = Law { order: :eldest, lands: :divided }
 
@@ -26,6 +28,15 @@ test "a childless holder's lands are divided among their siblings" {
   expect holders(without(world, ["Cleo"])) == "Anne Bert Anne"
 }
 
+test "with only one branch there's nothing to divide, so the line is the crown's" {
+  var world = kingdom(Law { order: :seniority, lands: :divided })
+  add(edit world, "Son", :male, 1150, ["King"])
+  add(edit world, "Brother", :male, 1151, ["Founder"])
+  add(edit world, "Grandson", :male, 1175, ["Son"])
+  names = line(world, 1).claimants.map(claimant => copy world.person(claimant.person).name)
+  expect names == ["Son", "Brother", "Grandson"]
+}
+
 // If the crown passed through Both, it would go on to his half-sister on his mother's side.
 test "a title doesn't pass through an heir who dies in the same year" {
   var world = royal_family(Law { order: :eldest })
@@ -49,4 +60,27 @@ test "a better heir who is born later doesn't unseat a holder" {
   var world = without(royal_family(Law { order: :youngest, sexes: :men_only }), ["King"])
   add(edit world, "Late", :male, 1200, ["Cleo"])
   expect holders(without(world, [])) == "Bert Bert Bert"
+}
+
+test "every line matches the herald's" (law: Law, seed: Int) {
+  world = tangled_kingdom(law, seed)
+  for at, title in world.titles {
+    found = line(world, at).claimants.map(claimant => Int(claimant.person))
+    expect found == herald.line(world, Int(title.last_holder), at)
+  }
+}
+
+test "deaths in any order give the herald's heirs" (law: Law, seed: Int) {
+  world = tangled_kingdom(law, seed)
+  holder = world.titles[0].last_holder
+  var rng = random.stream(seed, 1)
+  var deaths = rng.sample(world.everyone(), rng.below(world.people.size)) + [holder]
+  rng.shuffle(edit deaths)
+
+  after = after_deaths(world, deaths)
+  expect after == after_deaths(world, deaths.reversed())
+  expect deaths.all(id => not after.person(id).is_alive())
+  for at, title in after.titles {
+    expect title.holder().map(id => Int(id)) == herald.line(after, Int(holder), at).first()
+  }
 }
