@@ -1,9 +1,15 @@
 // Who may see a game. Handlers look inside rows only through these functions.
 import error
+import sha256
+import server/http { SignedIn }
 import server/private_rows
 import server/saved_state { Tx }
 import ./game { Game }
 import ./state { State }
+
+pub fn game_to_read(state: State, caller: SignedIn<Text>, id: Str) -> Game {
+  game_of(state, caller.id, id)
+}
 
 // Returns a game of the member that a change is made for.
 pub fn game_to_change(state: State, tx: Tx, id: Str) -> Game { game_of(state, tx.user_id, id) }
@@ -14,8 +20,21 @@ fn game_of(state: State, member: Str, id: Str) -> Game {
     any player in result.players { player.member == member }
   }
 
-  stored = error.found(state.games.get(id))
-  game = error.found(stored.read(private_rows.read_as(id)))
+  game = any_game(state, id)
   if not game.has_member(member) { fail error.not_found() }
   game
+}
+
+// A wrong invitation gets 404 too.
+pub fn game_to_join(state: State, id: Str, invitation: Str) -> Game {
+  claim if succeeds { result.invitation == invitation }
+
+  game = any_game(state, id)
+  if not sha256.constant_time_eq(game.invitation, invitation) { fail error.not_found() }
+  game
+}
+
+fn any_game(state: State, id: Str) -> Game {
+  stored = error.found(state.games.get(id))
+  error.found(stored.read(private_rows.read_as(id)))
 }

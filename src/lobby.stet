@@ -1,19 +1,22 @@
 // The routes for creating, joining, starting and leaving games.
 import error
 import json { Json }
-import uuid
 import server/http { Created, Reply, Request, Response, SignedIn }
 import server/saved_state { Tx }
 import server/verbs { Verbs }
 import ./access
 import ./charter { Charter, max_seed }
 import ./game { Game, Player }
+import ./refusal { Refusal }
 import ./state { database, State }
+import ./views
 import ./world { HouseId }
 
-pub fn add_routes(edit router: http.Router<Text>) { router.write("POST /games", create) }
-
-data NewGame is Json { id: Text, name: Text, invitation: Text }
+pub fn add_routes(edit router: http.Router<Text>) {
+  router.write("POST /games", create)
+  router.write("POST /games/:id/players", join)
+  router.write("DELETE /games/:id/players/me", leave)
+}
 
 fn create(caller: SignedIn<Text>, request: Request, charter: Charter) -> Response {
   if charter.repeats_a_name() {
@@ -23,10 +26,38 @@ fn create(caller: SignedIn<Text>, request: Request, charter: Charter) -> Respons
   database.write(request, caller, (state, tx) => {
     id = tx.new_id()
     host = Player { member: tx.user_id, name: member_name(tx), house: HouseId(0) }
-    invitation = "{uuid.v4(Random.bytes(16))}"
-    state.save(id, Game(charter, Random.below(max_seed + 1), invitation, host))
-    Created(NewGame { id, name: charter.name, invitation }).respond()
+    seed = charter.seed else Random.below(max_seed + 1)
+    game = Game(charter, seed, tx.new_id(), host)
+    state.save(id, game)
+    Created(views.of_game(id, game, tx.user_id)).respond()
   })
+}
+
+data Joining is Json { invitation: Text, house: HouseId? }
+
+fn join(caller: SignedIn<Text>, request: Request, id: Str, joining: Joining) -> Response {
+  database.write(request, caller, (state, tx) => {
+    var game = access.game_to_join(state, id, joining.invitation)
+    game.join(tx.user_id, member_name(tx), joining.house) catch Refusal(reason) {
+      fail reason.to_error()
+    }
+
+    state.save(id, game)
+    Created(views.of_game(id, game, tx.user_id)).respond()
+  })
+}
+
+fn leave(caller: SignedIn<Text>, request: Request, id: Str) -> Response {
+  database.write(request, caller, (state, tx) => {
+    leave_game(edit state, tx, id)
+    http.empty(204)
+  })
+}
+
+fn leave_game(edit state: State, tx: Tx, id: Str) {
+  var game = access.game_to_change(state, tx, id)
+  game.leave(tx.user_id)
+  state.save(id, game)
 }
 
 fn member_name(tx: Tx) -> Text { error.found(tx.members.get(tx.user_id)).name }
@@ -34,8 +65,6 @@ fn member_name(tx: Tx) -> Text { error.found(tx.members.get(tx.user_id)).name }
 // Takes a member whose account was deleted out of their games. The library calls it as that member.
 pub fn leave_all(edit state: State, edit tx: Tx, member: Str) {
   for id in state.games.all_with_key(it => it.member, member).keys() {
-    var game = access.game_to_change(state, tx, id)
-    game.leave(member)
-    state.save(id, game)
+    leave_game(edit state, tx, id)
   }
 }

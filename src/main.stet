@@ -13,15 +13,21 @@ import server/saved_state
 import ./access
 import ./accounts
 import ./lobby
+import ./reports
 import ./state { database }
 
-// A saved game can only be read for one of its players. That takes this claim and those in
-// access.stet, and trusts sign-in.
-claim never uses private_rows.read_as except [access.game_to_change]
+// A saved game can only be read for one of its players, or someone who has its invitation. That
+// takes this claim and those in access.stet, and trusts sign-in.
+claim never uses private_rows.read_as except [
+  access.game_to_read,
+  access.game_to_change,
+  access.game_to_join,
+]
 
 fn add_routes(edit router: http.Router<Text>) {
   accounts.add_routes(edit router)
   lobby.add_routes(edit router)
+  reports.add_routes(edit router)
   router.health("/healthz", () => true)
 }
 

@@ -11,6 +11,17 @@ pub fn log_in(name: Str) -> TestClient {
     .with_login(anonymous().post("/login", "name={name}&password={name}+password", :form))
 }
 
+pub data Table { host: TestClient, guest: TestClient, path: Text, invitation: Text }
+
+// Creates a game whose host has house 0 and whose guest has house 1. Nobody has house 2.
+pub fn gather(host: TestClient, guest: TestClient, body: Str) -> Table {
+  created = host.post("/games", body)
+  path = "/games/{created.text_at("id")}"
+  invitation = json.object().put("invitation", created.text_at("invitation")).finish()
+  expect guest.post("{path}/players", invitation).int_at("your_house") == 1
+  Table { host, guest, path, invitation }
+}
+
 pub fn charter(name: Str = "Three Crowns", years: Int = 60) -> Text {
   realms = `
     [{"name":"Aldmark","law":{"order":"seniority","sexes":"men_first","adults_only":true}},

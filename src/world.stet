@@ -1,11 +1,16 @@
 // The people, houses, realms and titles of one game. Nothing is ever removed from these lists, so
 // an id is a position in one of them.
+import json { Json }
 import ./charter { Seed }
 import ./law { Law }
 
 pub type PersonId = distinct u32
 pub type HouseId = distinct u32
 pub type RealmId = distinct u32
+
+pub PersonId is Json
+pub HouseId is Json
+pub RealmId is Json
 
 pub const first_year = 1200
 pub const adult_age = 16

@@ -1,0 +1,45 @@
+// The routes that show a game to its players.
+import json { Json }
+import server/http { Request, SignedIn }
+import server/verbs { Verbs }
+import ./access
+import ./state { database }
+import ./views { GameView, PersonView }
+import ./world { HouseId }
+
+pub fn add_routes(edit router: http.Router<Text>) {
+  router.read("GET /games", list_games)
+  router.read("GET /games/:id", show_game)
+  router.read("GET /games/:id/people", list_people)
+}
+
+data Games is Json { games: List<GameView> }
+
+fn list_games(caller: SignedIn<Text>, request: Request) -> Games {
+  database.read(request, state => {
+    ids = state.games.all_with_key(it => it.member, caller.id).keys()
+    Games {
+      games: ids.map(id => views.of_game(id, access.game_to_read(state, caller, id), caller.id)),
+    }
+  })
+}
+
+fn show_game(caller: SignedIn<Text>, request: Request, id: Str) -> GameView {
+  database.read(
+    request,
+    state => views.of_game(id, access.game_to_read(state, caller, id), caller.id),
+  )
+}
+
+data PeopleWanted is http.Query { house: u32?, alive: Bool? }
+data People is Json { people: List<PersonView> }
+
+fn list_people(caller: SignedIn<Text>, request: Request, id: Str, wanted: PeopleWanted) -> People {
+  database.read(request, state => {
+    world = access.game_to_read(state, caller, id).world
+    var ids = world.everyone()
+    if wanted.house is some(house) { ids.retain(one => world.person(one).house == HouseId(house)) }
+    if wanted.alive is some(alive) { ids.retain(one => world.person(one).is_alive() == alive) }
+    People { people: ids.map(one => views.of_person(world, one)) }
+  })
+}

@@ -1,0 +1,98 @@
+// What players are sent about a game and its people. These are apart from the stored types, so that
+// a hidden seed or a new field isn't sent by accident.
+import json { Json }
+import ./game { Game }
+import ./law { Law }
+import ./world { HouseId, PersonId, RealmId, Sex, World }
+
+pub data Mention { id: PersonId, name: Text, house: HouseId? }
+
+pub fn mention(world: World, id: PersonId) -> Mention {
+  Mention { id, name: world.person(id).name, house: world.person(id).house }
+}
+
+pub data GameView {
+  id: Text,
+  name: Text,
+  host: Text,
+  invitation: Text?,
+  seed: Int?,
+  year: Int,
+  last_year: Int,
+  your_house: HouseId,
+  houses: List<HouseView>,
+  realms: List<RealmView>,
+}
+
+pub GameView is Json
+
+data HouseView { id: HouseId, name: Text, seat: RealmId, player: Text? }
+data RealmView { id: RealmId, name: Text, law: Law, titles: List<TitleView> }
+data TitleView { id: Int, name: Text, holder: Mention? }
+
+pub fn of_game(id: Str, game: Game, member: Str) -> GameView {
+  GameView {
+    id,
+    name: game.name,
+    host: game.host().name,
+    invitation: game.invitation,
+    seed: if game.is_seed_chosen { game.world.seed } else { none },
+    year: game.world.year,
+    last_year: game.last_year,
+    your_house: game.player(member).house,
+    houses: List.filled_by(game.world.houses.size, at => of_house(game, HouseId(at))),
+    realms: List.filled_by(game.world.realms.size, at => of_realm(game.world, RealmId(at))),
+  }
+}
+
+fn of_house(game: Game, id: HouseId) -> HouseView {
+  house = game.world.house(id)
+  player = game.player_of(id)
+  HouseView { id, name: house.name, seat: house.seat, player: player?.name }
+}
+
+fn of_realm(world: World, id: RealmId) -> RealmView {
+  var titles = List<TitleView>()
+  for at, title in world.titles {
+    if title.realm != id { continue }
+    holder = title.holder().map(person => mention(world, person))
+    titles.push(TitleView { id: at, name: title.name, holder })
+  }
+
+  RealmView { id, name: world.realm(id).name, law: world.realm(id).law, titles }
+}
+
+pub data PersonView {
+  id: PersonId,
+  name: Text,
+  house: HouseId?,
+  sex: Sex,
+  age: Int,
+  born: Int,
+  died: Int?,
+  parents: List<PersonId>,
+  spouse: PersonId?,
+  titles: List<Text>,
+  blood: List<RealmId>,
+  renounced: List<RealmId>,
+}
+
+pub PersonView is Json
+
+pub fn of_person(world: World, id: PersonId) -> PersonView {
+  person = world.person(id)
+  PersonView {
+    id,
+    name: person.name,
+    house: person.house,
+    sex: person.sex,
+    age: world.age(id),
+    born: person.born,
+    died: person.died,
+    parents: person.parents,
+    spouse: world.spouse(id),
+    titles: world.titles.filter(title => title.holder() == id).map(title => copy title.name),
+    blood: person.blood,
+    renounced: person.renounced,
+  }
+}
