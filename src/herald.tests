@@ -32,7 +32,7 @@ pub fn line(world: World, holder: Int, turn: Int) -> List<Int> {
     kept.sort_with((a, b) => goes_before(world, a.person, b.person))
   }
 
-  if law.lands is :divided { deal(edit kept, turn) }
+  if law.lands is :divided and turn > 0 { deal(edit kept, turn) }
   kept.map(visit => visit.person)
 }
 

@@ -13,7 +13,7 @@ fn with_server(scenario: fn()) { scenarios.run(main, scenario) }
 // A customer is the players of one game. The tests that use this find each route by themselves. If
 // one of them can't make a request work, send that route one here.
 fn set_up_customer(name: Str) -> Customer {
-  body = charter(name).replace("Highfell", name)
+  body = charter(name).replace("Aldmark", "North {name}").replace("Brevia", "South {name}")
   Table { host, guest, path, invitation } = gather(sign_up(name), sign_up("{name}2"), body)
   leaver = sign_up("{name}3")
   expect leaver.post("{path}/players", invitation.replace("}", `,"house":2}`)).status() == 201
@@ -142,5 +142,24 @@ test "the next player takes over from a host who leaves, and the last to leave e
     expect becomes_true(1m, () => guest.get(path).text_at("host") == "bo")
     expect guest.delete("{path}/players/me").status() == 204
     expect scenarios.stored_rows("games").is_empty()
+  })
+}
+
+test "a realm's succession has an explained line for each title, and says who is passed over" {
+  with_server(() => {
+    Table { guest, path, .. } = gather(sign_up("ann"), sign_up("bo"), charter())
+    corvane = guest.get("{path}/realms/2/succession")
+    expect corvane.int_at("titles.size") == 3 and corvane.int_at("titles.2.line.size") == 8
+    expect corvane.int_at("titles.0.line.0.position") == 1
+    expect corvane.text_at("titles.0.line.0.through.0") == corvane.text_at("titles.0.holder.name")
+    first = corvane.text_at("titles.0.line.0.person.name")
+    second = corvane.text_at("titles.0.line.1.person.name")
+    expect corvane.text_at("titles.0.line.1.why")
+      == "After {first}, as {first} is older than {second}."
+
+    aldmark = guest.get("{path}/realms/0/succession")
+    expect aldmark.text_at("passed_over.0.bar") == "under_age"
+    expect aldmark.int_at("titles.0.line.size") + aldmark.int_at("passed_over.size") == 8
+    expect guest.get("{path}/realms/3/succession").status() == 404
   })
 }

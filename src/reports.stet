@@ -1,16 +1,19 @@
 // The routes that show a game to its players.
+import error
 import json { Json }
 import server/http { Request, SignedIn }
 import server/verbs { Verbs }
 import ./access
+import ./line_views { SuccessionView }
 import ./state { database }
 import ./views { GameView, PersonView }
-import ./world { HouseId }
+import ./world { HouseId, RealmId }
 
 pub fn add_routes(edit router: http.Router<Text>) {
   router.read("GET /games", list_games)
   router.read("GET /games/:id", show_game)
   router.read("GET /games/:id/people", list_people)
+  router.read("GET /games/:id/realms/:realm/succession", show_succession)
 }
 
 data Games is Json { games: List<GameView> }
@@ -41,5 +44,18 @@ fn list_people(caller: SignedIn<Text>, request: Request, id: Str, wanted: People
     if wanted.house is some(house) { ids.retain(one => world.person(one).house == HouseId(house)) }
     if wanted.alive is some(alive) { ids.retain(one => world.person(one).is_alive() == alive) }
     People { people: ids.map(one => views.of_person(world, one)) }
+  })
+}
+
+fn show_succession(
+  caller: SignedIn<Text>,
+  request: Request,
+  id: Str,
+  realm: u32,
+) -> SuccessionView {
+  database.read(request, state => {
+    world = access.game_to_read(state, caller, id).world
+    if realm >= world.realms.size { fail error.not_found("this game has no such realm") }
+    line_views.of_realm(world, RealmId(realm))
   })
 }

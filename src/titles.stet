@@ -36,7 +36,7 @@ pub fn line(world: World, at: Size) -> Line {
 }
 
 // A holder's titles are dealt in turn to the first heir's branch and to those of its siblings.
-// Returns none if there aren't two branches to divide them between.
+// Returns none where the usual line stands: for the first title, or if there's only one branch.
 fn branch_dealt(claimants: [Claimant], turn: Size) -> Branch? {
   first = try branch_of(try claimants.first())
   var branches = List<Branch>()
@@ -45,7 +45,7 @@ fn branch_dealt(claimants: [Claimant], turn: Size) -> Branch? {
     if branch.ancestor == first.ancestor { branches.push_unique(branch) }
   }
 
-  if branches.size < 2 { none } else { branches[turn % branches.size] }
+  if turn == 0 or branches.size < 2 { none } else { branches[turn % branches.size] }
 }
 
 fn with_branch_first(claimants: [Claimant], branch: Branch) -> List<Claimant> {

@@ -64,6 +64,8 @@ pub fn World.house(self, id: HouseId) -> edit House { @houses[Int(id)] }
 
 pub fn World.realm(self, id: RealmId) -> read Realm { @realms[Int(id)] }
 
+pub fn World.name(self, id: PersonId) -> Str { @person(id).name }
+
 pub fn World.age(self, id: PersonId) -> Int { (@person(id).died else @year) - @person(id).born }
 
 pub fn World.is_adult(self, id: PersonId) -> Bool { @age(id) >= adult_age }
