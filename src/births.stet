@@ -1,7 +1,43 @@
 // How new people come into the world.
 import random { Rng }
+import ./fate
 import ./names
 import ./world { Person, PersonId, Sex, World }
+
+// A house with this many living members has no more children, which keeps a game's size in bounds.
+const largest_house = 30
+
+// A couple's yearly chance of a child, out of a thousand.
+table fertility(living_children: Int) -> Int {
+  0    => 330
+  1    => 220
+  2    => 120
+  3    => 50
+  else => 20
+}
+
+// Adds this year's children, and returns them.
+pub fn bear_children(edit world: World) -> List<PersonId> {
+  var newborns = List<PersonId>()
+  for mother in world.living() {
+    if not can_give_birth(world, mother) { continue }
+    children = world.people.count(person => person.is_alive() and person.parents.has(mother))
+    var rng = fate.dice(world, :birth, mother)
+    if not fate.happens(edit rng, fertility(children)) { continue }
+    sex = draw_sex(edit rng)
+    newborns.push(add_child(edit world, edit rng, mother, sex, world.year))
+  }
+
+  newborns
+}
+
+fn can_give_birth(world: World, id: PersonId) -> Bool {
+  marriage = world.person(id).marriage else return false
+  world.person(id).sex is :female
+    and world.age(id) < 45
+    and world.spouse(id) is not none
+    and world.people.count(one => one.is_alive() and one.house == marriage.house) < largest_house
+}
 
 pub fn draw_sex(edit rng: Rng) -> Sex {
   if rng.below(2) == 0 { :male } else { :female }

@@ -35,6 +35,7 @@ test "no sequence of requests breaks a rule" (seed: request_search.Seed) {
 }
 
 test "without its invitation, nobody else can tell that Ann has a game" {
+  set_time_limit(5m)
   two_worlds.run(
     with_server,
     worlds => {

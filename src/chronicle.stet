@@ -1,0 +1,50 @@
+// The entries of a game's history, which all of its players may read.
+import ./explain
+import ./succession
+import ./world { PersonId, Title, World }
+
+pub type Kind = birth | death | plague | succession | vacancy
+
+pub data Entry { year: Int, kind: Kind, text: Text, people: List<PersonId> }
+
+pub fn entry(world: World, kind: Kind, take text: Text, take people: List<PersonId> = []) -> Entry {
+  Entry { year: world.year, kind, text, people }
+}
+
+pub fn birth(world: World, child: PersonId) -> Entry {
+  parents = world.person(child).parents
+  names = parents.map(id => world.name(id)).join(" and ")
+  entry(world, :birth, "{world.name(child)} is born to {names}.", [child] + parents)
+}
+
+pub fn death(world: World, id: PersonId) -> Entry {
+  age = if world.age(id) == 0 { "in the cradle" } else { "at {world.age(id)}" }
+  entry(world, :death, "{world.name(id)} dies {age}.", [id])
+}
+
+// Returns an entry for each title that has changed hands since it was as in `before`.
+pub fn successions(before: [Title], world: World) -> List<Entry> {
+  var entries = List<Entry>()
+  for at, title in world.titles {
+    if title != before[at] { entries.push(passing(world, title, before[at].last_holder)) }
+  }
+
+  entries
+}
+
+fn passing(world: World, title: Title, from: PersonId) -> Entry {
+  heir = title.holder() else {
+    text = "The {title.name} falls vacant, as {world.name(from)} leaves no eligible heir."
+    return entry(world, :vacancy, text, [from])
+  }
+
+  claimants = succession.claimants(world, title.realm, from)
+  claimant = claimants.first_where(one => one.person == heir) else panic("an heir is a claimant")
+  relation = explain.relation(world, claimant)
+  var text = "{world.name(heir)}, {relation} of {world.name(from)}, inherits the {title.name}."
+  if world.person(heir).house is some(house) and world.person(from).house != house {
+    text += " It passes to House {world.house(house).name}."
+  }
+
+  entry(world, :succession, text, [heir, from])
+}

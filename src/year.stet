@@ -1,0 +1,33 @@
+// What happens when a year ends.
+import ./births
+import ./chronicle { Entry }
+import ./deaths
+import ./titles { is_rightly_held }
+import ./world { World }
+
+// Moves the world on to the next year, and returns what happened.
+pub fn end(edit world: World) -> List<Entry> {
+  claim every title in world.titles { is_rightly_held(world, title) }
+
+  newborns = births.bear_children(edit world)
+  var entries = newborns.map(child => chronicle.birth(world, child))
+  entries += bury_and_inherit(edit world)
+
+  world.year += 1
+
+  // Someone who has just come of age may fill a vacant title.
+  before = copy world.titles
+  titles.settle(edit world)
+  entries + chronicle.successions(before, world)
+}
+
+fn bury_and_inherit(edit world: World) -> List<Entry> {
+  var entries = List<Entry>()
+  if deaths.is_plague_year(world) {
+    entries.push(chronicle.entry(world, :plague, "Plague sweeps the realms."))
+  }
+
+  (dead, before) = (deaths.doomed(world), copy world.titles)
+  world = titles.after_deaths(world, dead)
+  entries + dead.map(id => chronicle.death(world, id)) + chronicle.successions(before, world)
+}
