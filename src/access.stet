@@ -4,6 +4,8 @@ import sha256
 import server/http { SignedIn }
 import server/private_rows
 import server/saved_state { Tx }
+import server/store
+import ./chronicle { Entry }
 import ./game { Game }
 import ./state { State }
 
@@ -32,6 +34,34 @@ pub fn game_to_join(state: State, id: Str, invitation: Str) -> Game {
   game = any_game(state, id)
   if not sha256.constant_time_eq(game.invitation, invitation) { fail error.not_found() }
   game
+}
+
+// The job that ends years has no caller.
+pub fn game_past_deadline(state: State, tx: Tx, id: Str) -> Game {
+  claim if succeeds { result.phase is :playing(deadline) and deadline <= tx.now }
+
+  game = any_game(state, id)
+  if game.year_ends() is some(deadline) and deadline <= tx.now { return game }
+  fail error.other("the year isn't over yet")
+}
+
+// Returns a page of the entries from the year `since` on.
+pub fn chronicle_page(
+  state: State,
+  caller: SignedIn<Text>,
+  id: Str,
+  since: Int,
+  cursor: Str,
+  limit: Int,
+) -> store.Page<Entry> {
+  claim if succeeds { game_of(_, caller.id, id) returned _ }
+
+  _ = game_of(state, caller.id, id)
+  reader = private_rows.read_as(id)
+  state.chronicle.all().under(id).page(cursor, limit, (_, stored) => {
+    entry = stored.read(reader) else panic("an entry is owned by its game")
+    if entry.year >= since { copy entry } else { none }
+  })
 }
 
 fn any_game(state: State, id: Str) -> Game {

@@ -1,14 +1,23 @@
 // The entries of a game's history, which all of its players may read.
+import json { Json }
 import ./explain
 import ./succession
 import ./world { PersonId, Title, World }
 
-pub type Kind = birth | death | plague | succession | vacancy
+pub type Kind = opening | birth | death | plague | succession | vacancy
 
 pub data Entry { year: Int, kind: Kind, text: Text, people: List<PersonId> }
+pub Entry is Json
 
 pub fn entry(world: World, kind: Kind, take text: Text, take people: List<PersonId> = []) -> Entry {
   Entry { year: world.year, kind, text, people }
+}
+
+pub fn opening(world: World) -> List<Entry> {
+  world.titles.filter_map(title => {
+    holder = try title.holder()
+    entry(world, :opening, "{world.name(holder)} holds the {title.name}.", [holder])
+  })
 }
 
 pub fn birth(world: World, child: PersonId) -> Entry {

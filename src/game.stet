@@ -1,10 +1,14 @@
 // A game: who is playing, and when its years end.
 import ./charter { Charter, Seed }
+import ./chronicle { Entry }
 import ./founding
 import ./refusal { Refusal }
 import ./world { HouseId, World, first_year }
+import ./year
 
-pub data Player { member: Text, name: Text, house: HouseId }
+pub data Player { member: Text, name: Text, house: HouseId, is_ready: Bool = false }
+
+pub type Phase = gathering | playing(year_ends: Moment) | over
 
 pub data Game {
   name: Text,
@@ -12,6 +16,7 @@ pub data Game {
   last_year: Int,
   is_seed_chosen: Bool,   // The host knows a seed that they chose, so the others are shown it too.
   players: List<Player>,  // The first is the host.
+  phase: Phase = :gathering,
   world: World,
 }
 
@@ -43,6 +48,7 @@ pub fn Game.host(self) -> read Player { @players[0] }
 // Seats a member at the house that they want, or else at the first free one.
 pub fn Game.join(edit self, member: Str, name: Str, wanted: HouseId?) {
   if @has_member(member) { fail Refusal.already_joined }
+  if @phase is not :gathering { fail Refusal.already_started }
   houses = List.filled_by(@world.houses.size, at => HouseId(at))
   first_free = houses.first_where(house => @player_of(house) is none) else fail Refusal.game_full
   house = wanted else first_free
@@ -53,3 +59,45 @@ pub fn Game.join(edit self, member: Str, name: Str, wanted: HouseId?) {
 
 // Their house plays on without them.
 pub fn Game.leave(edit self, member: Str) { @players.retain(player => player.member != member) }
+
+pub fn Game.start(edit self, member: Str, now: Moment) -> List<Entry> {
+  if @host().member != member { fail Refusal.not_host }
+  if @phase is not :gathering { fail Refusal.already_started }
+  @phase = :playing(now + 24h)
+  chronicle.opening(@world)
+}
+
+pub fn Game.year_ends(self) -> Moment? {
+  if @phase is :playing(time) { time } else { none }
+}
+
+fn Game.check_playing(self) {
+  match @phase {
+    :gathering => fail Refusal.not_started
+    :playing(_) => {}
+    :over => fail Refusal.game_over
+  }
+}
+
+pub fn Game.set_ready(edit self, member: Str, for_year: Int, is_ready: Bool) {
+  @check_playing()
+  if for_year != @world.year { fail Refusal.wrong_year }
+  @player(member).is_ready = is_ready
+}
+
+// Ends the year if its day is up, or if every player is ready.
+pub fn Game.end_year_if_due(edit self, now: Moment) -> List<Entry> {
+  deadline = @year_ends() else return []
+  if now < deadline and not @players.all(player => player.is_ready) { return [] }
+
+  entries = year.end(edit @world)
+  for edit player in @players { player.is_ready = false }
+  @phase = if @world.year > @last_year { :over } else { :playing(next_deadline(deadline, now)) }
+  entries
+}
+
+// Years end at the same time each day. But one that ended early, or late because the server was
+// down, starts a new schedule, so that no year goes by before the players can act in it.
+fn next_deadline(deadline: Moment, now: Moment) -> Moment {
+  if deadline <= now <= deadline + 1h { deadline + 24h } else { now + 24h }
+}

@@ -7,6 +7,7 @@ import server/verbs { Verbs }
 import ./access
 import ./charter { Charter, max_seed }
 import ./game { Game, Player }
+import ./play
 import ./refusal { Refusal }
 import ./state { database, State }
 import ./views
@@ -55,9 +56,10 @@ fn leave(caller: SignedIn<Text>, request: Request, id: Str) -> Response {
 }
 
 fn leave_game(edit state: State, tx: Tx, id: Str) {
-  var game = access.game_to_change(state, tx, id)
-  game.leave(tx.user_id)
-  state.save(id, game)
+  _ = play.apply(edit state, tx, id, game => {
+    game.leave(tx.user_id)
+    game.end_year_if_due(tx.now)
+  })
 }
 
 fn member_name(tx: Tx) -> Text { error.found(tx.members.get(tx.user_id)).name }

@@ -12,21 +12,26 @@ import server/private_rows
 import server/saved_state
 import ./access
 import ./accounts
+import ./calendar
 import ./lobby
 import ./reports
 import ./state { database }
 
-// A saved game can only be read for one of its players, or someone who has its invitation. That
-// takes this claim and those in access.stet, and trusts sign-in.
+// A saved game can only be read for one of its players, for someone who has its invitation, to end
+// its year, or by the store's rules. That takes this claim and those in access.stet.
 claim never uses private_rows.read_as except [
   access.game_to_read,
   access.game_to_change,
   access.game_to_join,
+  access.game_past_deadline,
+  access.chronicle_page,
+  state.State.rules,
 ]
 
 fn add_routes(edit router: http.Router<Text>) {
   accounts.add_routes(edit router)
   lobby.add_routes(edit router)
+  calendar.add_routes(edit router)
   reports.add_routes(edit router)
   router.health("/healthz", () => true)
 }

@@ -4,7 +4,7 @@ import server/access_test { Customer }
 import server/request_search
 import server/scenarios { anonymous, becomes_true, day, kill, start, wait }
 import server/two_worlds
-import ./scenes { Table, charter, gather, log_in, sign_up }
+import ./scenes { Table, begin, charter, gather, log_in, sign_up }
 
 with scenarios
 
@@ -17,6 +17,8 @@ fn set_up_customer(name: Str) -> Customer {
   Table { host, guest, path, invitation } = gather(sign_up(name), sign_up("{name}2"), body)
   leaver = sign_up("{name}3")
   expect leaver.post("{path}/players", invitation.replace("}", `,"house":2}`)).status() == 201
+  expect host.post("{path}/start", "").status() == 200
+  expect host.post("{path}/ready", `{"year":1200,"ready":true}`).status() == 200
   Customer {
     people: [host, guest],
     leavers: [(leaver, leaver.new_request("DELETE", "{path}/players/me", ""))],
@@ -138,11 +140,12 @@ test "when two members ask for the last house at once, only one gets it" {
 
 test "the next player takes over from a host who leaves, and the last to leave ends the game" {
   with_server(() => {
-    Table { host, guest, path, .. } = gather(sign_up("ann"), sign_up("bo"), charter())
+    Table { host, guest, path, .. } = begin(charter())
     expect host.delete("/me").status() == 204
     expect becomes_true(1m, () => guest.get(path).text_at("host") == "bo")
     expect guest.delete("{path}/players/me").status() == 204
     expect scenarios.stored_rows("games").is_empty()
+    expect scenarios.stored_rows("chronicle").is_empty()
   })
 }
 
@@ -162,5 +165,90 @@ test "a realm's succession has an explained line for each title, and says who is
     expect aldmark.text_at("passed_over.0.bar") == "under_age"
     expect aldmark.int_at("titles.0.line.size") + aldmark.int_at("passed_over.size") == 8
     expect guest.get("{path}/realms/3/succession").status() == 404
+  })
+}
+
+test "only the host starts a game, and nobody joins after that" {
+  with_server(() => {
+    game = gather(sign_up("ann"), sign_up("bo"), charter())
+    Table { host, guest, path, invitation } = game
+    expect game.ready(host, 1200).text_at("error") == "not_started"
+    expect guest.post("{path}/start", "").status() == 403
+    expect host.post("{path}/start", "").status() == 200
+    expect host.post("{path}/start", "").text_at("error") == "already_started"
+    expect sign_up("cy").post("{path}/players", invitation).text_at("error") == "already_started"
+  })
+}
+
+test "a year passes each day until the last, and then a drawn seed is revealed" {
+  with_server(() => {
+    game = begin(charter(years: 2).replace(`"seed":7,`, ""))
+    wait(day - 1m)
+    expect game.year() == 1200
+    wait(2m)
+    expect game.year() == 1201 and not game.host.get(game.path).contains("seed")
+    wait(3 * day)
+    ended = game.host.get(game.path)
+    expect ended.int_at("year") == 1202
+      and ended.text_at("status") == "over"
+      and ended.contains("seed")
+    expect game.ready(game.host, 1202).text_at("error") == "game_over"
+  })
+}
+
+test "after days of downtime only one year passes, and the next lasts a full day" {
+  with_server(() => {
+    game = begin(charter())
+    kill()
+    wait(4 * day - 2h)
+    start([])
+    wait(23h)
+    expect game.year() == 1201
+    wait(2h)
+    expect game.year() == 1202
+  })
+}
+
+test "a year ends early only while every player is ready for that year" {
+  with_server(() => {
+    game = begin(charter())
+    game.end_year()
+    expect game.ready(game.guest, 1200).text_at("error") == "wrong_year"
+    expect game.ready(game.guest, 1201).status() == 200
+    expect game.guest.post("{game.path}/ready", `{"year":1201,"ready":false}`).status() == 200
+    expect game.ready(game.host, 1201).int_at("year") == 1201
+    expect game.guest.delete("{game.path}/players/me").status() == 204 and game.year() == 1202
+  })
+}
+
+test "whatever fails while both players say they're ready, the year passes once" {
+  with_server(() => {
+    game = begin(charter())
+    players = [game.host, game.guest]
+    replies = simulate(() => tasks.map_index(2, at => game.ready(players[at], 1200)))
+    if replies.all(reply => reply.end is :status(200)) { expect game.year() == 1201 }
+    for player in players { _ = game.ready(player, 1200) }
+    expect game.year() == 1201
+
+    // The same seed gives the same history, with no faults.
+    twin = gather(game.host, game.guest, charter())
+    expect twin.host.post("{twin.path}/start", "").status() == 200
+    twin.end_year()
+    expect game.host.get("{game.path}/chronicle").body
+      == game.host.get("{twin.path}/chronicle").body
+  })
+}
+
+test "the chronicle comes in pages, from any year" {
+  with_server(() => {
+    game = begin(charter())
+    for _ in 0..4 { game.end_year() }
+    path = "{game.path}/chronicle"
+    (all, first) = (game.guest.get(path), game.guest.get("{path}?limit=2"))
+    expect all.text_at("entries.0.text").ends_with("holds the Crown of Aldmark.")
+    second = game.guest.get("{path}?from={first.text_at("next")}")
+    expect first.int_at("entries.size") == 2
+      and second.json_at("entries.0") == all.json_at("entries.2")
+    expect game.guest.get("{path}?since=1201").int_at("entries.0.year") >= 1201
   })
 }

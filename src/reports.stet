@@ -4,16 +4,18 @@ import json { Json }
 import server/http { Request, SignedIn }
 import server/verbs { Verbs }
 import ./access
+import ./chronicle { Entry }
 import ./line_views { SuccessionView }
 import ./state { database }
 import ./views { GameView, PersonView }
-import ./world { HouseId, RealmId }
+import ./world { HouseId, RealmId, first_year }
 
 pub fn add_routes(edit router: http.Router<Text>) {
   router.read("GET /games", list_games)
   router.read("GET /games/:id", show_game)
   router.read("GET /games/:id/people", list_people)
   router.read("GET /games/:id/realms/:realm/succession", show_succession)
+  router.read("GET /games/:id/chronicle", show_chronicle)
 }
 
 data Games is Json { games: List<GameView> }
@@ -57,5 +59,21 @@ fn show_succession(
     world = access.game_to_read(state, caller, id).world
     if realm >= world.realms.size { fail error.not_found("this game has no such realm") }
     line_views.of_realm(world, RealmId(realm))
+  })
+}
+
+type PageSize = Int where 1 <= it <= 500
+data EntriesWanted is http.Query { since: Int = first_year, from: Text = "", limit: PageSize = 100 }
+data Chronicle is Json { entries: List<Entry>, next: Text? }
+
+fn show_chronicle(
+  caller: SignedIn<Text>,
+  request: Request,
+  id: Str,
+  wanted: EntriesWanted,
+) -> Chronicle {
+  database.read(request, state => {
+    page = access.chronicle_page(state, caller, id, wanted.since, wanted.from, wanted.limit)
+    Chronicle { entries: page.items, next: page.next }
   })
 }

@@ -1,6 +1,6 @@
 // Steps that the tests of the whole server share.
 import json
-import server/scenarios { TestClient, anonymous, as_user }
+import server/scenarios { Reply, TestClient, anonymous, as_user }
 
 pub fn sign_up(name: Str) -> TestClient {
   as_user(name).with_login(anonymous().post("/join", "name={name}&password={name}+password", :form))
@@ -20,6 +20,25 @@ pub fn gather(host: TestClient, guest: TestClient, body: Str) -> Table {
   invitation = json.object().put("invitation", created.text_at("invitation")).finish()
   expect guest.post("{path}/players", invitation).int_at("your_house") == 1
   Table { host, guest, path, invitation }
+}
+
+// Starts a game between Ann and Bo.
+pub fn begin(body: Str) -> Table {
+  table = gather(sign_up("ann"), sign_up("bo"), body)
+  expect table.host.post("{table.path}/start", "").text_at("status") == "playing"
+  table
+}
+
+pub fn Table.year(self) -> Int { @host.get(@path).int_at("year") }
+
+pub fn Table.ready(self, player: TestClient, year: Int) -> Reply {
+  player.post("{@path}/ready", json.object().put("year", year).finish())
+}
+
+pub fn Table.end_year(self) {
+  year = @year()
+  expect @ready(@host, year).int_at("year") == year
+  expect @ready(@guest, year).int_at("year") == year + 1
 }
 
 pub fn charter(name: Str = "Three Crowns", years: Int = 60) -> Text {

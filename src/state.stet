@@ -2,29 +2,40 @@
 import server/private_rows { Private }
 import server/saved_state { Tx }
 import server/store
+import ./chronicle { Entry }
 import ./game { Game }
 
-pub data GameIndexes { member: store.Index<Text> }
+pub data GameIndexes { member: store.Index<Text>, year_ends: store.Due }
 
 pub GameIndexes is store.Indexes<Text, Private<Game>> {
   fn add_keys(edit self, _id: Text, stored: Private<Game>) {
     for player in stored.read_for_index(@member).players { @member.add(player.member) }
+    @year_ends.add(stored.read_for_index(@year_ends).year_ends())
   }
 }
 
 // Each row's owner is the id of its game.
 pub type State {
   pub games: store.Table<Text, Private<Game>, store.InMemory, GameIndexes> = store.Table(),
+  pub chronicle: store.Table<(Text, Int), Private<Entry>> = store.Table(),  // by game, in order
 }
 
 pub State is store.Tables
 
 pub const database = saved_state.Database<State>.new()
 
-// Saves a game, or removes it if its last player has left.
-pub fn State.save(edit self, id: Str, take game: Game) {
-  State { games: _ } = self  // A new table won't compile until it's listed here.
-  if game.players.is_empty() { @games.remove(id) } else { @games.put(id, Private(id, game)) }
+// Saves a game and adds to its chronicle, or removes both if its last player has left.
+pub fn State.save(edit self, id: Str, take game: Game, entries: [Entry] = []) {
+  State { games: _, chronicle: _ } = self  // A new table won't compile until it's listed here.
+  if game.players.is_empty() {
+    @games.remove(id)
+    _ = @chronicle.remove_range(:under(id))
+    return
+  }
+
+  @games.put(id, Private(id, game))
+  written = @chronicle.count_under(id)
+  for at, entry in entries { @chronicle.insert((id, written + at), Private(id, entry)) }
 }
 
 pub State is saved_state.Stored {
@@ -32,7 +43,7 @@ pub State is saved_state.Stored {
 
   fn rules(before: State, after: State, edit tx: Tx) {
     // A new table won't compile until it's listed here. Give it a rule, or write `name: _`.
-    State { games } = after
+    State { games, chronicle: entries } = after
 
     tx.guard_rule(
       "a member is in at most 20 games",
@@ -42,5 +53,45 @@ pub State is saved_state.Stored {
 
     own_id = games.all_changes(before.games, (id, _, row) => row is none or row?.owner == id)
     tx.guard_rule("a game's row is owned by that game", own_id)
+
+    only_added = entries.all_old_rows(before.chronicle, entry => not games.has(entry.owner))
+    tx.guard_rule("a chronicle isn't rewritten while its game exists", only_added)
+
+    on_time = all_edits(before, after, (was, now) => is_on_time(was, now, tx))
+    tx.guard_rule("years pass one at a time, when the day is up or everyone is ready", on_time)
+
+    tx.guard_rule(
+      "a holder keeps a title until they die or renounce it",
+      all_edits(before, after, unseats_nobody),
+    )
   }
+}
+
+// Tests `rule` on each game that was edited, as it was and as it is.
+fn all_edits(before: State, after: State, rule: fn(Game, Game) -> Bool) -> Bool {
+  after.games.all_changes(before.games, (id, old_row, new_row) => {
+    reader = private_rows.read_as(id)
+    was = old_row?.read(reader) else return true
+    now = new_row?.read(reader) else return true
+    rule(was, now)
+  })
+}
+
+// The last player to be ready, or to leave, ends the year in the same change.
+fn is_on_time(was: Game, now: Game, tx: Tx) -> Bool {
+  if now.world.year == was.world.year { return true }
+  deadline = was.year_ends() else return false
+  all_agree = was.players.all(player => player.is_ready or player.member == tx.user_id)
+  now.world.year == was.world.year + 1 and (deadline <= tx.now or all_agree)
+}
+
+fn unseats_nobody(was: Game, now: Game) -> Bool {
+  for at, title in was.world.titles {
+    id = title.holder() else continue
+    holder = now.world.person(id)
+    may_lose_it = not holder.is_alive() or holder.renounced.has(title.realm)
+    if now.world.titles[at].holder() != id and not may_lose_it { return false }
+  }
+
+  true
 }

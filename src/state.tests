@@ -4,18 +4,23 @@ import ./charter { Charter }
 import ./game { Player }
 import ./law { Law }
 import ./samples { twin_realms }
-import ./world { HouseId }
+import ./world { HouseId, PersonId }
 
 fn anns_game() -> Game {
   charter = Charter { name: "Test", realms: twin_realms(Law { order: :eldest }) }
-  Game(charter, 7, "code", Player { member: "ann", name: "Ann", house: HouseId(0) })
+  var game = Game(charter, 7, "code", Player { member: "ann", name: "Ann", house: HouseId(0) })
+  game.join("bo", "Bo", none)
+  _ = game.start("ann", Moment.epoch())
+  game
 }
 
+const plague = Entry { year: 1200, kind: :plague, text: "Plague.", people: [] }
+
 // Returns whether the rules let Ann make this edit, starting from a State that has her game "0".
-fn is_allowed(make_edit: fn(edit State)) -> Bool {
+fn is_allowed(elapsed: Duration = 0s, make_edit: fn(edit State)) -> Bool {
   var before = State {}
-  before.save("0", anns_game())
-  var after = copy before, tx = saved_state.fake_tx("ann", Moment.epoch())
+  before.save("0", anns_game(), [plague])
+  var after = copy before, tx = saved_state.fake_tx("ann", Moment.epoch() + elapsed)
   make_edit(edit after)
   saved_state.run_rules(before, after, edit tx)
   tx.broken_rule is none
@@ -28,4 +33,31 @@ test "a member is in at most 20 games" {
 
 test "a game's row is owned by that game" {
   expect not is_allowed(state => state.games.put("1", Private("0", anns_game())))
+}
+
+fn may_edit_game(elapsed: Duration = 0s, make_edit: fn(edit Game)) -> Bool {
+  var game = anns_game()
+  make_edit(edit game)
+  is_allowed(elapsed, state => state.save("0", game))
+}
+
+test "a chronicle isn't rewritten while its game exists" {
+  expect is_allowed(state => state.save("0", anns_game(), [plague]))
+  expect not is_allowed(state => state.chronicle.remove(("0", 0)))
+  expect may_edit_game(game => game.players.clear())
+}
+
+test "years pass one at a time, and not early if Bo isn't ready" {
+  expect may_edit_game(24h, game => game.world.year += 1)
+  expect not may_edit_game(23h, game => game.world.year += 1)
+  expect not may_edit_game(72h, game => game.world.year += each(-1, 2))
+}
+
+test "a holder keeps a title until they die or renounce it" {
+  expect not may_edit_game(game => game.world.titles[0].last_holder = PersonId(0))
+  expect not may_edit_game(game => game.world.titles[0].is_vacant = true)
+  expect may_edit_game(game => {
+    game.world.titles[0].is_vacant = true
+    game.world.person(game.world.titles[0].last_holder).died = 1200
+  })
 }

@@ -15,9 +15,11 @@ pub data GameView {
   id: Text,
   name: Text,
   host: Text,
+  status: Status,
   invitation: Text?,
   seed: Int?,
   year: Int,
+  year_ends: Moment?,
   last_year: Int,
   your_house: HouseId,
   houses: List<HouseView>,
@@ -26,7 +28,8 @@ pub data GameView {
 
 pub GameView is Json
 
-data HouseView { id: HouseId, name: Text, seat: RealmId, player: Text? }
+type Status = gathering | playing | over
+data HouseView { id: HouseId, name: Text, seat: RealmId, player: Text?, ready: Bool? }
 data RealmView { id: RealmId, name: Text, law: Law, titles: List<TitleView> }
 data TitleView { id: Int, name: Text, holder: Mention? }
 
@@ -35,9 +38,15 @@ pub fn of_game(id: Str, game: Game, member: Str) -> GameView {
     id,
     name: game.name,
     host: game.host().name,
-    invitation: game.invitation,
-    seed: if game.is_seed_chosen { game.world.seed } else { none },
+    status: match game.phase {
+      :gathering => :gathering
+      :playing(_) => :playing
+      :over => :over
+    },
+    invitation: if game.phase is :gathering { game.invitation } else { none },
+    seed: if game.is_seed_chosen or game.phase is :over { game.world.seed } else { none },
     year: game.world.year,
+    year_ends: game.year_ends(),
     last_year: game.last_year,
     your_house: game.player(member).house,
     houses: List.filled_by(game.world.houses.size, at => of_house(game, HouseId(at))),
@@ -48,7 +57,13 @@ pub fn of_game(id: Str, game: Game, member: Str) -> GameView {
 fn of_house(game: Game, id: HouseId) -> HouseView {
   house = game.world.house(id)
   player = game.player_of(id)
-  HouseView { id, name: house.name, seat: house.seat, player: player?.name }
+  HouseView {
+    id,
+    name: house.name,
+    seat: house.seat,
+    player: player?.name,
+    ready: player?.is_ready,
+  }
 }
 
 fn of_realm(world: World, id: RealmId) -> RealmView {
