@@ -2,9 +2,9 @@
 import json { Json }
 import ./explain
 import ./succession
-import ./world { PersonId, Title, World }
+import ./world { HouseId, PersonId, Title, World }
 
-pub type Kind = opening | birth | death | plague | succession | vacancy
+pub type Kind = opening | birth | death | plague | succession | vacancy | wedding
 
 pub data Entry { year: Int, kind: Kind, text: Text, people: List<PersonId> }
 pub Entry is Json
@@ -29,6 +29,11 @@ pub fn birth(world: World, child: PersonId) -> Entry {
 pub fn death(world: World, id: PersonId) -> Entry {
   age = if world.age(id) == 0 { "in the cradle" } else { "at {world.age(id)}" }
   entry(world, :death, "{world.name(id)} dies {age}.", [id])
+}
+
+pub fn wedding(world: World, one: PersonId, other: PersonId, children_join: HouseId) -> Entry {
+  terms = "Their children will belong to House {world.house(children_join).name}."
+  entry(world, :wedding, "{world.name(one)} marries {world.name(other)}. {terms}", [one, other])
 }
 
 // Returns an entry for each title that has changed hands since it was as in `before`.

@@ -2,13 +2,19 @@
 import ./charter { Charter, Seed }
 import ./chronicle { Entry }
 import ./founding
+import ./marriage
 import ./refusal { Refusal }
-import ./world { HouseId, World, first_year }
+import ./world { HouseId, PersonId, Proposal, World, first_year }
 import ./year
 
 pub data Player { member: Text, name: Text, house: HouseId, is_ready: Bool = false }
 
 pub type Phase = gathering | playing(year_ends: Moment) | over
+
+pub type Command =
+  | propose(id: Text, suitor: PersonId, partner: PersonId, children_join: HouseId)
+  | accept(proposal: Text)
+  | cancel(proposal: Text)
 
 pub data Game {
   name: Text,
@@ -77,6 +83,23 @@ fn Game.check_playing(self) {
     :playing(_) => {}
     :over => fail Refusal.game_over
   }
+}
+
+// Carries out a player's command for their house, and returns what to add to the chronicle.
+pub fn Game.obey(edit self, member: Str, command: Command) -> List<Entry> {
+  @check_playing()
+  house = @player(member).house
+  var entries = List<Entry>()
+  match command {
+    :propose(id, suitor, partner, children_join) => {
+      proposal = Proposal { id, suitor, partner, children_join, made: @world.year }
+      marriage.propose(edit @world, house, proposal)
+    }
+    :accept(proposal) => entries.push(marriage.accept(edit @world, house, proposal))
+    :cancel(proposal) => marriage.cancel(edit @world, house, proposal)
+  }
+
+  entries
 }
 
 pub fn Game.set_ready(edit self, member: Str, for_year: Int, is_ready: Bool) {

@@ -14,6 +14,7 @@ import ./access
 import ./accounts
 import ./calendar
 import ./lobby
+import ./orders
 import ./reports
 import ./state { database }
 
@@ -32,6 +33,7 @@ fn add_routes(edit router: http.Router<Text>) {
   accounts.add_routes(edit router)
   lobby.add_routes(edit router)
   calendar.add_routes(edit router)
+  orders.add_routes(edit router)
   reports.add_routes(edit router)
   router.health("/healthz", () => true)
 }

@@ -14,11 +14,17 @@ fn with_server(scenario: fn()) { scenarios.run(main, scenario) }
 // one of them can't make a request work, send that route one here.
 fn set_up_customer(name: Str) -> Customer {
   body = charter(name).replace("Aldmark", "North {name}").replace("Brevia", "South {name}")
-  Table { host, guest, path, invitation } = gather(sign_up(name), sign_up("{name}2"), body)
+  game = gather(sign_up(name), sign_up("{name}2"), body)
+  Table { host, guest, path, invitation } = game
   leaver = sign_up("{name}3")
   expect leaver.post("{path}/players", invitation.replace("}", `,"house":2}`)).status() == 201
   expect host.post("{path}/start", "").status() == 200
-  expect host.post("{path}/ready", `{"year":1200,"ready":true}`).status() == 200
+  expect host.post("{path}/ready", `{"year":1200,"ready":false}`).status() == 200
+
+  offer = game.offer(to_house: 1, children_join: 0)
+  expect host.delete(game.propose(offer)).status() == 204
+  expect guest.post("{game.propose(offer)}/accept", "").status() == 200
+  _ = game.propose(game.offer(to_house: 1, children_join: 1))
   Customer {
     people: [host, guest],
     leavers: [(leaver, leaver.new_request("DELETE", "{path}/players/me", ""))],
@@ -250,5 +256,44 @@ test "the chronicle comes in pages, from any year" {
     expect first.int_at("entries.size") == 2
       and second.json_at("entries.0") == all.json_at("entries.2")
     expect game.guest.get("{path}?since=1201").int_at("entries.0.year") >= 1201
+  })
+}
+
+test "a proposal outlasts a crash, and only the other player can accept it" {
+  with_server(() => {
+    game = begin(charter())
+    proposal = game.propose(game.offer(to_house: 1, children_join: 0))
+    kill()
+    start([])
+    expect game.guest.get("{game.path}/proposals").int_at("proposals.0.partner.house") == 1
+    expect game.host.post("{proposal}/accept", "").status() == 403
+
+    wedding = game.guest.post("{proposal}/accept", "")
+    expect wedding.text_at("entries.0.kind") == "wedding"
+    expect game.host.get("{game.path}/chronicle").contains(wedding.text_at("entries.0.text"))
+    expect game.host.get("{game.path}/proposals").int_at("proposals.size") == 0
+  })
+}
+
+test "a proposal is hidden from a third house" {
+  with_server(() => {
+    game = begin(charter())
+    proposal = game.propose(game.offer(to_house: 2, children_join: 0))
+    expect game.guest.get("{game.path}/proposals").int_at("proposals.size") == 0
+    expect game.guest.delete(proposal).status() == 404
+  })
+}
+
+test "a proposal that's accepted and withdrawn at once is only one of those" {
+  with_server(() => {
+    game = begin(charter())
+    proposal = game.propose(game.offer(to_house: 1, children_join: 1))
+    calls = [
+      game.guest.new_request("POST", "{proposal}/accept", ""),
+      game.host.new_request("DELETE", proposal, ""),
+    ]
+    statuses = simulate(only: [], () => tasks.map_index(2, at => calls[at].send().status()))
+    is_wed = game.host.get("{game.path}/chronicle").contains("marries")
+    expect statuses == if is_wed { [200, 404] } else { [404, 204] }
   })
 }

@@ -6,8 +6,9 @@ import server/verbs { Verbs }
 import ./access
 import ./chronicle { Entry }
 import ./line_views { SuccessionView }
+import ./marriage
 import ./state { database }
-import ./views { GameView, PersonView }
+import ./views { GameView, PersonView, ProposalView }
 import ./world { HouseId, RealmId, first_year }
 
 pub fn add_routes(edit router: http.Router<Text>) {
@@ -16,6 +17,7 @@ pub fn add_routes(edit router: http.Router<Text>) {
   router.read("GET /games/:id/people", list_people)
   router.read("GET /games/:id/realms/:realm/succession", show_succession)
   router.read("GET /games/:id/chronicle", show_chronicle)
+  router.read("GET /games/:id/proposals", list_proposals)
 }
 
 data Games is Json { games: List<GameView> }
@@ -75,5 +77,15 @@ fn show_chronicle(
   database.read(request, state => {
     page = access.chronicle_page(state, caller, id, wanted.since, wanted.from, wanted.limit)
     Chronicle { entries: page.items, next: page.next }
+  })
+}
+
+data Proposals is Json { proposals: List<ProposalView> }
+
+fn list_proposals(caller: SignedIn<Text>, request: Request, id: Str) -> Proposals {
+  database.read(request, state => {
+    game = access.game_to_read(state, caller, id)
+    open = marriage.proposals_of(game.world, game.player(caller.id).house)
+    Proposals { proposals: open.map(proposal => views.of_proposal(game.world, proposal)) }
   })
 }

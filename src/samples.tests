@@ -2,7 +2,7 @@
 import random
 import ./charter { RealmCharter, Realms }
 import ./law { Law }
-import ./world { House, HouseId, Person, PersonId, Realm, RealmId, Sex, Title, World }
+import ./world { House, HouseId, Person, PersonId, Proposal, Realm, RealmId, Sex, Title, World }
 
 // Two realms with this law, each with two lands.
 pub fn twin_realms(law: Law) -> Realms {
@@ -84,4 +84,32 @@ pub fn tangled_kingdom(law: Law, seed: Int) -> World {
   holder = royals[rng.below(royals.size)]
   for edit title in world.titles { title.last_holder = holder }
   world
+}
+
+pub const valmont = HouseId(0)
+pub const thorne = HouseId(1)
+
+// The royal family, who are Valmonts, and a second house with no claims: Tom, Ted and young Tess.
+pub fn two_houses() -> World {
+  var world = royal_family(Law { order: :eldest })
+  world.houses.push(House { name: "Thorne", seat: aldmark })
+  for (name, sex, born) in [
+    ("Tom", Sex.male, 1168),
+    ("Ted", Sex.male, 1170),
+    ("Tess", Sex.female, 1190),
+  ] {
+    world.people.push(Person { name, sex, born, house: thorne })
+  }
+
+  world
+}
+
+pub fn suit(world: World, suitor: Str, partner: Str, children_join: HouseId = thorne) -> Proposal {
+  Proposal {
+    id: suitor,
+    suitor: named(world, suitor),
+    partner: named(world, partner),
+    children_join,
+    made: world.year,
+  }
 }

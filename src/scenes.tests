@@ -1,6 +1,7 @@
 // Steps that the tests of the whole server share.
 import json
 import server/scenarios { Reply, TestClient, anonymous, as_user }
+import ./views { PersonView }
 
 pub fn sign_up(name: Str) -> TestClient {
   as_user(name).with_login(anonymous().post("/join", "name={name}&password={name}+password", :form))
@@ -39,6 +40,30 @@ pub fn Table.end_year(self) {
   year = @year()
   expect @ready(@host, year).int_at("year") == year
   expect @ready(@guest, year).int_at("year") == year + 1
+}
+
+pub fn Table.members(self, house: Int) -> List<PersonView> {
+  reply = @host.get("{@path}/people?house={house}&alive=true")
+  json.try_decode<List<PersonView>>(reply.json_at("people")) else panic("unreadable people")
+}
+
+// Returns the body of a proposal from the host's house to another.
+pub fn Table.offer(self, to_house: Int, children_join: Int) -> Text {
+  (suitors, partners) = (@members(0).filter(is_single), @members(to_house).filter(is_single))
+  for suitor in suitors {
+    partner = partners.first_where(person => person.sex != suitor.sex) else continue
+    couple = json.object().put("suitor", Int(suitor.id)).put("partner", Int(partner.id))
+    return couple.put("children_join", children_join).finish()
+  }
+
+  panic("these houses have no couple")
+}
+
+fn is_single(person: PersonView) -> Bool { person.age >= 16 and person.spouse is none }
+
+// Sends an offer as the host, and returns the proposal's path.
+pub fn Table.propose(self, offer: Str) -> Text {
+  "{@path}/proposals/{@host.post("{@path}/proposals", offer).text_at("id")}"
 }
 
 pub fn charter(name: Str = "Three Crowns", years: Int = 60) -> Text {

@@ -3,7 +3,7 @@
 import json { Json }
 import ./game { Game }
 import ./law { Law }
-import ./world { HouseId, PersonId, RealmId, Sex, World }
+import ./world { HouseId, PersonId, Proposal, RealmId, Sex, World }
 
 pub data Mention { id: PersonId, name: Text, house: HouseId? }
 
@@ -109,5 +109,25 @@ pub fn of_person(world: World, id: PersonId) -> PersonView {
     titles: world.titles.filter(title => title.holder() == id).map(title => copy title.name),
     blood: person.blood,
     renounced: person.renounced,
+  }
+}
+
+pub data ProposalView {
+  id: Text,
+  suitor: Mention,
+  partner: Mention,
+  children_join: HouseId,
+  made: Int,
+}
+
+pub ProposalView is Json
+
+pub fn of_proposal(world: World, proposal: Proposal) -> ProposalView {
+  ProposalView {
+    id: proposal.id,
+    suitor: mention(world, proposal.suitor),
+    partner: mention(world, proposal.partner),
+    children_join: proposal.children_join,
+    made: proposal.made,
   }
 }

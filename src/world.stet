@@ -39,6 +39,15 @@ pub data Realm { name: Text, law: Law }
 // `last_holder` still holds the title, unless it's vacant.
 pub data Title { name: Text, realm: RealmId, last_holder: PersonId, is_vacant: Bool = false }
 
+// An offer of marriage, from the suitor's house to the partner's, in the year `made`.
+pub data Proposal {
+  id: Text,
+  suitor: PersonId,
+  partner: PersonId,
+  children_join: HouseId,
+  made: Int,
+}
+
 pub data World {
   seed: Seed,
   year: Int = first_year,
@@ -46,6 +55,7 @@ pub data World {
   houses: List<House> = [],
   people: List<Person> = [],  // Parents come before their children.
   titles: List<Title> = [],   // Each realm's crown comes before its lands.
+  proposals: List<Proposal> = [],
 }
 
 pub fn Sex.opposite(self) -> Sex {

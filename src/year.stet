@@ -2,6 +2,7 @@
 import ./births
 import ./chronicle { Entry }
 import ./deaths
+import ./marriage
 import ./titles { is_rightly_held }
 import ./world { World }
 
@@ -14,6 +15,7 @@ pub fn end(edit world: World) -> List<Entry> {
   entries += bury_and_inherit(edit world)
 
   world.year += 1
+  marriage.drop_lapsed(edit world)
 
   // Someone who has just come of age may fill a vacant title.
   before = copy world.titles

@@ -1,0 +1,79 @@
+// Who may marry, and how houses propose and answer.
+import ./authority
+import ./chronicle { Entry }
+import ./refusal { Refusal }
+import ./world { HouseId, PersonId, Proposal, World }
+
+// Returns why two people can't marry, or none if they can.
+pub fn impediment(world: World, one: PersonId, other: PersonId) -> Refusal? {
+  couple = [one, other]
+  if couple.any(id => not world.person(id).is_alive()) { return :dead }
+  if couple.any(id => not world.is_adult(id)) { return :under_age }
+  if couple.any(id => world.spouse(id) is not none) { return :already_married }
+  if world.person(one).sex == world.person(other).sex { return :same_sex }
+  if is_elder_kin(world, one, other) or is_elder_kin(world, other, one) { return :close_kin }
+  none
+}
+
+// Whether `elder` is a sibling of `id`, an ancestor, or an ancestor's sibling.
+fn is_elder_kin(world: World, elder: PersonId, id: PersonId) -> Bool {
+  var lineage: List<PersonId> = [id], at = 0
+  while at < lineage.size {
+    for parent in world.person(lineage[at]).parents { lineage.push_unique(parent) }
+    at += 1
+  }
+
+  lineage.has(elder) or world.person(elder).parents.any(parent => lineage.has(parent))
+}
+
+pub fn propose(edit world: World, house: HouseId, take proposal: Proposal) {
+  claim if succeeds { world.person(old proposal.suitor).house == house }
+
+  (suitor, partner) = (proposal.suitor, proposal.partner)
+  authority.check_member(world, house, suitor)
+  authority.check_living(world, partner)
+  other_house = world.person(partner).house else fail Refusal.not_noble
+  if not [house, other_house].has(proposal.children_join) { fail Refusal.neither_house }
+  if impediment(world, suitor, partner) is some(reason) { fail reason }
+  if world.proposals.any(open => open.suitor == suitor) { fail Refusal.already_courting }
+  world.proposals.push(proposal)
+}
+
+// Returns the open proposals that a house has made or received. No others are shown to it.
+pub fn proposals_of(world: World, house: HouseId) -> List<Proposal> {
+  world.proposals.filter(
+    open => [open.suitor, open.partner].any(id => world.person(id).house == house)
+  )
+}
+
+fn find(world: World, house: HouseId, id: Str) -> Proposal {
+  visible = proposals_of(world, house)
+  visible.first_where(open => open.id == id) else fail Refusal.no_such_proposal
+}
+
+pub fn accept(edit world: World, house: HouseId, id: Str) -> Entry {
+  proposal = find(world, house, id)
+  authority.check_member(world, house, proposal.partner)
+  wed(edit world, proposal.suitor, proposal.partner, proposal.children_join)
+}
+
+// The suitor's house withdraws a proposal, or the partner's declines it.
+pub fn cancel(edit world: World, house: HouseId, id: Str) {
+  _ = find(world, house, id)
+  world.proposals.retain(open => open.id != id)
+}
+
+pub fn wed(edit world: World, one: PersonId, other: PersonId, children_join: HouseId) -> Entry {
+  require impediment(world, one, other) is none
+
+  world.join_in_marriage(one, other, children_join)
+  drop_lapsed(edit world)
+  chronicle.wedding(world, one, other, children_join)
+}
+
+// A proposal stays open through the year after it's made, unless the couple can no longer marry.
+pub fn drop_lapsed(edit world: World) {
+  world.proposals = world.proposals.filter(open => {
+    world.year <= open.made + 1 and impediment(world, open.suitor, open.partner) is none
+  })
+}
