@@ -4,7 +4,7 @@ import ./explain
 import ./succession
 import ./world { HouseId, PersonId, Title, World }
 
-pub type Kind = opening | birth | death | plague | succession | vacancy | wedding
+pub type Kind = opening | birth | death | plague | succession | vacancy | wedding | renunciation
 
 pub data Entry { year: Int, kind: Kind, text: Text, people: List<PersonId> }
 pub Entry is Json

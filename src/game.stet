@@ -4,7 +4,8 @@ import ./chronicle { Entry }
 import ./founding
 import ./marriage
 import ./refusal { Refusal }
-import ./world { HouseId, PersonId, Proposal, World, first_year }
+import ./renunciation
+import ./world { HouseId, PersonId, Proposal, RealmId, World, first_year }
 import ./year
 
 pub data Player { member: Text, name: Text, house: HouseId, is_ready: Bool = false }
@@ -15,6 +16,7 @@ pub type Command =
   | propose(id: Text, suitor: PersonId, partner: PersonId, children_join: HouseId)
   | accept(proposal: Text)
   | cancel(proposal: Text)
+  | renounce(person: PersonId, realm: RealmId)
 
 pub data Game {
   name: Text,
@@ -97,6 +99,7 @@ pub fn Game.obey(edit self, member: Str, command: Command) -> List<Entry> {
     }
     :accept(proposal) => entries.push(marriage.accept(edit @world, house, proposal))
     :cancel(proposal) => marriage.cancel(edit @world, house, proposal)
+    :renounce(person, realm) => entries = renunciation.renounce(edit @world, house, person, realm)
   }
 
   entries

@@ -17,7 +17,9 @@ fn set_up_customer(name: Str) -> Customer {
   game = gather(sign_up(name), sign_up("{name}2"), body)
   Table { host, guest, path, invitation } = game
   leaver = sign_up("{name}3")
-  expect leaver.post("{path}/players", invitation.replace("}", `,"house":2}`)).status() == 201
+  expect leaver.post("{path}/players", invitation).status() == 201
+  expect guest.delete("{path}/players/me").status() == 204
+  expect guest.post("{path}/players", invitation.replace("}", `,"house":1}`)).status() == 201
   expect host.post("{path}/start", "").status() == 200
   expect host.post("{path}/ready", `{"year":1200,"ready":false}`).status() == 200
 
@@ -25,6 +27,7 @@ fn set_up_customer(name: Str) -> Customer {
   expect host.delete(game.propose(offer)).status() == 204
   expect guest.post("{game.propose(offer)}/accept", "").status() == 200
   _ = game.propose(game.offer(to_house: 1, children_join: 1))
+  expect host.post("{path}/renunciations", game.abdication()).status() == 200
   Customer {
     people: [host, guest],
     leavers: [(leaver, leaver.new_request("DELETE", "{path}/players/me", ""))],
@@ -295,5 +298,19 @@ test "a proposal that's accepted and withdrawn at once is only one of those" {
     statuses = simulate(only: [], () => tasks.map_index(2, at => calls[at].send().status()))
     is_wed = game.host.get("{game.path}/chronicle").contains("marries")
     expect statuses == if is_wed { [200, 404] } else { [404, 204] }
+  })
+}
+
+test "when a ruler abdicates, the crown goes to whoever was shown first in line" {
+  with_server(() => {
+    game = begin(charter())
+    heir = game.host.get("{game.path}/realms/0/succession").json_at("titles.0.line.0.person")
+    expect game.guest.post("{game.path}/renunciations", game.abdication()).status() == 403
+    reply = game.host.post("{game.path}/renunciations", game.abdication())
+    expect reply.text_at("entries.1.kind") == "succession"
+
+    after = game.host.get("{game.path}/realms/0/succession")
+    expect after.json_at("titles.0.holder") == heir
+      and after.text_at("passed_over.0.bar") == "renounced"
   })
 }

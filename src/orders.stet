@@ -8,12 +8,13 @@ import ./game { Command }
 import ./play { Outcome }
 import ./state { database, State }
 import ./views
-import ./world { HouseId, PersonId }
+import ./world { HouseId, PersonId, RealmId }
 
 pub fn add_routes(edit router: http.Router<Text>) {
   router.write("POST /games/:id/proposals", propose)
   router.write("POST /games/:id/proposals/:proposal/accept", accept)
   router.write("DELETE /games/:id/proposals/:proposal", cancel)
+  router.write("POST /games/:id/renunciations", renounce)
 }
 
 data Offer is Json { suitor: PersonId, partner: PersonId, children_join: HouseId }
@@ -36,6 +37,12 @@ fn cancel(caller: SignedIn<Text>, request: Request, id: Str, proposal: Str) -> R
     _ = obey(edit state, tx, id, :cancel(proposal))
     http.empty(204)
   })
+}
+
+data Renunciation is Json { person: PersonId, realm: RealmId }
+
+fn renounce(caller: SignedIn<Text>, request: Request, id: Str, sent: Renunciation) -> Response {
+  reply_with_entries(caller, request, id, :renounce(sent.person, sent.realm))
 }
 
 data Happened is Json { entries: List<Entry> }

@@ -22,6 +22,7 @@ pub table Refusal  | status: u16 | message: Literal {
   not_noble        | 409         | "the partner has no house to answer for them"
   neither_house    | 400         | "the children have to join the suitor's house or the partner's"
   already_courting | 409         | "the suitor has an open proposal already"
+  no_claim         | 409         | "that person has no claim in that realm"
 }
 
 pub fn Refusal.to_error(self) -> error.Error { error.new(@status, "{@message}", code: "{self}") }

@@ -66,6 +66,12 @@ pub fn Table.propose(self, offer: Str) -> Text {
   "{@path}/proposals/{@host.post("{@path}/proposals", offer).text_at("id")}"
 }
 
+// Returns the body of a renunciation by the first realm's ruler.
+pub fn Table.abdication(self) -> Text {
+  ruler = @host.get(@path).int_at("realms.0.titles.0.holder.id")
+  json.object().put("person", ruler).put("realm", 0).finish()
+}
+
 pub fn charter(name: Str = "Three Crowns", years: Int = 60) -> Text {
   realms = `
     [{"name":"Aldmark","law":{"order":"seniority","sexes":"men_first","adults_only":true}},

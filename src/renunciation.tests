@@ -1,0 +1,26 @@
+import ./samples { aldmark, holders, named, thorne, two_houses, valmont }
+
+test "a holder who renounces abdicates, and an heir who has renounced is skipped" {
+  var world = two_houses()
+  expect renounce(edit world, valmont, named(world, "Anne"), aldmark).size == 1
+  expect holders(world) == "King King King"
+
+  entries = renounce(edit world, valmont, named(world, "King"), aldmark)
+  expect entries[0].text == "King renounces all claims in Aldmark."
+  expect entries[1].text == "Ada, granddaughter of King, inherits the Crown of Aldmark."
+  expect holders(world) == "Ada Ada Ada"
+}
+
+test "only a house's own adults renounce, and only a claim that they have" {
+  var world = two_houses()
+  expect renounce(edit world, thorne, named(world, "King"), aldmark) fails :not_your_house
+  expect renounce(edit world, valmont, named(world, "Bo"), aldmark) fails :under_age
+  expect renounce(edit world, valmont, named(world, "Founder"), aldmark) fails :dead
+  expect renounce(edit world, valmont, PersonId(99), aldmark) fails :no_such_person
+  expect renounce(edit world, thorne, named(world, "Tom"), aldmark) fails :no_claim
+  expect renounce(edit world, valmont, named(world, "King"), RealmId(9)) fails :no_claim
+  expect world == two_houses()
+
+  _ = renounce(edit world, valmont, named(world, "Anne"), aldmark)
+  expect renounce(edit world, valmont, named(world, "Anne"), aldmark) fails :no_claim
+}
