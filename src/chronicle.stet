@@ -4,7 +4,16 @@ import ./explain
 import ./succession
 import ./world { HouseId, PersonId, Title, World }
 
-pub type Kind = opening | birth | death | plague | succession | vacancy | wedding | renunciation
+pub type Kind =
+  | opening
+  | birth
+  | death
+  | plague
+  | succession
+  | vacancy
+  | wedding
+  | renunciation
+  | victory
 
 pub data Entry { year: Int, kind: Kind, text: Text, people: List<PersonId> }
 pub Entry is Json
@@ -34,6 +43,11 @@ pub fn death(world: World, id: PersonId) -> Entry {
 pub fn wedding(world: World, one: PersonId, other: PersonId, children_join: HouseId) -> Entry {
   terms = "Their children will belong to House {world.house(children_join).name}."
   entry(world, :wedding, "{world.name(one)} marries {world.name(other)}. {terms}", [one, other])
+}
+
+pub fn victory(world: World, id: HouseId) -> Entry {
+  house = world.house(id)
+  entry(world, :victory, "House {house.name} wins, with {house.prestige} prestige.")
 }
 
 // Returns an entry for each title that has changed hands since it was as in `before`.

@@ -1,8 +1,9 @@
 // Makes a game's first world: a ruling house for each realm, whose founder has just died.
 import random { Rng }
 import ./births
-import ./charter { Realms, Seed }
+import ./charter { RealmCharter, Realms, Seed }
 import ./names
+import ./prestige
 import ./titles
 import ./world { House, HouseId, Person, PersonId, Realm, RealmId, Sex, Title, World }
 
@@ -15,14 +16,27 @@ pub fn found(realms: Realms, seed: Seed) -> World {
     world.houses.push(House { name: surnames[at], seat: realm })
 
     founder = add_family(edit world, edit rng, HouseId(at))
-    world.titles.push(Title { name: "Crown of {charter.name}", realm, last_holder: founder })
-    for land in charter.lands {
-      world.titles.push(Title { name: "Duchy of {land}", realm, last_holder: founder })
-    }
+    world.titles += titles_of(charter, realm, founder)
   }
 
   titles.settle(edit world)
   world
+}
+
+fn titles_of(charter: RealmCharter, realm: RealmId, last_holder: PersonId) -> List<Title> {
+  count = charter.lands.size
+  crown = Title {
+    name: "Crown of {charter.name}",
+    realm,
+    worth: prestige.crown_worth(count),
+    last_holder,
+  }
+
+  duchies = charter.lands.map(land => {
+    Title { name: "Duchy of {land}", realm, worth: prestige.land_worth(count), last_holder }
+  })
+
+  [crown] + duchies
 }
 
 // Adds three generations, and returns their founder. Every family has the same shape, so that no

@@ -3,6 +3,7 @@ import ./charter { Charter, Seed }
 import ./chronicle { Entry }
 import ./founding
 import ./marriage
+import ./prestige
 import ./refusal { Refusal }
 import ./renunciation
 import ./world { HouseId, PersonId, Proposal, RealmId, World, first_year }
@@ -57,7 +58,7 @@ pub fn Game.host(self) -> read Player { @players[0] }
 pub fn Game.join(edit self, member: Str, name: Str, wanted: HouseId?) {
   if @has_member(member) { fail Refusal.already_joined }
   if @phase is not :gathering { fail Refusal.already_started }
-  houses = List.filled_by(@world.houses.size, at => HouseId(at))
+  houses = @world.house_ids()
   first_free = houses.first_where(house => @player_of(house) is none) else fail Refusal.game_full
   house = wanted else first_free
   if not houses.has(house) { fail Refusal.no_such_house }
@@ -118,7 +119,12 @@ pub fn Game.end_year_if_due(edit self, now: Moment) -> List<Entry> {
 
   entries = year.end(edit @world)
   for edit player in @players { player.is_ready = false }
-  @phase = if @world.year > @last_year { :over } else { :playing(next_deadline(deadline, now)) }
+  if @world.year > @last_year {
+    @phase = :over
+    return entries + prestige.leaders(@world).map(house => chronicle.victory(@world, house))
+  }
+
+  @phase = :playing(next_deadline(deadline, now))
   entries
 }
 

@@ -17,9 +17,7 @@ fn set_up_customer(name: Str) -> Customer {
   game = gather(sign_up(name), sign_up("{name}2"), body)
   Table { host, guest, path, invitation } = game
   leaver = sign_up("{name}3")
-  expect leaver.post("{path}/players", invitation).status() == 201
-  expect guest.delete("{path}/players/me").status() == 204
-  expect guest.post("{path}/players", invitation.replace("}", `,"house":1}`)).status() == 201
+  expect leaver.post("{path}/players", invitation.replace("}", `,"house":2}`)).status() == 201
   expect host.post("{path}/start", "").status() == 200
   expect host.post("{path}/ready", `{"year":1200,"ready":false}`).status() == 200
 
@@ -29,7 +27,7 @@ fn set_up_customer(name: Str) -> Customer {
   _ = game.propose(game.offer(to_house: 1, children_join: 1))
   expect host.post("{path}/renunciations", game.abdication()).status() == 200
   Customer {
-    people: [host, guest],
+    people: [host, guest, leaver],
     leavers: [(leaver, leaver.new_request("DELETE", "{path}/players/me", ""))],
   }
 }
@@ -312,5 +310,17 @@ test "when a ruler abdicates, the crown goes to whoever was shown first in line"
     after = game.host.get("{game.path}/realms/0/succession")
     expect after.json_at("titles.0.holder") == heir
       and after.text_at("passed_over.0.bar") == "renounced"
+  })
+}
+
+test "the house with the most prestige wins, and then no more orders are taken" {
+  with_server(() => {
+    game = begin(charter(years: 1))
+    game.end_year()
+    ended = game.guest.get(game.path)
+    expect ended.int_at("houses.0.prestige") == 48 and ended.json_at("winners") == "[0,1,2]"
+    expect game.guest.get("{game.path}/chronicle?since=1201").contains("wins, with 48 prestige.")
+    expect game.host.post("{game.path}/renunciations", game.abdication()).text_at("error")
+      == "game_over"
   })
 }

@@ -25,7 +25,7 @@ pub fn kingdom(law: Law) -> World {
 
   add(edit world, "King", :male, 1130, ["Founder"])
   for name in ["Crown of Aldmark", "Duchy of Fenmoor", "Duchy of Highfell"] {
-    world.titles.push(Title { name, realm: aldmark, last_holder: named(world, "King") })
+    world.titles.push(Title { name, realm: aldmark, worth: 16, last_holder: named(world, "King") })
   }
 
   world

@@ -58,7 +58,7 @@ fn with_branch_first(claimants: [Claimant], branch: Branch) -> List<Claimant> {
 // Returns the title at position `at` as it is once it has passed, if it has to.
 fn settled(world: World, at: Size) -> Title {
   spec held = world.titles[at]
-  claim result.name == held.name and result.realm == held.realm
+  claim result.name == held.name and result.realm == held.realm and result.worth == held.worth
   claim result.holder()
     == if may_inherit(world, held.realm, held.last_holder) {
       some(held.last_holder)

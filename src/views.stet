@@ -3,6 +3,7 @@
 import json { Json }
 import ./game { Game }
 import ./law { Law }
+import ./prestige
 import ./world { HouseId, PersonId, Proposal, RealmId, Sex, World }
 
 pub data Mention { id: PersonId, name: Text, house: HouseId? }
@@ -22,6 +23,7 @@ pub data GameView {
   year_ends: Moment?,
   last_year: Int,
   your_house: HouseId,
+  winners: List<HouseId>?,
   houses: List<HouseView>,
   realms: List<RealmView>,
 }
@@ -29,9 +31,18 @@ pub data GameView {
 pub GameView is Json
 
 type Status = gathering | playing | over
-data HouseView { id: HouseId, name: Text, seat: RealmId, player: Text?, ready: Bool? }
+
+data HouseView {
+  id: HouseId,
+  name: Text,
+  seat: RealmId,
+  prestige: Int,
+  player: Text?,
+  ready: Bool?,
+}
+
 data RealmView { id: RealmId, name: Text, law: Law, titles: List<TitleView> }
-data TitleView { id: Int, name: Text, holder: Mention? }
+data TitleView { id: Int, name: Text, worth: Int, holder: Mention? }
 
 pub fn of_game(id: Str, game: Game, member: Str) -> GameView {
   GameView {
@@ -49,7 +60,8 @@ pub fn of_game(id: Str, game: Game, member: Str) -> GameView {
     year_ends: game.year_ends(),
     last_year: game.last_year,
     your_house: game.player(member).house,
-    houses: List.filled_by(game.world.houses.size, at => of_house(game, HouseId(at))),
+    winners: if game.phase is :over { prestige.leaders(game.world) } else { none },
+    houses: game.world.house_ids().map(house => of_house(game, house)),
     realms: List.filled_by(game.world.realms.size, at => of_realm(game.world, RealmId(at))),
   }
 }
@@ -61,6 +73,7 @@ fn of_house(game: Game, id: HouseId) -> HouseView {
     id,
     name: house.name,
     seat: house.seat,
+    prestige: house.prestige,
     player: player?.name,
     ready: player?.is_ready,
   }
@@ -71,7 +84,7 @@ fn of_realm(world: World, id: RealmId) -> RealmView {
   for at, title in world.titles {
     if title.realm != id { continue }
     holder = title.holder().map(person => mention(world, person))
-    titles.push(TitleView { id: at, name: title.name, holder })
+    titles.push(TitleView { id: at, name: title.name, worth: title.worth, holder })
   }
 
   RealmView { id, name: world.realm(id).name, law: world.realm(id).law, titles }

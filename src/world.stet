@@ -32,12 +32,19 @@ pub data Person {
   renounced: List<RealmId> = [],
 }
 
-pub data House { name: Text, seat: RealmId }
+pub data House { name: Text, seat: RealmId, prestige: Int = 0 }
 
 pub data Realm { name: Text, law: Law }
 
-// `last_holder` still holds the title, unless it's vacant.
-pub data Title { name: Text, realm: RealmId, last_holder: PersonId, is_vacant: Bool = false }
+// `worth` is the prestige that it earns each year. `last_holder` still holds it, unless it's
+// vacant.
+pub data Title {
+  name: Text,
+  realm: RealmId,
+  worth: Int,
+  last_holder: PersonId,
+  is_vacant: Bool = false,
+}
 
 // An offer of marriage, from the suitor's house to the partner's, in the year `made`.
 pub data Proposal {
@@ -79,6 +86,8 @@ pub fn World.name(self, id: PersonId) -> Str { @person(id).name }
 pub fn World.age(self, id: PersonId) -> Int { (@person(id).died else @year) - @person(id).born }
 
 pub fn World.is_adult(self, id: PersonId) -> Bool { @age(id) >= adult_age }
+
+pub fn World.house_ids(self) -> List<HouseId> { List.filled_by(@houses.size, at => HouseId(at)) }
 
 pub fn World.everyone(self) -> List<PersonId> { List.filled_by(@people.size, at => PersonId(at)) }
 

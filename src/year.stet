@@ -3,6 +3,7 @@ import ./births
 import ./chronicle { Entry }
 import ./deaths
 import ./marriage
+import ./prestige
 import ./titles { is_rightly_held }
 import ./world { World }
 
@@ -13,6 +14,7 @@ pub fn end(edit world: World) -> List<Entry> {
   newborns = births.bear_children(edit world)
   var entries = newborns.map(child => chronicle.birth(world, child))
   entries += bury_and_inherit(edit world)
+  prestige.award(edit world)
 
   world.year += 1
   marriage.drop_lapsed(edit world)
