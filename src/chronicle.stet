@@ -12,6 +12,7 @@ pub type Kind =
   | succession
   | vacancy
   | wedding
+  | wardship
   | renunciation
   | victory
 

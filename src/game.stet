@@ -6,6 +6,7 @@ import ./marriage
 import ./prestige
 import ./refusal { Refusal }
 import ./renunciation
+import ./wardship
 import ./world { HouseId, PersonId, Proposal, RealmId, World, first_year }
 import ./year
 
@@ -17,6 +18,7 @@ pub type Command =
   | propose(id: Text, suitor: PersonId, partner: PersonId, children_join: HouseId)
   | accept(proposal: Text)
   | cancel(proposal: Text)
+  | name_guardian(ward: PersonId, guardian: PersonId)
   | renounce(person: PersonId, realm: RealmId)
 
 pub data Game {
@@ -100,6 +102,8 @@ pub fn Game.obey(edit self, member: Str, command: Command) -> List<Entry> {
     }
     :accept(proposal) => entries.push(marriage.accept(edit @world, house, proposal))
     :cancel(proposal) => marriage.cancel(edit @world, house, proposal)
+    :name_guardian(ward, guardian) =>
+      entries.push(wardship.name_guardian(edit @world, house, ward, guardian))
     :renounce(person, realm) => entries = renunciation.renounce(edit @world, house, person, realm)
   }
 

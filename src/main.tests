@@ -26,6 +26,7 @@ fn set_up_customer(name: Str) -> Customer {
   expect guest.post("{game.propose(offer)}/accept", "").status() == 200
   _ = game.propose(game.offer(to_house: 1, children_join: 1))
   expect host.post("{path}/renunciations", game.abdication()).status() == 200
+  expect host.post("{path}/wardships", game.wardship()).status() == 200
   Customer {
     people: [host, guest, leaver],
     leavers: [(leaver, leaver.new_request("DELETE", "{path}/players/me", ""))],
@@ -322,5 +323,32 @@ test "the house with the most prestige wins, and then no more orders are taken" 
     expect game.guest.get("{game.path}/chronicle?since=1201").contains("wins, with 48 prestige.")
     expect game.host.post("{game.path}/renunciations", game.abdication()).text_at("error")
       == "game_over"
+  })
+}
+
+test "a child's own player names their guardian" {
+  with_server(() => {
+    game = begin(charter())
+    expect game.guest.post("{game.path}/wardships", game.wardship()).status() == 403
+    expect game.host.post("{game.path}/wardships", game.wardship()).status() == 200
+    expect game.members(0).filter_map(person => person.guardian) == [game.members(1)[0].id]
+  })
+}
+
+test "an outsider's orders are answered as if the game didn't exist" {
+  with_server(() => {
+    (game, cy) = (begin(charter()), sign_up("cy"))
+    offer = game.offer(to_house: 1, children_join: 0)
+    proposal = game.propose(offer)
+    replies = [
+      cy.post("{game.path}/proposals", offer),
+      cy.post("{proposal}/accept", ""),
+      cy.delete(proposal),
+      cy.post("{game.path}/wardships", game.wardship()),
+      cy.post("{game.path}/renunciations", game.abdication()),
+    ]
+
+    missing = cy.post("/games/missing/proposals", offer)
+    expect replies.all(reply => reply.status() == 404 and reply.body == missing.body)
   })
 }

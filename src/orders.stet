@@ -14,6 +14,7 @@ pub fn add_routes(edit router: http.Router<Text>) {
   router.write("POST /games/:id/proposals", propose)
   router.write("POST /games/:id/proposals/:proposal/accept", accept)
   router.write("DELETE /games/:id/proposals/:proposal", cancel)
+  router.write("POST /games/:id/wardships", name_guardian)
   router.write("POST /games/:id/renunciations", renounce)
 }
 
@@ -37,6 +38,12 @@ fn cancel(caller: SignedIn<Text>, request: Request, id: Str, proposal: Str) -> R
     _ = obey(edit state, tx, id, :cancel(proposal))
     http.empty(204)
   })
+}
+
+data Wardship is Json { ward: PersonId, guardian: PersonId }
+
+fn name_guardian(caller: SignedIn<Text>, request: Request, id: Str, sent: Wardship) -> Response {
+  reply_with_entries(caller, request, id, :name_guardian(sent.ward, sent.guardian))
 }
 
 data Renunciation is Json { person: PersonId, realm: RealmId }

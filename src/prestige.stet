@@ -27,7 +27,11 @@ fn earnings(world: World) -> List<(HouseId?, Int)> {
   for title in world.titles {
     holder = title.holder() else continue
     house = world.person(holder).house
-    earned.push((house, title.worth))
+    regent = if world.is_adult(holder) { some(holder) } else { world.guardian(holder) }
+
+    // Half is for holding the title, and half for governing it.
+    earned.push((house, title.worth / 2))
+    if regent is some(id) { earned.push((world.person(id).house, title.worth / 2)) }
     if world.spouse(holder) is some(consort) and world.person(consort).house != house {
       earned.push((world.person(consort).house, title.worth / 2))
     }

@@ -1,4 +1,5 @@
 import ./samples { named, thorne, two_houses, valmont }
+import ./world { Wardship }
 
 // The sample's three titles are worth 16 each.
 fn after_a_year(take world: World) -> List<Int> {
@@ -24,6 +25,16 @@ test "a consort earns half as much again, if they're from another house" {
   var world = two_houses()
   world.titles[0].last_holder = named(world, "Dora")
   world.join_in_marriage(named(world, "Dora"), named(world, consort), valmont)
+  expect after_a_year(world) == expected
+}
+
+test "half of what a child's title earns goes to their guardian's house, or is lost" {
+  (guardian, expected) = each(("Anne", [48, 0]), ("Tom", [40, 8]), ("Founder", [40, 0]))
+  var world = two_houses()
+  bo = named(world, "Bo")
+  world.titles[0].last_holder = bo
+  expect after_a_year(world) == [40, 0]
+  world.person(bo).wardship = Wardship { guardian: named(world, guardian), since: 1200 }
   expect after_a_year(world) == expected
 }
 

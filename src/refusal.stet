@@ -19,10 +19,12 @@ pub table Refusal  | status: u16 | message: Literal {
   already_married  | 409         | "one of them is married already"
   same_sex         | 409         | "a match needs a bride and a groom"
   close_kin        | 409         | "they're more closely related than cousins"
-  not_noble        | 409         | "the partner has no house to answer for them"
+  not_noble        | 409         | "that person belongs to no house"
   neither_house    | 400         | "the children have to join the suitor's house or the partner's"
   already_courting | 409         | "the suitor has an open proposal already"
   no_claim         | 409         | "that person has no claim in that realm"
+  of_age           | 409         | "only a child under 16 has a guardian"
+  has_guardian     | 409         | "that child has a living guardian"
 }
 
 pub fn Refusal.to_error(self) -> error.Error { error.new(@status, "{@message}", code: "{self}") }

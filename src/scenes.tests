@@ -66,6 +66,12 @@ pub fn Table.propose(self, offer: Str) -> Text {
   "{@path}/proposals/{@host.post("{@path}/proposals", offer).text_at("id")}"
 }
 
+// Returns the body of an order that sends a child of the host's house to the guest's.
+pub fn Table.wardship(self) -> Text {
+  ward = @members(0).min_by(person => person.age) else panic("the house is extinct")
+  json.object().put("ward", Int(ward.id)).put("guardian", Int(@members(1)[0].id)).finish()
+}
+
 // Returns the body of a renunciation by the first realm's ruler.
 pub fn Table.abdication(self) -> Text {
   ruler = @host.get(@path).int_at("realms.0.titles.0.holder.id")

@@ -100,6 +100,8 @@ pub data PersonView {
   died: Int?,
   parents: List<PersonId>,
   spouse: PersonId?,
+  guardian: PersonId?,
+  raised_by: HouseId?,
   titles: List<Text>,
   blood: List<RealmId>,
   renounced: List<RealmId>,
@@ -119,6 +121,8 @@ pub fn of_person(world: World, id: PersonId) -> PersonView {
     died: person.died,
     parents: person.parents,
     spouse: world.spouse(id),
+    guardian: world.guardian(id),
+    raised_by: person.raised_by,
     titles: world.titles.filter(title => title.holder() == id).map(title => copy title.name),
     blood: person.blood,
     renounced: person.renounced,

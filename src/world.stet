@@ -20,6 +20,8 @@ pub type Sex = male | female
 // `house` is the house that the couple's children belong to.
 pub data Marriage { spouse: PersonId, house: HouseId }
 
+pub data Wardship { guardian: PersonId, since: Int }
+
 pub data Person {
   name: Text,
   sex: Sex,
@@ -30,6 +32,8 @@ pub data Person {
   blood: List<RealmId> = [],   // The realms whose founders they descend from.
   marriage: Marriage? = none,  // Their latest, even if a death has ended it.
   renounced: List<RealmId> = [],
+  wardship: Wardship? = none,
+  raised_by: HouseId? = none,
 }
 
 pub data House { name: Text, seat: RealmId, prestige: Int = 0 }
@@ -97,6 +101,12 @@ pub fn World.living(self) -> List<PersonId> { @everyone().filter(id => @person(i
 pub fn World.spouse(self, id: PersonId) -> PersonId? {
   spouse = (try @person(id).marriage).spouse
   if @person(id).is_alive() and @person(spouse).is_alive() { spouse } else { none }
+}
+
+// Returns none once either the guardian or the ward has died.
+pub fn World.guardian(self, ward: PersonId) -> PersonId? {
+  guardian = (try @person(ward).wardship).guardian
+  if @person(ward).is_alive() and @person(guardian).is_alive() { guardian } else { none }
 }
 
 pub fn World.add_person(edit self, take person: Person) -> PersonId {

@@ -5,6 +5,7 @@ import ./deaths
 import ./marriage
 import ./prestige
 import ./titles { is_rightly_held }
+import ./wardship
 import ./world { World }
 
 // Moves the world on to the next year, and returns what happened.
@@ -18,6 +19,7 @@ pub fn end(edit world: World) -> List<Entry> {
 
   world.year += 1
   marriage.drop_lapsed(edit world)
+  entries += wardship.release_adults(edit world)
 
   // Someone who has just come of age may fill a vacant title.
   before = copy world.titles
