@@ -7,6 +7,10 @@ import ./world { Person, PersonId, Sex, World }
 // A house with this many living members has no more children, which keeps a game's size in bounds.
 const largest_house = 30
 
+// A house with fewer living members than this has twice the chance of children, so that few die
+// out.
+const dwindling_house = 9
+
 // A couple's yearly chance of a child, out of a thousand.
 table fertility(living_children: Int) -> Int {
   0    => 330
@@ -20,10 +24,8 @@ table fertility(living_children: Int) -> Int {
 pub fn bear_children(edit world: World) -> List<PersonId> {
   var newborns = List<PersonId>()
   for mother in world.living() {
-    if not can_give_birth(world, mother) { continue }
-    children = world.people.count(person => person.is_alive() and person.parents.has(mother))
     var rng = fate.dice(world, :birth, mother)
-    if not fate.happens(edit rng, fertility(children)) { continue }
+    if not fate.happens(edit rng, birth_chance(world, mother)) { continue }
     sex = draw_sex(edit rng)
     newborns.push(add_child(edit world, edit rng, mother, sex, world.year))
   }
@@ -31,12 +33,14 @@ pub fn bear_children(edit world: World) -> List<PersonId> {
   newborns
 }
 
-fn can_give_birth(world: World, id: PersonId) -> Bool {
-  marriage = world.person(id).marriage else return false
-  world.person(id).sex is :female
-    and world.age(id) < 45
-    and world.spouse(id) is not none
-    and world.people.count(one => one.is_alive() and one.house == marriage.house) < largest_house
+fn birth_chance(world: World, id: PersonId) -> Int {
+  marriage = world.person(id).marriage else return 0
+  if world.person(id).sex is :male or world.age(id) >= 45 or world.spouse(id) is none { return 0 }
+
+  members = world.people.count(person => person.is_alive() and person.house == marriage.house)
+  if members >= largest_house { return 0 }
+  children = world.people.count(person => person.is_alive() and person.parents.has(id))
+  fertility(children) * (if members < dwindling_house { 2 } else { 1 })
 }
 
 pub fn draw_sex(edit rng: Rng) -> Sex {

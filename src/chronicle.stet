@@ -2,7 +2,7 @@
 import json { Json }
 import ./explain
 import ./succession
-import ./world { HouseId, PersonId, Title, World }
+import ./world { HouseId, PersonId, Proposal, Title, World }
 
 pub type Kind =
   | opening
@@ -12,6 +12,7 @@ pub type Kind =
   | succession
   | vacancy
   | wedding
+  | rejection
   | wardship
   | renunciation
   | victory
@@ -44,6 +45,12 @@ pub fn death(world: World, id: PersonId) -> Entry {
 pub fn wedding(world: World, one: PersonId, other: PersonId, children_join: HouseId) -> Entry {
   terms = "Their children will belong to House {world.house(children_join).name}."
   entry(world, :wedding, "{world.name(one)} marries {world.name(other)}. {terms}", [one, other])
+}
+
+pub fn rejection(world: World, proposal: Proposal, reason: Str) -> Entry {
+  (suitor, partner) = (proposal.suitor, proposal.partner)
+  text = "{world.name(suitor)} is refused the hand of {world.name(partner)}, as {reason}."
+  entry(world, :rejection, text, [suitor, partner])
 }
 
 pub fn victory(world: World, id: HouseId) -> Entry {

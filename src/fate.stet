@@ -8,6 +8,8 @@ pub table Matter | stream: Int {
   plague         | 1
   death          | 2
   birth          | 3
+  lot            | 4
+  courtship      | 5
 }
 
 pub fn dice(world: World, matter: Matter, person: PersonId = PersonId(0)) -> Rng {

@@ -121,7 +121,7 @@ pub fn Game.end_year_if_due(edit self, now: Moment) -> List<Entry> {
   deadline = @year_ends() else return []
   if now < deadline and not @players.all(player => player.is_ready) { return [] }
 
-  entries = year.end(edit @world)
+  entries = year.end(edit @world, @players.map(player => player.house))
   for edit player in @players { player.is_ready = false }
   if @world.year > @last_year {
     @phase = :over

@@ -3,17 +3,20 @@ import ./births
 import ./chronicle { Entry }
 import ./deaths
 import ./marriage
+import ./matchmaking
 import ./prestige
 import ./titles { is_rightly_held }
 import ./wardship
-import ./world { World }
+import ./world { HouseId, World }
 
-// Moves the world on to the next year, and returns what happened.
-pub fn end(edit world: World) -> List<Entry> {
+// Moves the world on to the next year, and returns what happened. `played` lists the houses that
+// have a player.
+pub fn end(edit world: World, played: [HouseId] = []) -> List<Entry> {
   claim every title in world.titles { is_rightly_held(world, title) }
 
+  var entries = matchmaking.make_matches(edit world, played)
   newborns = births.bear_children(edit world)
-  var entries = newborns.map(child => chronicle.birth(world, child))
+  entries += newborns.map(child => chronicle.birth(world, child))
   entries += bury_and_inherit(edit world)
   prestige.award(edit world)
 

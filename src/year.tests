@@ -18,14 +18,17 @@ test "a title falls vacant at a death, and is filled as soon as an heir comes of
   expect filled.year == 1202 and holders(world) == "Anne"
 }
 
+fn is_dead(person: Person) -> Bool { not person.is_alive() }
+
 test "the chronicle has every birth, death and change of holder" (law: Law, seed: Seed) {
   var world = founding.found(twin_realms(law), seed)
   for _ in 0..20 {
     before = copy world
     entries = end(edit world)
-    buried = before.living().count(id => not world.person(id).is_alive())
+    buried = world.people.count(is_dead) - before.people.count(is_dead)
     expect entries.count(entry => entry.kind is :death) == buried
-    expect entries.count(entry => entry.kind is :birth) == world.people.size - before.people.size
+    born = world.people[before.people.size..].count(person => not person.parents.is_empty())
+    expect entries.count(entry => entry.kind is :birth) == born
     for at, title in world.titles {
       has_passed = title.holder() != before.titles[at].holder()
       expect entries.any(entry => entry.text.contains(title.name)) == has_passed

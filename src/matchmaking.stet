@@ -1,0 +1,122 @@
+// The marriages that no player decides, which are made as a year ends.
+import random { Rng }
+import ./births
+import ./chronicle { Entry }
+import ./fate
+import ./marriage
+import ./titles
+import ./world { HouseId, PersonId, Proposal, World }
+
+const widest_age_gap = 15
+
+// The ages at which nobles look for a match by themselves.
+const unplayed_courting_age = 21
+const played_courting_age = 26
+const last_courting_age = 40
+
+// `played` lists the houses that have a player.
+pub fn make_matches(edit world: World, played: [HouseId]) -> List<Entry> {
+  heirs = holders_and_heirs(world)
+  answers = answer_proposals(edit world, played, heirs)
+  answers + marry_the_unmatched(edit world, played, heirs)
+}
+
+fn holders_and_heirs(world: World) -> List<PersonId> {
+  var found = world.titles.filter_map(title => title.holder())
+  for at in 0..world.titles.size {
+    if titles.line(world, at).claimants.first() is some(heir) { found.push(heir.person) }
+  }
+
+  found
+}
+
+fn is_unplayed(world: World, played: [HouseId], id: PersonId) -> Bool {
+  world.person(id).house is some(house) and not played.has(house)
+}
+
+// An unplayed house hears suitors that it raised first, and the rest by lot, so that it doesn't
+// matter who proposed earlier in the day.
+fn answer_proposals(edit world: World, played: [HouseId], heirs: [PersonId]) -> List<Entry> {
+  var waiting = world.proposals.filter(open => is_unplayed(world, played, open.partner))
+  waiting.sort_by(open => {
+    var rng = fate.dice(world, :lot, open.suitor)
+    (not is_trusted(world, open), rng.next())
+  })
+
+  world.proposals.retain(open => not waiting.has(open))
+  var entries = List<Entry>()
+  for open in waiting {
+    entries.push(
+      if objection(world, heirs, open) is some(reason) {
+        chronicle.rejection(world, open, reason)
+      } else {
+        marriage.wed(edit world, open.suitor, open.partner, open.children_join)
+      }
+    )
+  }
+
+  entries
+}
+
+fn is_trusted(world: World, proposal: Proposal) -> Bool {
+  world.person(proposal.suitor).raised_by == world.person(proposal.partner).house
+}
+
+fn objection(world: World, heirs: [PersonId], proposal: Proposal) -> Text? {
+  if world.spouse(proposal.partner) is not none { return "another suitor was chosen" }
+  if not are_of_an_age(world, proposal.suitor, proposal.partner) {
+    return "they're too far apart in age"
+  }
+
+  loses_children = world.person(proposal.partner).house != proposal.children_join
+  if heirs.has(proposal.partner) and loses_children and not is_trusted(world, proposal) {
+    return "a house gives up its heir's children only to a suitor that it raised"
+  }
+
+  none
+}
+
+fn are_of_an_age(world: World, one: PersonId, other: PersonId) -> Bool {
+  (world.age(one) - world.age(other)).abs() <= widest_age_gap
+}
+
+// Nobles who stay single find their own matches, so a house outlives its player's absence. Those
+// of a played house wait longer, and marry only gentry, which gives no rival a claim.
+fn marry_the_unmatched(edit world: World, played: [HouseId], heirs: [PersonId]) -> List<Entry> {
+  var entries = List<Entry>()
+  for id in world.living() {
+    house = world.person(id).house else continue
+    from_age = if played.has(house) { played_courting_age } else { unplayed_courting_age }
+    if not (from_age <= world.age(id) <= last_courting_age) or world.spouse(id) is not none {
+      continue
+    }
+
+    if world.proposals.any(open => open.suitor == id or open.partner == id) { continue }
+
+    var rng = fate.dice(world, :courtship, id)
+    if not fate.happens(edit rng, 300) { continue }
+    noble = if played.has(house) { none } else { noble_match(world, edit rng, played, heirs, id) }
+    spouse = noble else births.add_gentry(edit world, edit rng, id)
+    entries.push(marriage.wed(edit world, id, spouse, house))
+  }
+
+  entries
+}
+
+// Looks in the other unplayed houses for someone who can be spared.
+fn noble_match(
+  world: World,
+  edit rng: Rng,
+  played: [HouseId],
+  heirs: [PersonId],
+  id: PersonId,
+) -> PersonId? {
+  rng.choice(world.living().filter(other => {
+    is_unplayed(world, played, other)
+      and world.person(other).house != world.person(id).house
+      and not heirs.has(other)
+      and unplayed_courting_age <= world.age(other) <= last_courting_age
+      and are_of_an_age(world, id, other)
+      and marriage.impediment(world, id, other) is none
+  }))
+}

@@ -1,0 +1,53 @@
+import ./samples { named, suit, thorne, two_houses, valmont }
+
+// Ada is the heir of the Valmonts, who have no player.
+fn court() -> World {
+  var world = two_houses()
+  world.person(named(world, "Anne")).died = 1199
+  world
+}
+
+fn answers(take world: World, suits: [Proposal]) -> List<Text> {
+  for proposal in suits { marriage.propose(edit world, thorne, proposal) }
+  entries = make_matches(edit world, [thorne])
+  expect world.proposals.is_empty()
+  entries[..suits.size].map(entry => copy entry.text)
+}
+
+test "an unplayed house keeps its heir's children, unless it raised the suitor" {
+  var world = court()
+  expect answers(world, [suit(world, "Tom", "Cleo")])[0].starts_with("Tom marries Cleo.")
+  expect answers(world, [suit(world, "Tom", "Ada", valmont)])[0].starts_with("Tom marries Ada.")
+  expect answers(world, [suit(world, "Tom", "Ada")])[0]
+    .ends_with("only to a suitor that it raised.")
+
+  world.person(named(world, "Tom")).raised_by = valmont
+  expect answers(world, [suit(world, "Tom", "Ada")])[0].starts_with("Tom marries Ada.")
+}
+
+test "an unplayed house refuses a gap of over 15 years" {
+  var world = court()
+  world.person(named(world, "Tom")).born = 1178
+  expect answers(world, [suit(world, "Tom", "Cleo")])
+    == ["Tom is refused the hand of Cleo, as they're too far apart in age."]
+}
+
+test "a suitor who was raised by the house wins, and proposing first doesn't help" {
+  var world = World { ..court(), seed: each(0..8) }
+  suits = [suit(world, "Tom", "Cleo"), suit(world, "Ted", "Cleo")]
+  expect answers(world, suits) == answers(world, suits.reversed())
+
+  world.person(named(world, "Ted")).raised_by = valmont
+  expect answers(world, suits)[1]
+    == "Tom is refused the hand of Cleo, as another suitor was chosen."
+}
+
+test "nobody answers for a played house, whose members marry only gentry by themselves" {
+  var world = World { ..court(), seed: each(0..8) }
+  marriage.propose(edit world, thorne, suit(world, "Tom", "Cleo"))
+  for entry in make_matches(edit world, [valmont, thorne]) {
+    expect world.age(entry.people[0]) >= 26 and world.person(entry.people[1]).house is none
+  }
+
+  expect world.proposals.size == 1
+}
