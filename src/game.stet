@@ -92,6 +92,14 @@ fn Game.check_playing(self) {
 
 // Carries out a player's command for their house, and returns what to add to the chronicle.
 pub fn Game.obey(edit self, member: Str, command: Command) -> List<Entry> {
+  // Nobody renounces a claim or gets a guardian on another house's orders.
+  claim @world.people.size == old @world.people.size
+  claim every at, was in old @world.people {
+    if not (old @players).any(player => player.member == member and player.house == was.house) {
+      @world.people[at].renounced == was.renounced and @world.people[at].wardship == was.wardship
+    }
+  }
+
   @check_playing()
   house = @player(member).house
   var entries = List<Entry>()
@@ -118,6 +126,13 @@ pub fn Game.set_ready(edit self, member: Str, for_year: Int, is_ready: Bool) {
 
 // Ends the year if its day is up, or if every player is ready.
 pub fn Game.end_year_if_due(edit self, now: Moment) -> List<Entry> {
+  spec is_due = old @phase is :playing(ends)
+    and (ends <= now or every player in old @players { player.is_ready })
+  claim if is_due { @world.year == old @world.year + 1 } else { identical(self, old self) }
+  claim if is_due {
+    every player in @players { not player.is_ready }
+  }
+
   deadline = @year_ends() else return []
   if now < deadline and not @players.all(player => player.is_ready) { return [] }
 

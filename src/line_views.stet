@@ -18,12 +18,18 @@ pub data SuccessionView {
 pub SuccessionView is Json
 
 // The line of a vacant title is traced from its `last_holder`.
-data LineView { id: Int, name: Text, holder: Mention?, last_holder: Mention?, line: List<Place> }
+pub data LineView {
+  id: Int,
+  name: Text,
+  holder: Mention?,
+  last_holder: Mention?,
+  line: List<Place>,
+}
 
 // `through` runs from the ancestor that they share with the holder down to the claimant.
-data Place { position: Int, person: Mention, relation: Text, through: List<Text>, why: Text }
+pub data Place { position: Int, person: Mention, relation: Text, through: List<Text>, why: Text }
 
-data PassedOver { person: Mention, bar: Bar, why: Text }
+pub data PassedOver { person: Mention, bar: Bar, why: Text }
 
 pub fn of_realm(world: World, realm: RealmId) -> SuccessionView {
   var lines = List<LineView>()

@@ -52,6 +52,12 @@ fn find(world: World, house: HouseId, id: Str) -> Proposal {
 }
 
 pub fn accept(edit world: World, house: HouseId, id: Str) -> Entry {
+  claim if succeeds {
+    any open in old world.proposals {
+      open.id == id and (old world.people).get(Int(open.partner))?.house == house
+    }
+  }
+
   proposal = find(world, house, id)
   authority.check_member(world, house, proposal.partner)
   wed(edit world, proposal.suitor, proposal.partner, proposal.children_join)
@@ -64,8 +70,7 @@ pub fn cancel(edit world: World, house: HouseId, id: Str) {
 }
 
 pub fn wed(edit world: World, one: PersonId, other: PersonId, children_join: HouseId) -> Entry {
-  require impediment(world, one, other) is none
-
+  if impediment(world, one, other) is not none { panic("a couple is checked before the wedding") }
   world.join_in_marriage(one, other, children_join)
   drop_lapsed(edit world)
   chronicle.wedding(world, one, other, children_join)

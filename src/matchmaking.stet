@@ -16,6 +16,8 @@ const last_courting_age = 40
 
 // `played` lists the houses that have a player.
 pub fn make_matches(edit world: World, played: [HouseId]) -> List<Entry> {
+  claim world.year == old world.year
+
   heirs = holders_and_heirs(world)
   answers = answer_proposals(edit world, played, heirs)
   answers + marry_the_unmatched(edit world, played, heirs)

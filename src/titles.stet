@@ -22,7 +22,8 @@ pub fn line(world: World, at: Size) -> Line {
       == (id != held.last_holder and may_inherit(world, held.realm, id))
   }
 
-  claim if world.realm(held.realm).law.lands is :together { is_ranked(result.claimants) }
+  claim if world.realm(held.realm).law.lands is :together { result.share_of is none }
+  claim if result.share_of is none { is_ranked(result.claimants) }
 
   title = world.titles[at]
   claimants = succession.claimants(world, title.realm, title.last_holder)

@@ -12,6 +12,7 @@ import ./world { HouseId, World }
 // Moves the world on to the next year, and returns what happened. `played` lists the houses that
 // have a player.
 pub fn end(edit world: World, played: [HouseId] = []) -> List<Entry> {
+  claim world.year == old world.year + 1
   claim every title in world.titles { is_rightly_held(world, title) }
 
   var entries = matchmaking.make_matches(edit world, played)
@@ -31,6 +32,8 @@ pub fn end(edit world: World, played: [HouseId] = []) -> List<Entry> {
 }
 
 fn bury_and_inherit(edit world: World) -> List<Entry> {
+  claim world.year == old world.year
+
   var entries = List<Entry>()
   if deaths.is_plague_year(world) {
     entries.push(chronicle.entry(world, :plague, "Plague sweeps the realms."))

@@ -1,0 +1,79 @@
+import random { Rng }
+import ./charter { RealmCharter }
+import ./law { Law }
+import ./line_views
+import ./samples { twin_realms }
+
+const noon = Moment.epoch() + 12h
+
+// Ann and Bo play, and the third house has no player.
+fn new_game(law: Law, other_law: Law, seed: Seed) -> Game {
+  realms = twin_realms(law) + [RealmCharter { name: "Corvane", law: other_law }]
+  host = Player { member: "ann", name: "Ann", house: HouseId(0) }
+  var game = Game(Charter { name: "Test", realms }, seed, "code", host)
+  game.join("bo", "Bo", none)
+  _ = game.start("ann", noon)
+  game
+}
+
+fn random_command(world: World, edit rng: Rng) -> Command {
+  living = world.living()
+  (one, other) = (rng.choice(living) else PersonId(0), rng.choice(living) else PersonId(0))
+  proposal = rng.choice(world.proposals)?.id else "missing"
+  match rng.below(30) {
+    0 => :renounce(one, RealmId(rng.below(4)))
+    1 => :cancel(proposal)
+    2..=4 => :accept(proposal)
+    5..=7 => :name_guardian(one, other)
+    else => :propose("{rng.next()}", one, other, HouseId(rng.below(3)))
+  }
+}
+
+// Plays to the end with random commands, and returns the chronicle.
+fn play_out(edit game: Game) -> List<Entry> {
+  var rng = random.new(game.world.seed), entries = List<Entry>()
+  while game.year_ends() is some(deadline) {
+    for turn in 0..60 {
+      command = random_command(game.world, edit rng)
+      entries += game.obey(["ann", "bo"][turn % 2], command) catch _ { [] }
+    }
+
+    entries += game.end_year_if_due(deadline)
+  }
+
+  entries
+}
+
+test "random play leaves a sound world, and repeats exactly" (
+  law: Law,
+  other_law: Law,
+  seed: Seed,
+) {
+  var game = new_game(law, other_law, seed), again = new_game(law, other_law, seed)
+  entries = play_out(edit game)
+  expect entries == play_out(edit again) and game == again
+  expect entries.map(entry => entry.year).is_sorted() and entries.last()?.kind == :victory
+
+  world = game.world
+  for id in world.living() {
+    if world.spouse(id) is some(spouse) { expect world.spouse(spouse) == id }
+  }
+
+  // Everyone of the blood is accounted for, as the holder, in line or passed over.
+  for at in 0..world.realms.size {
+    view = line_views.of_realm(world, RealmId(at))
+    royals = world.living().filter(id => world.person(id).blood.has(RealmId(at)))
+    for title in view.titles {
+      var shown =
+        title.line.map(place => place.person.id) + view.passed_over.map(one => one.person.id)
+      if title.holder is some(holder) { shown.push(holder.id) }
+      expect shown.sorted() == royals
+    }
+  }
+}
+
+test "years keep their time of day, unless one ends early or over an hour late" {
+  expect next_deadline(noon, noon + each(0s, 5s, 1h)) == noon + 24h
+  off = each(-3h, 61m, 240h)
+  expect next_deadline(noon, noon + off) == noon + off + 24h
+}
