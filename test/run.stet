@@ -1,5 +1,6 @@
-// Checks the built server, for what a simulation can't show: real sockets, files and speed. It runs
-// in an empty folder, with the program's path in PROGRAM and its address in URL.
+// Plays the largest game on the built server, for what a simulation can't show: real sockets, files
+// and CPU limits. It runs in an empty folder, with the program's path in PROGRAM and its address in
+// URL.
 import exec
 import json { Json }
 import settings
@@ -8,7 +9,12 @@ import web
 
 data Login is Json { name: Text, password: Text }
 data Joined is Json { token: Text }
-data Game is Json { id: Text }
+data Law { order: Text, lands: Text }
+data Realm { name: Text, law: Law, lands: List<Text> }
+data Charter is Json { name: Text, realms: List<Realm>, years: Int, seed: Int }
+data Game is Json { id: Text, status: Text, year: Int }
+data Entry { kind: Text }
+data Page is Json { entries: List<Entry>, next: Text? }
 
 // Starts the server, and waits until it says that it's ready.
 fn start() -> exec.Child {
@@ -19,15 +25,55 @@ fn start() -> exec.Child {
   server
 }
 
+fn largest_charter() -> Charter {
+  realms = List.filled_by(8, realm => Realm {
+    name: "Realm {realm}".pad_end(40, '.'),
+    law: Law { order: ["eldest", "youngest", "seniority"][realm % 3], lands: "divided" },
+    lands: List.filled_by(4, land => "Land {realm}{land}".pad_end(40, '.')),
+  })
+
+  Charter { name: "Eight Crowns", realms, years: 200, seed: (1 << 53) - 1 }
+}
+
+fn play(api: web.Client) -> Game {
+  id = api.post_json<Game>("/games", json.encode(largest_charter())).id
+  var game = api.post_json<Game>("/games/{id}/start", json.object().finish())
+  while game.status == "playing" {
+    game = api.post_json<Game>("/games/{id}/ready", json.object().put("year", game.year).finish())
+  }
+
+  game
+}
+
+fn read_everything(api: web.Client, id: Str) {
+  _ = api.get_json<json.RawJson>("/games")
+  _ = api.get_json<json.RawJson>("/games/{id}/people")
+  for realm in 0..8 {
+    _ = api.get_json<json.RawJson>("/games/{id}/realms/{realm}/succession")
+  }
+
+  var page = api.get_json<Page>("/games/{id}/chronicle?limit=500")
+  while page.next is some(next) {
+    page = api.get_json<Page>("/games/{id}/chronicle?limit=500&from={next}")
+  }
+
+  if page.entries.last()?.kind != "victory" { panic("the chronicle doesn't end with a victory") }
+}
+
 fn main() {
   url = settings.url("URL") else panic("URL isn't set")
   var api = web.Client { site: web.site(url) }, server = start()
   login = Login { name: "ann", password: "a long password" }
   token = api.post_json<Joined>("/join", json.encode(login)).token
   api.auth = web.bearer_from_secret(copy token, url)
-  realms = `[{"name":"A","law":{"order":"eldest"}},{"name":"B","law":{"order":"youngest"}}]`
-  charter = json.object().put("name", "Two Crowns").put("realms", json.parse(realms).root().tree())
-  _ = api.post_json<Game>("/games", charter.finish())
+  game = play(api)
+  if game.year != 1400 { panic("the game didn't last 200 years") }
+
+  // The game is really on the disk.
+  _ = exec.stop(server, :kill, 0s)
+  server = start()
+  if api.get_json<Game>("/games/{game.id}") != game { panic("the game is lost") }
+  read_everything(api, game.id)
 
   // On Windows, :term is a kill.
   stopped = exec.stop(server, :term, 10s)
