@@ -32,23 +32,25 @@ fn cousin(degree: Int, removed: Int) -> Text {
 
 // Returns why the claimant at position `at` stands there.
 pub fn place(world: World, law: Law, line: Line, at: Size) -> Text {
-  claimant = line.claimants[at]
-  if at == 0 {
-    branch = line.share_of else return "First, as nobody living and eligible has a better claim."
-    return "First, as {share(world, branch.head)}."
+  if at > 0 {
+    return "After {world.name(line.claimants[at - 1].person)}, as {gap(world, law, line, at)}."
   }
 
-  ahead = line.claimants[at - 1]
-  ends_branch = branch_of(ahead) != branch_of(claimant)
-  reason = if line.share_of is some(branch) and branch_of(ahead) == branch and ends_branch {
+  if line.share_of is some(branch) { return "First, as {share(world, branch.head)}." }
+  second = line.claimants.get(1) else return "First, as nobody else is living and eligible."
+  "First, ahead of {world.name(second.person)}, as {gap(world, law, line, 1)}."
+}
+
+// Returns why the claimant at position `at` follows the one before.
+fn gap(world: World, law: Law, line: Line, at: Size) -> Text {
+  (ahead, behind) = (line.claimants[at - 1], line.claimants[at])
+  if line.share_of is some(branch) and branch_of(ahead) == branch and branch_of(behind) != branch {
     share(world, branch.head)
   } else if law.order is :seniority {
-    precedence(world, law, ahead.person, claimant.person)
+    precedence(world, law, ahead.person, behind.person)
   } else {
-    descent(world, law, ahead, claimant)
+    descent(world, law, ahead, behind)
   }
-
-  "After {world.name(ahead.person)}, as {reason}."
 }
 
 fn share(world: World, head: PersonId) -> Text {

@@ -1,5 +1,5 @@
 import ./kinship { Route }
-import ./samples { add, named, royal_family, tangled_kingdom }
+import ./samples { add, kingdom, named, royal_family, tangled_kingdom }
 
 fn reasons(world: World, title: Size = 0) -> List<Text> {
   line = titles.line(world, title)
@@ -10,7 +10,7 @@ fn reasons(world: World, title: Size = 0) -> List<Text> {
 
 test "each claimant is compared with the one ahead" {
   expect reasons(royal_family(Law { order: :eldest, sexes: :men_first })) == [
-    "Bert: First, as nobody living and eligible has a better claim.",
+    "Bert: First, ahead of Bo, as a claimant comes before their own descendants.",
     "Bo: After Bert, as a claimant comes before their own descendants.",
     "Anne: After Bo, as the line of Bert comes first: the law favors men, so Bert precedes Anne.",
     "Ada: After Anne, as a claimant comes before their own descendants.",
@@ -18,6 +18,12 @@ test "each claimant is compared with the one ahead" {
     "Duke: After Cleo, as the line of King is nearer than the rest of the line of Founder.",
     "Dora: After Duke, as a claimant comes before their own descendants.",
   ]
+}
+
+test "a lone claimant has nobody to be compared with" {
+  var world = kingdom(Law { order: :eldest })
+  add(edit world, "Anne", :female, 1160, ["King"])
+  expect reasons(world) == ["Anne: First, as nobody else is living and eligible."]
 }
 
 test "the reason follows the law" {
