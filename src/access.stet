@@ -10,11 +10,21 @@ import ./game { Game }
 import ./state { State }
 
 pub fn game_to_read(state: State, caller: SignedIn<Text>, id: Str) -> Game {
+  claim if succeeds {
+    any player in result.players { player.member == caller.id }
+  }
+
   game_of(state, caller.id, id)
 }
 
 // Returns a game of the member that a change is made for.
-pub fn game_to_change(state: State, tx: Tx, id: Str) -> Game { game_of(state, tx.user_id, id) }
+pub fn game_to_change(state: State, tx: Tx, id: Str) -> Game {
+  claim if succeeds {
+    any player in result.players { player.member == tx.user_id }
+  }
+
+  game_of(state, tx.user_id, id)
+}
 
 // Anyone who isn't playing gets 404, as if the game didn't exist.
 fn game_of(state: State, member: Str, id: Str) -> Game {

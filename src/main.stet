@@ -1,5 +1,14 @@
-// Heirs and Marriages, a dynasty game served over HTTP. NOTES.md has the rules that must always
-// hold.
+// Heirs and Marriages, a dynasty game served over HTTP.
+//
+// What must never happen (see NOTES.md), and what stops it:
+// - A title goes to the wrong person, or is vacant while it has an heir. titles.stet has the
+//   claims, and herald.tests has a model of each line's order.
+// - Someone stands twice in a line. `titles.line` claims that nobody does.
+// - The order of deaths changes an heir. See `titles.order_of_deaths_is_ignored`.
+// - A holder is unseated, or a year passes twice or too soon. `State.rules` refuses those.
+// - Someone gives orders for another house, or sees another's game. See the claims on `Game.obey`,
+//   in marriage.stet and in access.stet.
+// - A seed gives two histories. All luck comes from the seed, and game.tests replays whole games.
 
 import cores
 import settings
