@@ -19,3 +19,30 @@
 6. A year passes once. It doesn't end early unless I'm ready, and a crash neither repeats it nor
    loses my orders.
 7. The same seed and the same orders give the same history.
+
+## Other rules that a player would notice
+- A seed that the host chose is shown to every player. A drawn one is hidden until the game is over.
+- Games begin in 1200. Each house starts with its dead founder's three children and six
+  grandchildren, and the law picks the first holders.
+- Houses that tie share the win. A finished game shows the year after its last.
+- A year that ends early, or over an hour late, is followed by a full 24 hours. Days on which the
+  server was down aren't made up.
+- An order counts for the year that's open when it's saved.
+- A better heir who is born later doesn't unseat a holder. A vacant title is filled as soon as
+  someone becomes eligible.
+- One person may hold titles in any number of realms.
+- A suitor has one open proposal at a time. It lapses at the end of the following year, or once the
+  couple can't marry. Only the two houses see it, but an unplayed house's refusal is in the chronicle.
+- An unplayed house hears suitors that it raised first, and the rest by lot. It never names a
+  guardian or renounces.
+- A single noble with no open proposal may marry by themselves, up to the age of 40. In a played
+  house that starts at 26, and the spouse is gentry, with no house or claims. In an unplayed one it
+  starts at 21, and the spouse may be from another unplayed house.
+- The widowed may marry again. There's no divorce.
+- A guardian's house isn't asked, since it can only gain. A ward whose guardian dies starts their
+  four years again with the next.
+- Wives under 45 have children, less often the more that they have. A house of under 9 has them twice
+  as often, and one of 30 has none.
+- About one year in 20 has a plague. Nobody outlives 90.
+- A house whose player leaves becomes unplayed. If the host leaves, the next to have joined is host.
+  A game is deleted when its last player leaves.

@@ -1,3 +1,117 @@
 # Heirs and Marriages
 
-A dynasty game, served over HTTP. SPEC.md describes it.
+A dynasty game, served as a JSON API. Each player guides the ruling house of an invented realm, and
+a year passes every day. Marry well, and other realms' crowns will fall to your house.
+
+## Running it
+
+    stet build
+    tmp/main
+
+It listens on `HOST`:`PORT` (127.0.0.1:8080), and keeps its data in the folder `DATA` (data). Behind
+a domain name, set `HOSTS` to that name. This plays the first year of a solo game:
+
+```sh
+field() { python3 -c "import json, sys; print(json.load(sys.stdin)['$1'])"; }
+TOKEN=$(curl -s 127.0.0.1:8080/join --json '{"name": "ann", "password": "a long password"}' | field token)
+api() { route=$1; shift; curl -s "127.0.0.1:8080$route" -H "Authorization: Bearer $TOKEN" "$@"; echo; }
+
+GAME=/games/$(api /games --json '{"name": "Two Crowns", "seed": 7, "realms": [
+  {"name": "Aldmark", "law": {"order": "youngest"}},
+  {"name": "Brevia", "law": {"order": "eldest", "lands": "divided"}, "lands": ["Fenmoor"]}]}' | field id)
+api $GAME/start -X POST
+api "$GAME/people?alive=true"
+api $GAME/realms/1/succession
+api $GAME/proposals --json '{"suitor": 4, "partner": 18, "children_join": 1}'
+api $GAME/ready --json '{"year": 1200}'
+api $GAME/chronicle
+```
+
+## The game
+
+**Winning.** The house with the most prestige after the last year wins. A realm's titles earn 48 a
+year for their holders' houses: all for the crown, or 24 for it and 24 among its lands. A holder's
+spouse from another house earns that house half as much again.
+
+**A year** ends after 24 hours, or sooner once every player is ready. Houses with no player answer
+their proposals, children are born, people die, titles pass, and prestige is counted, in that order.
+
+**Laws.** The host gives each realm one. Only descendants of its founder, who are *of the blood*, can
+inherit there.
+
+| Field | Values, with the default first |
+|-|-|
+| `order` (required) | `eldest` or `youngest` sibling first, or `seniority`: the oldest of the blood |
+| `sexes` | `equal`, `men_first`, `women_first`, `men_only`, `women_only` |
+| `lands` | `together`, or `divided` among siblings |
+| `adults_only` | `false`, or `true` to pass over anyone under 16 |
+
+**A line of succession** starts with the holder's children, each followed by their own descendants.
+Then it takes the holder's ancestors of the blood, nearest first, and lists each one's other
+descendants and then the ancestor. Equally near ancestors are ranked as siblings would be. Someone
+who can be reached twice keeps the better place. A claim passes through anyone who is dead or barred.
+Seniority ranks the same people by age instead, after any preference of sex.
+
+**Divided lands.** A holder's first title follows that line. If the heir's branch of the family has
+sibling branches with claimants, the other titles are dealt to the branches in turn.
+
+**Marriages** join a single man and woman of 16 or over, no closer than cousins. The proposal says
+which of their houses the children join. A house with no player refuses a gap of over 15 years, and
+gives up the children of a holder or a first in line only to a suitor that it raised.
+
+**Guardians.** A child's guardian may be an adult of any house, and serves until one of them dies or
+the child is 16. If that's four years or more, the child counts as raised by that house. But half of
+what a child's titles earn goes to the guardian's house. With no guardian, it's lost.
+
+**Renouncing** bars an adult in one realm for good, and passes on any titles that they hold there.
+Their children keep their claims.
+
+## Routes
+
+Sign up with `POST /join` or log in with `POST /login`, and send the token with every other request.
+`POST /logout` ends a session, and `DELETE /me` deletes the account. People, houses and realms have
+numbers for ids. A refusal has an `error` code and a `message`.
+
+| Route | Body or query | |
+|-|-|-|
+| `POST /games` | `name`, `realms`, and optionally `years` (60), `seed` | Host a game, as house 0 |
+| `GET /games`, `GET /games/:id` | | Standings, titles, the deadline and the invitation |
+| `POST /games/:id/players` | `invitation`, and optionally `house` | Join before it starts |
+| `DELETE /games/:id/players/me` | | Leave |
+| `POST /games/:id/start` | | Start it, as the host |
+| `POST /games/:id/ready` | `year`, and `ready: false` to take it back | Agree to end the year |
+| `GET /games/:id/people` | `house`, `alive` | The family trees |
+| `GET /games/:id/realms/:realm/succession` | | Each title's line, with reasons |
+| `GET /games/:id/chronicle` | `since` a year, `limit`, `from` a page's `next` | What has happened |
+| `GET /games/:id/proposals` | | Your house's open proposals |
+| `POST /games/:id/proposals` | `suitor`, `partner`, `children_join` | Propose |
+| `POST /games/:id/proposals/:proposal/accept` | | Hold the wedding at once |
+| `DELETE /games/:id/proposals/:proposal` | | Withdraw or decline |
+| `POST /games/:id/wardships` | `ward`, `guardian` | Name a guardian |
+| `POST /games/:id/renunciations` | `person`, `realm` | Renounce or abdicate |
+
+A game has 2 to 8 realms with up to 4 lands each, and lasts up to 200 years. A member can be in 20
+games at once, including finished ones that they haven't left.
+
+## What's proved, and what's tested
+
+Proved, for calls that return:
+- A line of succession has every living, eligible person but the holder, once each, and nobody else.
+- When a title passes, it goes to the first in its line. After each year and each renunciation, every
+  holder is living and eligible, and no title is vacant while anyone could hold it.
+- A year's deaths give the same heirs in any order.
+- A player's orders can't make another house's people renounce, or give them guardians.
+- Only the suitor's house can propose, and only the partner's can accept. That a player does those in
+  their own house's name is only tested.
+- A game is read only for its players, for someone with its invitation, or by the server's own year
+  ends and checks. This trusts the server library's sign-in and store.
+
+Checked on every save: a holder keeps a title until they die or renounce it, years pass one at a time
+and not early unless everyone is ready, and the chronicle isn't rewritten.
+
+Only tested:
+- That the order of a line, and the dealing of lands, match the laws above. They're compared with a
+  separate, slow model, on heavily intermarried families.
+- The replies that show a line, with their explanations, and the chronicle's words.
+- Births and the blood that they pass on, who may marry, guardians' effects and prestige.
+- That the same seed and orders give the same history, and that games survive crashes and races.
