@@ -132,5 +132,6 @@ pub proof fn order_of_deaths_is_ignored(world: World, deaths: [PersonId], reorde
 
   claim if after_deaths(world, deaths) returns after { after_deaths(world, reordered) == after }
 
+  // Titles are settled from the same world either way.
   prove identical(buried(world, deaths), buried(world, reordered))
 }
