@@ -19,6 +19,7 @@
 6. A year passes once. It doesn't end early unless I'm ready, and a crash neither repeats it nor
    loses my orders.
 7. The same seed and the same orders give the same history.
+8. A year can always end, whatever anyone has ordered and whoever has left.
 
 ## Other rules that a player would notice
 - A seed that the host chose is shown to every player. A drawn one is hidden until the game is over.
@@ -44,5 +45,6 @@
 - Wives under 45 have children, less often the more that they have. A house of under 9 has them twice
   as often, and one of 30 has none.
 - About one year in 20 has a plague. Nobody outlives 90.
-- A house whose player leaves becomes unplayed. If the host leaves, the next to have joined is host.
-  A game is deleted when its last player leaves.
+- A house whose player leaves becomes unplayed, and its proposals stay open. If it then gives one of
+  its suitors to someone else, that suitor's own proposal lapses unanswered.
+- If the host leaves, the next to have joined is host. A game is deleted when its last player leaves.

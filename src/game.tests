@@ -44,6 +44,37 @@ fn play_out(edit game: Game) -> List<Entry> {
   entries
 }
 
+// Has each player try to propose everyone in their house, so that many proposals overlap.
+fn court_everyone(edit game: Game, edit rng: Rng) {
+  singles = game.world.living().filter(id => game.world.spouse(id) is none)
+  for player in copy game.players {
+    for suitor in singles {
+      for partner in rng.sample(singles, min(singles.size, 4)) {
+        house = game.world.person(partner).house else continue
+        _ = game.obey(player.member, :propose("{rng.next()}", suitor, partner, house)) catch _ {
+          []
+        }
+      }
+    }
+  }
+}
+
+test "a year ends whoever leaves, and whatever they had proposed" (law: Law, seed: Seed) {
+  var game = new_game(law, law, seed), rng = random.new(seed)
+  for _ in 0..10 {
+    court_everyone(edit game, edit rng)
+    deadline = game.year_ends() else panic("the game ended early")
+    for leavers in [["ann"][..], ["bo"][..], ["ann", "bo"][..]] {
+      var deserted = copy game
+      for member in leavers { deserted.leave(member) }
+      _ = deserted.end_year_if_due(deadline)
+      expect deserted.world.year == game.world.year + 1
+    }
+
+    _ = game.end_year_if_due(deadline)
+  }
+}
+
 test "random play leaves a sound world, and repeats exactly" (
   law: Law,
   other_law: Law,

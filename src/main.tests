@@ -5,6 +5,7 @@ import server/request_search
 import server/scenarios { anonymous, becomes_true, day, kill, start, wait }
 import server/two_worlds
 import ./scenes { Table, begin, charter, gather, log_in, sign_up }
+import ./world { PersonId }
 
 with scenarios
 
@@ -350,5 +351,20 @@ test "an outsider's orders are answered as if the game didn't exist" {
 
     missing = cy.post("/games/missing/proposals", offer)
     expect replies.all(reply => reply.status() == 404 and reply.body == missing.body)
+  })
+}
+
+test "the year ends after a player leaves a suitor who is also being courted" {
+  with_server(() => {
+    realms = ["A", "B", "C"].map(name => "\{\"name\":\"{name}\",\"law\":\{\"order\":\"eldest\"}}")
+    game = begin("\{\"name\":\"Stuck\",\"seed\":4,\"realms\":[{realms.join(",")}]}")
+    _ = game.propose(`{"suitor":4,"partner":18,"children_join":1}`)
+    onward = `{"suitor":18,"partner":32,"children_join":2}`
+    expect game.guest.post("{game.path}/proposals", onward).status() == 201
+    expect game.guest.delete("{game.path}/players/me").status() == 204
+
+    expect game.ready(game.host, 1200).int_at("year") == 1201
+    expect game.members(1).first_where(person => Int(person.id) == 18)?.spouse == PersonId(4)
+    expect game.host.delete("{game.path}/players/me").status() == 204
   })
 }

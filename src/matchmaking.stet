@@ -48,6 +48,13 @@ fn answer_proposals(edit world: World, played: [HouseId], heirs: [PersonId]) -> 
   world.proposals.retain(open => not waiting.has(open))
   var entries = List<Entry>()
   for open in waiting {
+    // An earlier answer may have married either of them, even the suitor, if their player has left.
+    // The proposal then lapses, though a suitor who lost to a rival is told so.
+    is_outbid = world.spouse(open.partner) is not none and world.spouse(open.suitor) is none
+    if not is_outbid and marriage.impediment(world, open.suitor, open.partner) is not none {
+      continue
+    }
+
     entries.push(
       if objection(world, heirs, open) is some(reason) {
         chronicle.rejection(world, open, reason)

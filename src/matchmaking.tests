@@ -51,3 +51,14 @@ test "nobody answers for a played house, whose members marry only gentry by them
 
   expect world.proposals.size == 1
 }
+
+// Both were made by players who have since left.
+test "a proposal lapses unanswered if an earlier answer has married off its suitor" {
+  var world = World { ..court(), seed: each(0..8) }
+  marriage.propose(edit world, thorne, suit(world, "Tom", "Cleo"))
+  marriage.propose(edit world, valmont, suit(world, "Cleo", each("Tom", "Ted")))
+  world.person(named(world, "Tom")).raised_by = valmont
+  entries = answer_proposals(edit world, [], [])
+  expect entries.map(entry => entry.kind) == [:wedding] and world.proposals.is_empty()
+  expect world.spouse(named(world, "Cleo")) == named(world, "Tom")
+}
