@@ -1,5 +1,5 @@
 import ./kinship { Route }
-import ./samples { add, kingdom, named, royal_family, tangled_kingdom }
+import ./samples { add, kingdom, named, royal_family, tangled_realms }
 
 fn reasons(world: World, title: Size = 0) -> List<Text> {
   line = titles.line(world, title)
@@ -67,7 +67,7 @@ test "relations have their usual names" {
 }
 
 test "whatever a reason says about two people's ages is true" (law: Law, seed: Int) {
-  world = tangled_kingdom(law, seed)
+  world = tangled_realms([law; 3], seed)
   for reason in reasons(world, title: 1) {
     if reason.trim_suffix(".").words().list().last_items(5) is [one, "is", word, "than", other] {
       gap = world.person(named(world, other)).born - world.person(named(world, one)).born

@@ -1,5 +1,6 @@
 import random { Rng }
 import ./charter { RealmCharter }
+import ./herald
 import ./law { Law }
 import ./line_views
 import ./samples { twin_realms }
@@ -29,8 +30,9 @@ fn random_command(world: World, edit rng: Rng) -> Command {
   }
 }
 
-// Plays to the end with random commands, and returns the chronicle.
-fn play_out(edit game: Game) -> List<Entry> {
+// Plays to the end with random commands, and returns the chronicle. After each year it calls
+// `inspect` with the world before that year's end and after it.
+fn play_out(edit game: Game, inspect: fn(World, World)) -> List<Entry> {
   var rng = random.new(game.world.seed), entries = List<Entry>()
   while game.year_ends() is some(deadline) {
     for turn in 0..60 {
@@ -38,7 +40,9 @@ fn play_out(edit game: Game) -> List<Entry> {
       entries += game.obey(["ann", "bo"][turn % 2], command) catch _ { [] }
     }
 
+    before = copy game.world
     entries += game.end_year_if_due(deadline)
+    inspect(before, game.world)
   }
 
   entries
@@ -81,8 +85,8 @@ test "random play leaves a sound world, and repeats exactly" (
   seed: Seed,
 ) {
   var game = new_game(law, other_law, seed), again = new_game(law, other_law, seed)
-  entries = play_out(edit game)
-  expect entries == play_out(edit again) and game == again
+  entries = play_out(edit game, (_, _) => {})
+  expect entries == play_out(edit again, (_, _) => {}) and game == again
   expect entries.map(entry => entry.year).is_sorted() and entries.last()?.kind == :victory
 
   world = game.world
@@ -99,6 +103,34 @@ test "random play leaves a sound world, and repeats exactly" (
         title.line.map(place => place.person.id) + view.passed_over.map(one => one.person.id)
       if title.holder is some(holder) { shown.push(holder.id) }
       expect shown.sorted() == royals
+    }
+  }
+}
+
+test "in real games, the heirs and the lines that players are shown are the herald's" (
+  law: Law,
+  other_law: Law,
+  seed: Seed,
+) {
+  var game = new_game(law, other_law, seed)
+  _ = play_out(edit game, (was, now) => {
+    // Titles pass in the old year, and any that are then vacant are tried again in the new one.
+    heirs = herald.holders(was, World { ..now, year: was.year })
+    for at, title in now.titles {
+      expect title.holder().map(id => Int(id)) == (heirs[at] else herald.holders(was, now)[at])
+    }
+
+    if now.year % 20 == 0 { expect_the_heralds_lines(now) }
+  })
+}
+
+fn expect_the_heralds_lines(world: World) {
+  for at in 0..world.realms.size {
+    realm = RealmId(at)
+    of_the_blood = world.everyone().filter(id => world.person(id).blood.has(realm))
+    expect Set.of(of_the_blood.map(id => Int(id))) == herald.royals(world, realm)
+    for title in line_views.of_realm(world, realm).titles {
+      expect title.line.map(place => Int(place.person.id)) == herald.line(world, title.id)
     }
   }
 }

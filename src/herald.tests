@@ -1,42 +1,74 @@
 // A slow model of a line of succession, worked out as a herald would from the rules in README.md:
-// walk every route, and then strike out the repeats. It calls none of the code that it checks.
+// walk every route, and then strike out the repeats. It calls none of the code that it checks, and
+// reads stored blood only to tell whose founder is whose.
 import ./law { Law }
-import ./world { Person, World }
+import ./world { Person, RealmId, Title, World }
 
-// Returns the line for the holder's title number `turn`, in a world with one realm.
-pub fn line(world: World, holder: Int, turn: Int) -> List<Int> {
-  law = world.realms[0].law
-  var visits = List<Visit>()
-  var generation: List<Int> = [holder]
-  while not generation.is_empty() {
-    generation.sort_with((a, b) => goes_before(world, a, b))
-    for ancestor in generation {
-      for child in children(world, ancestor) {
-        for person in subtree(world, child) { visits.push(Visit { person, ancestor, child }) }
-      }
-
-      visits.push(Visit { person: ancestor, ancestor, child: none })
-    }
-
-    parents = generation.flat_map(at => world.people[at].parents.map(id => Int(id)))
-    generation = Set.of(parents).keys().filter(at => not world.people[at].blood.is_empty())
-  }
-
+// Returns the line for the title at position `at`.
+pub fn line(world: World, at: Int) -> List<Int> {
+  Title { realm, last_holder, .. } = world.titles[at]
+  (law, holder) = (world.realms[Int(realm)].law, Int(last_holder))
   var kept = List<Visit>()
-  for visit in visits {
+  for visit in visits(world, realm, holder) {
     is_new = visit.person != holder and kept.all(other => other.person != visit.person)
-    if is_new and is_eligible(world.people[visit.person], law, world.year) { kept.push(visit) }
+    if is_new and is_eligible(world.people[visit.person], realm, law, world.year) {
+      kept.push(visit)
+    }
   }
 
   if law.order is :seniority {
-    kept.sort_with((a, b) => goes_before(world, a.person, b.person))
+    kept.sort_with((a, b) => goes_before(world, law, a.person, b.person))
+  }
+
+  var turn = 0
+  for earlier in world.titles[..at] {
+    if (earlier.realm, earlier.last_holder) == (realm, last_holder) { turn += 1 }
   }
 
   if law.lands is :divided and turn > 0 { deal(edit kept, turn) }
   kept.map(visit => visit.person)
 }
 
+// Returns who should hold each title in `now`, which is `was` after some deaths or renunciations.
+pub fn holders(was: World, now: World) -> List<Int?> {
+  unsettled = World { ..now, titles: was.titles }
+  List.filled_by(was.titles.size, at => {
+    Title { realm, last_holder, .. } = was.titles[at]
+    if is_eligible(now.people[Int(last_holder)], realm, now.realms[Int(realm)].law, now.year) {
+      some(Int(last_holder))
+    } else {
+      line(unsettled, at).first()
+    }
+  })
+}
+
+// Returns a realm's founder and all of their descendants.
+pub fn royals(world: World, realm: RealmId) -> Set<Int> {
+  founder = world.people.find_where(person => person.parents.is_empty() and person.blood.has(realm))
+  Set.of(subtree(world, world.realms[Int(realm)].law, founder else panic("there's no founder")))
+}
+
 data Visit { person: Int, ancestor: Int, child: Int? }
+
+fn visits(world: World, realm: RealmId, holder: Int) -> List<Visit> {
+  (law, of_the_blood) = (world.realms[Int(realm)].law, royals(world, realm))
+  var all = List<Visit>(), generation: List<Int> = [holder]
+  while not generation.is_empty() {
+    generation.sort_with((a, b) => goes_before(world, law, a, b))
+    for ancestor in generation {
+      for child in children(world, law, ancestor) {
+        for person in subtree(world, law, child) { all.push(Visit { person, ancestor, child }) }
+      }
+
+      all.push(Visit { person: ancestor, ancestor, child: none })
+    }
+
+    parents = generation.flat_map(at => world.people[at].parents.map(id => Int(id)))
+    generation = Set.of(parents).keys().filter(at => of_the_blood.has(at))
+  }
+
+  all
+}
 
 fn deal(edit line: List<Visit>, turn: Int) {
   first = line.first() else return
@@ -48,21 +80,21 @@ fn deal(edit line: List<Visit>, turn: Int) {
   line.sort_by(visit => not (visit.ancestor == first.ancestor and visit.child == sibling))
 }
 
-fn subtree(world: World, top: Int) -> List<Int> {
+fn subtree(world: World, law: Law, top: Int) -> List<Int> {
   var all: List<Int> = [top]
-  for child in children(world, top) { all.append(subtree(world, child)) }
+  for child in children(world, law, top) { all.append(subtree(world, law, child)) }
   all
 }
 
-fn children(world: World, parent: Int) -> List<Int> {
+fn children(world: World, law: Law, parent: Int) -> List<Int> {
   var found = List.filled_by(world.people.size, at => Int(at))
   found.retain(at => world.people[at].parents.any(id => Int(id) == parent))
-  found.sort_with((a, b) => goes_before(world, a, b))
+  found.sort_with((a, b) => goes_before(world, law, a, b))
   found
 }
 
-fn goes_before(world: World, a: Int, b: Int) -> Bool {
-  (law, one, other) = (world.realms[0].law, world.people[a], world.people[b])
+fn goes_before(world: World, law: Law, a: Int, b: Int) -> Bool {
+  (one, other) = (world.people[a], world.people[b])
   if one.sex != other.sex and law.sexes is :men_first { return one.sex is :male }
   if one.sex != other.sex and law.sexes is :women_first { return one.sex is :female }
   if law.order is :youngest {
@@ -72,11 +104,8 @@ fn goes_before(world: World, a: Int, b: Int) -> Bool {
   }
 }
 
-fn is_eligible(person: Person, law: Law, year: Int) -> Bool {
-  if person.died is not none or person.blood.is_empty() or person.renounced.size > 0 {
-    return false
-  }
-
+fn is_eligible(person: Person, realm: RealmId, law: Law, year: Int) -> Bool {
+  if person.died is not none or person.renounced.has(realm) { return false }
   if law.adults_only and year < person.born + 16 { return false }
   match law.sexes {
     :men_only => person.sex is :male

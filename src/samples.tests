@@ -63,10 +63,23 @@ pub fn holders(world: World) -> Text {
     .join(" ")
 }
 
-// A kingdom of about 30 people, with far more intermarriage and ties of age than a game has. Some
-// are dead, have renounced or aren't of the blood, and any of the blood may hold the titles.
-pub fn tangled_kingdom(law: Law, seed: Int) -> World {
-  var world = kingdom(law), rng = random.new(seed)
+// Three realms of about 30 people, with far more intermarriage and ties of age than a game has.
+// Some are dead, have renounced or aren't of any blood. Each realm has four titles, which may be
+// together or split, and whose holders often have titles in the other realms too.
+pub fn tangled_realms(laws: [Law; 3], seed: Int) -> World {
+  var world = World { seed: 7 }, rng = random.new(seed)
+  realms = List.filled_by(3, at => RealmId(at))
+  for at, realm in realms {
+    world.realms.push(Realm { name: "R{at}", law: laws[at] })
+    world.people.push(Person {
+      name: "F{at}",
+      sex: :female,
+      born: 1100,
+      died: 1180,
+      blood: [realm],
+    })
+  }
+
   for number in 0..30 {
     parents = rng.sample(world.everyone(), min(rng.below(8), 2))
     world.people.push(Person {
@@ -74,15 +87,20 @@ pub fn tangled_kingdom(law: Law, seed: Int) -> World {
       sex: Sex.all[rng.below(2)],
       born: 1140 + 2 * number - rng.below(8),
       died: if rng.below(4) == 0 { 1199 } else { none },
-      blood: if parents.any(id => world.person(id).blood.has(aldmark)) { [aldmark] } else { [] },
-      renounced: if rng.below(8) == 0 { [aldmark] } else { [] },
+      blood: realms.filter(realm => parents.any(id => world.person(id).blood.has(realm))),
+      renounced: realms.filter(_ => rng.below(8) == 0),
       parents,
     })
   }
 
-  royals = world.everyone().filter(id => world.person(id).blood.has(aldmark))
-  holder = royals[rng.below(royals.size)]
-  for edit title in world.titles { title.last_holder = holder }
+  var holder = PersonId(0)
+  for at in 0..12 {
+    realm = realms[at / 4]
+    royals = world.everyone().filter(id => world.person(id).blood.has(realm))
+    if rng.below(3) == 0 or not royals.has(holder) { holder = royals[rng.below(royals.size)] }
+    world.titles.push(Title { name: "T{at}", realm, worth: 12, last_holder: holder })
+  }
+
   world
 }
 

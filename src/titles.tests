@@ -1,7 +1,8 @@
 import random
 import ./herald
 import ./law { Law }
-import ./samples { add, holders, kingdom, named, royal_family, tangled_kingdom }
+import ./samples { add, holders, kingdom, named, royal_family, tangled_realms }
+import ./world { Realm, RealmId }
 
 const divided = Law { order: :eldest, lands: :divided }
 
@@ -62,25 +63,33 @@ test "a better heir who is born later doesn't unseat a holder" {
   expect holders(without(world, [])) == "Bert Bert Bert"
 }
 
-test "every line matches the herald's" (law: Law, seed: Int) {
-  world = tangled_kingdom(law, seed)
-  for at, title in world.titles {
-    found = line(world, at).claimants.map(claimant => Int(claimant.person))
-    expect found == herald.line(world, Int(title.last_holder), at)
+test "a title is dealt by its place among its holder's own titles in that realm" {
+  var world = royal_family(divided)
+  world.titles[0].last_holder = named(world, "Duke")
+  world.realms.insert(0, Realm { name: "Brevia", law: divided })
+  for edit person in world.people { person.blood = [RealmId(0), RealmId(1)] }
+  for edit title in world.titles { title.realm = RealmId(1) }
+  world.titles.insert(0, Title { ..world.titles[1], realm: RealmId(0) })
+  expect holders(without(world, ["King"])) == "Anne Duke Anne Bert"
+}
+
+test "every line matches the herald's" (laws: [Law; 3], seed: Int) {
+  world = tangled_realms(laws, seed)
+  for at in 0..world.titles.size {
+    expect line(world, at).claimants.map(claimant => Int(claimant.person)) == herald.line(world, at)
   }
 }
 
-test "deaths in any order give the herald's heirs" (law: Law, seed: Int) {
-  world = tangled_kingdom(law, seed)
-  holder = world.titles[0].last_holder
+test "deaths in any order give the herald's heirs" (laws: [Law; 3], seed: Int) {
+  world = tangled_realms(laws, seed)
   var rng = random.stream(seed, 1)
-  var deaths = rng.sample(world.everyone(), rng.below(world.people.size)) + [holder]
+  var deaths = rng.sample(world.everyone(), rng.below(world.people.size))
+  deaths.push(world.titles[0].last_holder)
   rng.shuffle(edit deaths)
 
   after = after_deaths(world, deaths)
   expect after == after_deaths(world, deaths.reversed())
   expect deaths.all(id => not after.person(id).is_alive())
-  for at, title in after.titles {
-    expect title.holder().map(id => Int(id)) == herald.line(after, Int(holder), at).first()
-  }
+  expect after.titles.map(title => title.holder().map(id => Int(id)))
+    == herald.holders(world, after)
 }
