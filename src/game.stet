@@ -1,6 +1,7 @@
 // A game: who is playing, and when its years end.
 import ./charter { Charter, Seed }
 import ./chronicle { Entry }
+import ./consent
 import ./founding
 import ./marriage
 import ./prestige
@@ -99,6 +100,10 @@ pub fn Game.obey(edit self, member: Str, command: Command) -> List<Entry> {
       @world.people[at].renounced == was.renounced and @world.people[at].wardship == was.wardship
     }
   }
+
+  claim consent.proposes_only_for_own_house(old self, self, member)
+  claim consent.accepts_only_for_own_house(old self, self, member)
+  claim consent.commands_only_own_house(old self, self, member)
 
   @check_playing()
   house = @player(member).house

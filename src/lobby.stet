@@ -26,6 +26,7 @@ fn create(caller: SignedIn<Text>, request: Request, charter: Charter) -> Respons
 
   database.write(request, caller, (state, tx) => {
     id = tx.new_id()
+    if state.games.has(id) { panic("a new id is in use") }
     host = Player { member: tx.user_id, name: member_name(tx), house: HouseId(0) }
     seed = charter.seed else Random.below(max_seed + 1)
     game = Game(charter, seed, tx.new_id(), host)
@@ -56,6 +57,8 @@ fn leave(caller: SignedIn<Text>, request: Request, id: Str) -> Response {
 }
 
 fn leave_game(edit state: State, tx: Tx, id: Str) {
+  claim if succeeds { only_years_passed(old state, state) }
+
   _ = play.apply(edit state, tx, id, game => {
     game.leave(tx.user_id)
     game.end_year_if_due(tx.now)
@@ -67,6 +70,16 @@ fn member_name(tx: Tx) -> Text { error.found(tx.members.get(tx.user_id)).name }
 // Takes a member whose account was deleted out of their games. The library calls it as that member.
 pub fn leave_all(edit state: State, edit tx: Tx, member: Str) {
   for id in state.games.all_with_key(it => it.member, member).keys() {
+    invariant only_years_passed(old state, state)
+
     leave_game(edit state, tx, id)
+  }
+}
+
+spec fn only_years_passed(before: State, after: State) -> Bool {
+  every id: Text {
+    if after.game(id) is some(now) {
+      before.game(id) is some(was) and (now.world == was.world or now.world.year > was.world.year)
+    }
   }
 }

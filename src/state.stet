@@ -3,6 +3,7 @@ import server/private_rows { Private }
 import server/saved_state { Tx }
 import server/store
 import ./chronicle { Entry }
+import ./consent
 import ./game { Game }
 
 pub data GameIndexes { member: store.Index<Text>, year_ends: store.Due }
@@ -23,6 +24,8 @@ pub type State {
 pub State is store.Tables
 
 pub const database = saved_state.Database<State>.new()
+
+pub spec fn State.game(self, id: Str) -> Game? { @games.row(id)?.read(private_rows.read_as(id)) }
 
 // Saves a game and adds to its chronicle, or removes both if its last player has left.
 pub fn State.save(edit self, id: Str, take game: Game, entries: [Entry] = []) {
@@ -64,6 +67,10 @@ pub State is saved_state.Stored {
       "a holder keeps a title until they die or renounce it",
       all_edits(before, after, unseats_nobody),
     )
+
+    in_own_name = all_edits(before, after, (was, now) => is_in_own_name(was, now, tx.user_id))
+    kept_in_own_name = tx.keeps_rule("a player gives orders only for their own house", in_own_name)
+    proved require kept_in_own_name
   }
 }
 
@@ -94,4 +101,13 @@ fn unseats_nobody(was: Game, now: Game) -> Bool {
   }
 
   true
+}
+
+// At the end of a year, people marry and come of age on nobody's orders.
+fn is_in_own_name(was: Game, now: Game, member: Str) -> Bool {
+  now.world == was.world
+    or now.world.year > was.world.year
+    or consent.proposes_only_for_own_house(was, now, member)
+      and consent.accepts_only_for_own_house(was, now, member)
+      and consent.commands_only_own_house(was, now, member)
 }

@@ -4,7 +4,7 @@ import ./charter { Charter }
 import ./game { Player }
 import ./law { Law }
 import ./samples { twin_realms }
-import ./world { HouseId, PersonId }
+import ./world { HouseId, PersonId, Proposal, RealmId, Wardship }
 
 fn anns_game() -> Game {
   charter = Charter { name: "Test", realms: twin_realms(Law { order: :eldest }) }
@@ -16,15 +16,17 @@ fn anns_game() -> Game {
 
 const plague = Entry { year: 1200, kind: :plague, text: "Plague.", people: [] }
 
-// Returns whether the rules let Ann make this edit, starting from a State that has her game "0".
-fn is_allowed(elapsed: Duration = 0s, make_edit: fn(edit State)) -> Bool {
+// Returns whether the rules let Ann make this edit, starting from a State that has `game` as "0".
+fn is_allowed(elapsed: Duration = 0s, game: Game = anns_game(), make_edit: fn(edit State)) -> Bool {
   var before = State {}
-  before.save("0", anns_game(), [plague])
+  before.save("0", game, [plague])
   var after = copy before, tx = saved_state.fake_tx("ann", Moment.epoch() + elapsed)
   make_edit(edit after)
   saved_state.run_rules(before, after, edit tx)
   tx.broken_rule is none
 }
+
+fn may_replace(was: Game, now: Game) -> Bool { is_allowed(0s, was, state => state.save("0", now)) }
 
 test "a member is in at most 20 games" {
   expect is_allowed(state => for i in 1..20 { state.save("{i}", anns_game()) })
@@ -60,4 +62,39 @@ test "a holder keeps a title until they die or renounce it" {
     game.world.titles[0].is_vacant = true
     game.world.person(game.world.titles[0].last_holder).died = 1200
   })
+}
+
+// Ann has house 0, with person 4. Bo has house 1, with person 18.
+const anns = PersonId(4)
+const bos = PersonId(18)
+
+fn offer(suitor: PersonId, partner: PersonId) -> Proposal {
+  Proposal { id: "p", suitor, partner, children_join: HouseId(0), made: 1200 }
+}
+
+test "a player proposes only for their own house" {
+  expect may_edit_game(game => game.world.proposals.push(offer(anns, bos)))
+  expect not may_edit_game(game => game.world.proposals.push(offer(bos, anns)))
+}
+
+test "a wedding takes a proposal to the player's own house, and keeps to its terms" {
+  (proposals, house, is_fair) = each(
+    ([offer(bos, anns)][..], 0, true),
+    ([offer(bos, anns)][..], 1, false),
+    ([offer(anns, bos)][..], 0, false),
+    ([offer(PersonId(19), anns)][..], 0, false),
+  )
+
+  var was = anns_game()
+  was.world.proposals = proposals
+  var now = copy was
+  now.world.join_in_marriage(anns, bos, HouseId(house))
+  expect may_replace(was, now) == is_fair
+}
+
+test "a player renounces and names guardians only for their own house" {
+  id = each(anns, bos)
+  expect may_edit_game(game => game.world.person(id).renounced.push(RealmId(1))) == (id == anns)
+  wardship = Wardship { guardian: PersonId(2), since: 1200 }
+  expect may_edit_game(game => game.world.person(id).wardship = wardship) == (id == anns)
 }
