@@ -9,12 +9,19 @@ import ./chronicle { Entry }
 import ./game { Game }
 import ./state { State }
 
+// Returns one of the caller's games, without what's hidden from them.
 pub fn game_to_read(state: State, caller: SignedIn<Text>, id: Str) -> Game {
   claim if succeeds {
     any player in result.players { player.member == caller.id }
   }
 
-  game_of(state, caller.id, id)
+  claim if succeeds {
+    state.game(id) is some(game) and result == game.seen_by(caller.id)
+  }
+
+  claim if succeeds { result.has_no_secrets_from(caller.id) }
+
+  game_of(state, caller.id, id).seen_by(caller.id)
 }
 
 // Returns a game of the member that a change is made for.

@@ -1,14 +1,16 @@
 // A game: who is playing, and when its years end.
+part privacy
+
 import ./charter { Charter, Seed }
 import ./chronicle { Entry }
 import ./consent
 import ./founding
-import ./marriage
+import ./marriage { concerns }
 import ./prestige
 import ./refusal { Refusal }
 import ./renunciation
 import ./wardship
-import ./world { HouseId, PersonId, Proposal, RealmId, World, first_year }
+import ./world { HouseId, Person, PersonId, Proposal, RealmId, World, first_year }
 import ./year
 
 pub data Player { member: Text, name: Text, house: HouseId, is_ready: Bool = false }
@@ -56,6 +58,19 @@ pub fn Game.player_of(self, house: HouseId) -> read Player? {
 }
 
 pub fn Game.host(self) -> read Player { @players[0] }
+
+pub fn Game.is_seed_shown(self) -> Bool { @is_seed_chosen or @phase is :over }
+
+// Returns the game without what's hidden from a player: a drawn seed, and other houses' proposals.
+// Replies are made from this, so they can't give those away. It isn't for saving.
+pub fn Game.seen_by(self, member: Str) -> Game {
+  claim result.has_no_secrets_from(member)
+
+  seed = if @is_seed_shown() { @world.seed } else { 0 }
+  player = @players.first_where(player => player.member == member)
+  proposals = if player is some(one) { marriage.proposals_of(@world, one.house) } else { [] }
+  Game { ..self, world: World { ..@world, seed, proposals } }
+}
 
 // Seats a member at the house that they want, or else at the first free one.
 pub fn Game.join(edit self, member: Str, name: Str, wanted: HouseId?) {
@@ -105,6 +120,12 @@ pub fn Game.obey(edit self, member: Str, command: Command) -> List<Entry> {
   claim consent.accepts_only_for_own_house(old self, self, member)
   claim consent.commands_only_own_house(old self, self, member)
 
+  claim if refusal_of(old self, member, command) is some(reason) {
+    fails Refusal(given) and given == reason
+  } else {
+    succeeds
+  }
+
   @check_playing()
   house = @player(member).house
   var entries = List<Entry>()
@@ -137,6 +158,8 @@ pub fn Game.end_year_if_due(edit self, now: Moment) -> List<Entry> {
   claim if is_due {
     every player in @players { not player.is_ready }
   }
+
+  claim @world.seed == old @world.seed
 
   deadline = @year_ends() else return []
   if now < deadline and not @players.all(player => player.is_ready) { return [] }

@@ -31,7 +31,7 @@ fn create(caller: SignedIn<Text>, request: Request, charter: Charter) -> Respons
     seed = charter.seed else Random.below(max_seed + 1)
     game = Game(charter, seed, tx.new_id(), host)
     state.save(id, game)
-    Created(views.of_game(id, game, tx.user_id)).respond()
+    Created(views.of_game(id, game.seen_by(tx.user_id), tx.user_id)).respond()
   })
 }
 
@@ -45,7 +45,7 @@ fn join(caller: SignedIn<Text>, request: Request, id: Str, joining: Joining) -> 
     }
 
     state.save(id, game)
-    Created(views.of_game(id, game, tx.user_id)).respond()
+    Created(views.of_game(id, game.seen_by(tx.user_id), tx.user_id)).respond()
   })
 }
 
@@ -79,7 +79,9 @@ pub fn leave_all(edit state: State, edit tx: Tx, member: Str) {
 spec fn only_years_passed(before: State, after: State) -> Bool {
   every id: Text {
     if after.game(id) is some(now) {
-      before.game(id) is some(was) and (now.world == was.world or now.world.year > was.world.year)
+      before.game(id) is some(was)
+        and now.world.seed == was.world.seed
+        and (now.world == was.world or now.world.year > was.world.year)
     }
   }
 }

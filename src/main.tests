@@ -2,9 +2,9 @@
 import tasks
 import server/access_test { Customer }
 import server/request_search
-import server/scenarios { anonymous, becomes_true, day, kill, start, wait }
+import server/scenarios { Reply, anonymous, becomes_true, day, kill, start, wait }
 import server/two_worlds
-import ./scenes { Table, begin, charter, gather, log_in, sign_up }
+import ./scenes { Table, begin, charter, gather, log_in, plain_charter, sign_up }
 import ./world { PersonId }
 
 with scenarios
@@ -54,14 +54,61 @@ test "without its invitation, nobody else can tell that Ann has a game" {
 
       // Without a login of his own to copy, Bo would be handed Ann's password.
       (ann, bo) = (log_in("ann"), log_in("bo"))
-      _ = worlds.secretly(
-        owner: ann,
-        outsiders: [bo, anonymous()],
-        () => ann.post("/games", charter()),
-      )
+      outsiders = [bo, anonymous()]
+      created = worlds.secretly(owner: ann, outsiders, () => ann.post("/games", charter()))
+
+      // The test can't make up orders by itself.
+      path = "/games/{created.text_at("id")}"
+      for outsider in outsiders {
+        _ = outsider.post("{path}/proposals", `{"suitor":4,"partner":18,"children_join":0}`)
+        _ = outsider.post("{path}/proposals/p/accept", "")
+        _ = outsider.delete("{path}/proposals/p")
+        _ = outsider.post("{path}/wardships", `{"ward":5,"guardian":2}`)
+        _ = outsider.post("{path}/renunciations", `{"person":2,"realm":0}`)
+      }
     },
     except: ["POST /games/:id/players"],
   )
+}
+
+test "a third house can't tell that there's a proposal" {
+  set_time_limit(5m)
+  two_worlds.run(with_server, worlds => {
+    Table { host, guest, path, .. } = begin(plain_charter())
+    offer = `{"suitor":18,"partner":32,"children_join":2}`
+    made =
+      worlds.secretly(owner: guest, outsiders: [host], () => guest.post("{path}/proposals", offer))
+
+    // Ann asks for it by its id, courts its suitor, and gives each other kind of order.
+    proposal = "{path}/proposals/{made.text_at("id")}"
+    expect host.post("{proposal}/accept", "").status() == 404
+    expect host.delete(proposal).status() == 404
+    own = host.post("{path}/proposals", `{"suitor":4,"partner":18,"children_join":1}`)
+    expect host.delete("{path}/proposals/{own.text_at("id")}").status() == 204
+    expect host.post("{path}/wardships", `{"ward":13,"guardian":18}`).status() == 200
+    expect host.post("{path}/renunciations", `{"person":4,"realm":0}`).status() == 200
+  })
+}
+
+test "no reply shows a drawn seed until the game is over, and then it replays the game" {
+  with_server(() => {
+    body = charter(years: 1)
+    game = begin(body.replace(`"seed":7,`, ""))
+    Table { host, guest, path, .. } = game
+    var replies: List<Reply> = [game.ready(host, 1200), host.get("/games")]
+    replies.push(guest.post("{path}/renunciations", game.abdication()))
+    for page in ["", "/people", "/realms/0/succession", "/chronicle", "/proposals"] {
+      replies.push(host.get("{path}{page}"))
+    }
+
+    seed = game.ready(guest, 1200).int_at("seed")
+    expect replies.all(reply => not reply.contains("{seed}"))
+
+    twin = gather(host, guest, body.replace(`"seed":7`, "\"seed\":{seed}"))
+    expect twin.host.post("{twin.path}/start", "").int_at("seed") == seed
+    twin.end_year()
+    expect host.get("{twin.path}/chronicle").body == host.get("{path}/chronicle").body
+  })
 }
 
 test "logging out ends only that session" {
@@ -356,8 +403,7 @@ test "an outsider's orders are answered as if the game didn't exist" {
 
 test "the year ends after a player leaves a suitor who is also being courted" {
   with_server(() => {
-    realms = ["A", "B", "C"].map(name => "\{\"name\":\"{name}\",\"law\":\{\"order\":\"eldest\"}}")
-    game = begin("\{\"name\":\"Stuck\",\"seed\":4,\"realms\":[{realms.join(",")}]}")
+    game = begin(plain_charter())
     _ = game.propose(`{"suitor":4,"partner":18,"children_join":1}`)
     onward = `{"suitor":18,"partner":32,"children_join":2}`
     expect game.guest.post("{game.path}/proposals", onward).status() == 201

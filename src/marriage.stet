@@ -2,7 +2,7 @@
 import ./authority
 import ./chronicle { Entry }
 import ./refusal { Refusal }
-import ./world { HouseId, PersonId, Proposal, World }
+import ./world { HouseId, Person, PersonId, Proposal, World }
 
 // Returns why two people can't marry, or none if they can.
 pub fn impediment(world: World, one: PersonId, other: PersonId) -> Refusal? {
@@ -41,9 +41,16 @@ pub fn propose(edit world: World, house: HouseId, take proposal: Proposal) {
 
 // Returns the open proposals that a house has made or received. No others are shown to it.
 pub fn proposals_of(world: World, house: HouseId) -> List<Proposal> {
+  claim result == world.proposals.filter(open => concerns(world.people, house, open))
+
   world.proposals.filter(
     open => [open.suitor, open.partner].any(id => world.person(id).house == house)
   )
+}
+
+pub spec fn concerns(people: [Person], house: HouseId, proposal: Proposal) -> Bool {
+  people.get(Int(proposal.suitor))?.house == house
+    or people.get(Int(proposal.partner))?.house == house
 }
 
 fn find(world: World, house: HouseId, id: Str) -> Proposal {

@@ -16,7 +16,7 @@ const last_courting_age = 40
 
 // `played` lists the houses that have a player.
 pub fn make_matches(edit world: World, played: [HouseId]) -> List<Entry> {
-  claim world.year == old world.year
+  claim world.year == old world.year and world.seed == old world.seed
 
   heirs = holders_and_heirs(world)
   answers = answer_proposals(edit world, played, heirs)

@@ -6,6 +6,7 @@ import ./game { Game }
 import ./refusal { Refusal }
 import ./state { State }
 
+// `game` is without what's hidden from the player.
 pub data Outcome { game: Game, entries: List<Entry> }
 
 // Applies `move` to one of the caller's games, and saves it with the entries that `move` returns.
@@ -18,5 +19,5 @@ pub fn apply(
   var game = access.game_to_change(state, tx, id)
   entries = move(edit game) catch reason { fail reason.to_error() }
   state.save(id, game, entries)
-  Outcome { game, entries }
+  Outcome { game: game.seen_by(tx.user_id), entries }
 }

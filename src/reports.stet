@@ -6,7 +6,6 @@ import server/verbs { Verbs }
 import ./access
 import ./chronicle { Entry }
 import ./line_views { SuccessionView }
-import ./marriage
 import ./state { database }
 import ./views { GameView, PersonView, ProposalView }
 import ./world { HouseId, RealmId, first_year }
@@ -84,8 +83,7 @@ data Proposals is Json { proposals: List<ProposalView> }
 
 fn list_proposals(caller: SignedIn<Text>, request: Request, id: Str) -> Proposals {
   database.read(request, state => {
-    game = access.game_to_read(state, caller, id)
-    open = marriage.proposals_of(game.world, game.player(caller.id).house)
-    Proposals { proposals: open.map(proposal => views.of_proposal(game.world, proposal)) }
+    world = access.game_to_read(state, caller, id).world
+    Proposals { proposals: world.proposals.map(proposal => views.of_proposal(world, proposal)) }
   })
 }

@@ -87,3 +87,14 @@ pub fn charter(name: Str = "Three Crowns", years: Int = 60) -> Text {
 
   "\{\"name\":{json.quote(name)},\"seed\":7,\"years\":{years},\"realms\":{realms}}"
 }
+
+// Persons 4, 18 and 32 are single adults of houses 0, 1 and 2, and 18 can marry either of the
+// others.
+pub fn plain_charter() -> Text {
+  `
+    {"name":"Plain","seed":4,"realms":[
+      {"name":"A","law":{"order":"eldest"}},
+      {"name":"B","law":{"order":"eldest"}},
+      {"name":"C","law":{"order":"eldest"}}]}
+    `
+}

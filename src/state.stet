@@ -68,6 +68,10 @@ pub State is saved_state.Stored {
       all_edits(before, after, unseats_nobody),
     )
 
+    same_seed = all_edits(before, after, (was, now) => now.world.seed == was.world.seed)
+    kept_same_seed = tx.keeps_rule("a game's seed never changes", same_seed)
+    proved require kept_same_seed
+
     in_own_name = all_edits(before, after, (was, now) => is_in_own_name(was, now, tx.user_id))
     kept_in_own_name = tx.keeps_rule("a player gives orders only for their own house", in_own_name)
     proved require kept_in_own_name

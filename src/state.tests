@@ -64,6 +64,8 @@ test "a holder keeps a title until they die or renounce it" {
   })
 }
 
+test "a game's seed never changes" { expect not may_edit_game(game => game.world.seed = 0) }
+
 // Ann has house 0, with person 4. Bo has house 1, with person 18.
 const anns = PersonId(4)
 const bos = PersonId(18)

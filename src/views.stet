@@ -45,6 +45,8 @@ data RealmView { id: RealmId, name: Text, law: Law, titles: List<TitleView> }
 data TitleView { id: Int, name: Text, worth: Int, holder: Mention? }
 
 pub fn of_game(id: Str, game: Game, member: Str) -> GameView {
+  proved require game.has_no_secrets_from(member)
+
   GameView {
     id,
     name: game.name,
@@ -55,7 +57,7 @@ pub fn of_game(id: Str, game: Game, member: Str) -> GameView {
       :over => :over
     },
     invitation: if game.phase is :gathering { game.invitation } else { none },
-    seed: if game.is_seed_chosen or game.phase is :over { game.world.seed } else { none },
+    seed: if game.is_seed_shown() { game.world.seed } else { none },
     year: game.world.year,
     year_ends: game.year_ends(),
     last_year: game.last_year,

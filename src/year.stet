@@ -12,7 +12,7 @@ import ./world { HouseId, World }
 // Moves the world on to the next year, and returns what happened. `played` lists the houses that
 // have a player.
 pub fn end(edit world: World, played: [HouseId] = []) -> List<Entry> {
-  claim world.year == old world.year + 1
+  claim world.year == old world.year + 1 and world.seed == old world.seed
   claim every title in world.titles { is_rightly_held(world, title) }
 
   var entries = matchmaking.make_matches(edit world, played)
@@ -32,7 +32,7 @@ pub fn end(edit world: World, played: [HouseId] = []) -> List<Entry> {
 }
 
 fn bury_and_inherit(edit world: World) -> List<Entry> {
-  claim world.year == old world.year
+  claim world.year == old world.year and world.seed == old world.seed
 
   var entries = List<Entry>()
   if deaths.is_plague_year(world) {

@@ -1,0 +1,96 @@
+// Proves that what a player is sent doesn't depend on a drawn seed, or on a proposal between two
+// other houses. Nothing calls this code.
+part of game
+
+pub proof fn drawn_seed_is_hidden(game: Game, member: Str, seed: Seed) {
+  require not game.is_seed_chosen and game.phase is not :over
+
+  claim if game.seen_by(member) returns seen {
+    Game { ..game, world: World { ..game.world, seed } }.seen_by(member) == seen
+  }
+}
+
+// Taking away a proposal changes nothing for a player whose house isn't one of its two.
+pub proof fn proposal_is_hidden(game: Game, member: Str, at: Size) {
+  require at < game.world.proposals.size
+  require not is_party_to(game, member, game.world.proposals[at])
+
+  spec world = World { ..game.world, proposals: game.world.proposals.without(at) }
+  claim if game.seen_by(member) returns seen
+      and Game { ..game, world }.seen_by(member) returns other {
+    seen == other
+  }
+
+  spec open = game.world.proposals
+  prove open == open[..at] + [open[at]] + open[at + 1..]
+  prove open.without(at) == open[..at] + open[at + 1..]
+}
+
+spec fn is_party_to(game: Game, member: Str, proposal: Proposal) -> Bool {
+  any player in game.players {
+    player.member == member and concerns(game.world.people, player.house, proposal)
+  }
+}
+
+pub spec fn Game.has_no_secrets_from(self, member: Str) -> Bool {
+  (@world.seed == 0 or @is_seed_chosen or @phase is :over)
+    and every open in @world.proposals { is_party_to(self, member, open) }
+}
+
+// An order is refused, or not, just as it would be if there were nothing but what its player sees.
+pub proof fn refusals_keep_secrets(game: Game, member: Str, command: Command) {
+  claim if game.seen_by(member) returns seen {
+    refusal_of(seen, member, command) == refusal_of(game, member, command)
+  } by {
+    cases command
+  }
+}
+
+// Why `Game.obey` refuses an order, or none if it has to carry it out.
+spec fn refusal_of(game: Game, member: Str, command: Command) -> Refusal? {
+  if game.phase is :gathering { return :not_started }
+  if game.phase is :over { return :game_over }
+  player = try game.players.first_where(player => player.member == member)
+  (world, house) = (game.world, player.house)
+  visible = world.proposals.filter(open => concerns(world.people, house, open))
+  match command {
+    :propose(_, suitor, partner, children_join) => {
+      if not_theirs(world.people, house, suitor) is some(reason) { return reason }
+      if not_living(world.people, partner) is some(reason) { return reason }
+      other_house = world.people[Int(partner)].house else return :not_noble
+      if children_join != house and children_join != other_house { return :neither_house }
+      if marriage.impediment(world, suitor, partner) is some(reason) { return reason }
+      if world.proposals.any(open => open.suitor == suitor) { :already_courting } else { none }
+    }
+    :accept(id) => {
+      open = visible.first_where(open => open.id == id) else return :no_such_proposal
+      not_theirs(world.people, house, open.partner)
+    }
+    :cancel(id) => if visible.any(open => open.id == id) { none } else { :no_such_proposal }
+    :name_guardian(ward, guardian) => {
+      if not_theirs(world.people, house, ward) is some(reason) { return reason }
+      if not_living(world.people, guardian) is some(reason) { return reason }
+      if world.year - world.people[Int(ward)].born >= 16 { return :of_age }
+      if world.year - world.people[Int(guardian)].born < 16 { return :under_age }
+      if world.people[Int(guardian)].house is none { return :not_noble }
+      wardship = try world.people[Int(ward)].wardship
+      if not_living(world.people, wardship.guardian) is none { :has_guardian } else { none }
+    }
+    :renounce(id, realm) => {
+      if not_theirs(world.people, house, id) is some(reason) { return reason }
+      person = world.people[Int(id)]
+      if world.year - person.born < 16 { return :under_age }
+      if person.blood.has(realm) and not person.renounced.has(realm) { none } else { :no_claim }
+    }
+  }
+}
+
+spec fn not_living(people: [Person], id: PersonId) -> Refusal? {
+  person = people.get(Int(id)) else return :no_such_person
+  if person.died is none { none } else { :dead }
+}
+
+spec fn not_theirs(people: [Person], house: HouseId, id: PersonId) -> Refusal? {
+  if not_living(people, id) is some(reason) { return reason }
+  if people[Int(id)].house == house { none } else { :not_your_house }
+}
