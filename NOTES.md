@@ -21,6 +21,7 @@
 7. The same seed and the same orders give the same history.
 8. A year can always end, whatever anyone has ordered and whoever has left.
 9. Nobody is shown a drawn seed before the game is over, or an open proposal between two other houses.
+10. A realm's blood belongs to its founder's descendants, to all of them and to nobody else.
 
 ## Other rules that a player would notice
 - A seed that the host chose is shown to every player. A drawn one is hidden until the game is over.

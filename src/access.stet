@@ -39,6 +39,8 @@ fn game_of(state: State, member: Str, id: Str) -> Game {
     any player in result.players { player.member == member }
   }
 
+  claim if succeeds { state.game(id) == result }
+
   game = any_game(state, id)
   if not game.has_member(member) { fail error.not_found() }
   game
@@ -82,6 +84,8 @@ pub fn chronicle_page(
 }
 
 fn any_game(state: State, id: Str) -> Game {
+  claim if succeeds { state.game(id) == result }
+
   stored = error.found(state.games.get(id))
   error.found(stored.read(private_rows.read_as(id)))
 }

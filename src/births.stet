@@ -1,8 +1,10 @@
 // How new people come into the world.
 import random { Rng }
 import ./fate
+import ./lineage
 import ./names
-import ./world { Person, PersonId, Sex, World }
+import ./soundness { follows, is_sound }
+import ./world { Person, PersonId, RealmId, Sex, World }
 
 // A house with this many living members has no more children, which keeps a game's size in bounds.
 const largest_house = 30
@@ -22,8 +24,13 @@ table fertility(living_children: Int) -> Int {
 
 // Adds this year's children, and returns them.
 pub fn bear_children(edit world: World) -> List<PersonId> {
+  proved require is_sound(world)
+  claim follows(old world, world)
+
   var newborns = List<PersonId>()
   for mother in world.living() {
+    invariant follows(old world, world)
+
     var rng = fate.dice(world, :birth, mother)
     if not fate.happens(edit rng, birth_chance(world, mother)) { continue }
     sex = draw_sex(edit rng)
@@ -55,11 +62,28 @@ pub fn add_child(
   sex: Sex,
   born: Int,
 ) -> PersonId {
+  proved require is_sound(world)
+  claim follows(old world, world)
+
+  claim adds_one(old world, world, result)
+  claim every realm in world.people[Int(result)].blood {
+    any elder in old world.people { elder.blood.has(realm) }
+  }
+
   marriage = world.person(parent).marriage else panic("only couples have children")
   var blood = copy world.person(parent).blood
-  for realm in world.person(marriage.spouse).blood { blood.push_unique(realm) }
+  spec was = world.people
+  for at, realm in world.person(marriage.spouse).blood {
+    invariant every one: RealmId {
+      blood.has(one)
+        == (world.person(parent).blood.has(one)
+          or world.person(marriage.spouse).blood[..at].has(one))
+    }
 
-  world.add_person(Person {
+    blood.push_unique(realm)
+  }
+
+  child = world.add_person(Person {
     name: names.draw(edit rng, sex, world.house(marriage.house).name, living_names(world)),
     sex,
     born,
@@ -67,14 +91,29 @@ pub fn add_child(
     parents: [parent, marriage.spouse],
     blood,
   })
+
+  proof lineage.stays_a_family_tree(was, world.people)
+  child
 }
 
 // Adds someone from outside the houses, who has no claims, for `partner` to marry.
 pub fn add_gentry(edit world: World, edit rng: Rng, partner: PersonId) -> PersonId {
+  proved require is_sound(world)
+  claim follows(old world, world)
+
+  claim adds_one(old world, world, result) and world.people[Int(result)].blood.is_empty()
+
   sex = world.person(partner).sex.opposite()
   surname = names.gentry_surname(edit rng)
   name = names.draw(edit rng, sex, surname, living_names(world))
   world.add_person(Person { name, sex, born: world.person(partner).born + rng.between(-2, 2) })
+}
+
+pub spec fn adds_one(was: World, now: World, id: PersonId) -> Bool {
+  Int(id) == was.people.size
+    and now.people.size == was.people.size + 1
+    and now.people[..was.people.size] == was.people
+    and identical(now, World { ..was, people: now.people })
 }
 
 fn living_names(world: World) -> List<Text> { world.living().map(id => copy world.person(id).name) }

@@ -2,15 +2,24 @@
 import random { Rng }
 import ./births
 import ./charter { RealmCharter, Realms, Seed }
+import ./lineage { is_founder }
 import ./names
 import ./prestige
+import ./soundness { follows, is_sound }
 import ./titles
 import ./world { House, HouseId, Person, PersonId, Realm, RealmId, Sex, Title, World }
 
 pub fn found(realms: Realms, seed: Seed) -> World {
+  claim is_sound(result)
+  claim every realm in 0..realms.size { has_founder(result.people, realm) }
+
   var world = World { seed }, rng = random.new(seed)
   surnames = rng.sample(names.houses, realms.size)
   for at, charter in realms {
+    invariant is_sound(world) and world.houses.size == at and world.realms.size == at
+    invariant has_only_realms_below(world.people, at)
+    invariant every realm in 0..at { has_founder(world.people, realm) }
+
     realm = RealmId(at)
     world.realms.push(Realm { name: charter.name, law: charter.law })
     world.houses.push(House { name: surnames[at], seat: realm })
@@ -24,6 +33,8 @@ pub fn found(realms: Realms, seed: Seed) -> World {
 }
 
 fn titles_of(charter: RealmCharter, realm: RealmId, last_holder: PersonId) -> List<Title> {
+  claim every title in result { title.realm == realm and title.last_holder == last_holder }
+
   count = charter.lands.size
   crown = Title {
     name: "Crown of {charter.name}",
@@ -42,6 +53,16 @@ fn titles_of(charter: RealmCharter, realm: RealmId, last_holder: PersonId) -> Li
 // Adds three generations, and returns their founder. Every family has the same shape, so that no
 // player starts ahead, and has a grown son and daughter, so that every law finds an heir.
 fn add_family(edit world: World, edit rng: Rng, house: HouseId) -> PersonId {
+  proved require is_sound(world)
+  proved require Int(house) < world.houses.size
+  spec seat = old world.houses[Int(house)].seat
+  spec founder_at = old world.people.size
+  proved require has_only_realms_below(world.people, Int(seat))
+  claim follows(old world, world) and world.houses == old world.houses
+  claim Int(result) == founder_at and is_founder(world.people, seat, founder_at)
+  claim has_only_realms_below(world.people, Int(seat) + 1)
+  claim world.people[founder_at].parents.is_empty() and world.people[founder_at].house == house
+
   founder_sex = births.draw_sex(edit rng)
   founder = world.add_person(Person {
     name: names.draw(edit rng, founder_sex, world.house(house).name, []),
@@ -55,10 +76,22 @@ fn add_family(edit world: World, edit rng: Rng, house: HouseId) -> PersonId {
   var sexes: List<Sex> = [:male, :female, births.draw_sex(edit rng)]
   rng.shuffle(edit sexes)
   for at, sex in sexes {
+    invariant follows(old world, world) and world.houses == old world.houses
+    invariant is_founder(world.people, seat, founder_at)
+    invariant world.people[founder_at].parents.is_empty()
+      and world.people[founder_at].house == house
+    invariant has_only_realms_below(world.people, Int(seat) + 1)
+
     born = world.person(founder).born + 22 + 4 * at + rng.below(3)
     child = births.add_child(edit world, edit rng, founder, sex, born)
     _ = add_spouse(edit world, edit rng, child, house)
     for age in [rng.between(30, 33), rng.between(35, 39)] {
+      invariant follows(old world, world) and world.houses == old world.houses
+      invariant is_founder(world.people, seat, founder_at)
+      invariant world.people[founder_at].parents.is_empty()
+        and world.people[founder_at].house == house
+      invariant has_only_realms_below(world.people, Int(seat) + 1)
+
       grandchild_sex = births.draw_sex(edit rng)
       _ = births.add_child(edit world, edit rng, child, grandchild_sex, born + age)
     }
@@ -69,7 +102,29 @@ fn add_family(edit world: World, edit rng: Rng, house: HouseId) -> PersonId {
 }
 
 fn add_spouse(edit world: World, edit rng: Rng, id: PersonId, house: HouseId) -> PersonId {
+  proved require is_sound(world)
+  claim follows(old world, world)
+
+  claim world.houses == old world.houses
+  claim every at in old world.people.size..world.people.size { world.people[at].blood.is_empty() }
+
   spouse = births.add_gentry(edit world, edit rng, id)
   world.join_in_marriage(id, spouse, house)
   spouse
+}
+
+spec fn has_only_realms_below(people: [Person], count: Int) -> Bool {
+  every person in people {
+    every realm in person.blood { Int(realm) < count }
+  }
+}
+
+// The first person of the realm's blood has no parents, and is of the house with the realm's
+// number.
+spec fn has_founder(people: [Person], number: Int) -> Bool {
+  any at, person in people {
+    person.parents.is_empty()
+      and (person.house is some(house) and Int(house) == number)
+      and any realm in person.blood { Int(realm) == number and is_founder(people, realm, at) }
+  }
 }

@@ -1,14 +1,17 @@
 // A game: who is playing, and when its years end.
 part privacy
 
+import server/store
 import ./charter { Charter, Seed }
 import ./chronicle { Entry }
 import ./consent
 import ./founding
+import ./lineage { keeps_lineage }
 import ./marriage { concerns }
 import ./prestige
 import ./refusal { Refusal }
 import ./renunciation
+import ./soundness { is_sound }
 import ./wardship
 import ./world { HouseId, Person, PersonId, Proposal, RealmId, World, first_year }
 import ./year
@@ -24,15 +27,22 @@ pub type Command =
   | name_guardian(ward: PersonId, guardian: PersonId)
   | renounce(person: PersonId, realm: RealmId)
 
-pub data Game {
-  name: Text,
-  invitation: Text,
-  last_year: Int,
-  is_seed_chosen: Bool,   // The host knows a seed that they chose, so the others are shown it too.
-  players: List<Player>,  // The first is the host.
-  phase: Phase = :gathering,
-  world: World,
+pub type Game {
+  pub name: Text,
+  pub invitation: Text,
+  pub last_year: Int,
+  // The host knows a seed that they chose, so the others are shown it too.
+  pub is_seed_chosen: Bool,
+  pub players: List<Player>,  // The first is the host.
+  pub phase: Phase = :gathering,
+  pub readonly world: World,
 }
+  claim is_sound(@world)
+
+// Nobody's parents, blood or house ever change, so each realm keeps its founder.
+//X claim every method except [player] { keeps_lineage(old @world.people, @world.people) }
+
+pub Game is store.Row
 
 pub fn Game.new(charter: Charter, seed: Seed, invitation: Str, take host: Player) -> Game {
   Game {

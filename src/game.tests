@@ -17,6 +17,9 @@ fn new_game(law: Law, other_law: Law, seed: Seed) -> Game {
   game
 }
 
+// Lets a test of the store's rules make a change that no method of Game would.
+pub fn tamper(edit game: Game, change: fn(edit World)) { change(edit game.world) }
+
 fn random_command(world: World, edit rng: Rng) -> Command {
   living = world.living()
   (one, other) = (rng.choice(living) else PersonId(0), rng.choice(living) else PersonId(0))

@@ -2,6 +2,7 @@
 import ./authority
 import ./chronicle { Entry }
 import ./refusal { Refusal }
+import ./soundness { follows, is_sound }
 import ./world { HouseId, Person, PersonId, Proposal, World }
 
 // Returns why two people can't marry, or none if they can.
@@ -27,6 +28,8 @@ fn is_elder_kin(world: World, elder: PersonId, id: PersonId) -> Bool {
 }
 
 pub fn propose(edit world: World, house: HouseId, take proposal: Proposal) {
+  proved require is_sound(world)
+  claim follows(old world, world)
   claim if succeeds { world.person(old proposal.suitor).house == house }
 
   (suitor, partner) = (proposal.suitor, proposal.partner)
@@ -59,6 +62,8 @@ fn find(world: World, house: HouseId, id: Str) -> Proposal {
 }
 
 pub fn accept(edit world: World, house: HouseId, id: Str) -> Entry {
+  proved require is_sound(world)
+  claim follows(old world, world)
   claim if succeeds {
     any open in old world.proposals {
       open.id == id and (old world.people).get(Int(open.partner))?.house == house
@@ -72,11 +77,17 @@ pub fn accept(edit world: World, house: HouseId, id: Str) -> Entry {
 
 // The suitor's house withdraws a proposal, or the partner's declines it.
 pub fn cancel(edit world: World, house: HouseId, id: Str) {
+  proved require is_sound(world)
+  claim follows(old world, world)
+
   _ = find(world, house, id)
   world.proposals.retain(open => open.id != id)
 }
 
 pub fn wed(edit world: World, one: PersonId, other: PersonId, children_join: HouseId) -> Entry {
+  proved require is_sound(world)
+  claim follows(old world, world)
+
   if impediment(world, one, other) is not none { panic("a couple is checked before the wedding") }
   world.join_in_marriage(one, other, children_join)
   drop_lapsed(edit world)

@@ -4,6 +4,7 @@ import ./births
 import ./chronicle { Entry }
 import ./fate
 import ./marriage
+import ./soundness { follows, is_sound }
 import ./titles
 import ./world { HouseId, PersonId, Proposal, World }
 
@@ -16,7 +17,9 @@ const last_courting_age = 40
 
 // `played` lists the houses that have a player.
 pub fn make_matches(edit world: World, played: [HouseId]) -> List<Entry> {
-  claim world.year == old world.year and world.seed == old world.seed
+  proved require is_sound(world)
+  claim follows(old world, world)
+  claim world.year == old world.year
 
   heirs = holders_and_heirs(world)
   answers = answer_proposals(edit world, played, heirs)
@@ -39,6 +42,9 @@ fn is_unplayed(world: World, played: [HouseId], id: PersonId) -> Bool {
 // An unplayed house hears suitors that it raised first, and the rest by lot, so that it doesn't
 // matter who proposed earlier in the day.
 fn answer_proposals(edit world: World, played: [HouseId], heirs: [PersonId]) -> List<Entry> {
+  proved require is_sound(world)
+  claim follows(old world, world)
+
   var waiting = world.proposals.filter(open => is_unplayed(world, played, open.partner))
   waiting.sort_by(open => {
     var rng = fate.dice(world, :lot, open.suitor)
@@ -48,6 +54,8 @@ fn answer_proposals(edit world: World, played: [HouseId], heirs: [PersonId]) -> 
   world.proposals.retain(open => not waiting.has(open))
   var entries = List<Entry>()
   for open in waiting {
+    invariant follows(old world, world)
+
     // An earlier answer may have married either of them, even the suitor, if their player has left.
     // The proposal then lapses, though a suitor who lost to a rival is told so.
     is_outbid = world.spouse(open.partner) is not none and world.spouse(open.suitor) is none
@@ -92,8 +100,13 @@ fn are_of_an_age(world: World, one: PersonId, other: PersonId) -> Bool {
 // Nobles who stay single find their own matches, so a house outlives its player's absence. Those
 // of a played house wait longer, and marry only gentry, which gives no rival a claim.
 fn marry_the_unmatched(edit world: World, played: [HouseId], heirs: [PersonId]) -> List<Entry> {
+  proved require is_sound(world)
+  claim follows(old world, world)
+
   var entries = List<Entry>()
   for id in world.living() {
+    invariant follows(old world, world)
+
     house = world.person(id).house else continue
     from_age = if played.has(house) { played_courting_age } else { unplayed_courting_age }
     if not (from_age <= world.age(id) <= last_courting_age) or world.spouse(id) is not none {

@@ -2,12 +2,15 @@
 import ./authority
 import ./chronicle { Entry }
 import ./refusal { Refusal }
+import ./soundness { follows, is_sound }
 import ./succession { may_inherit }
 import ./titles { is_rightly_held }
 import ./world { HouseId, PersonId, RealmId, World }
 
 // Bars a person from a realm's titles for good. Any that they hold pass at once.
 pub fn renounce(edit world: World, house: HouseId, id: PersonId, realm: RealmId) -> List<Entry> {
+  proved require is_sound(world)
+  claim follows(old world, world)
   claim if succeeds {
     world.person(id).house == house and not may_inherit(world, realm, id)
   }

@@ -1,16 +1,22 @@
 // These tests break each rule in `State.rules` on purpose. The routes never do, so nothing else
 // would notice if a rule were weakened or removed.
 import ./charter { Charter }
-import ./game { Player }
+import ./game { Player, tamper }
 import ./law { Law }
 import ./samples { twin_realms }
-import ./world { HouseId, PersonId, Proposal, RealmId, Wardship }
+import ./world { HouseId, PersonId, Proposal, RealmId, Wardship, World }
 
 fn anns_game() -> Game {
   charter = Charter { name: "Test", realms: twin_realms(Law { order: :eldest }) }
   var game = Game(charter, 7, "code", Player { member: "ann", name: "Ann", house: HouseId(0) })
   game.join("bo", "Bo", none)
   _ = game.start("ann", Moment.epoch())
+  game
+}
+
+fn deserted() -> Game {
+  var game = anns_game()
+  for member in ["ann", "bo"] { game.leave(member) }
   game
 }
 
@@ -37,34 +43,34 @@ test "a game's row is owned by that game" {
   expect not is_allowed(state => state.games.put("1", Private("0", anns_game())))
 }
 
-fn may_edit_game(elapsed: Duration = 0s, make_edit: fn(edit Game)) -> Bool {
+fn may_edit_world(elapsed: Duration = 0s, make_edit: fn(edit World)) -> Bool {
   var game = anns_game()
-  make_edit(edit game)
+  tamper(edit game, make_edit)
   is_allowed(elapsed, state => state.save("0", game))
 }
 
 test "a chronicle isn't rewritten while its game exists" {
   expect is_allowed(state => state.save("0", anns_game(), [plague]))
   expect not is_allowed(state => state.chronicle.remove(("0", 0)))
-  expect may_edit_game(game => game.players.clear())
+  expect is_allowed(state => state.save("0", deserted()))
 }
 
 test "years pass one at a time, and not early if Bo isn't ready" {
-  expect may_edit_game(24h, game => game.world.year += 1)
-  expect not may_edit_game(23h, game => game.world.year += 1)
-  expect not may_edit_game(72h, game => game.world.year += each(-1, 2))
+  expect may_edit_world(24h, world => world.year += 1)
+  expect not may_edit_world(23h, world => world.year += 1)
+  expect not may_edit_world(72h, world => world.year += each(-1, 2))
 }
 
 test "a holder keeps a title until they die or renounce it" {
-  expect not may_edit_game(game => game.world.titles[0].last_holder = PersonId(0))
-  expect not may_edit_game(game => game.world.titles[0].is_vacant = true)
-  expect may_edit_game(game => {
-    game.world.titles[0].is_vacant = true
-    game.world.person(game.world.titles[0].last_holder).died = 1200
+  expect not may_edit_world(world => world.titles[0].last_holder = PersonId(0))
+  expect not may_edit_world(world => world.titles[0].is_vacant = true)
+  expect may_edit_world(world => {
+    world.titles[0].is_vacant = true
+    world.person(world.titles[0].last_holder).died = 1200
   })
 }
 
-test "a game's seed never changes" { expect not may_edit_game(game => game.world.seed = 0) }
+test "a game's seed never changes" { expect not may_edit_world(world => world.seed = 0) }
 
 // Ann has house 0, with person 4. Bo has house 1, with person 18.
 const anns = PersonId(4)
@@ -75,8 +81,8 @@ fn offer(suitor: PersonId, partner: PersonId) -> Proposal {
 }
 
 test "a player proposes only for their own house" {
-  expect may_edit_game(game => game.world.proposals.push(offer(anns, bos)))
-  expect not may_edit_game(game => game.world.proposals.push(offer(bos, anns)))
+  expect may_edit_world(world => world.proposals.push(offer(anns, bos)))
+  expect not may_edit_world(world => world.proposals.push(offer(bos, anns)))
 }
 
 test "a wedding takes a proposal to the player's own house, and keeps to its terms" {
@@ -88,15 +94,15 @@ test "a wedding takes a proposal to the player's own house, and keeps to its ter
   )
 
   var was = anns_game()
-  was.world.proposals = proposals
+  tamper(edit was, world => world.proposals = proposals)
   var now = copy was
-  now.world.join_in_marriage(anns, bos, HouseId(house))
+  tamper(edit now, world => world.join_in_marriage(anns, bos, HouseId(house)))
   expect may_replace(was, now) == is_fair
 }
 
 test "a player renounces and names guardians only for their own house" {
   id = each(anns, bos)
-  expect may_edit_game(game => game.world.person(id).renounced.push(RealmId(1))) == (id == anns)
+  expect may_edit_world(world => world.person(id).renounced.push(RealmId(1))) == (id == anns)
   wardship = Wardship { guardian: PersonId(2), since: 1200 }
-  expect may_edit_game(game => game.world.person(id).wardship = wardship) == (id == anns)
+  expect may_edit_world(world => world.person(id).wardship = wardship) == (id == anns)
 }

@@ -1,4 +1,5 @@
 // Each title's line of succession, and how titles pass along it.
+import ./soundness { follows, is_sound }
 import ./succession { Claimant, is_ranked, may_inherit }
 import ./world { Person, PersonId, Title, World }
 
@@ -68,6 +69,7 @@ fn settled(world: World, at: Size) -> Title {
     }
 
   claim is_rightly_held(world, result)
+  claim result.last_holder == held.last_holder or may_inherit(world, held.realm, result.last_holder)
 
   title = world.titles[at]
   if succession.bar(world, title.realm, title.last_holder) is none {
@@ -91,6 +93,7 @@ pub spec fn is_rightly_held(world: World, title: Title) -> Bool {
 // Passes on each title that's vacant, or whose holder has died or renounced it. They're all decided
 // before any moves, so one title's passing can't affect another's.
 pub fn settle(edit world: World) {
+  claim if is_sound(old world) { follows(old world, world) }
   claim identical(world, World { ..old world, titles: world.titles })
   claim world.titles.size == old world.titles.size
   claim every at, title in world.titles { title == settled(old world, at) }
@@ -102,6 +105,9 @@ pub fn settle(edit world: World) {
 // Returns the world after a year's deaths. Everyone is buried before any title moves, so no title
 // passes through someone who dies in the same year.
 pub fn after_deaths(world: World, deaths: [PersonId]) -> World {
+  claim if is_sound(world) { follows(world, result) }
+  claim result.year == world.year
+
   var after = buried(world, deaths)
   settle(edit after)
   after

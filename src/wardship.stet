@@ -3,6 +3,7 @@
 import ./authority
 import ./chronicle { Entry }
 import ./refusal { Refusal }
+import ./soundness { follows, is_sound }
 import ./world { HouseId, PersonId, Wardship, World }
 
 // A ward has to spend this many of their last years of childhood with a house to be raised by it.
@@ -14,6 +15,8 @@ pub fn name_guardian(
   ward: PersonId,
   guardian: PersonId,
 ) -> Entry {
+  proved require is_sound(world)
+  claim follows(old world, world)
   claim if succeeds { world.person(ward).house == house }
 
   authority.check_member(world, house, ward)
@@ -32,8 +35,13 @@ pub fn name_guardian(
 
 // Ends the wardships of those who have come of age.
 pub fn release_adults(edit world: World) -> List<Entry> {
+  proved require is_sound(world)
+  claim follows(old world, world)
+
   var entries = List<Entry>()
   for ward in world.living() {
+    invariant follows(old world, world)
+
     wardship = world.person(ward).wardship else continue
     if not world.is_adult(ward) { continue }
     world.person(ward).wardship = none

@@ -5,6 +5,7 @@ import ./deaths
 import ./marriage
 import ./matchmaking
 import ./prestige
+import ./soundness { follows, is_sound }
 import ./titles { is_rightly_held }
 import ./wardship
 import ./world { HouseId, World }
@@ -12,7 +13,9 @@ import ./world { HouseId, World }
 // Moves the world on to the next year, and returns what happened. `played` lists the houses that
 // have a player.
 pub fn end(edit world: World, played: [HouseId] = []) -> List<Entry> {
-  claim world.year == old world.year + 1 and world.seed == old world.seed
+  proved require is_sound(world)
+  claim follows(old world, world)
+  claim world.year == old world.year + 1
   claim every title in world.titles { is_rightly_held(world, title) }
 
   var entries = matchmaking.make_matches(edit world, played)
@@ -32,7 +35,9 @@ pub fn end(edit world: World, played: [HouseId] = []) -> List<Entry> {
 }
 
 fn bury_and_inherit(edit world: World) -> List<Entry> {
-  claim world.year == old world.year and world.seed == old world.seed
+  proved require is_sound(world)
+  claim follows(old world, world)
+  claim world.year == old world.year
 
   var entries = List<Entry>()
   if deaths.is_plague_year(world) {
