@@ -1,6 +1,7 @@
 // The entries of a game's history, which all of its players may read.
 import json { Json }
 import ./explain
+import ./soundness { is_sound }
 import ./succession
 import ./world { HouseId, PersonId, Proposal, Title, World }
 
@@ -60,6 +61,8 @@ pub fn victory(world: World, id: HouseId) -> Entry {
 
 // Returns an entry for each title that has changed hands since it was as in `before`.
 pub fn successions(before: [Title], world: World) -> List<Entry> {
+  proved require is_sound(world)
+
   var entries = List<Entry>()
   for at, title in world.titles {
     if title != before[at] { entries.push(passing(world, title, before[at].last_holder)) }
@@ -69,6 +72,8 @@ pub fn successions(before: [Title], world: World) -> List<Entry> {
 }
 
 fn passing(world: World, title: Title, from: PersonId) -> Entry {
+  proved require is_sound(world)
+
   heir = title.holder() else {
     text = "The {title.name} falls vacant, as {world.name(from)} leaves no eligible heir."
     return entry(world, :vacancy, text, [from])

@@ -1,6 +1,12 @@
 // Searches the family tree for how each person is related to a title's holder.
+part proofs/kinship
+
 import ./law { Law }
-import ./world { PersonId, RealmId, World }
+import ./line_order {
+  extends, is_ancestor, is_best_route, is_nearer, is_route, is_senior, is_senior_branch, leads_to,
+}
+import ./lineage { has_blood, is_family_tree }
+import ./world { Person, PersonId, RealmId, World }
 
 // A way from a holder to a relative: `up` generations to `ancestor`, who is the holder if that's 0,
 // and then down from parent to child through `descent`.
@@ -18,6 +24,8 @@ pub data RouteRank is Ordered {
 }
 
 pub fn precedence(world: World, law: Law, id: PersonId) -> Precedence {
+  claim is_precedence_of(result, world.people, law, id)
+
   person = world.person(id)
   direction = if law.order is :youngest { -1 } else { 1 }
   Precedence {
@@ -28,6 +36,8 @@ pub fn precedence(world: World, law: Law, id: PersonId) -> Precedence {
 }
 
 pub fn Route.rank(self, world: World, law: Law) -> RouteRank {
+  claim is_rank_of(result, world.people, law, self)
+
   RouteRank {
     up: @up,
     ancestor: precedence(world, law, @ancestor),
@@ -40,30 +50,99 @@ pub fn Route.rank(self, world: World, law: Law) -> RouteRank {
 // realm's blood. Cousins' marriages multiply the routes, so this only ever extends a parent's best
 // one.
 pub fn best_routes(world: World, realm: RealmId, holder: PersonId) -> List<Route?> {
+  proved require is_family_tree(world.people)
+  claim result.size == world.people.size
+  claim every at, found in result {
+    is_answer(world.people, world.realm(realm).law, realm, holder, found, at)
+  }
+
   law = world.realm(realm).law
   generations = generations_up(world, realm, holder)
   var best = List<Route?>()
   for at, person in world.people {
-    var routes = person.parents.filter_map(parent => {
-      route = try best[Int(parent)]
-      Route { ..route, descent: route.descent + [PersonId(at)] }
-    })
+    invariant best.size == at
+    invariant every done, found in best { is_answer(world.people, law, realm, holder, found, done) }
 
-    if generations[at] is some(up) { routes.push(Route { up, ancestor: PersonId(at) }) }
-    best.push(routes.min_by(route => route.rank(world, law)))
+    routes = candidates(best, person.parents, PersonId(at), generations[at])
+    found = nearest(world, law, routes)
+    proof nearest_is_the_answer(
+      world.people,
+      law,
+      realm,
+      holder,
+      generations,
+      best,
+      PersonId(at),
+      routes,
+      found,
+    )
+    best.push(found)
   }
 
   best
 }
 
+// Returns a person's routes: one through each parent who has any, and one as the holder's ancestor.
+fn candidates(
+  best: [Route?],
+  parents: [PersonId],
+  id: PersonId,
+  generations: Size?,
+) -> List<Route> {
+  claim are_candidates(result, best, parents, id, generations)
+
+  var routes = parents.filter_map(parent => {
+    route = try best[Int(parent)]
+    Route { ..route, descent: route.descent + [id] }
+  })
+
+  if generations is some(up) { routes.push(Route { up, ancestor: id }) }
+  routes
+}
+
+fn nearest(world: World, law: Law, routes: [Route]) -> Route? {
+  claim is_nearest(result, world.people, law, routes)
+
+  found = try routes.min_by(route => route.rank(world, law))
+  prove every route in routes { not is_nearer(world.people, law, route, found) } by {
+    ranks_agree(world.people, law, route, found, route.rank(world, law), found.rank(world, law))
+  }
+
+  found
+}
+
 // For `holder` and each of their ancestors of the blood, the fewest generations between the two.
 fn generations_up(world: World, realm: RealmId, holder: PersonId) -> List<Size?> {
+  proved require is_family_tree(world.people)
+  claim are_ancestors(result, world.people, realm, holder)
+  claim every at in 0..result.size { reaches_parents(result, world.people, realm, at) }
+
   var generations = List<Size?>.filled(world.people.size, none)
   generations[Int(holder)] = 0
   for at, person in reverse world.people {
+    invariant are_ancestors(generations, world.people, realm, holder)
+    invariant every done in at..generations.size {
+      reaches_parents(generations, world.people, realm, done)
+    }
+
     up = (generations[at] else continue) + 1
-    for parent in person.parents {
+    spec before = generations
+    for number, parent in person.parents {
+      invariant are_ancestors(generations, world.people, realm, holder)
+      invariant every i in at..generations.size { generations[i] == before[i] }
+      invariant every i in 0..generations.size {
+        if before[i] is some(was) { is_within(generations, i, was) }
+      }
+
+      invariant every done in person.parents[..number] {
+        if has_blood(world.people, realm, Int(done)) { is_within(generations, Int(done), up) }
+      }
+
       if not world.person(parent).blood.has(realm) { continue }
+      prove is_ancestor(world.people, realm, holder, up, Int(parent)) by {
+        prove line_order.is_parent(world.people, Int(parent), at)
+      }
+
       generations[Int(parent)] = min(generations[Int(parent)] else up, up)
     }
   }

@@ -2,6 +2,7 @@
 import json { Json }
 import ./explain
 import ./law { Law }
+import ./soundness { is_sound }
 import ./succession { Bar }
 import ./titles { Line }
 import ./views { Mention, mention }
@@ -32,6 +33,8 @@ pub data Place { position: Int, person: Mention, relation: Text, through: List<T
 pub data PassedOver { person: Mention, bar: Bar, why: Text }
 
 pub fn of_realm(world: World, realm: RealmId) -> SuccessionView {
+  proved require is_sound(world)
+
   var lines = List<LineView>()
   for at, title in world.titles {
     if title.realm == realm { lines.push(of_title(world, at)) }
@@ -47,6 +50,8 @@ pub fn of_realm(world: World, realm: RealmId) -> SuccessionView {
 }
 
 fn of_title(world: World, id: Size) -> LineView {
+  proved require is_sound(world)
+
   title = world.titles[id]
   line = titles.line(world, id)
   LineView {

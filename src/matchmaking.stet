@@ -27,6 +27,8 @@ pub fn make_matches(edit world: World, played: [HouseId]) -> List<Entry> {
 }
 
 fn holders_and_heirs(world: World) -> List<PersonId> {
+  proved require is_sound(world)
+
   var found = world.titles.filter_map(title => title.holder())
   for at in 0..world.titles.size {
     if titles.line(world, at).claimants.first() is some(heir) { found.push(heir.person) }

@@ -1,7 +1,11 @@
 // Who may inherit a title, and in what order.
+part proofs/succession
+
 import ./kinship { Route, RouteRank }
 import ./law { Law }
-import ./world { PersonId, RealmId, World, adult_age }
+import ./line_order { is_best_route, is_nearer, is_senior }
+import ./lineage { is_family_tree }
+import ./world { Person, PersonId, RealmId, World, adult_age }
 
 // Why someone can't inherit in a realm.
 pub type Bar = dead | not_of_the_blood | renounced | wrong_sex | under_age
@@ -42,6 +46,7 @@ fn rank_of(world: World, law: Law, person: PersonId, route: Route) -> RouteRank 
 
 // Returns everyone who may follow `holder` in a realm, best claim first.
 pub fn claimants(world: World, realm: RealmId, holder: PersonId) -> List<Claimant> {
+  proved require is_family_tree(world.people)
   claim result.all_distinct(claimant => claimant.person)
   claim every claimant in result {
     claimant.person != holder and may_inherit(world, realm, claimant.person)
@@ -55,17 +60,42 @@ pub fn claimants(world: World, realm: RealmId, holder: PersonId) -> List<Claiman
 
   claim is_ranked(result)
 
+  // Each stands where their best route puts them.
+  spec their_law = world.realm(realm).law
+  claim every claimant in result {
+    is_best_route(world.people, their_law, realm, holder, claimant.route, Int(claimant.person))
+  }
+
+  claim is_in_order(world.people, their_law, result)
+
   law = world.realm(realm).law
   routes = kinship.best_routes(world, realm, holder)
   var found = List<Claimant>()
   for at in 0..world.people.size {
+    invariant found.all_distinct(claimant => claimant.person)
+    invariant every claimant in found {
+      Int(claimant.person) < at
+        and claimant.person != holder
+        and may_inherit(world, realm, claimant.person)
+        and is_best_route(world.people, law, realm, holder, claimant.route, Int(claimant.person))
+        and has_true_rank(world.people, law, claimant)
+    }
+
+    invariant every id: PersonId {
+      if Int(id) < at and id != holder and may_inherit(world, realm, id) {
+        any claimant in found { claimant.person == id }
+      }
+    }
+
     person = PersonId(at)
     if person == holder or bar(world, realm, person) is not none { continue }
     route = routes[at] else panic("everyone of the blood descends from the founder")
     found.push(Claimant { person, route, rank: rank_of(world, law, person, route) })
   }
 
-  by_rank(found)
+  line = by_rank(found)
+  proof ranks_give_the_order(world.people, law, line)
+  line
 }
 
 fn by_rank(take found: List<Claimant>) -> List<Claimant> {
@@ -77,5 +107,20 @@ fn by_rank(take found: List<Claimant>) -> List<Claimant> {
 pub spec fn is_ranked(line: [Claimant]) -> Bool {
   every behind in 0..line.size {
     every ahead in 0..behind { line[ahead].rank <= line[behind].rank }
+  }
+}
+
+// Everyone has a better claim under the law than all who follow them.
+pub spec fn is_in_order(people: [Person], law: Law, line: [Claimant]) -> Bool {
+  every behind in 0..line.size {
+    every ahead in 0..behind { has_better_claim(people, law, line[ahead], line[behind]) }
+  }
+}
+
+pub spec fn has_better_claim(people: [Person], law: Law, one: Claimant, other: Claimant) -> Bool {
+  if law.order is :seniority {
+    is_senior(people, law, one.person, other.person)
+  } else {
+    is_nearer(people, law, one.route, other.route)
   }
 }

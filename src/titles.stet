@@ -16,6 +16,7 @@ pub fn branch_of(claimant: Claimant) -> Branch? {
 
 // Returns who would inherit the title at position `at` if its holder died now, in order.
 pub fn line(world: World, at: Size) -> Line {
+  proved require is_sound(world)
   spec held = world.titles[at]
   claim result.claimants.all_distinct(claimant => claimant.person)
   claim every id: PersonId {
@@ -25,6 +26,20 @@ pub fn line(world: World, at: Size) -> Line {
 
   claim if world.realm(held.realm).law.lands is :together { result.share_of is none }
   claim if result.share_of is none { is_ranked(result.claimants) }
+
+  // The line is the usual one, but for a branch that this title is dealt to, which goes first.
+  spec usual = succession.claimants(world, held.realm, held.last_holder)
+  claim if world.realm(held.realm).law.lands is :divided {
+    result.share_of == share(usual, turn_of(world.titles, at))
+  }
+
+  claim result.claimants
+    == if result.share_of is some(branch) {
+      usual.filter(one => is_in_branch(one, branch))
+        + usual.filter(one => not is_in_branch(one, branch))
+    } else {
+      usual
+    }
 
   title = world.titles[at]
   claimants = succession.claimants(world, title.realm, title.last_holder)
@@ -40,9 +55,13 @@ pub fn line(world: World, at: Size) -> Line {
 // A holder's titles are dealt in turn to the first heir's branch and to those of its siblings.
 // Returns none where the usual line stands: for the first title, or if there's only one branch.
 fn branch_dealt(claimants: [Claimant], turn: Size) -> Branch? {
+  claim result == share(claimants, turn)
+
   first = try branch_of(try claimants.first())
   var branches = List<Branch>()
-  for claimant in claimants {
+  for at, claimant in claimants {
+    invariant branches == branches_under(first.ancestor, claimants[..at])
+
     branch = branch_of(claimant) else continue
     if branch.ancestor == first.ancestor { branches.push_unique(branch) }
   }
@@ -52,13 +71,44 @@ fn branch_dealt(claimants: [Claimant], turn: Size) -> Branch? {
 
 fn with_branch_first(claimants: [Claimant], branch: Branch) -> List<Claimant> {
   claim is_permutation(result, claimants)
+  claim result
+    == claimants.filter(one => is_in_branch(one, branch))
+      + claimants.filter(one => not is_in_branch(one, branch))
 
   claimants.filter(claimant => branch_of(claimant) == branch)
     + claimants.filter(claimant => branch_of(claimant) != branch)
 }
 
+// How many of its holder's titles in the realm come before the one at position `at`.
+spec fn turn_of(titles: [Title], at: Int) -> Int {
+  title = titles.get(at) else return 0
+  titles[..at].count(other => (other.realm, other.last_holder) == (title.realm, title.last_holder))
+}
+
+// The first title follows the usual line. The rest go round the branches of the heir's family.
+spec fn share(usual: [Claimant], turn: Int) -> Branch? {
+  heir = try usual.first()
+  branches = branches_under(heir.route.ancestor, usual)
+  if turn <= 0 or heir.route.descent.is_empty() or branches.size < 2 { return none }
+  branches[turn % branches.size]
+}
+
+// The branches of an ancestor's children that have claimants, in the order of their best ones.
+spec fn branches_under(ancestor: PersonId, line: [Claimant]) -> [Branch] {
+  last = line.last() else return []
+  before = branches_under(ancestor, line[..line.size - 1])
+  head = last.route.descent.first() else return before
+  branch = Branch { ancestor, head }
+  if last.route.ancestor != ancestor or before.has(branch) { before } else { before + [branch] }
+}
+
+spec fn is_in_branch(claimant: Claimant, branch: Branch) -> Bool {
+  claimant.route.ancestor == branch.ancestor and claimant.route.descent.first() == branch.head
+}
+
 // Returns the title at position `at` as it is once it has passed, if it has to.
 fn settled(world: World, at: Size) -> Title {
+  proved require is_sound(world)
   spec held = world.titles[at]
   claim result.name == held.name and result.realm == held.realm and result.worth == held.worth
   claim result.holder()
@@ -93,7 +143,8 @@ pub spec fn is_rightly_held(world: World, title: Title) -> Bool {
 // Passes on each title that's vacant, or whose holder has died or renounced it. They're all decided
 // before any moves, so one title's passing can't affect another's.
 pub fn settle(edit world: World) {
-  claim if is_sound(old world) { follows(old world, world) }
+  proved require is_sound(world)
+  claim follows(old world, world)
   claim identical(world, World { ..old world, titles: world.titles })
   claim world.titles.size == old world.titles.size
   claim every at, title in world.titles { title == settled(old world, at) }
@@ -105,7 +156,8 @@ pub fn settle(edit world: World) {
 // Returns the world after a year's deaths. Everyone is buried before any title moves, so no title
 // passes through someone who dies in the same year.
 pub fn after_deaths(world: World, deaths: [PersonId]) -> World {
-  claim if is_sound(world) { follows(world, result) }
+  proved require is_sound(world)
+  claim follows(world, result)
   claim result.year == world.year
 
   var after = buried(world, deaths)
@@ -134,7 +186,7 @@ fn buried(world: World, deaths: [PersonId]) -> World {
 }
 
 pub proof fn order_of_deaths_is_ignored(world: World, deaths: [PersonId], reordered: [PersonId]) {
-  require is_permutation(deaths, reordered)
+  require is_sound(world), is_permutation(deaths, reordered)
 
   claim if after_deaths(world, deaths) returns after { after_deaths(world, reordered) == after }
 
