@@ -3,7 +3,7 @@ import random { Rng }
 import ./fate
 import ./lineage
 import ./names
-import ./soundness { follows, is_sound }
+import ./soundness { follows, is_sound, is_year }
 import ./world { Person, PersonId, RealmId, Sex, World }
 
 // A house with this many living members has no more children, which keeps a game's size in bounds.
@@ -25,11 +25,14 @@ table fertility(living_children: Int) -> Int {
 // Adds this year's children, and returns them.
 pub fn bear_children(edit world: World) -> List<PersonId> {
   proved require is_sound(world)
+  claim never panics except [World.add_person]
   claim follows(old world, world)
+  claim every child in result { world.has_person(child) }
 
   var newborns = List<PersonId>()
   for mother in world.living() {
     invariant follows(old world, world)
+    invariant every child in newborns { world.has_person(child) }
 
     var rng = fate.dice(world, :birth, mother)
     if not fate.happens(edit rng, birth_chance(world, mother)) { continue }
@@ -41,6 +44,10 @@ pub fn bear_children(edit world: World) -> List<PersonId> {
 }
 
 fn birth_chance(world: World, id: PersonId) -> Int {
+  proved require is_sound(world), world.has_person(id)
+  claim never panics
+  claim result == 0 or world.people[Int(id)].marriage is not none
+
   marriage = world.person(id).marriage else return 0
   if world.person(id).sex is :male or world.age(id) >= 45 or world.spouse(id) is none { return 0 }
 
@@ -62,10 +69,12 @@ pub fn add_child(
   sex: Sex,
   born: Int,
 ) -> PersonId {
+  proved require world.has_person(parent) and is_year(born)
   proved require is_sound(world)
+  proved require world.people[Int(parent)].marriage is not none
+  claim never panics except [World.add_person]
   claim follows(old world, world)
-
-  claim adds_one(old world, world, result)
+  claim adds_one(old world, world, result) and world.people[Int(result)].born == born
   claim every realm in world.people[Int(result)].blood {
     any elder in old world.people { elder.blood.has(realm) }
   }
@@ -98,10 +107,13 @@ pub fn add_child(
 
 // Adds someone from outside the houses, who has no claims, for `partner` to marry.
 pub fn add_gentry(edit world: World, edit rng: Rng, partner: PersonId) -> PersonId {
+  proved require world.has_person(partner) and 2 <= world.people[Int(partner)].born <= 9998
   proved require is_sound(world)
+  claim never panics except [World.add_person]
   claim follows(old world, world)
-
   claim adds_one(old world, world, result) and world.people[Int(result)].blood.is_empty()
+
+  claim is_match_for(world.people[Int(result)], world.people[Int(partner)])
 
   sex = world.person(partner).sex.opposite()
   surname = names.gentry_surname(edit rng)
@@ -116,4 +128,17 @@ pub spec fn adds_one(was: World, now: World, id: PersonId) -> Bool {
     and identical(now, World { ..was, people: now.people })
 }
 
-fn living_names(world: World) -> List<Text> { world.living().map(id => copy world.person(id).name) }
+pub spec fn is_match_for(gentry: Person, partner: Person) -> Bool {
+  gentry.died is none
+    and gentry.marriage is none
+    and gentry.parents.is_empty()
+    and gentry.sex != partner.sex
+    and gentry.born <= partner.born + 2
+}
+
+fn living_names(world: World) -> List<Text> {
+  proved require is_sound(world)
+  claim never panics
+
+  world.living().map(id => copy world.person(id).name)
+}

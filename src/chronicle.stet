@@ -1,7 +1,7 @@
 // The entries of a game's history, which all of its players may read.
 import json { Json }
 import ./explain
-import ./soundness { is_sound }
+import ./soundness { are_settled_from, has_passed, is_sound }
 import ./succession
 import ./world { HouseId, PersonId, Proposal, Title, World }
 
@@ -33,35 +33,53 @@ pub fn opening(world: World) -> List<Entry> {
 }
 
 pub fn birth(world: World, child: PersonId) -> Entry {
+  proved require is_sound(world), world.has_person(child)
+  claim never panics
+
   parents = world.person(child).parents
   names = parents.map(id => world.name(id)).join(" and ")
   entry(world, :birth, "{world.name(child)} is born to {names}.", [child] + parents)
 }
 
 pub fn death(world: World, id: PersonId) -> Entry {
+  proved require is_sound(world), world.has_person(id)
+  claim never panics
+
   age = if world.age(id) == 0 { "in the cradle" } else { "at {world.age(id)}" }
   entry(world, :death, "{world.name(id)} dies {age}.", [id])
 }
 
 pub fn wedding(world: World, one: PersonId, other: PersonId, children_join: HouseId) -> Entry {
+  proved require world.has_person(one),
+    world.has_person(other),
+    Int(children_join) < world.houses.size
+  claim never panics
+
   terms = "Their children will belong to House {world.house(children_join).name}."
   entry(world, :wedding, "{world.name(one)} marries {world.name(other)}. {terms}", [one, other])
 }
 
 pub fn rejection(world: World, proposal: Proposal, reason: Str) -> Entry {
+  proved require world.has_person(proposal.suitor), world.has_person(proposal.partner)
+  claim never panics
+
   (suitor, partner) = (proposal.suitor, proposal.partner)
   text = "{world.name(suitor)} is refused the hand of {world.name(partner)}, as {reason}."
   entry(world, :rejection, text, [suitor, partner])
 }
 
 pub fn victory(world: World, id: HouseId) -> Entry {
+  proved require Int(id) < world.houses.size
+  claim never panics
+
   house = world.house(id)
   entry(world, :victory, "House {house.name} wins, with {house.prestige} prestige.")
 }
 
 // Returns an entry for each title that has changed hands since it was as in `before`.
 pub fn successions(before: [Title], world: World) -> List<Entry> {
-  proved require is_sound(world)
+  proved require is_sound(world), are_settled_from(before, world)
+  claim never panics
 
   var entries = List<Entry>()
   for at, title in world.titles {
@@ -72,7 +90,8 @@ pub fn successions(before: [Title], world: World) -> List<Entry> {
 }
 
 fn passing(world: World, title: Title, from: PersonId) -> Entry {
-  proved require is_sound(world)
+  proved require is_sound(world), has_passed(world, title, from)
+  claim never panics
 
   heir = title.holder() else {
     text = "The {title.name} falls vacant, as {world.name(from)} leaves no eligible heir."

@@ -1,5 +1,6 @@
 // Who dies in a year.
 import ./fate
+import ./soundness { is_sound }
 import ./world { PersonId, World }
 
 // Risks are yearly, and out of a thousand.
@@ -22,6 +23,10 @@ pub fn is_plague_year(world: World) -> Bool {
 }
 
 pub fn doomed(world: World) -> List<PersonId> {
+  proved require is_sound(world)
+  claim never panics
+  claim every id in result { world.has_person(id) }
+
   added_risk = if is_plague_year(world) { plague_risk } else { 0 }
   world.living().filter(id => {
     var rng = fate.dice(world, :death, id)

@@ -12,7 +12,7 @@ pub table Matter | stream: Int {
   courtship      | 5
 }
 
-pub fn dice(world: World, matter: Matter, person: PersonId = PersonId(0)) -> Rng {
+pub inline fn dice(world: World, matter: Matter, person: PersonId = PersonId(0)) -> Rng {
   random.stream(world.seed, (matter.stream << 48) + (world.year << 32) + Int(person))
 }
 

@@ -7,17 +7,17 @@ import ./names
 import ./prestige
 import ./soundness { follows, is_sound }
 import ./titles
-import ./world { House, HouseId, Person, PersonId, Realm, RealmId, Sex, Title, World }
+import ./world { House, HouseId, Person, PersonId, Realm, RealmId, Sex, Title, World, first_year }
 
 pub fn found(realms: Realms, seed: Seed) -> World {
-  claim is_sound(result)
+  claim is_sound(result) and result.year == first_year
   claim every realm in 0..realms.size { has_founder(result.people, realm) }
 
   var world = World { seed }, rng = random.new(seed)
   surnames = rng.sample(names.houses, realms.size)
   for at, charter in realms {
     invariant is_sound(world) and world.houses.size == at and world.realms.size == at
-    invariant has_only_realms_below(world.people, at)
+    invariant world.year == first_year and has_only_realms_below(world.people, at)
     invariant every realm in 0..at { has_founder(world.people, realm) }
 
     realm = RealmId(at)
@@ -54,13 +54,14 @@ fn titles_of(charter: RealmCharter, realm: RealmId, last_holder: PersonId) -> Li
 // player starts ahead, and has a grown son and daughter, so that every law finds an heir.
 fn add_family(edit world: World, edit rng: Rng, house: HouseId) -> PersonId {
   proved require is_sound(world)
-  proved require Int(house) < world.houses.size
+  proved require Int(house) < world.houses.size and world.year == first_year
   spec seat = old world.houses[Int(house)].seat
   spec founder_at = old world.people.size
   proved require has_only_realms_below(world.people, Int(seat))
   claim follows(old world, world) and world.houses == old world.houses
   claim Int(result) == founder_at and is_founder(world.people, seat, founder_at)
   claim has_only_realms_below(world.people, Int(seat) + 1)
+  claim world.people[founder_at].died is not none
   claim world.people[founder_at].parents.is_empty() and world.people[founder_at].house == house
 
   founder_sex = births.draw_sex(edit rng)
@@ -97,11 +98,14 @@ fn add_family(edit world: World, edit rng: Rng, house: HouseId) -> PersonId {
     }
   }
 
-  for id in [founder, consort] { world.person(id).died = world.year }
+  world.person(founder).died = world.year
+  world.person(consort).died = world.year
   founder
 }
 
 fn add_spouse(edit world: World, edit rng: Rng, id: PersonId, house: HouseId) -> PersonId {
+  proved require world.has_person(id) and 2 <= world.people[Int(id)].born <= 9998
+  proved require Int(house) < world.houses.size
   proved require is_sound(world)
   claim follows(old world, world)
 

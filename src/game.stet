@@ -30,14 +30,15 @@ pub type Command =
 pub type Game {
   pub name: Text,
   pub invitation: Text,
-  pub last_year: Int,
+  pub readonly last_year: Int,
   // The host knows a seed that they chose, so the others are shown it too.
   pub is_seed_chosen: Bool,
   pub players: List<Player>,  // The first is the host.
-  pub phase: Phase = :gathering,
+  pub readonly phase: Phase = :gathering,
   pub readonly world: World,
 }
   claim is_sound(@world)
+  claim @last_year < 1400 and (@world.year <= @last_year or @phase is :over)
 
 // Nobody's parents, blood or house ever change, so each realm keeps its founder.
 //X claim every method except [player] { keeps_lineage(old @world.people, @world.people) }
@@ -170,6 +171,10 @@ pub fn Game.end_year_if_due(edit self, now: Moment) -> List<Entry> {
   }
 
   claim @world.seed == old @world.seed
+
+  // A year can always end, short of having over four billion people or 2^63 prestige.
+  claim never panics except [World.add_person, prestige.award]
+  claim terminates
 
   deadline = @year_ends() else return []
   if now < deadline and not @players.all(player => player.is_ready) { return [] }

@@ -5,7 +5,8 @@ import ./law { Law }
 import ./line_order {
   extends, is_ancestor, is_best_route, is_nearer, is_route, is_senior, is_senior_branch, leads_to,
 }
-import ./lineage { has_blood, is_family_tree }
+import ./lineage { has_blood, is_family_tree, is_founder }
+import ./soundness { is_sound }
 import ./world { Person, PersonId, RealmId, World }
 
 // A way from a holder to a relative: `up` generations to `ancestor`, who is the holder if that's 0,
@@ -24,6 +25,8 @@ pub data RouteRank is Ordered {
 }
 
 pub fn precedence(world: World, law: Law, id: PersonId) -> Precedence {
+  proved require is_sound(world), world.has_person(id)
+  claim never panics
   claim is_precedence_of(result, world.people, law, id)
 
   person = world.person(id)
@@ -36,6 +39,8 @@ pub fn precedence(world: World, law: Law, id: PersonId) -> Precedence {
 }
 
 pub fn Route.rank(self, world: World, law: Law) -> RouteRank {
+  proved require is_sound(world), is_among(world.people, self)
+  claim never panics
   claim is_rank_of(result, world.people, law, self)
 
   RouteRank {
@@ -50,8 +55,14 @@ pub fn Route.rank(self, world: World, law: Law) -> RouteRank {
 // realm's blood. Cousins' marriages multiply the routes, so this only ever extends a parent's best
 // one.
 pub fn best_routes(world: World, realm: RealmId, holder: PersonId) -> List<Route?> {
-  proved require is_family_tree(world.people)
+  proved require is_sound(world), Int(realm) < world.realms.size
+  proved require has_blood(world.people, realm, Int(holder))
+  claim never panics
   claim result.size == world.people.size
+  claim every at, found in result {
+    if has_blood(world.people, realm, at) { found is not none }
+  }
+
   claim every at, found in result {
     is_answer(world.people, world.realm(realm).law, realm, holder, found, at)
   }
@@ -61,9 +72,22 @@ pub fn best_routes(world: World, realm: RealmId, holder: PersonId) -> List<Route
   var best = List<Route?>()
   for at, person in world.people {
     invariant best.size == at
+    invariant every done, found in best {
+      if has_blood(world.people, realm, done) { found is not none }
+    }
+
     invariant every done, found in best { is_answer(world.people, law, realm, holder, found, done) }
 
     routes = candidates(best, person.parents, PersonId(at), generations[at])
+    proof blood_has_candidates(world.people, realm, holder, generations, best, PersonId(at), routes)
+    prove every route in routes { is_among(world.people, route) } by {
+      prove every parent in person.parents {
+        if comes_through(route, best, parent, PersonId(at)) { is_among(world.people, route) }
+      } by {
+        prove is_answer(world.people, law, realm, holder, best[Int(parent)], Int(parent))
+      }
+    }
+
     found = nearest(world, law, routes)
     proof nearest_is_the_answer(
       world.people,
@@ -89,6 +113,8 @@ fn candidates(
   id: PersonId,
   generations: Size?,
 ) -> List<Route> {
+  proved require every parent in parents { Int(parent) < best.size }
+  claim never panics
   claim are_candidates(result, best, parents, id, generations)
 
   var routes = parents.filter_map(parent => {
@@ -101,6 +127,8 @@ fn candidates(
 }
 
 fn nearest(world: World, law: Law, routes: [Route]) -> Route? {
+  proved require is_sound(world), every route in routes { is_among(world.people, route) }
+  claim never panics
   claim is_nearest(result, world.people, law, routes)
 
   found = try routes.min_by(route => route.rank(world, law))
@@ -113,7 +141,8 @@ fn nearest(world: World, law: Law, routes: [Route]) -> Route? {
 
 // For `holder` and each of their ancestors of the blood, the fewest generations between the two.
 fn generations_up(world: World, realm: RealmId, holder: PersonId) -> List<Size?> {
-  proved require is_family_tree(world.people)
+  proved require is_family_tree(world.people), world.has_person(holder)
+  claim never panics
   claim are_ancestors(result, world.people, realm, holder)
   claim every at in 0..result.size { reaches_parents(result, world.people, realm, at) }
 

@@ -50,7 +50,7 @@ pub fn of_realm(world: World, realm: RealmId) -> SuccessionView {
 }
 
 fn of_title(world: World, id: Size) -> LineView {
-  proved require is_sound(world)
+  proved require is_sound(world), id < world.titles.size
 
   title = world.titles[id]
   line = titles.line(world, id)

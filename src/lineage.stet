@@ -58,10 +58,11 @@ pub proof fn blood_is_descent(people: [Person], realm: RealmId, founder: Int, at
   }
 }
 
-// Everyone in `was` is still in `now`, with the same parents, blood and house.
+// Everyone in `was` is still in `now`, with the same birth, parents, blood and house.
 pub spec fn keeps_lineage(was: [Person], now: [Person]) -> Bool {
   was.size <= now.size and every at in 0..was.size {
-    now[at].parents == was[at].parents
+    now[at].born == was[at].born
+      and now[at].parents == was[at].parents
       and now[at].blood == was[at].blood
       and now[at].house == was[at].house
   }

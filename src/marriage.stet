@@ -2,11 +2,14 @@
 import ./authority
 import ./chronicle { Entry }
 import ./refusal { Refusal }
-import ./soundness { follows, is_sound }
+import ./soundness { follows, is_sound, is_year }
 import ./world { HouseId, Person, PersonId, Proposal, World }
 
 // Returns why two people can't marry, or none if they can.
 pub fn impediment(world: World, one: PersonId, other: PersonId) -> Refusal? {
+  proved require is_sound(world), world.has_person(one), world.has_person(other)
+  claim never panics
+
   couple = [one, other]
   if couple.any(id => not world.person(id).is_alive()) { return :dead }
   if couple.any(id => not world.is_adult(id)) { return :under_age }
@@ -18,16 +21,39 @@ pub fn impediment(world: World, one: PersonId, other: PersonId) -> Refusal? {
 
 // Whether `elder` is a sibling of `id`, an ancestor, or an ancestor's sibling.
 fn is_elder_kin(world: World, elder: PersonId, id: PersonId) -> Bool {
+  proved require is_sound(world), world.has_person(elder), world.has_person(id)
+  claim never panics
+  claim terminates
+
+  // A newcomer with no parents is nobody's kin.
+  claim if world.people[max(Int(elder), Int(id))].parents.is_empty() and elder != id { not result }
+
   var lineage: List<PersonId> = [id], at = 0
   while at < lineage.size {
-    for parent in world.person(lineage[at]).parents { lineage.push_unique(parent) }
+    invariant at >= 0 and is_lineage_so_far(lineage, world.people, id)
+    decreases Int(id) + 1 - at
+
+    proof pigeonhole_in_range(lineage, one => Int(one), 0, Int(id) + 1)
+    for parent in world.person(lineage[at]).parents {
+      invariant is_lineage_so_far(lineage, world.people, id)
+
+      lineage.push_unique(parent)
+    }
+
     at += 1
   }
 
   lineage.has(elder) or world.person(elder).parents.any(parent => lineage.has(parent))
 }
 
+spec fn is_lineage_so_far(lineage: [PersonId], people: [Person], id: PersonId) -> Bool {
+  lineage.all_distinct(one => Int(one)) and every one in lineage {
+    one == id or Int(one) < Int(id) and people.get(Int(id))?.parents.size != 0
+  }
+}
+
 pub fn propose(edit world: World, house: HouseId, take proposal: Proposal) {
+  proved require is_year(proposal.made)
   proved require is_sound(world)
   claim follows(old world, world)
   claim if succeeds { world.person(old proposal.suitor).house == house }
@@ -72,6 +98,10 @@ pub fn accept(edit world: World, house: HouseId, id: Str) -> Entry {
 
   proposal = find(world, house, id)
   authority.check_member(world, house, proposal.partner)
+  if impediment(world, proposal.suitor, proposal.partner) is not none {
+    panic("a proposal lapses once its couple can't marry")
+  }
+
   wed(edit world, proposal.suitor, proposal.partner, proposal.children_join)
 }
 
@@ -85,10 +115,14 @@ pub fn cancel(edit world: World, house: HouseId, id: Str) {
 }
 
 pub fn wed(edit world: World, one: PersonId, other: PersonId, children_join: HouseId) -> Entry {
+  proved require world.has_person(one)
+    and world.has_person(other)
+    and Int(children_join) < world.houses.size
   proved require is_sound(world)
+  proved require impediment(world, one, other) is none
+  claim never panics
   claim follows(old world, world)
 
-  if impediment(world, one, other) is not none { panic("a couple is checked before the wedding") }
   world.join_in_marriage(one, other, children_join)
   drop_lapsed(edit world)
   chronicle.wedding(world, one, other, children_join)
@@ -96,6 +130,11 @@ pub fn wed(edit world: World, one: PersonId, other: PersonId, children_join: Hou
 
 // A proposal stays open through the year after it's made, unless the couple can no longer marry.
 pub fn drop_lapsed(edit world: World) {
+  proved require is_sound(world)
+  claim never panics
+  claim follows(old world, world)
+  claim every open in world.proposals { (old world.proposals).has(open) }
+
   world.proposals = world.proposals.filter(open => {
     world.year <= open.made + 1 and impediment(world, open.suitor, open.partner) is none
   })

@@ -4,7 +4,7 @@ import ./births
 import ./chronicle { Entry }
 import ./fate
 import ./marriage
-import ./soundness { follows, is_sound }
+import ./soundness { follows, is_sound, is_sound_proposal }
 import ./titles
 import ./world { HouseId, PersonId, Proposal, World }
 
@@ -18,6 +18,7 @@ const last_courting_age = 40
 // `played` lists the houses that have a player.
 pub fn make_matches(edit world: World, played: [HouseId]) -> List<Entry> {
   proved require is_sound(world)
+  claim never panics except [World.add_person]
   claim follows(old world, world)
   claim world.year == old world.year
 
@@ -28,6 +29,7 @@ pub fn make_matches(edit world: World, played: [HouseId]) -> List<Entry> {
 
 fn holders_and_heirs(world: World) -> List<PersonId> {
   proved require is_sound(world)
+  claim never panics
 
   var found = world.titles.filter_map(title => title.holder())
   for at in 0..world.titles.size {
@@ -45,6 +47,7 @@ fn is_unplayed(world: World, played: [HouseId], id: PersonId) -> Bool {
 // matter who proposed earlier in the day.
 fn answer_proposals(edit world: World, played: [HouseId], heirs: [PersonId]) -> List<Entry> {
   proved require is_sound(world)
+  claim never panics
   claim follows(old world, world)
 
   var waiting = world.proposals.filter(open => is_unplayed(world, played, open.partner))
@@ -56,7 +59,9 @@ fn answer_proposals(edit world: World, played: [HouseId], heirs: [PersonId]) -> 
   world.proposals.retain(open => not waiting.has(open))
   var entries = List<Entry>()
   for open in waiting {
-    invariant follows(old world, world)
+    invariant follows(old world, world) and world.year == old world.year
+
+    prove is_sound_proposal(old world, open)
 
     // An earlier answer may have married either of them, even the suitor, if their player has left.
     // The proposal then lapses, though a suitor who lost to a rival is told so.
@@ -82,6 +87,10 @@ fn is_trusted(world: World, proposal: Proposal) -> Bool {
 }
 
 fn objection(world: World, heirs: [PersonId], proposal: Proposal) -> Text? {
+  proved require is_sound(world), is_sound_proposal(world, proposal)
+  claim never panics
+  claim if world.spouse(proposal.partner) is not none { result is not none }
+
   if world.spouse(proposal.partner) is not none { return "another suitor was chosen" }
   if not are_of_an_age(world, proposal.suitor, proposal.partner) {
     return "they're too far apart in age"
@@ -103,6 +112,7 @@ fn are_of_an_age(world: World, one: PersonId, other: PersonId) -> Bool {
 // of a played house wait longer, and marry only gentry, which gives no rival a claim.
 fn marry_the_unmatched(edit world: World, played: [HouseId], heirs: [PersonId]) -> List<Entry> {
   proved require is_sound(world)
+  claim never panics except [World.add_person]
   claim follows(old world, world)
 
   var entries = List<Entry>()
@@ -135,6 +145,12 @@ fn noble_match(
   heirs: [PersonId],
   id: PersonId,
 ) -> PersonId? {
+  proved require is_sound(world), world.has_person(id)
+  claim never panics
+  claim if result is some(other) {
+    world.has_person(other) and marriage.impediment(world, id, other) is none
+  }
+
   rng.choice(world.living().filter(other => {
     is_unplayed(world, played, other)
       and world.person(other).house != world.person(id).house

@@ -1,4 +1,5 @@
 // The score, which titles earn for houses each year.
+import ./soundness { follows, is_sound }
 import ./world { HouseId, World }
 
 // Every realm is worth the same, so that no house starts ahead. If it has lands, the crown is worth
@@ -16,6 +17,10 @@ pub fn land_worth(lands: Size) -> Int {
 }
 
 pub fn award(edit world: World) {
+  proved require is_sound(world)
+  claim never panics except [award]
+  claim follows(old world, world)
+
   for (earner, amount) in earnings(world) {
     if earner is some(house) { world.house(house).prestige += amount }
   }
@@ -23,6 +28,10 @@ pub fn award(edit world: World) {
 
 // What gentry would earn goes to no house.
 fn earnings(world: World) -> List<(HouseId?, Int)> {
+  proved require is_sound(world)
+  claim never panics
+  claim every (earner, _) in result { earner is not some(house) or Int(house) < world.houses.size }
+
   var earned = List<(HouseId?, Int)>()
   for title in world.titles {
     holder = title.holder() else continue

@@ -1,10 +1,51 @@
 // What's true of every game's world. `Game` claims it, so each change to a world has to keep it.
 import ./lineage { has_blood, is_family_tree, keeps_lineage }
-import ./world { World }
+import ./succession { may_inherit }
+import ./world { Person, PersonId, Proposal, RealmId, Title, World, first_year }
 
 pub spec fn is_sound(world: World) -> Bool {
-  is_family_tree(world.people)
-    and every title in world.titles { has_blood(world.people, title.realm, Int(title.last_holder)) }
+  first_year <= world.year
+    and is_year(world.year)
+    and world.people.size <= 1 << 32
+    and world.houses.size <= 1 << 32
+    and is_family_tree(world.people)
+    and (every person in world.people { is_sound_person(world.people, world.houses.size, person) })
+    and (every title in world.titles { is_sound_title(world, title) })
+    and (every open in world.proposals { is_sound_proposal(world, open) })
+}
+
+// This is far wider than any game. It's only here to show that sums of years can't overflow.
+pub spec fn is_year(year: Int) -> Bool { 0 <= year <= 10_000 }
+
+pub spec fn is_sound_person(people: [Person], houses: Int, person: Person) -> Bool {
+  is_year(person.born)
+    and is_year(person.died else 0)
+    and (person.house is not some(house) or Int(house) < houses)
+    and (person.marriage is not some(marriage)
+      or Int(marriage.spouse) < people.size and Int(marriage.house) < houses)
+    and (person.wardship is not some(wardship)
+      or is_year(wardship.since) and people.get(Int(wardship.guardian))?.house is not none)
+}
+
+// Its last holder is of the blood, and still holds it unless they've died or renounced it.
+pub spec fn is_sound_title(world: World, title: Title) -> Bool {
+  Int(title.realm) < world.realms.size
+    and has_blood(world.people, title.realm, Int(title.last_holder))
+    and (is_out(world.people, title.realm, Int(title.last_holder))
+      or not title.is_vacant and may_inherit(world, title.realm, title.last_holder))
+}
+
+// Whether the person at position `at` can never hold a title in the realm again.
+pub spec fn is_out(people: [Person], realm: RealmId, at: Int) -> Bool {
+  person = people.get(at) else return false
+  person.died is not none or person.renounced.has(realm)
+}
+
+pub spec fn is_sound_proposal(world: World, proposal: Proposal) -> Bool {
+  world.has_person(proposal.suitor)
+    and world.has_person(proposal.partner)
+    and Int(proposal.children_join) < world.houses.size
+    and is_year(proposal.made)
 }
 
 // What every step of a game claims of the world that it leaves.
@@ -13,4 +54,19 @@ pub spec fn follows(was: World, now: World) -> Bool {
     and keeps_lineage(was.people, now.people)
     and now.seed == was.seed
     and now.realms == was.realms
+    and now.houses.size == was.houses.size
+}
+
+// Each title is as it was in `before`, or else has left the person who last held it then.
+pub spec fn are_settled_from(before: [Title], world: World) -> Bool {
+  before.size == world.titles.size and every at, title in world.titles {
+    title == before[at] or has_passed(world, title, before[at].last_holder)
+  }
+}
+
+pub spec fn has_passed(world: World, title: Title, from: PersonId) -> Bool {
+  Int(title.realm) < world.realms.size
+    and has_blood(world.people, title.realm, Int(from))
+    and is_out(world.people, title.realm, Int(from))
+    and (title.is_vacant or may_inherit(world, title.realm, title.last_holder))
 }

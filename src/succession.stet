@@ -4,7 +4,8 @@ part proofs/succession
 import ./kinship { Route, RouteRank }
 import ./law { Law }
 import ./line_order { is_best_route, is_nearer, is_senior }
-import ./lineage { is_family_tree }
+import ./lineage { has_blood }
+import ./soundness { is_sound }
 import ./world { Person, PersonId, RealmId, World, adult_age }
 
 // Why someone can't inherit in a realm.
@@ -38,6 +39,9 @@ pub fn bar(world: World, realm: RealmId, id: PersonId) -> Bar? {
 }
 
 fn rank_of(world: World, law: Law, person: PersonId, route: Route) -> RouteRank {
+  proved require is_sound(world), world.has_person(person), kinship.is_among(world.people, route)
+  claim never panics
+
   match law.order {
     :eldest | :youngest => route.rank(world, law)
     :seniority => RouteRank { up: 0, ancestor: kinship.precedence(world, law, person) }
@@ -46,7 +50,9 @@ fn rank_of(world: World, law: Law, person: PersonId, route: Route) -> RouteRank 
 
 // Returns everyone who may follow `holder` in a realm, best claim first.
 pub fn claimants(world: World, realm: RealmId, holder: PersonId) -> List<Claimant> {
-  proved require is_family_tree(world.people)
+  proved require is_sound(world), Int(realm) < world.realms.size
+  proved require has_blood(world.people, realm, Int(holder))
+  claim never panics
   claim result.all_distinct(claimant => claimant.person)
   claim every claimant in result {
     claimant.person != holder and may_inherit(world, realm, claimant.person)

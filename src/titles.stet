@@ -1,5 +1,5 @@
 // Each title's line of succession, and how titles pass along it.
-import ./soundness { follows, is_sound }
+import ./soundness { are_settled_from, follows, has_passed, is_sound }
 import ./succession { Claimant, is_ranked, may_inherit }
 import ./world { Person, PersonId, Title, World }
 
@@ -16,7 +16,8 @@ pub fn branch_of(claimant: Claimant) -> Branch? {
 
 // Returns who would inherit the title at position `at` if its holder died now, in order.
 pub fn line(world: World, at: Size) -> Line {
-  proved require is_sound(world)
+  proved require is_sound(world), at < world.titles.size
+  claim never panics
   spec held = world.titles[at]
   claim result.claimants.all_distinct(claimant => claimant.person)
   claim every id: PersonId {
@@ -108,7 +109,8 @@ spec fn is_in_branch(claimant: Claimant, branch: Branch) -> Bool {
 
 // Returns the title at position `at` as it is once it has passed, if it has to.
 fn settled(world: World, at: Size) -> Title {
-  proved require is_sound(world)
+  proved require is_sound(world), at < world.titles.size
+  claim never panics
   spec held = world.titles[at]
   claim result.name == held.name and result.realm == held.realm and result.worth == held.worth
   claim result.holder()
@@ -120,6 +122,7 @@ fn settled(world: World, at: Size) -> Title {
 
   claim is_rightly_held(world, result)
   claim result.last_holder == held.last_holder or may_inherit(world, held.realm, result.last_holder)
+  claim result == held or has_passed(world, result, held.last_holder)
 
   title = world.titles[at]
   if succession.bar(world, title.realm, title.last_holder) is none {
@@ -144,7 +147,8 @@ pub spec fn is_rightly_held(world: World, title: Title) -> Bool {
 // before any moves, so one title's passing can't affect another's.
 pub fn settle(edit world: World) {
   proved require is_sound(world)
-  claim follows(old world, world)
+  claim never panics
+  claim follows(old world, world) and are_settled_from(old world.titles, world)
   claim identical(world, World { ..old world, titles: world.titles })
   claim world.titles.size == old world.titles.size
   claim every at, title in world.titles { title == settled(old world, at) }
@@ -157,7 +161,8 @@ pub fn settle(edit world: World) {
 // passes through someone who dies in the same year.
 pub fn after_deaths(world: World, deaths: [PersonId]) -> World {
   proved require is_sound(world)
-  claim follows(world, result)
+  claim never panics
+  claim follows(world, result) and are_settled_from(world.titles, result)
   claim result.year == world.year
 
   var after = buried(world, deaths)

@@ -36,6 +36,7 @@ pub fn name_guardian(
 // Ends the wardships of those who have come of age.
 pub fn release_adults(edit world: World) -> List<Entry> {
   proved require is_sound(world)
+  claim never panics
   claim follows(old world, world)
 
   var entries = List<Entry>()

@@ -79,6 +79,8 @@ pub fn Title.holder(self) -> PersonId? {
   if @is_vacant { none } else { @last_holder }
 }
 
+pub spec fn World.has_person(self, id: PersonId) -> Bool { Int(id) < @people.size }
+
 pub fn World.person(self, id: PersonId) -> edit Person { @people[Int(id)] }
 
 pub fn World.house(self, id: HouseId) -> edit House { @houses[Int(id)] }
@@ -91,14 +93,22 @@ pub fn World.age(self, id: PersonId) -> Int { (@person(id).died else @year) - @p
 
 pub fn World.is_adult(self, id: PersonId) -> Bool { @age(id) >= adult_age }
 
-pub fn World.house_ids(self) -> List<HouseId> { List.filled_by(@houses.size, at => HouseId(at)) }
+pub inline fn World.house_ids(self) -> List<HouseId> {
+  List.filled_by(@houses.size, at => HouseId(at))
+}
 
-pub fn World.everyone(self) -> List<PersonId> { List.filled_by(@people.size, at => PersonId(at)) }
+pub inline fn World.everyone(self) -> List<PersonId> {
+  List.filled_by(@people.size, at => PersonId(at))
+}
 
-pub fn World.living(self) -> List<PersonId> { @everyone().filter(id => @person(id).is_alive()) }
+pub inline fn World.living(self) -> List<PersonId> {
+  claim every id in result { @has_person(id) }
+
+  @everyone().filter(id => @person(id).is_alive())
+}
 
 // Returns none once either of the couple has died.
-pub fn World.spouse(self, id: PersonId) -> PersonId? {
+pub inline fn World.spouse(self, id: PersonId) -> PersonId? {
   spouse = (try @person(id).marriage).spouse
   if @person(id).is_alive() and @person(spouse).is_alive() { spouse } else { none }
 }

@@ -5,7 +5,7 @@ import ./deaths
 import ./marriage
 import ./matchmaking
 import ./prestige
-import ./soundness { follows, is_sound }
+import ./soundness { follows, is_sound, is_year }
 import ./titles { is_rightly_held }
 import ./wardship
 import ./world { HouseId, World }
@@ -13,7 +13,9 @@ import ./world { HouseId, World }
 // Moves the world on to the next year, and returns what happened. `played` lists the houses that
 // have a player.
 pub fn end(edit world: World, played: [HouseId] = []) -> List<Entry> {
+  proved require is_year(world.year + 1)
   proved require is_sound(world)
+  claim never panics except [World.add_person, prestige.award]
   claim follows(old world, world)
   claim world.year == old world.year + 1
   claim every title in world.titles { is_rightly_held(world, title) }
@@ -36,6 +38,7 @@ pub fn end(edit world: World, played: [HouseId] = []) -> List<Entry> {
 
 fn bury_and_inherit(edit world: World) -> List<Entry> {
   proved require is_sound(world)
+  claim never panics
   claim follows(old world, world)
   claim world.year == old world.year
 

@@ -282,3 +282,57 @@ proof fn a_candidate_is_as_near(
     }
   }
 }
+
+pub spec fn is_among(people: [Person], route: Route) -> Bool {
+  Int(route.ancestor) < people.size and every id in route.descent { Int(id) < people.size }
+}
+
+// Everyone of the blood has a route: the founder as the holder's ancestor, the rest through a
+// parent.
+proof fn blood_has_candidates(
+  people: [Person],
+  realm: RealmId,
+  holder: PersonId,
+  generations: [Size?],
+  best: [Route?],
+  id: PersonId,
+  routes: [Route],
+) {
+  require is_family_tree(people), has_blood(people, realm, Int(holder))
+  require Int(id) == best.size,
+    Int(id) < people.size,
+    are_generations(generations, people, realm, holder)
+  require every done, found in best {
+    if has_blood(people, realm, done) { found is not none }
+  }
+
+  require are_candidates(routes, best, people[Int(id)].parents, id, generations[Int(id)])
+
+  claim if has_blood(people, realm, Int(id)) { not routes.is_empty() }
+
+  if is_founder(people, realm, Int(id)) {
+    founder_is_reached(generations, people, realm, holder, Int(holder), Int(id))
+  }
+}
+
+proof fn founder_is_reached(
+  generations: [Size?],
+  people: [Person],
+  realm: RealmId,
+  holder: PersonId,
+  from: Int,
+  founder: Int,
+) {
+  require is_family_tree(people), is_founder(people, realm, founder), has_blood(people, realm, from)
+  require are_generations(generations, people, realm, holder), generations[from] is not none
+  decreases from
+
+  claim generations[founder] is not none
+
+  prove reaches_parents(generations, people, realm, from)
+  prove every parent in people[from].parents {
+    if has_blood(people, realm, Int(parent)) { generations[founder] is not none }
+  } by {
+    founder_is_reached(generations, people, realm, holder, Int(parent), founder)
+  }
+}
