@@ -11,6 +11,7 @@ import ./world { House, HouseId, Person, PersonId, Realm, RealmId, Sex, Title, W
 
 pub fn found(realms: Realms, seed: Seed) -> World {
   claim is_sound(result) and result.year == first_year
+  claim every title in result.titles { titles.is_rightly_held(result, title) }
   claim every realm in 0..realms.size { has_founder(result.people, realm) }
 
   var world = World { seed }, rng = random.new(seed)

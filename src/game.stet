@@ -6,12 +6,12 @@ import ./charter { Charter, Seed }
 import ./chronicle { Entry }
 import ./consent
 import ./founding
-import ./lineage { keeps_lineage }
 import ./marriage { concerns }
 import ./prestige
 import ./refusal { Refusal }
 import ./renunciation
-import ./soundness { is_sound }
+import ./soundness { follows, is_sound, keeps_holders }
+import ./titles { is_rightly_held }
 import ./wardship
 import ./world { HouseId, Person, PersonId, Proposal, RealmId, World, first_year }
 import ./year
@@ -39,9 +39,10 @@ pub type Game {
 }
   claim is_sound(@world)
   claim @last_year < 1400 and (@world.year <= @last_year or @phase is :over)
-
-// Nobody's parents, blood or house ever change, so each realm keeps its founder.
-//X claim every method except [player] { keeps_lineage(old @world.people, @world.people) }
+  // allow(slow-guard): a game has at most 40 titles.
+  claim every title in @world.titles { is_rightly_held(@world, title) }
+  // Nobody's parents or blood ever change, and no holder is unseated.
+  claim every method except [player] { follows(old @world, @world) }
 
 pub Game is store.Row
 
@@ -127,6 +128,7 @@ pub fn Game.obey(edit self, member: Str, command: Command) -> List<Entry> {
     }
   }
 
+  claim keeps_holders(old @world, @world)
   claim consent.proposes_only_for_own_house(old self, self, member)
   claim consent.accepts_only_for_own_house(old self, self, member)
   claim consent.commands_only_own_house(old self, self, member)
@@ -170,7 +172,7 @@ pub fn Game.end_year_if_due(edit self, now: Moment) -> List<Entry> {
     every player in @players { not player.is_ready }
   }
 
-  claim @world.seed == old @world.seed
+  claim keeps_holders(old @world, @world)
 
   // A year can always end, short of having over four billion people or 2^63 prestige.
   claim never panics except [World.add_person, prestige.award]

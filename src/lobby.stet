@@ -9,6 +9,7 @@ import ./charter { Charter, max_seed }
 import ./game { Game, Player }
 import ./play
 import ./refusal { Refusal }
+import ./soundness { keeps_holders }
 import ./state { database, State }
 import ./views
 import ./world { HouseId }
@@ -57,7 +58,9 @@ fn leave(caller: SignedIn<Text>, request: Request, id: Str) -> Response {
 }
 
 fn leave_game(edit state: State, tx: Tx, id: Str) {
-  claim if succeeds { only_years_passed(old state, state) }
+  claim if succeeds {
+    state.games.differs_only_at(old state.games, id) and has_left(old state, state, id)
+  }
 
   _ = play.apply(edit state, tx, id, game => {
     game.leave(tx.user_id)
@@ -69,19 +72,25 @@ fn member_name(tx: Tx) -> Text { error.found(tx.members.get(tx.user_id)).name }
 
 // Takes a member whose account was deleted out of their games. The library calls it as that member.
 pub fn leave_all(edit state: State, edit tx: Tx, member: Str) {
-  for id in state.games.all_with_key(it => it.member, member).keys() {
-    invariant only_years_passed(old state, state)
+  ids = state.games.all_with_key(it => it.member, member).keys()
+  for done, id in ids {
+    invariant every other: Text {
+      if ids[..done].has(other) {
+        has_left(old state, state, other)
+      } else {
+        identical(state.games.row(other), (old state).games.row(other))
+      }
+    }
 
     leave_game(edit state, tx, id)
   }
 }
 
-spec fn only_years_passed(before: State, after: State) -> Bool {
-  every id: Text {
-    if after.game(id) is some(now) {
-      before.game(id) is some(was)
-        and now.world.seed == was.world.seed
-        and (now.world == was.world or now.world.year > was.world.year)
-    }
-  }
+// What the store's rules need to know of a game that the caller has left.
+spec fn has_left(before: State, after: State, id: Str) -> Bool {
+  now = after.game(id) else return true
+  was = before.game(id) else return false
+  now.world.seed == was.world.seed
+    and keeps_holders(was.world, now.world)
+    and (now.world == was.world or now.world.year == was.world.year + 1)
 }

@@ -55,6 +55,22 @@ pub spec fn follows(was: World, now: World) -> Bool {
     and now.seed == was.seed
     and now.realms == was.realms
     and now.houses.size == was.houses.size
+    and keeps_holders(was, now)
+}
+
+// Nobody comes back from death or a renunciation, and a title leaves its holder only after one.
+pub spec fn keeps_holders(was: World, now: World) -> Bool {
+  (every at, person in was.people {
+    now.people.get(at) is some(later)
+      and (person.died is none or later.died is not none)
+      and every realm in person.renounced { later.renounced.has(realm) }
+  })
+    and was.titles.size == now.titles.size
+    and every at, title in was.titles {
+      now.titles[at] == title
+        or now.titles[at].realm == title.realm
+          and is_out(now.people, title.realm, Int(title.last_holder))
+    }
 }
 
 // Each title is as it was in `before`, or else has left the person who last held it then.

@@ -5,6 +5,7 @@ import server/store
 import ./chronicle { Entry }
 import ./consent
 import ./game { Game }
+import ./soundness { keeps_holders }
 
 pub data GameIndexes { member: store.Index<Text>, year_ends: store.Due }
 
@@ -63,10 +64,9 @@ pub State is saved_state.Stored {
     on_time = all_edits(before, after, (was, now) => is_on_time(was, now, tx))
     tx.guard_rule("years pass one at a time, when the day is up or everyone is ready", on_time)
 
-    tx.guard_rule(
-      "a holder keeps a title until they die or renounce it",
-      all_edits(before, after, unseats_nobody),
-    )
+    seated = all_edits(before, after, unseats_nobody)
+    kept_seated = tx.keeps_rule("a holder keeps a title until they die or renounce it", seated)
+    proved require kept_seated
 
     same_seed = all_edits(before, after, (was, now) => now.world.seed == was.world.seed)
     kept_same_seed = tx.keeps_rule("a game's seed never changes", same_seed)
@@ -97,14 +97,14 @@ fn is_on_time(was: Game, now: Game, tx: Tx) -> Bool {
 }
 
 fn unseats_nobody(was: Game, now: Game) -> Bool {
-  for at, title in was.world.titles {
-    id = title.holder() else continue
-    holder = now.world.person(id)
-    may_lose_it = not holder.is_alive() or holder.renounced.has(title.realm)
-    if now.world.titles[at].holder() != id and not may_lose_it { return false }
-  }
+  claim if keeps_holders(was.world, now.world) { result }
 
-  true
+  every at, title in was.world.titles {
+    title.is_vacant
+      or now.world.titles.get(at)?.holder() == title.last_holder
+      or now.world.people.get(Int(title.last_holder)) is some(holder)
+        and (not holder.is_alive() or holder.renounced.has(title.realm))
+  }
 }
 
 // At the end of a year, people marry and come of age on nobody's orders.

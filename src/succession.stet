@@ -15,7 +15,10 @@ pub type Bar = dead | not_of_the_blood | renounced | wrong_sex | under_age
 pub data Claimant { person: PersonId, route: Route, rank: RouteRank }
 
 pub spec fn may_inherit(world: World, realm: RealmId, id: PersonId) -> Bool {
-  person = world.people.get(Int(id)) else return false
+  world.people.get(Int(id)) is some(person) and is_eligible(world, realm, person)
+}
+
+pub spec fn is_eligible(world: World, realm: RealmId, person: Person) -> Bool {
   law = world.realms.get(Int(realm))?.law else return false
   person.died is none
     and person.blood.has(realm)

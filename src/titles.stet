@@ -1,6 +1,6 @@
 // Each title's line of succession, and how titles pass along it.
 import ./soundness { are_settled_from, follows, has_passed, is_sound }
-import ./succession { Claimant, is_ranked, may_inherit }
+import ./succession { Claimant, is_eligible, is_ranked, may_inherit }
 import ./world { Person, PersonId, Title, World }
 
 // A child of an ancestor, with those who claim through that child.
@@ -130,6 +130,10 @@ fn settled(world: World, at: Size) -> Title {
   }
 
   claimants = line(world, at).claimants
+  prove every number, person in world.people {
+    is_eligible(world, title.realm, person) == may_inherit(world, title.realm, PersonId(number))
+  }
+
   heir = claimants.first() else return Title { ..title, is_vacant: true }
   Title { ..title, last_holder: heir.person, is_vacant: false }
 }
@@ -137,7 +141,7 @@ fn settled(world: World, at: Size) -> Title {
 // Nobody dead or barred holds the title, and it isn't vacant while anyone at all could hold it.
 pub spec fn is_rightly_held(world: World, title: Title) -> Bool {
   if title.is_vacant {
-    every id: PersonId { not may_inherit(world, title.realm, id) }
+    every person in world.people { not is_eligible(world, title.realm, person) }
   } else {
     may_inherit(world, title.realm, title.last_holder)
   }
