@@ -5,6 +5,7 @@ import server/jobs
 import server/saved_state { Tx }
 import server/verbs { Verbs }
 import ./access
+import ./game { Game }
 import ./play
 import ./state { database, State }
 import ./views
@@ -28,6 +29,8 @@ fn start(caller: SignedIn<Text>, request: Request, id: Str) -> Response {
 data Readiness is Json { year: Int, ready: Bool = true }
 
 fn set_ready(caller: SignedIn<Text>, request: Request, id: Str, sent: Readiness) -> Response {
+  claim before Game.set_ready(_, _, year, is_ready) { year == sent.year and is_ready == sent.ready }
+
   database.write(request, caller, (state, tx) => {
     outcome = play.apply(edit state, tx, id, game => {
       game.set_ready(tx.user_id, sent.year, sent.ready)

@@ -41,3 +41,9 @@ pub fn commands_only_own_house(was: Game, now: Game, member: Str) -> Bool {
         and person.wardship == before.wardship
   }
 }
+
+// Every other player is still there, with the same house, and no more or less ready than they were.
+pub fn changes_only_own_seat(was: Game, now: Game, member: Str) -> Bool {
+  was.players.all(player => player.member == member or now.players.has(player))
+    and now.players.all(player => player.member == member or was.players.has(player))
+}

@@ -1,5 +1,5 @@
 // A game: who is playing, and when its years end.
-part privacy
+part privacy, old_games
 
 import server/store
 import ./charter { Charter, Seed }
@@ -16,7 +16,9 @@ import ./wardship
 import ./world { HouseId, Person, PersonId, Proposal, RealmId, World, first_year }
 import ./year
 
-pub data Player { member: Text, name: Text, house: HouseId, is_ready: Bool = false }
+// `ready_for` is the year that they've agreed to end. It stays after that year has ended, so that
+// the store's rules can tell who agreed.
+pub data Player { member: Text, name: Text, house: HouseId, ready_for: Int? = none }
 
 pub type Phase = gathering | playing(year_ends: Moment) | over
 
@@ -33,20 +35,27 @@ pub type Game {
   pub readonly last_year: Int,
   // The host knows a seed that they chose, so the others are shown it too.
   pub is_seed_chosen: Bool,
-  pub players: List<Player>,  // The first is the host.
+  pub readonly players: List<Player>,  // The first is the host.
   pub readonly phase: Phase = :gathering,
   pub readonly world: World,
 }
   claim is_sound(@world)
   claim @last_year < 1400 and (@world.year <= @last_year or @phase is :over)
+  // allow(slow-guard): a game has at most 8 players.
+  claim every at, player in @players {
+    every other in @players[..at] {
+      other.member != player.member and other.house != player.house
+    }
+  }
+  claim every player in @players { (player.ready_for else 0) <= @world.year }
   // allow(slow-guard): a game has at most 40 titles.
   claim every title in @world.titles { is_rightly_held(@world, title) }
   // Nobody's parents or blood ever change, and no holder is unseated.
-  claim every method except [player] { follows(old @world, @world) }
-
-pub Game is store.Row
+  claim every method { follows(old @world, @world) }
 
 pub fn Game.new(charter: Charter, seed: Seed, invitation: Str, take host: Player) -> Game {
+  proved require host.ready_for is none
+
   Game {
     name: charter.name,
     invitation,
@@ -61,13 +70,15 @@ pub fn Game.has_member(self, member: Str) -> Bool {
   @players.any(player => player.member == member)
 }
 
-pub fn Game.player(self, member: Str) -> edit Player {
+pub fn Game.player(self, member: Str) -> read Player {
   @players.first_where(player => player.member == member) else panic("only players reach a game")
 }
 
 pub fn Game.player_of(self, house: HouseId) -> read Player? {
   @players.first_where(player => player.house == house)
 }
+
+pub fn Game.is_ready(self, player: Player) -> Bool { player.ready_for == @world.year }
 
 pub fn Game.host(self) -> read Player { @players[0] }
 
@@ -158,31 +169,42 @@ pub fn Game.obey(edit self, member: Str, command: Command) -> List<Entry> {
 }
 
 pub fn Game.set_ready(edit self, member: Str, for_year: Int, is_ready: Bool) {
+  claim if succeeds {
+    every player in @players {
+      if player.member == member {
+        player.ready_for == if is_ready { some(for_year) } else { none }
+      }
+    }
+  }
+
+  claim consent.changes_only_own_seat(old self, self, member)
+
   @check_playing()
   if for_year != @world.year { fail Refusal.wrong_year }
-  @player(member).is_ready = is_ready
+  at = @players.find_where(player => player.member == member)
+    else panic("only players reach a game")
+  @players[at].ready_for = if is_ready { for_year } else { none }
 }
 
 // Ends the year if its day is up, or if every player is ready.
 pub fn Game.end_year_if_due(edit self, now: Moment) -> List<Entry> {
   spec is_due = old @phase is :playing(ends)
-    and (ends <= now or every player in old @players { player.is_ready })
+    and (ends <= now or every player in old @players { player.ready_for == old @world.year })
   claim if is_due { @world.year == old @world.year + 1 } else { identical(self, old self) }
   claim if is_due {
-    every player in @players { not player.is_ready }
+    every player in @players { not @is_ready(player) }
   }
 
-  claim keeps_holders(old @world, @world)
+  claim keeps_holders(old @world, @world) and @players == old @players
 
   // A year can always end, short of having over four billion people or 2^63 prestige.
   claim never panics except [World.add_person, prestige.award]
   claim terminates
 
   deadline = @year_ends() else return []
-  if now < deadline and not @players.all(player => player.is_ready) { return [] }
+  if now < deadline and not @players.all(player => @is_ready(player)) { return [] }
 
   entries = year.end(edit @world, @players.map(player => player.house))
-  for edit player in @players { player.is_ready = false }
   if @world.year > @last_year {
     @phase = :over
     return entries + prestige.leaders(@world).map(house => chronicle.victory(@world, house))

@@ -143,3 +143,17 @@ test "years keep their time of day, unless one ends early or over an hour late" 
   off = each(-3h, 61m, 240h)
   expect next_deadline(noon, noon + off) == noon + off + 24h
 }
+
+test "a game that was saved before readiness had a year keeps who was ready" {
+  var game = new_game(Law { order: :eldest }, Law { order: :eldest }, 7)
+  _ = game.end_year_if_due(noon + 24h)
+  game.set_ready("bo", 1201, true)
+  Game { name, invitation, last_year, is_seed_chosen, phase, world, .. } = game
+  players: List<PlayerV1> = [
+    PlayerV1 { member: "ann", name: "Ann", house: HouseId(0) },
+    PlayerV1 { member: "bo", name: "Bo", house: HouseId(1), is_ready: true },
+  ]
+
+  expect Game.upgrade(GameV1 { name, invitation, last_year, is_seed_chosen, players, phase, world })
+    == game
+}

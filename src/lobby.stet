@@ -6,6 +6,7 @@ import server/saved_state { Tx }
 import server/verbs { Verbs }
 import ./access
 import ./charter { Charter, max_seed }
+import ./consent
 import ./game { Game, Player }
 import ./play
 import ./refusal { Refusal }
@@ -59,7 +60,7 @@ fn leave(caller: SignedIn<Text>, request: Request, id: Str) -> Response {
 
 fn leave_game(edit state: State, tx: Tx, id: Str) {
   claim if succeeds {
-    state.games.differs_only_at(old state.games, id) and has_left(old state, state, id)
+    state.games.differs_only_at(old state.games, id) and has_left(old state, state, tx, id)
   }
 
   _ = play.apply(edit state, tx, id, game => {
@@ -76,7 +77,7 @@ pub fn leave_all(edit state: State, edit tx: Tx, member: Str) {
   for done, id in ids {
     invariant every other: Text {
       if ids[..done].has(other) {
-        has_left(old state, state, other)
+        has_left(old state, state, tx, other)
       } else {
         identical(state.games.row(other), (old state).games.row(other))
       }
@@ -87,10 +88,17 @@ pub fn leave_all(edit state: State, edit tx: Tx, member: Str) {
 }
 
 // What the store's rules need to know of a game that the caller has left.
-spec fn has_left(before: State, after: State, id: Str) -> Bool {
+spec fn has_left(before: State, after: State, tx: Tx, id: Str) -> Bool {
   now = after.game(id) else return true
   was = before.game(id) else return false
   now.world.seed == was.world.seed
     and keeps_holders(was.world, now.world)
-    and (now.world == was.world or now.world.year == was.world.year + 1)
+    and consent.changes_only_own_seat(was, now, tx.user_id)
+    and (now.world == was.world or ends_on_time(was, now, tx.now))
+}
+
+spec fn ends_on_time(was: Game, now: Game, time: Moment) -> Bool {
+  :playing(deadline) = was.phase else return false
+  now.world.year == was.world.year + 1
+    and (deadline <= time or every player in now.players { player.ready_for == was.world.year })
 }

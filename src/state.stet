@@ -62,7 +62,15 @@ pub State is saved_state.Stored {
     tx.guard_rule("a chronicle isn't rewritten while its game exists", only_added)
 
     on_time = all_edits(before, after, (was, now) => is_on_time(was, now, tx))
-    tx.guard_rule("years pass one at a time, when the day is up or everyone is ready", on_time)
+    kept_on_time =
+      tx.keeps_rule("years pass one at a time, when the day is up or everyone is ready", on_time)
+    proved require kept_on_time
+
+    own_seat =
+      all_edits(before, after, (was, now) => consent.changes_only_own_seat(was, now, tx.user_id))
+    kept_own_seat =
+      tx.keeps_rule("a player joins, leaves and is ready only for themselves", own_seat)
+    proved require kept_own_seat
 
     seated = all_edits(before, after, unseats_nobody)
     kept_seated = tx.keeps_rule("a holder keeps a title until they die or renounce it", seated)
@@ -88,11 +96,12 @@ fn all_edits(before: State, after: State, rule: fn(Game, Game) -> Bool) -> Bool 
   })
 }
 
-// The last player to be ready, or to leave, ends the year in the same change.
+// The last player to be ready, or to leave, ends the year in the same change. So this asks who is
+// left afterward, and which year they agreed to end.
 fn is_on_time(was: Game, now: Game, tx: Tx) -> Bool {
   if now.world.year == was.world.year { return true }
   deadline = was.year_ends() else return false
-  all_agree = was.players.all(player => player.is_ready or player.member == tx.user_id)
+  all_agree = now.players.all(player => player.ready_for == was.world.year)
   now.world.year == was.world.year + 1 and (deadline <= tx.now or all_agree)
 }
 

@@ -55,10 +55,44 @@ test "a chronicle isn't rewritten while its game exists" {
   expect is_allowed(state => state.save("0", deserted()))
 }
 
-test "years pass one at a time, and not early if Bo isn't ready" {
+test "years pass one at a time" {
   expect may_edit_world(24h, world => world.year += 1)
   expect not may_edit_world(23h, world => world.year += 1)
   expect not may_edit_world(72h, world => world.year += each(-1, 2))
+}
+
+test "a year ends early only if Bo was ready, and Ann now is or has left" {
+  (was_ann_ready, is_bo_ready) = (each(false, true), each(false, true))
+  var was = anns_game()
+  was.set_ready("ann", 1200, was_ann_ready)
+  was.set_ready("bo", 1200, is_bo_ready)
+
+  var now = copy was
+  sent = each("ready", "not ready", "leave", "nothing")
+  if sent == "leave" { now.leave("ann") }
+  if sent.ends_with("ready") { now.set_ready("ann", 1200, sent == "ready") }
+  tamper(edit now, world => world.year += 1)
+  ann_agrees = if sent == "nothing" { was_ann_ready } else { sent != "not ready" }
+  expect may_replace(was, now) == (is_bo_ready and ann_agrees)
+}
+
+test "agreeing to end one year doesn't end the next" {
+  var was = anns_game()
+  for member in ["ann", "bo"] { was.set_ready(member, 1200, true) }
+  _ = was.end_year_if_due(Moment.epoch())
+  var now = copy was
+  tamper(edit now, world => world.year += 1)
+  expect was.world.year == 1201 and not may_replace(was, now)
+}
+
+test "a player joins, leaves and is ready only for themselves" {
+  member = each("ann", "bo")
+  var ready = anns_game(), left = anns_game()
+  ready.set_ready(member, 1200, true)
+  left.leave(member)
+  expect may_replace(anns_game(), ready) == (member == "ann")
+  expect may_replace(anns_game(), left) == (member == "ann")
+  expect may_replace(left, anns_game()) == (member == "ann")
 }
 
 test "a holder keeps a title until they die or renounce it" {

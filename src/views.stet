@@ -77,7 +77,7 @@ fn of_house(game: Game, id: HouseId) -> HouseView {
     seat: house.seat,
     prestige: house.prestige,
     player: player?.name,
-    ready: player?.is_ready,
+    ready: player.map(one => game.is_ready(one)),
   }
 }
 
