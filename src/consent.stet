@@ -35,10 +35,10 @@ fn is_wed_by(proposal: Proposal, at: Int, person: Person) -> Bool {
 // Nobody of another house renounces a claim or gets a guardian.
 pub fn commands_only_own_house(was: Game, now: Game, member: Str) -> Bool {
   every at, person in now.world.people {
-    guides(was, member, at)
-      or was.world.people.get(at) is some(before)
+    was.world.people.get(at) is some(before)
         and person.renounced == before.renounced
         and person.wardship == before.wardship
+      or guides(was, member, at)
   }
 }
 

@@ -86,13 +86,13 @@ pub fn Game.is_seed_shown(self) -> Bool { @is_seed_chosen or @phase is :over }
 
 // Returns the game without what's hidden from a player: a drawn seed, and other houses' proposals.
 // Replies are made from this, so they can't give those away. It isn't for saving.
-pub fn Game.seen_by(self, member: Str) -> Game {
+pub fn Game.seen_by(take self, member: Str) -> Game {
   claim result.has_no_secrets_from(member)
 
-  seed = if @is_seed_shown() { @world.seed } else { 0 }
+  if not @is_seed_shown() { @world.seed = 0 }
   player = @players.first_where(player => player.member == member)
-  proposals = if player is some(one) { marriage.proposals_of(@world, one.house) } else { [] }
-  Game { ..self, world: World { ..@world, seed, proposals } }
+  @world.proposals = if player is some(one) { marriage.proposals_of(@world, one.house) } else { [] }
+  self
 }
 
 // Seats a member at the house that they want, or else at the first free one.

@@ -56,7 +56,8 @@ pub State is saved_state.Stored {
     )
 
     own_id = games.all_changes(before.games, (id, _, row) => row is none or row?.owner == id)
-    tx.guard_rule("a game's row is owned by that game", own_id)
+    kept_own_id = tx.keeps_rule("a game's row is owned by that game", own_id)
+    proved require kept_own_id
 
     only_added = entries.all_old_rows(before.chronicle, entry => not games.has(entry.owner))
     tx.guard_rule("a chronicle isn't rewritten while its game exists", only_added)
