@@ -138,6 +138,27 @@ fn expect_the_heralds_lines(world: World) {
   }
 }
 
+// The rule in consent.stet leaves out a year's end, when unplayed houses give their answers.
+test "a year's end marries a player's noble only to gentry, or as that player proposed" (
+  law: Law,
+  seed: Seed,
+) {
+  var game = new_game(law, law, seed)
+  played = game.players.map(player => some(player.house))
+  _ = play_out(edit game, (was, now) => {
+    for id in was.living().filter(id => played.has(was.person(id).house)) {
+      if now.person(id).marriage == was.person(id).marriage { continue }
+      wed = now.person(id).marriage else panic("there's no divorce")
+      house = now.person(wed.spouse).house
+      is_proposed = was.proposals.any(
+        open => (open.suitor, open.partner, open.children_join) == (id, wed.spouse, wed.house)
+      )
+
+      expect house is none or is_proposed and not played.has(house)
+    }
+  })
+}
+
 test "years keep their time of day, unless one ends early or over an hour late" {
   expect next_deadline(noon, noon + each(0s, 5s, 1h)) == noon + 24h
   off = each(-3h, 61m, 240h)
