@@ -69,8 +69,8 @@ pub fn add_child(
   sex: Sex,
   born: Int,
 ) -> PersonId {
-  proved require world.has_person(parent) and is_year(born)
   proved require is_sound(world)
+  proved require world.has_person(parent) and is_year(born)
   proved require world.people[Int(parent)].marriage is not none
   claim never panics except [World.add_person]
   claim follows(old world, world)
@@ -107,12 +107,11 @@ pub fn add_child(
 
 // Adds someone from outside the houses, who has no claims, for `partner` to marry.
 pub fn add_gentry(edit world: World, edit rng: Rng, partner: PersonId) -> PersonId {
-  proved require world.has_person(partner) and 2 <= world.people[Int(partner)].born <= 9998
   proved require is_sound(world)
+  proved require world.has_person(partner) and 2 <= world.people[Int(partner)].born <= 9998
   claim never panics except [World.add_person]
   claim follows(old world, world)
   claim adds_one(old world, world, result) and world.people[Int(result)].blood.is_empty()
-
   claim is_match_for(world.people[Int(result)], world.people[Int(partner)])
 
   sex = world.person(partner).sex.opposite()

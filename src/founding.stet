@@ -18,7 +18,6 @@ pub fn found(realms: Realms, seed: Seed) -> World {
   surnames = rng.sample(names.houses, realms.size)
   for at, charter in realms {
     invariant is_sound(world) and world.houses.size == at and world.realms.size == at
-    invariant world.year == first_year and has_only_realms_below(world.people, at)
     invariant every realm in 0..at { has_founder(world.people, realm) }
 
     realm = RealmId(at)
@@ -105,11 +104,10 @@ fn add_family(edit world: World, edit rng: Rng, house: HouseId) -> PersonId {
 }
 
 fn add_spouse(edit world: World, edit rng: Rng, id: PersonId, house: HouseId) -> PersonId {
+  proved require is_sound(world)
   proved require world.has_person(id) and 2 <= world.people[Int(id)].born <= 9998
   proved require Int(house) < world.houses.size
-  proved require is_sound(world)
   claim follows(old world, world)
-
   claim world.houses == old world.houses
   claim every at in old world.people.size..world.people.size { world.people[at].blood.is_empty() }
 

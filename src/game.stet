@@ -39,6 +39,7 @@ pub type Game {
   pub readonly phase: Phase = :gathering,
   pub readonly world: World,
 }
+  // These are also tested on each saved game as it's read, so a new one has to hold of old games.
   claim is_sound(@world)
   claim @last_year < 1400 and (@world.year <= @last_year or @phase is :over)
   // allow(slow-guard): a game has at most 8 players.
@@ -144,6 +145,7 @@ pub fn Game.obey(edit self, member: Str, command: Command) -> List<Entry> {
   claim consent.accepts_only_for_own_house(old self, self, member)
   claim consent.commands_only_own_house(old self, self, member)
 
+  // It's carried out unless there's a reason to refuse it, and privacy.stet lists those.
   claim if refusal_of(old self, member, command) is some(reason) {
     fails Refusal(given) and given == reason
   } else {

@@ -72,21 +72,12 @@ pub fn best_routes(world: World, realm: RealmId, holder: PersonId) -> List<Route
   var best = List<Route?>()
   for at, person in world.people {
     invariant best.size == at
-    invariant every done, found in best {
-      if has_blood(world.people, realm, done) { found is not none }
-    }
 
+    // Parents come first, so their best routes are known by now.
     invariant every done, found in best { is_answer(world.people, law, realm, holder, found, done) }
 
     routes = candidates(best, person.parents, PersonId(at), generations[at])
     proof blood_has_candidates(world.people, realm, holder, generations, best, PersonId(at), routes)
-    prove every route in routes { is_among(world.people, route) } by {
-      prove every parent in person.parents {
-        if comes_through(route, best, parent, PersonId(at)) { is_among(world.people, route) }
-      } by {
-        prove is_answer(world.people, law, realm, holder, best[Int(parent)], Int(parent))
-      }
-    }
 
     found = nearest(world, law, routes)
     proof nearest_is_the_answer(
@@ -150,14 +141,10 @@ fn generations_up(world: World, realm: RealmId, holder: PersonId) -> List<Size?>
   generations[Int(holder)] = 0
   for at, person in reverse world.people {
     invariant are_ancestors(generations, world.people, realm, holder)
-    invariant every done in at..generations.size {
-      reaches_parents(generations, world.people, realm, done)
-    }
 
     up = (generations[at] else continue) + 1
     spec before = generations
     for number, parent in person.parents {
-      invariant are_ancestors(generations, world.people, realm, holder)
       invariant every i in at..generations.size { generations[i] == before[i] }
       invariant every i in 0..generations.size {
         if before[i] is some(was) { is_within(generations, i, was) }
@@ -168,10 +155,6 @@ fn generations_up(world: World, realm: RealmId, holder: PersonId) -> List<Size?>
       }
 
       if not world.person(parent).blood.has(realm) { continue }
-      prove is_ancestor(world.people, realm, holder, up, Int(parent)) by {
-        prove line_order.is_parent(world.people, Int(parent), at)
-      }
-
       generations[Int(parent)] = min(generations[Int(parent)] else up, up)
     }
   }

@@ -50,7 +50,6 @@ pub proof fn blood_is_descent(people: [Person], realm: RealmId, founder: Int, at
 
   claim people[at].blood.has(realm) == descends_from(people, at, founder)
 
-  prove inherits_all_blood(people, at) and invents_no_blood(people, at)
   prove every parent in people[at].parents {
     people[Int(parent)].blood.has(realm) == descends_from(people, Int(parent), founder)
   } by {
@@ -76,10 +75,4 @@ pub proof fn stays_a_family_tree(was: [Person], now: [Person]) {
   }
 
   claim is_family_tree(now)
-
-  prove every at in 0..was.size { inherits_all_blood(now, at) } by {
-    prove inherits_all_blood(was, at)
-  }
-
-  prove every at in 0..was.size { invents_no_blood(now, at) } by { prove invents_no_blood(was, at) }
 }

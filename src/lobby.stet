@@ -59,9 +59,8 @@ fn leave(caller: SignedIn<Text>, request: Request, id: Str) -> Response {
 }
 
 fn leave_game(edit state: State, tx: Tx, id: Str) {
-  claim if succeeds {
-    state.games.differs_only_at(old state.games, id) and has_left(old state, state, tx, id)
-  }
+  claim if succeeds { state.games.differs_only_at(old state.games, id) }
+  claim if succeeds { has_left(old state, state, tx, id) }
 
   _ = play.apply(edit state, tx, id, game => {
     game.leave(tx.user_id)

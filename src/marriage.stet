@@ -34,11 +34,7 @@ fn is_elder_kin(world: World, elder: PersonId, id: PersonId) -> Bool {
     decreases Int(id) + 1 - at
 
     proof pigeonhole_in_range(lineage, one => Int(one), 0, Int(id) + 1)
-    for parent in world.person(lineage[at]).parents {
-      invariant is_lineage_so_far(lineage, world.people, id)
-
-      lineage.push_unique(parent)
-    }
+    for parent in world.person(lineage[at]).parents { lineage.push_unique(parent) }
 
     at += 1
   }
@@ -53,8 +49,8 @@ spec fn is_lineage_so_far(lineage: [PersonId], people: [Person], id: PersonId) -
 }
 
 pub fn propose(edit world: World, house: HouseId, take proposal: Proposal) {
-  proved require is_year(proposal.made)
   proved require is_sound(world)
+  proved require is_year(proposal.made)
   claim follows(old world, world)
   claim if succeeds { world.person(old proposal.suitor).house == house }
 
@@ -115,11 +111,8 @@ pub fn cancel(edit world: World, house: HouseId, id: Str) {
 }
 
 pub fn wed(edit world: World, one: PersonId, other: PersonId, children_join: HouseId) -> Entry {
-  proved require world.has_person(one)
-    and world.has_person(other)
-    and Int(children_join) < world.houses.size
-  proved require is_sound(world)
-  proved require impediment(world, one, other) is none
+  proved require is_sound(world), world.has_person(one), world.has_person(other)
+  proved require Int(children_join) < world.houses.size, impediment(world, one, other) is none
   claim never panics
   claim follows(old world, world)
 

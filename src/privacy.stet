@@ -23,7 +23,6 @@ pub proof fn proposal_is_hidden(game: Game, member: Str, at: Size) {
 
   spec open = game.world.proposals
   prove open == open[..at] + [open[at]] + open[at + 1..]
-  prove open.without(at) == open[..at] + open[at + 1..]
 }
 
 spec fn is_party_to(game: Game, member: Str, proposal: Proposal) -> Bool {
@@ -41,8 +40,6 @@ pub spec fn Game.has_no_secrets_from(self, member: Str) -> Bool {
 pub proof fn refusals_keep_secrets(game: Game, member: Str, command: Command) {
   claim if game.seen_by(member) returns seen {
     refusal_of(seen, member, command) == refusal_of(game, member, command)
-  } by {
-    cases command
   }
 }
 

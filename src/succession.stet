@@ -81,7 +81,6 @@ pub fn claimants(world: World, realm: RealmId, holder: PersonId) -> List<Claiman
   routes = kinship.best_routes(world, realm, holder)
   var found = List<Claimant>()
   for at in 0..world.people.size {
-    invariant found.all_distinct(claimant => claimant.person)
     invariant every claimant in found {
       Int(claimant.person) < at
         and claimant.person != holder

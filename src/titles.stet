@@ -130,10 +130,6 @@ fn settled(world: World, at: Size) -> Title {
   }
 
   claimants = line(world, at).claimants
-  prove every number, person in world.people {
-    is_eligible(world, title.realm, person) == may_inherit(world, title.realm, PersonId(number))
-  }
-
   heir = claimants.first() else return Title { ..title, is_vacant: true }
   Title { ..title, last_holder: heir.person, is_vacant: false }
 }

@@ -13,8 +13,8 @@ import ./world { HouseId, World }
 // Moves the world on to the next year, and returns what happened. `played` lists the houses that
 // have a player.
 pub fn end(edit world: World, played: [HouseId] = []) -> List<Entry> {
-  proved require is_year(world.year + 1)
   proved require is_sound(world)
+  proved require is_year(world.year + 1)
   claim never panics except [World.add_person, prestige.award]
   claim follows(old world, world)
   claim world.year == old world.year + 1

@@ -38,27 +38,6 @@ pub proof fn precedences_agree(
   claim (a_key < b_key) == is_senior(people, law, a, b) and (a_key == b_key) == (a == b)
 }
 
-proof fn descents_agree(
-  people: [Person],
-  law: Law,
-  a: [PersonId],
-  b: [PersonId],
-  a_keys: [Precedence],
-  b_keys: [Precedence],
-) {
-  require are_precedences_of(a_keys, people, law, a), are_precedences_of(b_keys, people, law, b)
-  decreases a.size
-
-  claim (a_keys < b_keys) == is_senior_branch(people, law, a, b)
-
-  if a.size > 0 and b.size > 0 {
-    precedences_agree(people, law, a[0], b[0], a_keys[0], b_keys[0])
-    descents_agree(people, law, a[1..], b[1..], a_keys[1..], b_keys[1..])
-    prove (a_keys < b_keys)
-      == (a_keys[0] < b_keys[0] or a_keys[0] == b_keys[0] and a_keys[1..] < b_keys[1..])
-  }
-}
-
 pub proof fn ranks_agree(
   people: [Person],
   law: Law,
@@ -72,7 +51,6 @@ pub proof fn ranks_agree(
   claim (a_rank < b_rank) == is_nearer(people, law, a, b)
 
   precedences_agree(people, law, a.ancestor, b.ancestor, a_rank.ancestor, b_rank.ancestor)
-  descents_agree(people, law, a.descent, b.descent, a_rank.descent, b_rank.descent)
 }
 
 // Each number is the length of a real way up from the holder.
@@ -135,7 +113,6 @@ proof fn no_way_up_is_shorter(
       }
     } by {
       no_way_up_is_shorter(generations, people, realm, holder, up - 1, child)
-      prove reaches_parents(generations, people, realm, child)
     }
   }
 }
@@ -209,17 +186,6 @@ proof fn nearest_is_the_answer(
   claim is_answer(people, law, realm, holder, found, Int(id))
 
   spec at = Int(id)
-  if found is some(chosen) {
-    prove is_route(people, realm, holder, chosen, at) by {
-      prove every parent in people[at].parents {
-        if comes_through(chosen, best, parent, id) { is_route(people, realm, holder, chosen, at) }
-      } by {
-        prove is_answer(people, law, realm, holder, best[Int(parent)], Int(parent))
-        prove best[Int(parent)] is some(above)
-          and chosen.descent[..chosen.descent.size - 1] == above.descent
-      }
-    }
-  }
 
   prove every route: Route {
     if is_route(people, realm, holder, route, at) {
@@ -265,14 +231,11 @@ proof fn a_candidate_is_as_near(
   }
 
   shorter = Route { ..route, descent: route.descent[..route.descent.size - 1] }
-  prove extends(route, shorter, id)
   prove every parent in people[Int(id)].parents {
     if Int(parent) < Int(id) and leads_to(people, route.ancestor, shorter.descent, Int(parent)) {
       any candidate in routes { not is_nearer(people, law, route, candidate) }
     }
   } by {
-    prove is_route(people, realm, holder, shorter, Int(parent))
-    prove is_answer(people, law, realm, holder, best[Int(parent)], Int(parent))
     if best[Int(parent)] is some(above) {
       prove every candidate in routes {
         if extends(candidate, above, id) { not is_nearer(people, law, route, candidate) }
@@ -329,7 +292,6 @@ proof fn founder_is_reached(
 
   claim generations[founder] is not none
 
-  prove reaches_parents(generations, people, realm, from)
   prove every parent in people[from].parents {
     if has_blood(people, realm, Int(parent)) { generations[founder] is not none }
   } by {

@@ -35,18 +35,6 @@ pub proof fn one_is_nearer(people: [Person], law: Law, a: Route, b: Route, a_end
   require a_end != b_end
 
   claim is_nearer(people, law, a, b) != is_nearer(people, law, b, a)
-
-  one_branch_is_senior(people, law, a.descent, b.descent)
-}
-
-proof fn one_branch_is_senior(people: [Person], law: Law, a: [PersonId], b: [PersonId]) {
-  decreases a.size
-
-  claim if a != b {
-    is_senior_branch(people, law, a, b) != is_senior_branch(people, law, b, a)
-  }
-
-  if a.size > 0 and b.size > 0 { one_branch_is_senior(people, law, a[1..], b[1..]) }
 }
 
 pub spec fn extends(longer: Route, route: Route, child: PersonId) -> Bool {
@@ -74,7 +62,8 @@ pub proof fn child_keeps_order(
   claim not is_nearer(people, law, longer_b, longer_a)
 
   if a.ancestor == b.ancestor and a.up == b.up {
-    prove a.descent.is_empty() == b.descent.is_empty()
+    // Both end at the parent, and ids only grow on the way down, so neither is a prefix of the
+    // other.
     prove if 0 < a.descent.size < b.descent.size {
       Int(b.descent[a.descent.size - 1]) < Int(a.descent[a.descent.size - 1])
     }
@@ -97,7 +86,6 @@ proof fn longer_branches_keep_order(
   claim not is_senior_branch(people, law, b + [child], a + [child])
 
   if a.size > 0 and b.size > 0 and a[0] == b[0] {
-    prove (a + [child])[1..] == a[1..] + [child] and (b + [child])[1..] == b[1..] + [child]
     longer_branches_keep_order(people, law, a[1..], b[1..], child)
   }
 }

@@ -30,9 +30,7 @@ proof fn lesser_rank_is_better(people: [Person], law: Law, a: Claimant, b: Claim
 
   claim has_better_claim(people, law, a, b)
 
-  if law.order is :seniority {
-    kinship.precedences_agree(people, law, a.person, b.person, a.rank.ancestor, b.rank.ancestor)
-  } else {
+  if law.order is not :seniority {
     kinship.ranks_agree(people, law, b.route, a.route, b.rank, a.rank)
     line_order.one_is_nearer(people, law, a.route, b.route, Int(a.person), Int(b.person))
   }
