@@ -96,22 +96,48 @@ games at once, including finished ones that they haven't left.
 ## What's proved, and what's tested
 
 Proved, for calls that return:
-- A line of succession has every living, eligible person but the holder, once each, and nobody else.
-- When a title passes, it goes to the first in its line. After each year and each renunciation, every
-  holder is living and eligible, and no title is vacant while anyone could hold it.
-- A year's deaths give the same heirs in any order.
-- A player's orders can't make another house's people renounce, or give them guardians.
-- Only the suitor's house can propose, and only the partner's can accept. That a player does those in
-  their own house's name is only tested.
-- A game is read only for its players, for someone with its invitation, or by the server's own year
-  ends and checks. This trusts the server library's sign-in and store.
+- **Who is in line.** A line of succession has every living, eligible person but the holder, once
+  each, and nobody else. To be of the blood is to descend from the realm's founder, and nobody's
+  parents or blood ever change.
+- **In what order.** A line is in the order that its law gives above, with each person at the best of
+  all their routes, and divided lands are dealt as described. `src/line_order.stet` and `share` in
+  `src/titles.stet` state those rules for the prover.
+- **Who holds a title.** In every saved game, each holder is living and eligible, and no title is
+  vacant while anyone could hold it. Settling the titles gives each one that has to pass to the first
+  in its line. That nothing else picks an heir is only tested.
+- **Deaths.** A year's deaths give the same heirs in any order.
+- **A year can always end.** Once its day is up or everyone is ready, working out the next year
+  finishes and can't panic, whatever was ordered and whoever has left. This leaves out a game with
+  over four billion people or 2^63 prestige, and running out of memory or time. That the daily job
+  runs, and saves the year with its chronicle, is only tested.
+- **Orders.** An order is refused only for a reason in `refusal_of`, in `src/privacy.stet`. That takes
+  who may marry from the code, where it's only tested.
+- **Who sees a game.** It's read only for its players, for someone with its invitation, or by the
+  server's own year ends and checks.
+- **Secrets.** The copy of a game that's read for a player, and whether and why their order is
+  refused, don't depend on a drawn seed before the game is over, or on a proposal between two other
+  houses. That every reply is made from that copy, and that the chronicle entries from an order give
+  nothing away, is only tested. The starting families and each year's events do depend on the seed,
+  and a noble with an open proposal won't marry by themselves, so a player may draw conclusions.
 
-Checked on every save: a holder keeps a title until they die or renounce it, years pass one at a time
-and not early unless everyone is ready, and the chronicle isn't rewritten.
+Proved for every route and job, and also checked on every save:
+- A holder keeps a title until they die or renounce it.
+- Years pass one at a time, and early only if every remaining player, the caller included, has agreed
+  to end that year. A player joins, leaves and is ready only for themselves.
+- A player proposes, renounces and names guardians only for their own house, and a wedding takes a
+  proposal that was made to it. This leaves out the change that ends a year. That it makes no match
+  for a played house but to gentry, or as the player proposed, is only tested.
+- A game's seed never changes.
+
+The proofs trust the server library's sign-in and store. What they assume of a saved game is checked
+as it's read from disk.
+
+Only checked on every save: the chronicle isn't rewritten, and a member is in at most 20 games.
 
 Only tested:
-- That the order of a line, and the dealing of lands, match the laws above. They're compared with a
-  separate, slow model, on heavily intermarried families.
-- The replies that show a line, with their explanations, and the chronicle's words.
-- Births and the blood that they pass on, who may marry, guardians' effects and prestige.
+- The replies that show a line, and the heirs in whole games. They're compared with a separate, slow
+  model, as are lines in heavily intermarried families of several realms.
+- The explanations, and the chronicle's words.
+- That orders and reads never panic.
+- Who is born and who dies, who may marry, guardians' effects and prestige.
 - That the same seed and orders give the same history, and that games survive crashes and races.

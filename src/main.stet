@@ -1,13 +1,17 @@
 // Heirs and Marriages, a dynasty game served over HTTP.
 //
 // What must never happen (see NOTES.md), and what stops it:
-// - A title goes to the wrong person, or is vacant while it has an heir. titles.stet has the
-//   claims, and herald.tests has a model of each line's order.
+// - A title goes to the wrong person, or is vacant while it has an heir. titles.stet and
+//   succession.stet have the claims, line_order.stet has the law's order, and herald.tests a model.
+// - Someone has a realm's blood without descending from its founder. `Game` claims that its world
+//   is sound, and `lineage.blood_is_descent` says what follows.
 // - Someone stands twice in a line. `titles.line` claims that nobody does.
 // - The order of deaths changes an heir. See `titles.order_of_deaths_is_ignored`.
-// - A holder is unseated, or a year passes twice or too soon. `State.rules` refuses those.
-// - Someone gives orders for another house, or sees another's game. See the claims on `Game.obey`,
-//   in marriage.stet and in access.stet.
+// - A holder is unseated, or a year passes twice or too soon. See `State.rules`.
+// - A year can't end. `Game.end_year_if_due` claims that it terminates and never panics.
+// - Someone gives orders for another house. `State.rules` holds every route to consent.stet.
+// - Someone sees another's game, a drawn seed or others' proposals. See access.stet and
+//   privacy.stet.
 // - A seed gives two histories. All luck comes from the seed, and game.tests replays whole games.
 
 import cores
