@@ -20,7 +20,8 @@
    loses my orders.
 7. The same seed and the same orders give the same history.
 8. A year can always end, whatever anyone has ordered and whoever has left.
-9. Nobody is shown a drawn seed before the game is over, or an open proposal between two other houses.
+9. Nobody is shown a drawn seed before the game is over, or an open proposal between two other
+   houses.
 10. A realm's blood belongs to its founder's descendants, to all of them and to nobody else.
 
 ## Other rules that a player would notice

@@ -109,7 +109,11 @@ pub fn Game.join(edit self, member: Str, name: Str, wanted: HouseId?) {
 }
 
 // Their house plays on without them.
-pub fn Game.leave(edit self, member: Str) { @players.retain(player => player.member != member) }
+pub fn Game.leave(edit self, member: Str) {
+  claim not @has_member(member) and consent.changes_only_own_seat(old self, self, member)
+
+  @players.retain(player => player.member != member)
+}
 
 pub fn Game.start(edit self, member: Str, now: Moment) -> List<Entry> {
   if @host().member != member { fail Refusal.not_host }

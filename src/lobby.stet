@@ -63,8 +63,13 @@ fn leave_game(edit state: State, tx: Tx, id: Str) {
   claim if succeeds { has_left(old state, state, tx, id) }
 
   _ = play.apply(edit state, tx, id, game => {
+    spec was = game
     game.leave(tx.user_id)
-    game.end_year_if_due(tx.now)
+    entries = game.end_year_if_due(tx.now)
+
+    // Without this step, the proof takes a minute.
+    prove consent.changes_only_own_seat(was, game, tx.user_id)
+    entries
   })
 }
 
