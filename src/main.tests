@@ -414,3 +414,15 @@ test "the year ends after a player leaves a suitor who is also being courted" {
     expect game.host.delete("{game.path}/players/me").status() == 204
   })
 }
+
+// With this seed, the third house looks for a match in the first year, and person 19 would suit.
+test "a proposal can still be accepted the year after its player has left" {
+  with_server(() => {
+    game = begin(plain_charter().replace(`"seed":4`, `"seed":13`))
+    made = game.guest.post("{game.path}/proposals", `{"suitor":19,"partner":5,"children_join":0}`)
+    expect game.guest.delete("{game.path}/players/me").status() == 204
+
+    expect game.ready(game.host, 1200).int_at("year") == 1201
+    expect game.host.post("{game.path}/proposals/{made.text_at("id")}/accept", "").status() == 200
+  })
+}
