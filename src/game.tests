@@ -82,6 +82,42 @@ test "a year ends whoever leaves, and whatever they had proposed" (law: Law, see
   }
 }
 
+// Whether `id` has died since the world was `was`, or has married as one of its proposals asked.
+fn is_spoken_for(was: World, now: World, id: PersonId) -> Bool {
+  spouse = now.person(id).marriage?.spouse
+  not now.person(id).is_alive() or was.proposals.any(open => {
+    open.suitor == id and open.partner == spouse or open.partner == id and open.suitor == spouse
+  })
+}
+
+test "a proposal to a player outlasts its year, but for a death or another proposal's wedding" (
+  law: Law,
+  seed: Seed,
+) {
+  var game = new_game(law, law, seed), rng = random.new(seed)
+  for _ in 0..10 {
+    deadline = game.year_ends() else panic("the game ended early")
+    for leavers in [["ann"][..], ["bo"][..], []] {
+      var trial = copy game
+      court_everyone(edit trial, edit rng)
+      for member in leavers { trial.leave(member) }
+      was = copy trial.world
+      _ = trial.end_year_if_due(deadline)
+
+      for open in was.proposals {
+        if not trial.players.any(player => was.person(open.partner).house == player.house) {
+          continue
+        }
+
+        is_ended = [open.suitor, open.partner].any(id => is_spoken_for(was, trial.world, id))
+        expect trial.world.proposals.has(open) == not is_ended
+      }
+    }
+
+    _ = game.end_year_if_due(deadline)
+  }
+}
+
 test "random play leaves a sound world, and repeats exactly" (
   law: Law,
   other_law: Law,
