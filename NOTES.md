@@ -41,13 +41,13 @@
   guardian or renounces.
 - A single noble with no open proposal may marry by themselves, up to the age of 40. In a played
   house that starts at 26, and the spouse is gentry, with no house or claims. In an unplayed one it
-  starts at 21, and the spouse may be from another unplayed house.
+  starts at 21, and the spouse may be from another unplayed house, with no open proposal either.
 - The widowed may marry again. There's no divorce.
 - A guardian's house isn't asked, since it can only gain. A ward whose guardian dies starts their
   four years again with the next.
 - Wives under 45 have children, less often the more that they have. A house of under 9 has them twice
   as often, and one of 30 has none.
 - About one year in 20 has a plague. Nobody outlives 90.
-- A house whose player leaves becomes unplayed, and its proposals stay open. If it then gives one of
-  its suitors to someone else, that suitor's own proposal lapses unanswered.
+- A house whose player leaves becomes unplayed, and its proposals stay open. If it then accepts
+  another proposal for one of its suitors, that suitor's own proposal lapses unanswered.
 - If the host leaves, the next to have joined is host. A game is deleted when its last player leaves.

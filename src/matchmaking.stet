@@ -125,7 +125,7 @@ fn marry_the_unmatched(edit world: World, played: [HouseId], heirs: [PersonId]) 
       continue
     }
 
-    if world.proposals.any(open => open.suitor == id or open.partner == id) { continue }
+    if has_open_proposal(world, id) { continue }
 
     var rng = fate.dice(world, :courtship, id)
     if not fate.happens(edit rng, 300) { continue }
@@ -135,6 +135,10 @@ fn marry_the_unmatched(edit world: World, played: [HouseId], heirs: [PersonId]) 
   }
 
   entries
+}
+
+fn has_open_proposal(world: World, id: PersonId) -> Bool {
+  world.proposals.any(open => open.suitor == id or open.partner == id)
 }
 
 // Looks in the other unplayed houses for someone who can be spared.
@@ -155,6 +159,7 @@ fn noble_match(
     is_unplayed(world, played, other)
       and world.person(other).house != world.person(id).house
       and not heirs.has(other)
+      and not has_open_proposal(world, other)
       and unplayed_courting_age <= world.age(other) <= last_courting_age
       and are_of_an_age(world, id, other)
       and marriage.impediment(world, id, other) is none
