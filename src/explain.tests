@@ -47,6 +47,13 @@ test "a holder whose parents are both of the blood has heirs on both sides" {
   ]
 }
 
+test "a ruler isn't confused with an ancestor of the same name" {
+  var world = royal_family(Law { order: :eldest })
+  for name in ["Founder", "King"] { world.person(named(world, name)).name = "Hugh" }
+  expect reasons(world)[5]
+    == "Duke: After Cleo, as the line of Hugh is nearer than the rest of the line of Hugh (1100-1180)."
+}
+
 test "relations have their usual names" {
   (up, down, word) = each(
     (0, 1, "daughter"),
