@@ -34,6 +34,8 @@
 - An order counts for the year that's open when it's saved.
 - A better heir who is born later doesn't unseat a holder. A vacant title is filled as soon as
   someone becomes eligible.
+- A child may be given a dead relative's name. So a line's reasons and routes name the dead with
+  their years, as in "Hugh Sable (1122-1200)".
 - One person may hold titles in any number of realms.
 - A suitor has one open proposal at a time. It lapses at the end of the following year, or once the
   couple can't marry. Only the two houses see it, but an unplayed house's refusal is in the chronicle.

@@ -4,6 +4,12 @@ import ./succession { Bar, Claimant }
 import ./titles { Line, branch_of }
 import ./world { PersonId, World }
 
+// A name is free again once its bearer has died, so the dead are told apart by their years.
+pub fn name(world: World, id: PersonId) -> Text {
+  person = world.person(id)
+  if person.died is some(died) { "{person.name} ({person.born}-{died})" } else { person.name }
+}
+
 // Returns what a claimant is to the holder, such as "great-niece".
 pub fn relation(world: World, claimant: Claimant) -> Text {
   is_male = world.person(claimant.person).sex is :male
@@ -33,12 +39,12 @@ fn cousin(degree: Int, removed: Int) -> Text {
 // Returns why the claimant at position `at` stands there.
 pub fn place(world: World, law: Law, line: Line, at: Size) -> Text {
   if at > 0 {
-    return "After {world.name(line.claimants[at - 1].person)}, as {gap(world, law, line, at)}."
+    return "After {name(world, line.claimants[at - 1].person)}, as {gap(world, law, line, at)}."
   }
 
   if line.share_of is some(branch) { return "First, as {share(world, branch.head)}." }
   second = line.claimants.get(1) else return "First, as nobody else is living and eligible."
-  "First, ahead of {world.name(second.person)}, as {gap(world, law, line, 1)}."
+  "First, ahead of {name(world, second.person)}, as {gap(world, law, line, 1)}."
 }
 
 // Returns why the claimant at position `at` follows the one before.
@@ -54,13 +60,13 @@ fn gap(world: World, law: Law, line: Line, at: Size) -> Text {
 }
 
 fn share(world: World, head: PersonId) -> Text {
-  "the titles are divided among siblings, and this one falls to the line of {world.name(head)}"
+  "the titles are divided among siblings, and this one falls to the line of {name(world, head)}"
 }
 
 // Explains the first difference between two routes.
 fn descent(world: World, law: Law, ahead: Claimant, behind: Claimant) -> Text {
   (first, second) = (ahead.route, behind.route)
-  (near, far) = (world.name(first.ancestor), world.name(second.ancestor))
+  (near, far) = (name(world, first.ancestor), name(world, second.ancestor))
   if first.up < second.up {
     return "the line of {near} is nearer than the rest of the line of {far}"
   }
@@ -78,7 +84,7 @@ fn descent(world: World, law: Law, ahead: Claimant, behind: Claimant) -> Text {
     return if one == ahead.person {
       reason
     } else {
-      "the line of {world.name(one)} comes first: {reason}"
+      "the line of {name(world, one)} comes first: {reason}"
     }
   }
 
@@ -89,7 +95,7 @@ fn precedence(world: World, law: Law, ahead: PersonId, behind: PersonId) -> Text
   (first, second) = (world.person(ahead), world.person(behind))
   if first.sex != second.sex and law.sexes is :men_first | :women_first {
     favored = if first.sex is :male { "men" } else { "women" }
-    return "the law favors {favored}, so {first.name} precedes {second.name}"
+    return "the law favors {favored}, so {name(world, ahead)} precedes {name(world, behind)}"
   }
 
   comparison = match (law.order is :youngest, first.born == second.born) {
@@ -99,7 +105,7 @@ fn precedence(world: World, law: Law, ahead: PersonId, behind: PersonId) -> Text
     (true, true) => "was born later in the year than"
   }
 
-  "{first.name} {comparison} {second.name}"
+  "{name(world, ahead)} {comparison} {name(world, behind)}"
 }
 
 pub table bar(reason: Bar) -> Str {

@@ -15,7 +15,7 @@ test "each claimant is compared with the one ahead" {
     "Anne: After Bo, as the line of Bert comes first: the law favors men, so Bert precedes Anne.",
     "Ada: After Anne, as a claimant comes before their own descendants.",
     "Cleo: After Ada, as the line of Anne comes first: Anne is older than Cleo.",
-    "Duke: After Cleo, as the line of King is nearer than the rest of the line of Founder.",
+    "Duke: After Cleo, as the line of King is nearer than the rest of the line of Founder (1100-1180).",
     "Dora: After Duke, as a claimant comes before their own descendants.",
   ]
 }
@@ -75,7 +75,10 @@ test "relations have their usual names" {
 
 test "whatever a reason says about two people's ages is true" (law: Law, seed: Int) {
   world = tangled_realms([law; 3], seed)
-  for reason in reasons(world, title: 1) {
+  for dated in reasons(world, title: 1) {
+    var reason = copy dated
+    for id in world.everyone() { reason = reason.replace(name(world, id), world.name(id)) }
+
     if reason.trim_suffix(".").words().list().last_items(5) is [one, "is", word, "than", other] {
       gap = world.person(named(world, other)).born - world.person(named(world, one)).born
       expect if word == "older" { gap > 0 } else { gap < 0 }

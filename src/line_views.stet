@@ -71,11 +71,12 @@ fn of_place(world: World, realm: RealmId, line: Line, at: Size) -> Place {
     why += " Has the blood through both parents, but only the best claim counts."
   }
 
+  through = [claimant.route.ancestor] + claimant.route.descent
   Place {
     position: at + 1,
     person: mention(world, claimant.person),
     relation: explain.relation(world, claimant),
-    through: ([claimant.route.ancestor] + claimant.route.descent).map(id => copy world.name(id)),
+    through: through.map(id => explain.name(world, id)),
     why,
   }
 }
