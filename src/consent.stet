@@ -47,3 +47,7 @@ pub fn changes_only_own_seat(was: Game, now: Game, member: Str) -> Bool {
   was.players.all(player => player.member == member or now.players.has(player))
     and now.players.all(player => player.member == member or was.players.has(player))
 }
+
+pub fn has_no_other_player(game: Game, member: Str) -> Bool {
+  game.players.all(player => player.member == member)
+}

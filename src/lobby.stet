@@ -93,8 +93,8 @@ pub fn leave_all(edit state: State, edit tx: Tx, member: Str) {
 
 // What the store's rules need to know of a game that the caller has left.
 spec fn has_left(before: State, after: State, tx: Tx, id: Str) -> Bool {
-  now = after.game(id) else return true
-  was = before.game(id) else return false
+  was = before.game(id) else return after.game(id) is none
+  now = after.game(id) else return consent.has_no_other_player(was, tx.user_id)
   now.world.seed == was.world.seed
     and keeps_holders(was.world, now.world)
     and consent.changes_only_own_seat(was, now, tx.user_id)

@@ -73,6 +73,11 @@ pub State is saved_state.Stored {
       tx.keeps_rule("a player joins, leaves and is ready only for themselves", own_seat)
     proved require kept_own_seat
 
+    alone =
+      all_added_or_removed(before, after, game => consent.has_no_other_player(game, tx.user_id))
+    kept_alone = tx.keeps_rule("a game is created or deleted with nobody else in it", alone)
+    proved require kept_alone
+
     seated = all_edits(before, after, unseats_nobody)
     kept_seated = tx.keeps_rule("a holder keeps a title until they die or renounce it", seated)
     proved require kept_seated
@@ -94,6 +99,17 @@ fn all_edits(before: State, after: State, rule: fn(Game, Game) -> Bool) -> Bool 
     was = old_row?.read(reader) else return true
     now = new_row?.read(reader) else return true
     rule(was, now)
+  })
+}
+
+// Tests `rule` on each game that `all_edits` leaves out.
+fn all_added_or_removed(before: State, after: State, rule: fn(Game) -> Bool) -> Bool {
+  after.games.all_changes(before.games, (id, old_row, new_row) => {
+    reader = private_rows.read_as(id)
+    match (old_row?.read(reader), new_row?.read(reader)) {
+      (none, some(game)) | (some(game), none) => rule(game)
+      else => true
+    }
   })
 }
 

@@ -14,9 +14,9 @@ fn anns_game() -> Game {
   game
 }
 
-fn deserted() -> Game {
+fn without(members: [Str]) -> Game {
   var game = anns_game()
-  for member in ["ann", "bo"] { game.leave(member) }
+  for member in members { game.leave(member) }
   game
 }
 
@@ -35,12 +35,12 @@ fn is_allowed(elapsed: Duration = 0s, game: Game = anns_game(), make_edit: fn(ed
 fn may_replace(was: Game, now: Game) -> Bool { is_allowed(0s, was, state => state.save("0", now)) }
 
 test "a member is in at most 20 games" {
-  expect is_allowed(state => for i in 1..20 { state.save("{i}", anns_game()) })
-  expect not is_allowed(state => for i in 1..21 { state.save("{i}", anns_game()) })
+  expect is_allowed(state => for i in 1..20 { state.save("{i}", without(["bo"])) })
+  expect not is_allowed(state => for i in 1..21 { state.save("{i}", without(["bo"])) })
 }
 
 test "a game's row is owned by that game" {
-  expect not is_allowed(state => state.games.put("1", Private("0", anns_game())))
+  expect not is_allowed(state => state.games.put("1", Private("0", without(["bo"]))))
 }
 
 fn may_edit_world(elapsed: Duration = 0s, make_edit: fn(edit World)) -> Bool {
@@ -52,7 +52,7 @@ fn may_edit_world(elapsed: Duration = 0s, make_edit: fn(edit World)) -> Bool {
 test "a chronicle isn't rewritten while its game exists" {
   expect is_allowed(state => state.save("0", anns_game(), [plague]))
   expect not is_allowed(state => state.chronicle.remove(("0", 0)))
-  expect is_allowed(state => state.save("0", deserted()))
+  expect may_replace(without(["bo"]), without(["ann", "bo"]))
 }
 
 test "years pass one at a time" {
@@ -93,6 +93,12 @@ test "a player joins, leaves and is ready only for themselves" {
   expect may_replace(anns_game(), ready) == (member == "ann")
   expect may_replace(anns_game(), left) == (member == "ann")
   expect may_replace(left, anns_game()) == (member == "ann")
+}
+
+test "a game is created or deleted with nobody else in it" {
+  (game, is_alone) = each((without(["bo"]), true), (without(["ann"]), false), (anns_game(), false))
+  expect is_allowed(state => state.save("1", game)) == is_alone
+  expect may_replace(game, without(["ann", "bo"])) == is_alone
 }
 
 test "a holder keeps a title until they die or renounce it" {
