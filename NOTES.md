@@ -8,6 +8,17 @@
 - **If lands are divided, who is "first"?** Each land is a title with its own line of succession, and
   a different sibling's branch heads each line.
 - **Can a year be shorter than a day?** Only when every player has said that they're ready.
+- **May a rival keep an absent player's nobles single?** Today, yes. A noble doesn't marry by
+  themselves while anyone has proposed to them, so steady proposals can wipe out a house whose player
+  never answers. The alternative is that only a noble's own proposal holds them back.
+- **Does a drawn seed have to withstand a search?** Today it doesn't. It has 53 bits, so that it fits
+  a JSON number. About 500 days of one core, which can be split over many, would find it from the
+  starting families, and foretell every death. The alternative is a longer seed, sent as text.
+- **Is a ward raised by a guardian who served four years and then died?** No, the guardian has to
+  live until the ward is 16. The alternative is that any four years count.
+- **Is the server open to strangers?** Anyone may sign up, and the only quota is 20 games each.
+  Games never expire and orders have no rate limit, though each one saves its whole game, up to about
+  300 KB. The alternative is a limit on orders, and deleting games some time after they end.
 
 ## Rules that must always hold
 1. A title passes to the first living, eligible person under its realm's law. It falls vacant only
@@ -23,6 +34,7 @@
 9. Nobody is shown a drawn seed before the game is over, or an open proposal between two other
    houses.
 10. A realm's blood belongs to its founder's descendants, to all of them and to nobody else.
+11. A game isn't deleted while anyone is in it.
 
 ## Other rules that a player would notice
 - A seed that the host chose is shown to every player. A drawn one is hidden until the game is over.
@@ -36,6 +48,8 @@
   someone becomes eligible.
 - A child may be given a dead relative's name. So a line's reasons and routes name the dead with
   their years, as in "Hugh Sable (1122-1200)".
+- A claimant's relation to the holder is named by the route of their claim. So a half-sister through
+  a parent who isn't of the blood may be shown as a cousin.
 - One person may hold titles in any number of realms.
 - A suitor has one open proposal at a time. It lapses at the end of the following year, or once the
   couple can't marry. Only the two houses see it, but an unplayed house's refusal is in the chronicle.

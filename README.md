@@ -60,8 +60,9 @@ which of their houses the children join. A house with no player refuses a gap of
 gives up the children of a holder or a first in line only to a suitor that it raised.
 
 **Guardians.** A child's guardian may be an adult of any house, and serves until one of them dies or
-the child is 16. If that's four years or more, the child counts as raised by that house. But half of
-what a child's titles earn goes to the guardian's house. With no guardian, it's lost.
+the child is 16. A child who turns 16 after four years or more with a guardian who is still alive
+counts as raised by that house. But half of what a child's titles earn goes to the guardian's house.
+With no guardian, it's lost.
 
 **Renouncing** bars an adult in one realm for good, and passes on any titles that they hold there.
 Their children keep their claims.
@@ -111,7 +112,8 @@ Proved, for calls that return:
   over four billion people or 2^63 prestige, and running out of memory or time. That the daily job
   runs, and saves the year with its chronicle, is only tested.
 - **Orders.** An order is refused only for a reason in `refusal_of`, in `src/privacy.stet`. That takes
-  who may marry from the code, where it's only tested.
+  who may marry from the code, where it's only tested. That an order which isn't refused does just
+  what was asked is only tested too.
 - **Who sees a game.** It's read only for its players, for someone with its invitation, or by the
   server's own year ends and checks.
 - **Secrets.** The copy of a game that's read for a player, and whether and why their order is
@@ -122,11 +124,14 @@ Proved, for calls that return:
 
 Proved for every route and job, and also checked on every save:
 - A holder keeps a title until they die or renounce it.
-- Years pass one at a time, and early only if every remaining player, the caller included, has agreed
-  to end that year. A player joins, leaves and is ready only for themselves.
+- Years pass one at a time, and before their deadline only if every remaining player, the caller
+  included, has agreed to end that year. That each deadline is a day away is only tested.
+- A player joins, leaves and is ready only for themselves, and no game is deleted while anyone else
+  is in it.
 - A player proposes, renounces and names guardians only for their own house, and a wedding takes a
   proposal that was made to it. This leaves out the change that ends a year. That it makes no match
-  for a played house but to gentry, or as the player proposed, is only tested.
+  for a played house but to gentry, or as the player proposed, is only tested. So is that an open
+  proposal isn't dropped by a third house, or by a year's end before its time.
 - A game's seed never changes.
 
 The proofs trust the server library's sign-in and store. What they assume of a saved game is checked
