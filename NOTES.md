@@ -1,24 +1,9 @@
 # Notes
 
 ## Open questions about the spec
-- **Whose family does a player guide?** The ruling house of one realm. Houses that nobody takes are
-  run by the service.
-- **How is the game won?** By prestige, which titles earn each year, once the host's number of years
-  has passed.
-- **If lands are divided, who is "first"?** Each land is a title with its own line of succession, and
-  a different sibling's branch heads each line.
-- **Can a year be shorter than a day?** Only when every player has said that they're ready.
 - **May a rival keep an absent player's nobles single?** Today, yes. A noble doesn't marry by
   themselves while anyone has proposed to them, so steady proposals can wipe out a house whose player
   never answers. The alternative is that only a noble's own proposal holds them back.
-- **Does a drawn seed have to withstand a search?** Today it doesn't. It has 53 bits, so that it fits
-  a JSON number. About 500 days of one core, which can be split over many, would find it from the
-  starting families, and foretell every death. The alternative is a longer seed, sent as text.
-- **Is a ward raised by a guardian who served four years and then died?** No, the guardian has to
-  live until the ward is 16. The alternative is that any four years count.
-- **Is the server open to strangers?** Anyone may sign up, and the only quota is 20 games each.
-  Games never expire and orders have no rate limit, though each one saves its whole game, up to about
-  300 KB. The alternative is a limit on orders, and deleting games some time after they end.
 
 ## Rules that must always hold
 1. A title passes to the first living, eligible person under its realm's law. It falls vacant only

@@ -1,7 +1,8 @@
 # Heirs and Marriages
 
-A dynasty game, served as a JSON API. Each player guides the ruling house of an invented realm, and
-a year passes every day. Marry well, and other realms' crowns will fall to your house.
+A dynasty game, served as a JSON API. Each player guides the ruling house of one invented realm, and
+a year passes every day. Marry well, and other realms' crowns will fall to your house. The service
+runs the houses that nobody takes.
 
 ## Running it
 
@@ -9,7 +10,12 @@ a year passes every day. Marry well, and other realms' crowns will fall to your 
     tmp/main
 
 It listens on `HOST`:`PORT` (127.0.0.1:8080), and keeps its data in the folder `DATA` (data). Behind
-a domain name, set `HOSTS` to that name. This plays the first year of a solo game:
+a domain name, set `HOSTS` to that name.
+
+**The server is meant for a circle of friends.** Anyone who can reach it may sign up. Orders have no
+rate limit, though each one saves its whole game, of up to about 300 KB. Games never expire.
+
+This plays the first year of a solo game:
 
 ```sh
 field() { python3 -c "import json, sys; print(json.load(sys.stdin)['$1'])"; }
@@ -33,8 +39,13 @@ api $GAME/chronicle
 year for their holders' houses: all for the crown, or 24 for it and 24 among its lands. A holder's
 spouse from another house earns that house half as much again.
 
-**A year** ends after 24 hours, or sooner once every player is ready. Houses with no player answer
-their proposals, children are born, people die, titles pass, and prestige is counted, in that order.
+**A year** ends after 24 hours, and sooner only if every player is ready. Houses with no player
+answer their proposals, children are born, people die, titles pass, and prestige is counted, in that
+order.
+
+**Luck** comes from the game's seed. If the host doesn't choose one, a 53-bit number is drawn. It's
+hidden from the players until the game is over, but wouldn't withstand a determined offline search,
+which could find it from the starting families and foretell every death.
 
 **Laws.** The host gives each realm one. Only descendants of its founder, who are *of the blood*, can
 inherit there.
@@ -52,17 +63,18 @@ descendants and then the ancestor. Equally near ancestors are ranked as siblings
 who can be reached twice keeps the better place. A claim passes through anyone who is dead or barred.
 Seniority ranks the same people by age instead, after any preference of sex.
 
-**Divided lands.** A holder's first title follows that line. If the heir's branch of the family has
-sibling branches with claimants, the other titles are dealt to the branches in turn.
+**Divided lands.** Each land is a title with its own line. A holder's first title follows the line
+above. If the heir's branch of the family has sibling branches with claimants, the other titles are
+dealt to the branches in turn.
 
 **Marriages** join a single man and woman of 16 or over, no closer than cousins. The proposal says
 which of their houses the children join. A house with no player refuses a gap of over 15 years, and
 gives up the children of a holder or a first in line only to a suitor that it raised.
 
 **Guardians.** A child's guardian may be an adult of any house, and serves until one of them dies or
-the child is 16. A child who turns 16 after four years or more with a guardian who is still alive
-counts as raised by that house. But half of what a child's titles earn goes to the guardian's house.
-With no guardian, it's lost.
+the child is 16. A child counts as raised by that house after four years or more with the guardian,
+and only if the guardian is alive when the child turns 16. But half of what a child's titles earn
+goes to the guardian's house. With no guardian, it's lost.
 
 **Renouncing** bars an adult in one realm for good, and passes on any titles that they hold there.
 Their children keep their claims.
