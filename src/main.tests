@@ -1,4 +1,5 @@
 // These tests run the real server on a simulated network, disk and clock.
+import json
 import tasks
 import server/access_test { Customer }
 import server/request_search
@@ -417,12 +418,74 @@ test "the year ends after a player leaves a suitor who is also being courted" {
 
 // With this seed, the third house looks for a match in the first year, and person 19 would suit.
 test "a proposal can still be accepted the year after its player has left" {
+  children_join = each(0, 1)
   with_server(() => {
-    game = begin(plain_charter().replace(`"seed":4`, `"seed":13`))
-    made = game.guest.post("{game.path}/proposals", `{"suitor":19,"partner":5,"children_join":0}`)
+    game = begin(plain_charter(seed: 13))
+    offer = json.object().put("suitor", 19).put("partner", 5).put("children_join", children_join)
+    made = game.guest.post("{game.path}/proposals", offer.finish())
     expect game.guest.delete("{game.path}/players/me").status() == 204
 
     expect game.ready(game.host, 1200).int_at("year") == 1201
-    expect game.host.post("{game.path}/proposals/{made.text_at("id")}/accept", "").status() == 200
+    wedding = game.host.post("{game.path}/proposals/{made.text_at("id")}/accept", "")
+    expect wedding.status() == 200 and wedding.contains("Odo Orsay marries Mabel Thorne.")
+  })
+}
+
+// With this seed and no orders, Ann's Aldous (4) marries as 1203 ends. Emma (19) is Bo's.
+test "a noble marries by themselves though a rival has proposed to them" {
+  year_made = each(1203, 1202)
+  with_server(() => {
+    game = begin(plain_charter(seed: 1))
+    game.play_until(year_made)
+    made = game.guest.post("{game.path}/proposals", `{"suitor":19,"partner":4,"children_join":1}`)
+    game.play_until(1203)
+    expect game.proposal_counts() == [1, 1]
+
+    game.end_year()
+    expect game.spouse_of(4) == "Elspeth Greaves" and game.spouse_of(19) is none
+    expect game.proposal_counts() == [0, 0]
+    expect game.host.post("{game.path}/proposals/{made.text_at("id")}/accept", "").status() == 404
+
+    chronicle = game.host.get("{game.path}/chronicle")
+    expect chronicle.contains("Elspeth Greaves. Their children will belong to House Montclair.")
+
+    // It's just as if nobody had proposed, so there's no entry for the lapse.
+    twin = gather(game.host, game.guest, plain_charter(seed: 1))
+    expect twin.host.post("{twin.path}/start", "").status() == 200
+    twin.play_until(1204)
+    expect chronicle.body == twin.host.get("{twin.path}/chronicle").body
+  })
+}
+
+// Aldous is the suitor of Bo's Emma, or the partner of his cousin Adela (8).
+test "a noble waits for the answer to their own house's proposal" {
+  (offer, counts) = each(
+    (`{"suitor":4,"partner":19,"children_join":0}`, [1, 1]),
+    (`{"suitor":8,"partner":4,"children_join":0}`, [1, 0]),
+  )
+
+  with_server(() => {
+    game = begin(plain_charter(seed: 1))
+    game.play_until(1203)
+    _ = game.propose(offer)
+    game.end_year()
+    expect game.spouse_of(4) is none and game.proposal_counts() == counts
+  })
+}
+
+// Emeric (4) is Ann's, and Petra (18) is Bo's.
+test "a suitor whose partner marries by themselves stays single for that year" {
+  has_proposed = each(false, true)
+  with_server(() => {
+    game = begin(plain_charter(seed: 84))
+    game.play_until(1204)
+    offer = `{"suitor":18,"partner":4,"children_join":1}`
+    if has_proposed {
+      expect game.guest.post("{game.path}/proposals", offer).status() == 201
+    }
+
+    game.end_year()
+    expect game.spouse_of(4) == "Hedwig Holt" and game.proposal_counts() == [0, 0]
+    expect game.spouse_of(18) == if has_proposed { none } else { some("Anselm Pell") }
   })
 }

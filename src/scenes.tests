@@ -42,9 +42,26 @@ pub fn Table.end_year(self) {
   expect @ready(@guest, year).int_at("year") == year + 1
 }
 
+pub fn Table.play_until(self, year: Int) {
+  while @year() < year { @end_year() }
+}
+
 pub fn Table.members(self, house: Int) -> List<PersonView> {
   reply = @host.get("{@path}/people?house={house}&alive=true")
   json.try_decode<List<PersonView>>(reply.json_at("people")) else panic("unreadable people")
+}
+
+// Returns the name of a living person's spouse, or none if they're single.
+pub fn Table.spouse_of(self, id: Int) -> Text? {
+  people = @host.get("{@path}/people")
+  person = json.try_decode<PersonView>(people.json_at("people.{id}")) else panic("no such person")
+  expect person.died is none
+  people.text_at("people.{Int(try person.spouse)}.name")
+}
+
+// Returns how many proposals are listed for the host, and how many for the guest.
+pub fn Table.proposal_counts(self) -> List<Int> {
+  [@host, @guest].map(player => player.get("{@path}/proposals").int_at("proposals.size"))
 }
 
 // Returns the body of a proposal from the host's house to another.
@@ -88,13 +105,14 @@ pub fn charter(name: Str = "Three Crowns", years: Int = 60) -> Text {
   "\{\"name\":{json.quote(name)},\"seed\":7,\"years\":{years},\"realms\":{realms}}"
 }
 
-// Persons 4, 18 and 32 are single adults of houses 0, 1 and 2, and 18 can marry either of the
-// others.
-pub fn plain_charter() -> Text {
-  `
-    {"name":"Plain","seed":4,"realms":[
-      {"name":"A","law":{"order":"eldest"}},
-      {"name":"B","law":{"order":"eldest"}},
-      {"name":"C","law":{"order":"eldest"}}]}
+// With the default seed, persons 4, 18 and 32 are single adults of houses 0, 1 and 2, and 18 can
+// marry either of the others.
+pub fn plain_charter(seed: Int = 4, years: Int = 60) -> Text {
+  realms = `
+    [{"name":"A","law":{"order":"eldest"}},
+     {"name":"B","law":{"order":"eldest"}},
+     {"name":"C","law":{"order":"eldest"}}]
     `
+
+  "\{\"name\":\"Plain\",\"seed\":{seed},\"years\":{years},\"realms\":{realms}}"
 }
