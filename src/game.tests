@@ -82,40 +82,97 @@ test "a year ends whoever leaves, and whatever they had proposed" (law: Law, see
   }
 }
 
-// Whether `id` has died since the world was `was`, or has married as one of its proposals asked.
-fn is_spoken_for(was: World, now: World, id: PersonId) -> Bool {
+// Calls `inspect` with games that are full of proposals, and that one player may have just left.
+fn with_courtships(law: Law, seed: Seed, inspect: fn(Game)) {
+  var game = new_game(law, law, seed), rng = random.new(seed)
+  for _ in 0..10 {
+    for leavers in [["ann"][..], ["bo"][..], []] {
+      var trial = copy game
+      court_everyone(edit trial, edit rng)
+      for member in leavers { trial.leave(member) }
+      inspect(trial)
+    }
+
+    _ = pass_day(edit game)
+  }
+}
+
+fn pass_day(edit game: Game) -> List<Entry> {
+  game.end_year_if_due(game.year_ends() else panic("the game ended early"))
+}
+
+fn next_world(take game: Game) -> World {
+  _ = pass_day(edit game)
+  game.world
+}
+
+// Whether `id` has married since the world was `was`, as one of its proposals asked.
+fn wed_as_proposed(was: World, now: World, id: PersonId) -> Bool {
   spouse = now.person(id).marriage?.spouse
-  not now.person(id).is_alive() or was.proposals.any(open => {
+  was.proposals.any(open => {
     open.suitor == id and open.partner == spouse or open.partner == id and open.suitor == spouse
   })
+}
+
+fn wed_unasked(was: World, now: World, id: PersonId) -> Bool {
+  now.person(id).marriage != was.person(id).marriage and not wed_as_proposed(was, now, id)
 }
 
 test "a proposal to a player outlasts its year, but for a death or another proposal's wedding" (
   law: Law,
   seed: Seed,
 ) {
-  var game = new_game(law, law, seed), rng = random.new(seed)
-  for _ in 0..10 {
-    deadline = game.year_ends() else panic("the game ended early")
-    for leavers in [["ann"][..], ["bo"][..], []] {
-      var trial = copy game
-      court_everyone(edit trial, edit rng)
-      for member in leavers { trial.leave(member) }
-      was = copy trial.world
-      _ = trial.end_year_if_due(deadline)
+  with_courtships(law, seed, game => {
+    (was, now) = (game.world, next_world(game))
+    for open in was.proposals {
+      if not game.players.any(player => was.person(open.partner).house == player.house) { continue }
 
-      for open in was.proposals {
-        if not trial.players.any(player => was.person(open.partner).house == player.house) {
-          continue
-        }
+      is_ended = [open.suitor, open.partner].any(id => {
+        not now.person(id).is_alive() or wed_as_proposed(was, now, id)
+      })
 
-        is_ended = [open.suitor, open.partner].any(id => is_spoken_for(was, trial.world, id))
-        expect trial.world.proposals.has(open) == not is_ended
+      expect now.proposals.has(open) == not is_ended
+    }
+  })
+}
+
+test "other houses' proposals don't change which of a player's nobles marry by themselves" (
+  law: Law,
+  seed: Seed,
+) {
+  with_courtships(law, seed, game => {
+    (was, now) = (game.world, next_world(game))
+    for player in game.players {
+      nobles = was.living().filter(id => was.person(id).house == player.house)
+      var left_alone = copy game
+      left_alone.world.proposals.retain(open => {
+        nobles.has(open.suitor) or not nobles.has(open.partner)
+      })
+
+      otherwise = next_world(left_alone)
+      expect nobles.filter(id => wed_unasked(was, now, id))
+        == nobles.filter(id => wed_unasked(was, otherwise, id))
+    }
+  })
+}
+
+test "nobody marries unasked while their own house's proposal awaits its answer" (
+  law: Law,
+  seed: Seed,
+) {
+  with_courtships(law, seed, game => {
+    var later = copy game
+    entries = pass_day(edit later)
+    (was, now) = (game.world, later.world)
+    for open in was.proposals {
+      couple = [open.suitor, open.partner]
+      is_refused = entries.any(entry => entry.kind is :rejection and entry.people == couple)
+      if is_refused or couple.any(id => wed_as_proposed(was, now, id)) { continue }
+      for id in couple.filter(id => was.person(id).house == was.person(open.suitor).house) {
+        expect now.person(id).marriage == was.person(id).marriage
       }
     }
-
-    _ = game.end_year_if_due(deadline)
-  }
+  })
 }
 
 test "random play leaves a sound world, and repeats exactly" (
