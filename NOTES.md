@@ -1,9 +1,7 @@
 # Notes
 
 ## Open questions about the spec
-- **May a rival keep an absent player's nobles single?** Today, yes. A noble doesn't marry by
-  themselves while anyone has proposed to them, so steady proposals can wipe out a house whose player
-  never answers. The alternative is that only a noble's own proposal holds them back.
+None.
 
 ## Rules that must always hold
 1. A title passes to the first living, eligible person under its realm's law. It falls vacant only
@@ -20,6 +18,11 @@
    houses.
 10. A realm's blood belongs to its founder's descendants, to all of them and to nobody else.
 11. A game isn't deleted while anyone is in it.
+12. Whether one of my nobles marries by themselves at a year's end never depends on another house's
+    unanswered proposal to them.
+13. A noble for whom my own house has a proposal open as the year begins to end isn't married off to
+    somebody else unasked, unless that proposal is refused or another proposal's wedding ends it
+    first.
 
 ## Other rules that a player would notice
 - A seed that the host chose is shown to every player. A drawn one is hidden until the game is over.
@@ -40,9 +43,13 @@
   couple can't marry. Only the two houses see it, but an unplayed house's refusal is in the chronicle.
 - An unplayed house hears suitors that it raised first, and the rest by lot. It never names a
   guardian or renounces.
-- A single noble with no open proposal may marry by themselves, up to the age of 40. In a played
-  house that starts at 26, and the spouse is gentry, with no house or claims. In an unplayed one it
-  starts at 21, and the spouse may be from another unplayed house, with no open proposal either.
+- A single noble whom no proposal holds back may marry by themselves, up to the age of 40. In a
+  played house that starts at 26, and the spouse is gentry, with no house or claims. In an unplayed
+  one it starts at 21, and the spouse may be from another unplayed house, if none holds them back.
+- A proposal holds back its suitor, even after their player has left, and its partner only when both
+  are of one house.
+- If its partner marries by themselves, a proposal lapses with no chronicle entry. Its suitor doesn't
+  marry by themselves, and isn't picked as anyone's spouse, at that same year's end.
 - The widowed may marry again. There's no divorce.
 - A guardian's house isn't asked, since it can only gain. A ward whose guardian dies starts their
   four years again with the next.

@@ -40,8 +40,8 @@ year for their holders' houses: all for the crown, or 24 for it and 24 among its
 spouse from another house earns that house half as much again.
 
 **A year** ends after 24 hours, and sooner only if every player is ready. Houses with no player
-answer their proposals, children are born, people die, titles pass, and prestige is counted, in that
-order.
+answer their proposals, single nobles may marry by themselves, children are born, people die, titles
+pass, and prestige is counted, in that order.
 
 **Luck** comes from the game's seed. If the host doesn't choose one, a 53-bit number is drawn. It's
 hidden from the players until the game is over, but wouldn't withstand a determined offline search,
@@ -70,6 +70,11 @@ dealt to the branches in turn.
 **Marriages** join a single man and woman of 16 or over, no closer than cousins. The proposal says
 which of their houses the children join. A house with no player refuses a gap of over 15 years, and
 gives up the children of a holder or a first in line only to a suitor that it raised.
+
+**Don't put off an answer for a noble of 26 or over, or you may lose the match.** From that age until
+40, your single nobles may marry gentry by themselves as a year ends, so that your house outlives
+your absence. Only your own house's proposal holds them back. Other houses' proposals to them lapse
+with the wedding.
 
 **Guardians.** A child's guardian may be an adult of any house, and serves until one of them dies or
 the child is 16. A child counts as raised by that house after four years or more with the guardian,
@@ -132,7 +137,7 @@ Proved, for calls that return:
   refused, don't depend on a drawn seed before the game is over, or on a proposal between two other
   houses. That every reply is made from that copy, and that the chronicle entries from an order give
   nothing away, is only tested. The starting families and each year's events do depend on the seed,
-  and a noble with an open proposal won't marry by themselves, so a player may draw conclusions.
+  and a noble whom a proposal holds back won't marry by themselves, so a player may draw conclusions.
 
 Proved for every route and job, and also checked on every save:
 - A holder keeps a title until they die or renounce it.
@@ -156,5 +161,7 @@ Only tested:
   model, as are lines in heavily intermarried families of several realms.
 - The explanations, and the chronicle's words.
 - That orders and reads never panic.
+- That another house's proposal never decides whether your noble marries by themselves, and that
+  your own house's holds them back.
 - Who is born and who dies, who may marry, guardians' effects and prestige.
 - That the same seed and orders give the same history, and that games survive crashes and races.

@@ -118,7 +118,7 @@ fn wed_unasked(was: World, now: World, id: PersonId) -> Bool {
   now.person(id).marriage != was.person(id).marriage and not wed_as_proposed(was, now, id)
 }
 
-test "a proposal to a player outlasts its year, but for a death or another proposal's wedding" (
+test "a proposal to a player outlasts its year, but for a death or a wedding" (
   law: Law,
   seed: Seed,
 ) {
@@ -131,7 +131,9 @@ test "a proposal to a player outlasts its year, but for a death or another propo
         not now.person(id).is_alive() or wed_as_proposed(was, now, id)
       })
 
-      expect now.proposals.has(open) == not is_ended
+      is_between_houses = was.person(open.suitor).house != was.person(open.partner).house
+      has_lapsed = is_between_houses and wed_unasked(was, now, open.partner)
+      expect now.proposals.has(open) == not (is_ended or has_lapsed)
     }
   })
 }

@@ -115,6 +115,8 @@ fn marry_the_unmatched(edit world: World, played: [HouseId], heirs: [PersonId]) 
   claim never panics except [World.add_person]
   claim follows(old world, world)
 
+  // A wedding below may end a proposal, but its suitor still waits until the new year.
+  held = held_by_proposals(world)
   var entries = List<Entry>()
   for id in world.living() {
     invariant follows(old world, world)
@@ -125,11 +127,16 @@ fn marry_the_unmatched(edit world: World, played: [HouseId], heirs: [PersonId]) 
       continue
     }
 
-    if has_open_proposal(world, id) { continue }
+    if held.has(id) { continue }
 
     var rng = fate.dice(world, :courtship, id)
     if not fate.happens(edit rng, 300) { continue }
-    noble = if played.has(house) { none } else { noble_match(world, edit rng, played, heirs, id) }
+    noble = if played.has(house) {
+      none
+    } else {
+      noble_match(world, edit rng, played, heirs, held, id)
+    }
+
     spouse = noble else births.add_gentry(edit world, edit rng, id)
     entries.push(marriage.wed(edit world, id, spouse, house))
   }
@@ -137,8 +144,16 @@ fn marry_the_unmatched(edit world: World, played: [HouseId], heirs: [PersonId]) 
   entries
 }
 
-fn has_open_proposal(world: World, id: PersonId) -> Bool {
-  world.proposals.any(open => open.suitor == id or open.partner == id)
+// A proposal holds back only the house that made it, or a rival could keep a house single.
+fn held_by_proposals(world: World) -> List<PersonId> {
+  proved require is_sound(world)
+  claim never panics
+
+  within_a_house = world.proposals.filter(open => {
+    world.person(open.suitor).house == world.person(open.partner).house
+  })
+
+  world.proposals.map(open => open.suitor) + within_a_house.map(open => open.partner)
 }
 
 // Looks in the other unplayed houses for someone who can be spared.
@@ -147,6 +162,7 @@ fn noble_match(
   edit rng: Rng,
   played: [HouseId],
   heirs: [PersonId],
+  held: [PersonId],
   id: PersonId,
 ) -> PersonId? {
   proved require is_sound(world), world.has_person(id)
@@ -159,7 +175,7 @@ fn noble_match(
     is_unplayed(world, played, other)
       and world.person(other).house != world.person(id).house
       and not heirs.has(other)
-      and not has_open_proposal(world, other)
+      and not held.has(other)
       and unplayed_courting_age <= world.age(other) <= last_courting_age
       and are_of_an_age(world, id, other)
       and marriage.impediment(world, id, other) is none

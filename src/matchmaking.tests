@@ -1,4 +1,5 @@
-import ./samples { named, suit, thorne, two_houses, valmont }
+import ./samples { aldmark, named, suit, thorne, two_houses, valmont }
+import ./world { House, Person }
 
 // Ada is the heir of the Valmonts, who have no player.
 fn court() -> World {
@@ -49,7 +50,25 @@ test "nobody answers for a played house, whose members marry only gentry by them
     expect world.age(entry.people[0]) >= 26 and world.person(entry.people[1]).house is none
   }
 
-  expect world.proposals.size == 1
+  expect world.proposals.size == if world.spouse(named(world, "Cleo")) is none { 1 } else { 0 }
+}
+
+// Tom's player has left. Una's turn comes after Cleo's, and he's the only noble who would suit her.
+test "a suitor isn't picked as a spouse in the year that their partner marries by themselves" {
+  var start = court(), both_wed = 0
+  start.person(named(start, "Ted")).died = 1199
+  start.houses.push(House { name: "Underhill", seat: aldmark })
+  start.people.push(Person { name: "Una", sex: :female, born: 1170, house: HouseId(2) })
+  (tom, cleo, una) = (named(start, "Tom"), named(start, "Cleo"), named(start, "Una"))
+  for seed in 0..100 {
+    var world = World { ..start, seed }
+    marriage.propose(edit world, thorne, suit(world, "Tom", "Cleo"))
+    _ = make_matches(edit world, [valmont])
+    expect world.spouse(tom) is none
+    if world.spouse(cleo) is not none and world.spouse(una) is not none { both_wed += 1 }
+  }
+
+  expect both_wed > 0
 }
 
 // Both were made by players who have since left.
