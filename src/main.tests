@@ -489,3 +489,20 @@ test "a suitor whose partner marries by themselves stays single for that year" {
     expect game.spouse_of(18) == if has_proposed { none } else { some("Anselm Pell") }
   })
 }
+
+test "a finished game lists no proposals, and still refuses to answer one" {
+  with_server(() => {
+    game = begin(plain_charter(seed: 1, years: 1))
+    made = game.guest.post("{game.path}/proposals", `{"suitor":18,"partner":4,"children_join":1}`)
+    game.end_year()
+    expect game.host.get(game.path).text_at("status") == "over"
+
+    proposal = "{game.path}/proposals/{made.text_at("id")}"
+    for player in [game.host, game.guest] {
+      expect player.get("{game.path}/proposals").body == `{"proposals":[]}`
+      for reply in [player.post("{proposal}/accept", ""), player.delete(proposal)] {
+        expect reply.status() == 409 and reply.text_at("error") == "game_over"
+      }
+    }
+  })
+}
