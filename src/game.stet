@@ -90,6 +90,14 @@ pub fn Game.is_seed_shown(self) -> Bool { @is_seed_chosen or @phase is :over }
 pub fn Game.seen_by(take self, member: Str) -> Game {
   claim result.has_no_secrets_from(member)
 
+  // A player is shown just the proposals that they could withdraw or decline.
+  claim if (old self).has_member(member) {
+    every id: Text {
+      result.world.proposals.any(open => open.id == id)
+        == (refusal_of(old self, member, :cancel(id)) is none)
+    }
+  }
+
   if not @is_seed_shown() { @world.seed = 0 }
   player = @players.first_where(player => player.member == member)
   @world.proposals = if player is some(one) { marriage.proposals_of(@world, one.house) } else { [] }
