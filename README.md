@@ -101,7 +101,7 @@ numbers for ids. A refusal has an `error` code and a `message`.
 | `GET /games/:id/people` | `house`, `alive` | The family trees |
 | `GET /games/:id/realms/:realm/succession` | | Each title's line, with reasons |
 | `GET /games/:id/chronicle` | `since` a year, `limit`, `from` a page's `next` | What has happened |
-| `GET /games/:id/proposals` | | Your house's open proposals |
+| `GET /games/:id/proposals` | | Your house's open proposals. A finished game has none |
 | `POST /games/:id/proposals` | `suitor`, `partner`, `children_join` | Propose |
 | `POST /games/:id/proposals/:proposal/accept` | | Hold the wedding at once |
 | `DELETE /games/:id/proposals/:proposal` | | Withdraw or decline |
@@ -131,6 +131,9 @@ Proved, for calls that return:
 - **Orders.** An order is refused only for a reason in `refusal_of`, in `src/privacy.stet`. That takes
   who may marry from the code, where it's only tested. That an order which isn't refused does just
   what was asked is only tested too.
+- **Open proposals.** The copy of a game that's read for a player has just the proposals that they
+  could withdraw or decline, and so none once the game is over. That the list is made from that copy
+  is only tested.
 - **Who sees a game.** It's read only for its players, for someone with its invitation, or by the
   server's own year ends and checks.
 - **Secrets.** The copy of a game that's read for a player, and whether and why their order is

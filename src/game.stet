@@ -85,8 +85,9 @@ pub fn Game.host(self) -> read Player { @players[0] }
 
 pub fn Game.is_seed_shown(self) -> Bool { @is_seed_chosen or @phase is :over }
 
-// Returns the game without what's hidden from a player: a drawn seed, and other houses' proposals.
-// Replies are made from this, so they can't give those away. It isn't for saving.
+// Returns the game without what's hidden from a player: a drawn seed, other houses' proposals, and
+// any that were left when the game ended. Replies are made from this, so they can't give those
+// away. It isn't for saving.
 pub fn Game.seen_by(take self, member: Str) -> Game {
   claim result.has_no_secrets_from(member)
 
@@ -99,6 +100,7 @@ pub fn Game.seen_by(take self, member: Str) -> Game {
   }
 
   if not @is_seed_shown() { @world.seed = 0 }
+  if @phase is not :playing(_) { @world.proposals = [] }
   player = @players.first_where(player => player.member == member)
   @world.proposals = if player is some(one) { marriage.proposals_of(@world, one.house) } else { [] }
   self

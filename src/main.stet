@@ -12,6 +12,7 @@
 // - Someone gives orders for another house. `State.rules` holds every route to consent.stet.
 // - A rival's proposals keep a house single, or a noble marries unasked while their own house's
 //   proposal is open. See `matchmaking.held_by_proposals`. game.tests tries both on drawn games.
+// - A proposal is listed that can't be answered. See the claims of `Game.seen_by`.
 // - A game is deleted while someone is in it. See `State.rules`.
 // - Someone sees another's game, a drawn seed or others' proposals. See access.stet and
 //   privacy.stet.
