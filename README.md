@@ -131,6 +131,10 @@ Proved, for calls that return:
 - **Orders.** An order is refused only for a reason in `refusal_of`, in `src/privacy.stet`. That takes
   who may marry from the code, where it's only tested. That an order which isn't refused does just
   what was asked is only tested too.
+- **Waiting for an answer.** If your house's proposal for a noble is still open once the unplayed
+  houses have answered theirs, that noble doesn't marry by themselves at that year's end, and isn't
+  picked as anyone's spouse. That those answers end a proposal only by refusing it or by a wedding
+  is only tested.
 - **Open proposals.** The copy of a game that's read for a player has just the proposals that they
   could withdraw or decline, and so none once the game is over. That the list is made from that copy
   is only tested.
@@ -164,7 +168,6 @@ Only tested:
   model, as are lines in heavily intermarried families of several realms.
 - The explanations, and the chronicle's words.
 - That orders and reads never panic.
-- That another house's proposal never decides whether your noble marries by themselves, and that
-  your own house's holds them back.
+- That another house's proposal never decides whether your noble marries by themselves.
 - Who is born and who dies, who may marry, guardians' effects and prestige.
 - That the same seed and orders give the same history, and that games survive crashes and races.

@@ -10,8 +10,9 @@
 // - A holder is unseated, or a year passes twice or too soon. See `State.rules`.
 // - A year can't end. `Game.end_year_if_due` claims that it terminates and never panics.
 // - Someone gives orders for another house. `State.rules` holds every route to consent.stet.
-// - A rival's proposals keep a house single, or a noble marries unasked while their own house's
-//   proposal is open. See `matchmaking.held_by_proposals`. game.tests tries both on drawn games.
+// - A rival's proposals keep a house single. game.tests ends years with and without them.
+// - A noble marries unasked while their own house's proposal is open. See the claims of
+//   `matchmaking.marry_the_unmatched`. game.tests tries whole years.
 // - A proposal is listed that can't be answered. See the claims of `Game.seen_by`.
 // - A game is deleted while someone is in it. See `State.rules`.
 // - Someone sees another's game, a drawn seed or others' proposals. See access.stet and

@@ -115,11 +115,21 @@ fn marry_the_unmatched(edit world: World, played: [HouseId], heirs: [PersonId]) 
   claim never panics except [World.add_person]
   claim follows(old world, world)
 
+  // Nobody marries here while their own house has a proposal open for them.
+  claim every open in old world.proposals {
+    (suitor, partner) = ((old world).person(open.suitor), (old world).person(open.partner))
+    world.person(open.suitor).marriage == suitor.marriage
+      and (partner.house != suitor.house or world.person(open.partner).marriage == partner.marriage)
+  }
+
   // A wedding below may end a proposal, but its suitor still waits until the new year.
   held = held_by_proposals(world)
   var entries = List<Entry>()
   for id in world.living() {
     invariant follows(old world, world)
+    invariant every one in held {
+      (old world).has_person(one) and world.person(one).marriage == (old world).person(one).marriage
+    }
 
     house = world.person(id).house else continue
     from_age = if played.has(house) { played_courting_age } else { unplayed_courting_age }
@@ -168,7 +178,9 @@ fn noble_match(
   proved require is_sound(world), world.has_person(id)
   claim never panics
   claim if result is some(other) {
-    world.has_person(other) and marriage.impediment(world, id, other) is none
+    world.has_person(other)
+      and not held.has(other)
+      and marriage.impediment(world, id, other) is none
   }
 
   rng.choice(world.living().filter(other => {
