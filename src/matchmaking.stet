@@ -183,7 +183,7 @@ fn noble_match(
       and marriage.impediment(world, id, other) is none
   }
 
-  rng.choice(world.living().filter(other => {
+  suitable = world.living().filter(other => {
     is_unplayed(world, played, other)
       and world.person(other).house != world.person(id).house
       and not heirs.has(other)
@@ -191,5 +191,13 @@ fn noble_match(
       and unplayed_courting_age <= world.age(other) <= last_courting_age
       and are_of_an_age(world, id, other)
       and marriage.impediment(world, id, other) is none
-  }))
+  })
+
+  prove every other in suitable {
+    world.has_person(other)
+      and not held.has(other)
+      and marriage.impediment(world, id, other) is none
+  }
+
+  rng.choice(suitable)
 }
