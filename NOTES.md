@@ -45,7 +45,7 @@ None.
   guardian or renounces.
 - A single noble whom no proposal holds back may marry by themselves, up to the age of 40. In a
   played house that starts at 26, and the spouse is gentry, with no house or claims. In an unplayed
-  one it starts at 21, and the spouse may be from another unplayed house, if none holds them back.
+  one it starts at 21, and the spouse may be a noble of another unplayed house who isn't held back.
 - A proposal holds back its suitor, even after their player has left, and its partner only when both
   are of one house.
 - If its partner marries by themselves, a proposal lapses with no chronicle entry. Its suitor doesn't

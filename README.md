@@ -133,8 +133,9 @@ Proved, for calls that return:
   what was asked is only tested too.
 - **Waiting for an answer.** If your house's proposal for a noble is still open once the unplayed
   houses have answered theirs, that noble doesn't marry by themselves at that year's end, and isn't
-  picked as anyone's spouse. That those answers end a proposal only by refusing it or by a wedding
-  is only tested.
+  picked as anyone's spouse. That's proved of the step in which nobles find their own matches. That
+  no other step marries them unasked, or drops the proposal without a refusal or a wedding, is only
+  tested.
 - **Open proposals.** The copy of a game that's read for a player has just the proposals that they
   could withdraw or decline, and so none once the game is over. That the list is made from that copy
   is only tested.
