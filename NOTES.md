@@ -1,7 +1,9 @@
 # Notes
 
 ## Open questions about the spec
-None.
+- Should a betrothal free a noble at once, as a wedding does in rule 13? A proposal can lapse during
+  a year's end because an unplayed house has just agreed to betroth one of its two to someone else.
+  Rule 13 makes no exception for that, so the noble who is left stays single through that year's end.
 
 ## Rules that must always hold
 1. A title passes to the first living, eligible person under its realm's law. It falls vacant only
@@ -23,6 +25,11 @@ None.
 13. A noble for whom my own house has a proposal open as the year begins to end isn't married off to
     somebody else unasked, unless that proposal is refused or another proposal's wedding ends it
     first.
+14. Nobody is betrothed to two people, or marries anyone else while betrothed. A betrothal ends only
+    in its wedding, a death, or one of its own houses paying the forfeit.
+15. Prestige never falls below 0, and no house loses any except by breaking its own betrothal.
+16. The list of matches names exactly those to whom I could propose, and gives away nothing that's
+    hidden from me.
 
 ## Other rules that a player would notice
 - A seed that the host chose is shown to every player. A drawn one is hidden until the game is over.
@@ -39,17 +46,24 @@ None.
 - A claimant's relation to the holder is named by the route of their claim. So a half-sister through
   a parent who isn't of the blood may be shown as a cousin.
 - One person may hold titles in any number of realms.
-- A suitor has one open proposal at a time. It lapses at the end of the following year, or once the
-  couple can't marry. Only the two houses see it, but an unplayed house's refusal is in the chronicle.
+- A suitor has one open proposal at a time. It lapses at the end of the following year, or once
+  either of the couple dies, marries or is betrothed. Only the two houses see it, but an unplayed
+  house's refusal is in the chronicle.
 - An unplayed house hears suitors that it raised first, and the rest by lot. It never names a
   guardian or renounces.
-- A single noble whom no proposal holds back may marry by themselves, up to the age of 40. In a
-  played house that starts at 26, and the spouse is gentry, with no house or claims. In an unplayed
-  one it starts at 21, and the spouse may be a noble of another unplayed house who isn't held back.
+- A single noble whom no proposal or betrothal holds back may marry by themselves, up to the age of
+  40. In a played house that starts at 26, and the spouse is gentry, with no house or claims. In an
+  unplayed one it starts at 21, and the spouse may be a noble of another unplayed house who isn't
+  held back.
 - A proposal holds back its suitor, even after their player has left, and its partner only when both
   are of one house.
 - If its partner marries by themselves, a proposal lapses with no chronicle entry. Its suitor doesn't
   marry by themselves, and isn't picked as anyone's spouse, at that same year's end.
+- Betrothed couples who are due in the same year marry in the order in which they were betrothed.
+- A betrothal that a death ends has one entry, even if both die. It comes after all of the year's
+  deaths, and before the titles pass.
+- A betrothal may be made though its wedding would fall after the game's last year, and a finished
+  game still shows it.
 - The widowed may marry again. There's no divorce.
 - A guardian's house isn't asked, since it can only gain. A ward whose guardian dies starts their
   four years again with the next.
