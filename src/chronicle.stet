@@ -1,9 +1,9 @@
 // The entries of a game's history, which all of its players may read.
 import json { Json }
 import ./explain
-import ./soundness { are_settled_from, has_passed, is_sound }
+import ./soundness { are_settled_from, has_passed, is_sound, is_sound_betrothal }
 import ./succession
-import ./world { HouseId, PersonId, Proposal, Title, World }
+import ./world { Betrothal, HouseId, PersonId, Proposal, Title, World }
 
 pub type Kind =
   | opening
@@ -17,6 +17,8 @@ pub type Kind =
   | wardship
   | renunciation
   | victory
+  | betrothal
+  | betrothal_ended
 
 pub data Entry { year: Int, kind: Kind, text: Text, people: List<PersonId> }
 pub Entry is Json
@@ -57,6 +59,26 @@ pub fn wedding(world: World, one: PersonId, other: PersonId, children_join: Hous
 
   terms = "Their children will belong to House {world.house(children_join).name}."
   entry(world, :wedding, "{world.name(one)} marries {world.name(other)}. {terms}", [one, other])
+}
+
+pub fn betrothal(world: World, promise: Betrothal) -> Entry {
+  proved require is_sound(world), is_sound_betrothal(world, promise)
+  claim never panics
+
+  Betrothal { suitor, partner, children_join, .. } = promise
+  couple = "{world.name(suitor)} is betrothed to {world.name(partner)}"
+  terms = "Their children will belong to House {world.house(children_join).name}."
+  text = "{couple}, to marry as {world.wedding_year(suitor, partner)} ends. {terms}"
+  entry(world, :betrothal, text, [suitor, partner])
+}
+
+pub fn betrothal_ended(world: World, promise: Betrothal) -> Entry {
+  proved require is_sound_betrothal(world, promise)
+  claim never panics
+
+  (suitor, partner) = (promise.suitor, promise.partner)
+  text = "Death ends the betrothal of {world.name(suitor)} and {world.name(partner)}."
+  entry(world, :betrothal_ended, text, [suitor, partner])
 }
 
 pub fn rejection(world: World, proposal: Proposal, reason: Str) -> Entry {

@@ -118,17 +118,21 @@ fn wed_unasked(was: World, now: World, id: PersonId) -> Bool {
   now.person(id).marriage != was.person(id).marriage and not wed_as_proposed(was, now, id)
 }
 
-test "a proposal to a player outlasts its year, but for a death or a wedding" (
+test "a proposal to a player outlasts its year, but for a death, a wedding or a betrothal" (
   law: Law,
   seed: Seed,
 ) {
   with_courtships(law, seed, game => {
-    (was, now) = (game.world, next_world(game))
+    var later = copy game
+    entries = pass_day(edit later)
+    betrothed =
+      entries.filter(entry => entry.kind is :betrothal).flat_map(entry => copy entry.people)
+    (was, now) = (game.world, later.world)
     for open in was.proposals {
       if not game.players.any(player => was.person(open.partner).house == player.house) { continue }
 
       is_ended = [open.suitor, open.partner].any(id => {
-        not now.person(id).is_alive() or wed_as_proposed(was, now, id)
+        not now.person(id).is_alive() or wed_as_proposed(was, now, id) or betrothed.has(id)
       })
 
       is_between_houses = was.person(open.suitor).house != was.person(open.partner).house
@@ -234,7 +238,7 @@ fn expect_the_heralds_lines(world: World) {
 }
 
 // The rule in consent.stet leaves out a year's end, when unplayed houses give their answers.
-test "a year's end marries a player's noble only to gentry, or as that player proposed" (
+test "a year's end marries a player's noble only to gentry, or as that player proposed or promised" (
   law: Law,
   seed: Seed,
 ) {
@@ -249,7 +253,13 @@ test "a year's end marries a player's noble only to gentry, or as that player pr
         open => (open.suitor, open.partner, open.children_join) == (id, wed.spouse, wed.house)
       )
 
-      expect house is none or is_proposed and not played.has(house)
+      is_promised = was.betrothals.any(
+        promise => promise.binds(id)
+          and promise.binds(wed.spouse)
+          and promise.children_join == wed.house
+      )
+
+      expect house is none or is_promised or is_proposed and not played.has(house)
     }
   })
 }

@@ -2,18 +2,18 @@
 import ./authority
 import ./chronicle { Entry }
 import ./refusal { Refusal }
-import ./soundness { follows, is_sound, is_year }
-import ./world { HouseId, Person, PersonId, Proposal, World }
+import ./soundness { follows, is_sound, is_sound_proposal, is_year }
+import ./world { Betrothal, HouseId, Person, PersonId, Proposal, World }
 
-// Returns why two people can't marry, or none if they can.
+// Returns why two people can't be matched, or none if they can. Their ages only delay the wedding.
 pub fn impediment(world: World, one: PersonId, other: PersonId) -> Refusal? {
   proved require is_sound(world), world.has_person(one), world.has_person(other)
   claim never panics
 
   couple = [one, other]
   if couple.any(id => not world.person(id).is_alive()) { return :dead }
-  if couple.any(id => not world.is_adult(id)) { return :under_age }
   if couple.any(id => world.spouse(id) is not none) { return :already_married }
+  if couple.any(id => world.is_betrothed(id)) { return :already_betrothed }
   if world.person(one).sex == world.person(other).sex { return :same_sex }
   if is_elder_kin(world, one, other) or is_elder_kin(world, other, one) { return :close_kin }
   none
@@ -98,7 +98,25 @@ pub fn accept(edit world: World, house: HouseId, id: Str) -> Entry {
     panic("a proposal lapses once its couple can't marry")
   }
 
-  wed(edit world, proposal.suitor, proposal.partner, proposal.children_join)
+  agree(edit world, proposal)
+}
+
+// The couple marry at once, or are betrothed if either is a child.
+pub fn agree(edit world: World, proposal: Proposal) -> Entry {
+  proved require is_sound(world), is_sound_proposal(world, proposal)
+  proved require impediment(world, proposal.suitor, proposal.partner) is none
+  claim never panics
+  claim follows(old world, world)
+
+  Proposal { suitor, partner, children_join, .. } = proposal
+  if world.is_adult(suitor) and world.is_adult(partner) {
+    return wed(edit world, suitor, partner, children_join)
+  }
+
+  betrothal = Betrothal { suitor, partner, children_join, made: world.year }
+  world.betrothals.push(betrothal)
+  drop_lapsed(edit world)
+  chronicle.betrothal(world, betrothal)
 }
 
 // The suitor's house withdraws a proposal, or the partner's declines it.
@@ -113,6 +131,7 @@ pub fn cancel(edit world: World, house: HouseId, id: Str) {
 pub fn wed(edit world: World, one: PersonId, other: PersonId, children_join: HouseId) -> Entry {
   proved require is_sound(world), world.has_person(one), world.has_person(other)
   proved require Int(children_join) < world.houses.size, impediment(world, one, other) is none
+  proved require world.is_adult(one), world.is_adult(other)
   claim never panics
   claim follows(old world, world)
 
@@ -121,7 +140,7 @@ pub fn wed(edit world: World, one: PersonId, other: PersonId, children_join: Hou
   chronicle.wedding(world, one, other, children_join)
 }
 
-// A proposal stays open through the year after it's made, unless the couple can no longer marry.
+// A proposal stays open through the year after it's made, unless the match becomes impossible.
 pub fn drop_lapsed(edit world: World) {
   proved require is_sound(world)
   claim never panics

@@ -1,12 +1,12 @@
-import ./samples { named, suit, thorne, two_houses, valmont }
+import ./samples { named, promise, suit, thorne, two_houses, valmont }
 
-test "cousins may marry, but not closer kin, children or the dead" {
+test "cousins and children may be matched, but not closer kin or the dead" {
   (one, other, expected) = each(
     ("Bert", "Dora", none),
     ("Bert", "Anne", some(Refusal.close_kin)),
     ("King", "Ada", some(Refusal.close_kin)),
     ("Duke", "Ada", some(Refusal.close_kin)),
-    ("Bert", "Tess", some(Refusal.under_age)),
+    ("Bert", "Tess", none),
     ("Bert", "Tom", some(Refusal.same_sex)),
     ("Tom", "Founder", some(Refusal.dead)),
   )
@@ -48,4 +48,44 @@ test "a proposal lasts through the next year" {
   world.year = each(1201, 1202)
   drop_lapsed(edit world)
   expect world.proposals.is_empty() == (world.year == 1202)
+}
+
+test "accepting is a betrothal if either is under 16, and otherwise a wedding" {
+  (suitor_age, partner_age) = (each(0, 15, 16), each(0, 15, 16))
+  var world = two_houses()
+  (tess, bo) = (named(world, "Tess"), named(world, "Bo"))
+  world.person(tess).born = 1200 - suitor_age
+  world.person(bo).born = 1200 - partner_age
+  propose(edit world, thorne, suit(world, "Tess", "Bo"))
+
+  is_wedding = (suitor_age, partner_age) == (16, 16)
+  expect accept(edit world, valmont, "Tess").kind == if is_wedding { :wedding } else { :betrothal }
+  expect (world.spouse(tess) == bo) == is_wedding
+  expect world.is_betrothed(tess) != is_wedding and world.is_betrothed(bo) != is_wedding
+}
+
+test "a betrothal dates from its acceptance, and ends every other suit of the couple" {
+  var world = two_houses()
+  for suitor in ["Cleo", "Ada"] { propose(edit world, valmont, suit(world, suitor, "Tom")) }
+  propose(edit world, valmont, suit(world, "Bo", "Tess"))
+  propose(edit world, thorne, suit(world, "Tess", "Tom"))
+  world.year = 1201
+
+  expect accept(edit world, thorne, "Tess").text
+    == "Tess is betrothed to Tom, to marry as 1206 ends. Their children will belong to House Thorne."
+  expect world.betrothals.map(betrothal => betrothal.made) == [1201] and world.proposals.is_empty()
+}
+
+test "the betrothed are refused just after the married" {
+  var world = two_houses()
+  world.join_in_marriage(named(world, "Bert"), named(world, "Dora"), valmont)
+  world.betrothals.push(promise(world, "Tess", "Bo"))
+  (other, expected) = each(
+    ("Bert", Refusal.already_married),
+    ("Tom", Refusal.already_betrothed),
+    ("Ada", Refusal.already_betrothed),
+  )
+
+  expect impediment(world, named(world, "Tess"), named(world, other)) == expected
+  expect impediment(world, named(world, other), named(world, "Tess")) == expected
 }

@@ -23,8 +23,18 @@ pub fn make_matches(edit world: World, played: [HouseId]) -> List<Entry> {
   claim world.year == old world.year
 
   heirs = holders_and_heirs(world)
+  proposals = copy world.proposals
   answers = answer_proposals(edit world, played, heirs)
-  answers + marry_the_unmatched(edit world, played, heirs)
+  lapsed = proposals.filter(open => has_lapsed_by_betrothal(world, answers, open))
+  answers + marry_the_unmatched(edit world, played, heirs, lapsed)
+}
+
+// Only a refusal or a wedding frees a noble at once. A proposal that another's betrothal has ended
+// holds them back until the new year.
+fn has_lapsed_by_betrothal(world: World, answers: [Entry], proposal: Proposal) -> Bool {
+  couple = [proposal.suitor, proposal.partner]
+  couple.any(id => world.is_betrothed(id))
+    and not answers.any(answer => answer.kind is :rejection and answer.people == couple)
 }
 
 fn holders_and_heirs(world: World) -> List<PersonId> {
@@ -63,9 +73,9 @@ fn answer_proposals(edit world: World, played: [HouseId], heirs: [PersonId]) -> 
 
     prove is_sound_proposal(old world, open)
 
-    // An earlier answer may have married either of them, even the suitor, if their player has left.
+    // An earlier answer may have matched either of them, even the suitor, if their player has left.
     // The proposal then lapses, though a suitor who lost to a rival is told so.
-    is_outbid = world.spouse(open.partner) is not none and world.spouse(open.suitor) is none
+    is_outbid = world.is_spoken_for(open.partner) and not world.is_spoken_for(open.suitor)
     if not is_outbid and marriage.impediment(world, open.suitor, open.partner) is not none {
       continue
     }
@@ -74,7 +84,7 @@ fn answer_proposals(edit world: World, played: [HouseId], heirs: [PersonId]) -> 
       if objection(world, heirs, open) is some(reason) {
         chronicle.rejection(world, open, reason)
       } else {
-        marriage.wed(edit world, open.suitor, open.partner, open.children_join)
+        marriage.agree(edit world, open)
       }
     )
   }
@@ -89,9 +99,9 @@ fn is_trusted(world: World, proposal: Proposal) -> Bool {
 fn objection(world: World, heirs: [PersonId], proposal: Proposal) -> Text? {
   proved require is_sound(world), is_sound_proposal(world, proposal)
   claim never panics
-  claim if world.spouse(proposal.partner) is not none { result is not none }
+  claim if world.is_spoken_for(proposal.partner) { result is not none }
 
-  if world.spouse(proposal.partner) is not none { return "another suitor was chosen" }
+  if world.is_spoken_for(proposal.partner) { return "another suitor was chosen" }
   if not are_of_an_age(world, proposal.suitor, proposal.partner) {
     return "they're too far apart in age"
   }
@@ -110,8 +120,13 @@ fn are_of_an_age(world: World, one: PersonId, other: PersonId) -> Bool {
 
 // Nobles who stay single find their own matches, so a house outlives its player's absence. Those
 // of a played house wait longer, and marry only gentry, which gives no rival a claim.
-fn marry_the_unmatched(edit world: World, played: [HouseId], heirs: [PersonId]) -> List<Entry> {
-  proved require is_sound(world)
+fn marry_the_unmatched(
+  edit world: World,
+  played: [HouseId],
+  heirs: [PersonId],
+  lapsed: [Proposal],
+) -> List<Entry> {
+  proved require is_sound(world), every open in lapsed { is_sound_proposal(world, open) }
   claim never panics except [World.add_person]
   claim follows(old world, world)
 
@@ -123,7 +138,7 @@ fn marry_the_unmatched(edit world: World, played: [HouseId], heirs: [PersonId]) 
   }
 
   // A wedding below may end a proposal, but its suitor still waits until the new year.
-  held = held_by_proposals(world)
+  held = held_by(world, world.proposals) + held_by(world, lapsed)
   var entries = List<Entry>()
   for id in world.living() {
     invariant follows(old world, world)
@@ -133,9 +148,7 @@ fn marry_the_unmatched(edit world: World, played: [HouseId], heirs: [PersonId]) 
 
     house = world.person(id).house else continue
     from_age = if played.has(house) { played_courting_age } else { unplayed_courting_age }
-    if not (from_age <= world.age(id) <= last_courting_age) or world.spouse(id) is not none {
-      continue
-    }
+    if not (from_age <= world.age(id) <= last_courting_age) or world.is_spoken_for(id) { continue }
 
     if held.has(id) { continue }
 
@@ -155,15 +168,15 @@ fn marry_the_unmatched(edit world: World, played: [HouseId], heirs: [PersonId]) 
 }
 
 // A proposal holds back only the house that made it, or a rival could keep a house single.
-fn held_by_proposals(world: World) -> List<PersonId> {
-  proved require is_sound(world)
+fn held_by(world: World, proposals: [Proposal]) -> List<PersonId> {
+  proved require every open in proposals { is_sound_proposal(world, open) }
   claim never panics
 
-  within_a_house = world.proposals.filter(open => {
+  within_a_house = proposals.filter(open => {
     world.person(open.suitor).house == world.person(open.partner).house
   })
 
-  world.proposals.map(open => open.suitor) + within_a_house.map(open => open.partner)
+  proposals.map(open => open.suitor) + within_a_house.map(open => open.partner)
 }
 
 // Looks in the other unplayed houses for someone who can be spared.
@@ -180,6 +193,7 @@ fn noble_match(
   claim if result is some(other) {
     world.has_person(other)
       and not held.has(other)
+      and world.is_adult(other)
       and marriage.impediment(world, id, other) is none
   }
 
@@ -196,6 +210,7 @@ fn noble_match(
   prove every other in suitable {
     world.has_person(other)
       and not held.has(other)
+      and world.is_adult(other)
       and marriage.impediment(world, id, other) is none
   }
 

@@ -1,4 +1,4 @@
-import ./samples { aldmark, named, suit, thorne, two_houses, valmont }
+import ./samples { aldmark, named, promise, suit, thorne, two_houses, valmont }
 import ./world { House, Person }
 
 // Ada is the heir of the Valmonts, who have no player.
@@ -80,4 +80,46 @@ test "a proposal lapses unanswered if an earlier answer has married off its suit
   entries = answer_proposals(edit world, [], [])
   expect entries.map(entry => entry.kind) == [:wedding] and world.proposals.is_empty()
   expect world.spouse(named(world, "Cleo")) == named(world, "Tom")
+}
+
+test "a betrothal, like a wedding, means that another suitor was chosen" {
+  var world = court()
+  world.person(named(world, "Cleo")).born = 1185
+  world.person(named(world, "Ted")).raised_by = valmont
+  [chosen, refused] = answers(world, [suit(world, "Tom", "Cleo"), suit(world, "Ted", "Cleo")])
+    else panic("there should be two answers")
+  expect chosen.starts_with("Ted is betrothed to Cleo, to marry as 1201 ends.")
+  expect refused == "Tom is refused the hand of Cleo, as another suitor was chosen."
+}
+
+// Ted is the only noble who would suit Cleo or Dora.
+test "the betrothed don't marry by themselves, and aren't picked as anyone's spouse" {
+  var world = World { ..court(), seed: each(0..40) }
+  world.person(named(world, "Tom")).died = 1199
+  world.betrothals.push(promise(world, "Ted", "Tess"))
+  _ = make_matches(edit world, [])
+  expect world.spouse(named(world, "Ted")) is none
+}
+
+// Cleo's proposal to young Ulric is accepted. That ends Tom's to her, or gets Dora's to him
+// refused.
+test "a suitor stays single in the year that their partner is betrothed, unless they're refused" {
+  var start = court(), weddings = 0
+  start.houses.push(House { name: "Underhill", seat: aldmark })
+  start.people.push(Person { name: "Ulric", sex: :male, born: 1185, house: HouseId(2) })
+  start.person(named(start, "Cleo")).born = 1180
+  start.person(named(start, "Cleo")).raised_by = HouseId(2)
+  is_refused = each(false, true)
+  (suitor, partner) = if is_refused { ("Dora", "Ulric") } else { ("Tom", "Cleo") }
+  start.person(named(start, suitor)).house = thorne
+  marriage.propose(edit start, valmont, suit(start, "Cleo", "Ulric", valmont))
+  marriage.propose(edit start, thorne, suit(start, suitor, partner))
+  for seed in 0..20 {
+    var world = World { ..start, seed }
+    _ = make_matches(edit world, [valmont, thorne])
+    expect world.is_betrothed(named(world, "Cleo")) and world.proposals.is_empty()
+    if world.spouse(named(world, suitor)) is not none { weddings += 1 }
+  }
+
+  expect (weddings > 0) == is_refused
 }

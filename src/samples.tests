@@ -2,7 +2,9 @@
 import random
 import ./charter { RealmCharter, Realms }
 import ./law { Law }
-import ./world { House, HouseId, Person, PersonId, Proposal, Realm, RealmId, Sex, Title, World }
+import ./world {
+  Betrothal, House, HouseId, Person, PersonId, Proposal, Realm, RealmId, Sex, Title, World,
+}
 
 // Two realms with this law, each with two lands.
 pub fn twin_realms(law: Law) -> Realms {
@@ -128,6 +130,15 @@ pub fn suit(world: World, suitor: Str, partner: Str, children_join: HouseId = th
     suitor: named(world, suitor),
     partner: named(world, partner),
     children_join,
+    made: world.year,
+  }
+}
+
+pub fn promise(world: World, suitor: Str, partner: Str) -> Betrothal {
+  Betrothal {
+    suitor: named(world, suitor),
+    partner: named(world, partner),
+    children_join: thorne,
     made: world.year,
   }
 }

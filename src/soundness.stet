@@ -1,7 +1,7 @@
 // What's true of every game's world. `Game` claims it, so each change to a world has to keep it.
 import ./lineage { has_blood, is_family_tree, keeps_lineage }
 import ./succession { may_inherit }
-import ./world { Person, PersonId, Proposal, RealmId, Title, World, first_year }
+import ./world { Betrothal, Person, PersonId, Proposal, RealmId, Title, World, first_year }
 
 pub spec fn is_sound(world: World) -> Bool {
   first_year <= world.year
@@ -46,6 +46,13 @@ pub spec fn is_sound_proposal(world: World, proposal: Proposal) -> Bool {
     and world.has_person(proposal.partner)
     and Int(proposal.children_join) < world.houses.size
     and is_year(proposal.made)
+}
+
+pub spec fn is_sound_betrothal(world: World, betrothal: Betrothal) -> Bool {
+  world.has_person(betrothal.suitor)
+    and world.has_person(betrothal.partner)
+    and Int(betrothal.children_join) < world.houses.size
+    and 0 <= betrothal.made <= world.year
 }
 
 // What every step of a game claims of the world that it leaves.

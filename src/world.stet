@@ -59,6 +59,9 @@ pub data Proposal {
   made: Int,
 }
 
+// A proposal that was accepted in the year `made`, while one of the couple was a child.
+pub data Betrothal { suitor: PersonId, partner: PersonId, children_join: HouseId, made: Int }
+
 pub data World {
   seed: Seed,
   year: Int = first_year,
@@ -67,6 +70,7 @@ pub data World {
   people: List<Person> = [],  // Parents come before their children.
   titles: List<Title> = [],   // Each realm's crown comes before its lands.
   proposals: List<Proposal> = [],
+  betrothals: List<Betrothal> = [],  // Only those that still stand.
 }
 
 pub fn Sex.opposite(self) -> Sex {
@@ -78,6 +82,8 @@ pub fn Person.is_alive(self) -> Bool { @died is none }
 pub fn Title.holder(self) -> PersonId? {
   if @is_vacant { none } else { @last_holder }
 }
+
+pub fn Betrothal.binds(self, id: PersonId) -> Bool { @suitor == id or @partner == id }
 
 pub spec fn World.has_person(self, id: PersonId) -> Bool { Int(id) < @people.size }
 
@@ -111,6 +117,19 @@ pub inline fn World.living(self) -> List<PersonId> {
 pub inline fn World.spouse(self, id: PersonId) -> PersonId? {
   spouse = (try @person(id).marriage).spouse
   if @person(id).is_alive() and @person(spouse).is_alive() { spouse } else { none }
+}
+
+pub fn World.is_betrothed(self, id: PersonId) -> Bool {
+  @betrothals.any(betrothal => betrothal.binds(id))
+}
+
+pub inline fn World.is_spoken_for(self, id: PersonId) -> Bool {
+  @spouse(id) is not none or @is_betrothed(id)
+}
+
+// Returns the first year, from this one on, in which both are adults.
+pub fn World.wedding_year(self, one: PersonId, other: PersonId) -> Int {
+  max(@year, max(@person(one).born, @person(other).born) + adult_age)
 }
 
 // Returns none once either the guardian or the ward has died.

@@ -1,4 +1,5 @@
 // What happens when a year ends.
+import ./betrothals
 import ./births
 import ./chronicle { Entry }
 import ./deaths
@@ -20,7 +21,8 @@ pub fn end(edit world: World, played: [HouseId] = []) -> List<Entry> {
   claim world.year == old world.year + 1
   claim every title in world.titles { is_rightly_held(world, title) }
 
-  var entries = matchmaking.make_matches(edit world, played)
+  var entries = betrothals.hold_weddings(edit world)
+  entries += matchmaking.make_matches(edit world, played)
   newborns = births.bear_children(edit world)
   entries += newborns.map(child => chronicle.birth(world, child))
   entries += bury_and_inherit(edit world)
@@ -49,5 +51,7 @@ fn bury_and_inherit(edit world: World) -> List<Entry> {
 
   (dead, before) = (deaths.doomed(world), copy world.titles)
   world = titles.after_deaths(world, dead)
-  entries + dead.map(id => chronicle.death(world, id)) + chronicle.successions(before, world)
+  entries += dead.map(id => chronicle.death(world, id))
+  entries += betrothals.end_by_deaths(edit world)
+  entries + chronicle.successions(before, world)
 }

@@ -1,0 +1,39 @@
+// What becomes of a betrothal once it's made.
+import ./chronicle { Entry }
+import ./soundness { follows, is_sound }
+import ./world { Betrothal, World }
+
+// Marries the couples who have both come of age. Nobody is asked again.
+pub fn hold_weddings(edit world: World) -> List<Entry> {
+  proved require is_sound(world)
+  claim never panics
+  claim follows(old world, world)
+
+  var entries = List<Entry>()
+  for betrothal in copy world.betrothals {
+    invariant follows(old world, world)
+
+    Betrothal { suitor, partner, children_join, .. } = betrothal
+    if not (world.is_adult(suitor) and world.is_adult(partner)) { continue }
+    world.betrothals.retain(other => other != betrothal)
+    world.join_in_marriage(suitor, partner, children_join)
+    entries.push(chronicle.wedding(world, suitor, partner, children_join))
+  }
+
+  entries
+}
+
+// Ends the betrothals of those who have died.
+pub fn end_by_deaths(edit world: World) -> List<Entry> {
+  proved require is_sound(world)
+  claim never panics
+  claim follows(old world, world)
+
+  ended = world.betrothals.filter(betrothal => not are_both_alive(world, betrothal))
+  world.betrothals = world.betrothals.filter(betrothal => are_both_alive(world, betrothal))
+  ended.map(betrothal => chronicle.betrothal_ended(world, betrothal))
+}
+
+fn are_both_alive(world: World, betrothal: Betrothal) -> Bool {
+  world.person(betrothal.suitor).is_alive() and world.person(betrothal.partner).is_alive()
+}
