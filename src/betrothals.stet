@@ -3,6 +3,13 @@ import ./chronicle { Entry }
 import ./soundness { follows, is_sound }
 import ./world { Betrothal, World }
 
+const forfeit_per_year = 24
+
+// The prestige that it would cost to break a betrothal now.
+pub fn forfeit(world: World, betrothal: Betrothal) -> Int {
+  forfeit_per_year * (world.year - betrothal.made + 1)
+}
+
 // Marries the couples who have both come of age. Nobody is asked again.
 pub fn hold_weddings(edit world: World) -> List<Entry> {
   proved require is_sound(world)

@@ -506,3 +506,110 @@ test "a finished game lists no proposals, and still refuses to answer one" {
     }
   })
 }
+
+// Matthias (13) is Ann's, and is 10. Emma (19) is Bo's.
+test "a betrothal is public, and ends in its wedding though a player has left" {
+  with_server(() => {
+    game = begin(plain_charter(seed: 1))
+    Table { host, guest, path, .. } = game
+    accepted = game.accept(guest, game.court(host, 13, 19, children_join: 0))
+    expect accepted.int_at("entries.size") == 1
+      and accepted.text_at("entries.0.kind") == "betrothal"
+
+    people = host.get("{path}/people")
+    terms = `{"to":19,"children_join":0,"made":1200,"wedding_year":1206,"forfeit":24}`
+    expect people.json_at("people.13.betrothal") == terms
+    expect people.json_at("people.19.betrothal") == terms.replace(`"to":19`, `"to":13`)
+    expect people.body.count("betrothal") == 2
+    refused = game.court(guest, 19, 5, children_join: 1)
+    expect refused.status() == 409 and refused.text_at("error") == "already_betrothed"
+
+    expect guest.delete("{path}/players/me").status() == 204
+    kill()
+    start([])
+    for year in 1200..1206 { expect game.ready(host, year).int_at("year") == year + 1 }
+    expect [13, 19].all(id => game.person(id).betrothal is not none)
+
+    expect game.ready(host, 1206).int_at("year") == 1207
+    expect game.entries(1206)[0].text
+      == "Matthias Montclair marries Emma Harrow. Their children will belong to House Montclair."
+    expect game.spouse_of(13) == "Emma Harrow"
+    expect [13, 19].all(id => game.person(id).betrothal is none)
+  })
+}
+
+// Helena (9) is Ann's, and is 13. Aldous Lisle (32) is the heir of the house with no player.
+test "an unplayed house's heir waits for the child that he's promised to" {
+  has_proposed = each(false, true)
+  with_server(() => {
+    game = begin(plain_charter(seed: 1))
+    if has_proposed {
+      expect game.court(game.host, 9, 32, children_join: 2).status() == 201
+    }
+
+    game.end_year()
+    expect game.person(32).betrothal?.made == if has_proposed { some(1200) } else { none }
+
+    game.play_until(1203)
+    expect game.spouse_of(32) == if has_proposed { none } else { some("Eleanor Nash") }
+    if not has_proposed { return }
+    game.end_year()
+    expect game.entries(1203)[0].text.starts_with("Helena Montclair marries Aldous Lisle.")
+  })
+}
+
+test "an unplayed house keeps its heir's children from a child too" {
+  with_server(() => {
+    game = begin(plain_charter(seed: 1))
+    expect game.court(game.host, 9, 32, children_join: 0).status() == 201
+    game.end_year()
+    reason = "as a house gives up its heir's children only to a suitor that it raised."
+    expect game.entries(1200)
+      .any(entry => entry.kind is :rejection and entry.text.ends_with(reason))
+    expect game.person(32).betrothal is none
+  })
+}
+
+// Ivo (5) is Ann's, and Lucan (22) is Bo's. Isolde Lisle (37) is 15.
+test "of two suitors for a child, the lot's winner is betrothed and the other is refused" {
+  with_server(() => {
+    game = begin(plain_charter(seed: 1))
+    expect game.court(game.host, 5, 37, children_join: 0).status() == 201
+    expect game.court(game.guest, 22, 37, children_join: 1).status() == 201
+    game.end_year()
+    expect game.person(22).betrothal?.to == PersonId(37)
+    refusal = "Ivo Montclair is refused the hand of Isolde Lisle, as another suitor was chosen."
+    expect game.entries(1200).any(entry => entry.text == refusal)
+
+    game.end_year()
+    expect game.spouse_of(22) == "Isolde Lisle"
+  })
+}
+
+// With no orders, Ann's Aldous (4) marries as 1203 ends. Bo's Hedwig (27) dies in its plague.
+test "a death ends a betrothal at no cost" {
+  with_server(() => {
+    game = begin(plain_charter(seed: 1))
+    expect game.accept(game.guest, game.court(game.host, 4, 27, children_join: 0)).status() == 200
+    game.play_until(1204)
+    expect game.person(27).died == 1203 and game.spouse_of(4) is none
+    expect [4, 27].all(id => game.person(id).betrothal is none)
+    expect game.prestige() == [192, 192, 192]
+
+    kinds = game.entries(1203).map(entry => entry.kind)
+    last_death = kinds.find_last_where(kind => kind is :death) else panic("nobody died")
+    expect kinds.count(kind => kind is :betrothal_ended) == 1
+    expect kinds[last_death + 1] is :betrothal_ended
+  })
+}
+
+test "a child who has come of age since the proposal marries at once" {
+  with_server(() => {
+    game = begin(plain_charter(seed: 1))
+    game.play_until(1202)
+    made = game.court(game.guest, 22, 9, children_join: 1)
+    game.end_year()
+    expect game.accept(game.host, made).text_at("entries.0.kind") == "wedding"
+    expect game.spouse_of(9) == "Lucan Harrow" and game.person(9).betrothal is none
+  })
+}

@@ -1,6 +1,7 @@
 // Steps that the tests of the whole server share.
 import json
 import server/scenarios { Reply, TestClient, anonymous, as_user }
+import ./chronicle { Entry }
 import ./views { PersonView }
 
 pub fn sign_up(name: Str) -> TestClient {
@@ -51,12 +52,28 @@ pub fn Table.members(self, house: Int) -> List<PersonView> {
   json.try_decode<List<PersonView>>(reply.json_at("people")) else panic("unreadable people")
 }
 
+pub fn Table.person(self, id: Int) -> PersonView {
+  reply = @host.get("{@path}/people")
+  json.try_decode<PersonView>(reply.json_at("people.{id}")) else panic("no such person")
+}
+
+// Returns the chronicle's entries for one year.
+pub fn Table.entries(self, year: Int) -> List<Entry> {
+  reply = @host.get("{@path}/chronicle?since={year}")
+  since = json.try_decode<List<Entry>>(reply.json_at("entries")) else panic("unreadable entries")
+  since.filter(entry => entry.year == year)
+}
+
 // Returns the name of a living person's spouse, or none if they're single.
 pub fn Table.spouse_of(self, id: Int) -> Text? {
-  people = @host.get("{@path}/people")
-  person = json.try_decode<PersonView>(people.json_at("people.{id}")) else panic("no such person")
+  person = @person(id)
   expect person.died is none
-  people.text_at("people.{Int(try person.spouse)}.name")
+  @person(Int(try person.spouse)).name
+}
+
+pub fn Table.prestige(self) -> List<Int> {
+  game = @host.get(@path)
+  List.filled_by(game.int_at("houses.size"), house => game.int_at("houses.{house}.prestige"))
 }
 
 // Returns how many proposals are listed for the host, and how many for the guest.
@@ -81,6 +98,22 @@ fn is_single(person: PersonView) -> Bool { person.age >= 16 and person.spouse is
 // Sends an offer as the host, and returns the proposal's path.
 pub fn Table.propose(self, offer: Str) -> Text {
   "{@path}/proposals/{@host.post("{@path}/proposals", offer).text_at("id")}"
+}
+
+pub fn Table.court(
+  self,
+  player: TestClient,
+  suitor: Int,
+  partner: Int,
+  children_join: Int,
+) -> Reply {
+  couple = json.object().put("suitor", suitor).put("partner", partner)
+  player.post("{@path}/proposals", couple.put("children_join", children_join).finish())
+}
+
+// Accepts the proposal that `made` was the reply to.
+pub fn Table.accept(self, player: TestClient, made: Reply) -> Reply {
+  player.post("{@path}/proposals/{made.text_at("id")}/accept", "")
 }
 
 // Returns the body of an order that sends a child of the host's house to the guest's.

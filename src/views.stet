@@ -1,6 +1,7 @@
 // What players are sent about a game and its people. These are apart from the stored types, so that
 // a hidden seed or a new field isn't sent by accident.
 import json { Json }
+import ./betrothals
 import ./game { Game }
 import ./law { Law }
 import ./prestige
@@ -102,6 +103,7 @@ pub data PersonView {
   died: Int?,
   parents: List<PersonId>,
   spouse: PersonId?,
+  betrothal: BetrothalView?,
   guardian: PersonId?,
   raised_by: HouseId?,
   titles: List<Text>,
@@ -123,11 +125,31 @@ pub fn of_person(world: World, id: PersonId) -> PersonView {
     died: person.died,
     parents: person.parents,
     spouse: world.spouse(id),
+    betrothal: of_betrothal(world, id),
     guardian: world.guardian(id),
     raised_by: person.raised_by,
     titles: world.titles.filter(title => title.holder() == id).map(title => copy title.name),
     blood: person.blood,
     renounced: person.renounced,
+  }
+}
+
+pub data BetrothalView {
+  to: PersonId,
+  children_join: HouseId,
+  made: Int,
+  wedding_year: Int,
+  forfeit: Int,
+}
+
+fn of_betrothal(world: World, id: PersonId) -> BetrothalView? {
+  betrothal = try world.betrothal(id)
+  BetrothalView {
+    to: betrothal.other(id),
+    children_join: betrothal.children_join,
+    made: betrothal.made,
+    wedding_year: world.wedding_year(betrothal.suitor, betrothal.partner),
+    forfeit: betrothals.forfeit(world, betrothal),
   }
 }
 

@@ -85,6 +85,11 @@ pub fn Title.holder(self) -> PersonId? {
 
 pub fn Betrothal.binds(self, id: PersonId) -> Bool { @suitor == id or @partner == id }
 
+// Returns the one to whom `id` is promised.
+pub fn Betrothal.other(self, id: PersonId) -> PersonId {
+  if id == @suitor { @partner } else { @suitor }
+}
+
 pub spec fn World.has_person(self, id: PersonId) -> Bool { Int(id) < @people.size }
 
 pub fn World.person(self, id: PersonId) -> edit Person { @people[Int(id)] }
@@ -117,6 +122,10 @@ pub inline fn World.living(self) -> List<PersonId> {
 pub inline fn World.spouse(self, id: PersonId) -> PersonId? {
   spouse = (try @person(id).marriage).spouse
   if @person(id).is_alive() and @person(spouse).is_alive() { spouse } else { none }
+}
+
+pub fn World.betrothal(self, id: PersonId) -> Betrothal? {
+  @betrothals.first_where(betrothal => betrothal.binds(id))
 }
 
 pub fn World.is_betrothed(self, id: PersonId) -> Bool {
