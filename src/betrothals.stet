@@ -1,13 +1,39 @@
 // What becomes of a betrothal once it's made.
+import ./authority
 import ./chronicle { Entry }
+import ./refusal { Refusal }
 import ./soundness { follows, is_sound }
-import ./world { Betrothal, World }
+import ./world { Betrothal, HouseId, PersonId, World }
 
 const forfeit_per_year = 24
 
 // The prestige that it would cost to break a betrothal now.
 pub fn forfeit(world: World, betrothal: Betrothal) -> Int {
   forfeit_per_year * (world.year - betrothal.made + 1)
+}
+
+// A house frees its noble by paying the forfeit, which goes to the other house if there is one.
+pub fn break_off(edit world: World, house: HouseId, id: PersonId) -> Entry {
+  proved require is_sound(world)
+  claim follows(old world, world)
+
+  authority.check_member(world, house, id)
+  betrothal = world.betrothal(id) else fail Refusal.not_betrothed
+  price = forfeit(world, betrothal)
+  if world.house(house).prestige < price { fail Refusal.cannot_pay }
+
+  jilted = betrothal.other(id)
+  world.betrothals.retain(other => other != betrothal)
+  world.house(house).prestige -= price
+  var payment = "forfeits {price} prestige"
+  if world.person(jilted).house is some(payee) and payee != house {
+    world.house(payee).prestige += price
+    payment += " to House {world.house(payee).name}"
+  }
+
+  couple = "{world.name(id)} to {world.name(jilted)}"
+  text = "House {world.house(house).name} breaks the betrothal of {couple}, and {payment}."
+  chronicle.entry(world, :betrothal_broken, text, [id, jilted])
 }
 
 // Marries the couples who have both come of age. Nobody is asked again.

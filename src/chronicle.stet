@@ -19,6 +19,7 @@ pub type Kind =
   | victory
   | betrothal
   | betrothal_ended
+  | betrothal_broken
 
 pub data Entry { year: Int, kind: Kind, text: Text, people: List<PersonId> }
 pub Entry is Json

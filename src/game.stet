@@ -2,6 +2,7 @@
 part privacy, old_games
 
 import server/store
+import ./betrothals
 import ./charter { Charter, Seed }
 import ./chronicle { Entry }
 import ./consent
@@ -26,6 +27,7 @@ pub type Command =
   | propose(id: Text, suitor: PersonId, partner: PersonId, children_join: HouseId)
   | accept(proposal: Text)
   | cancel(proposal: Text)
+  | break_betrothal(person: PersonId)
   | name_guardian(ward: PersonId, guardian: PersonId)
   | renounce(person: PersonId, realm: RealmId)
 
@@ -176,6 +178,7 @@ pub fn Game.obey(edit self, member: Str, command: Command) -> List<Entry> {
     }
     :accept(proposal) => entries.push(marriage.accept(edit @world, house, proposal))
     :cancel(proposal) => marriage.cancel(edit @world, house, proposal)
+    :break_betrothal(person) => entries.push(betrothals.break_off(edit @world, house, person))
     :name_guardian(ward, guardian) =>
       entries.push(wardship.name_guardian(edit @world, house, ward, guardian))
     :renounce(person, realm) => entries = renunciation.renounce(edit @world, house, person, realm)

@@ -24,11 +24,13 @@ fn random_command(world: World, edit rng: Rng) -> Command {
   living = world.living()
   (one, other) = (rng.choice(living) else PersonId(0), rng.choice(living) else PersonId(0))
   proposal = rng.choice(world.proposals)?.id else "missing"
+  betrothed = rng.choice(world.betrothals.flat_map(promise => [promise.suitor, promise.partner]))
   match rng.below(30) {
     0 => :renounce(one, RealmId(rng.below(4)))
     1 => :cancel(proposal)
     2..=4 => :accept(proposal)
     5..=7 => :name_guardian(one, other)
+    8 => :break_betrothal(betrothed else one)
     else => :propose("{rng.next()}", one, other, HouseId(rng.below(3)))
   }
 }

@@ -21,7 +21,12 @@ fn set_up_customer(name: Str) -> Customer {
   leaver = sign_up("{name}3")
   expect leaver.post("{path}/players", invitation.replace("}", `,"house":2}`)).status() == 201
   expect host.post("{path}/start", "").status() == 200
-  expect host.post("{path}/ready", `{"year":1200,"ready":false}`).status() == 200
+
+  // A house has no prestige for a forfeit until a year has passed.
+  for player in [host, guest, leaver] { expect game.ready(player, 1200).status() == 200 }
+  expect host.post("{path}/ready", `{"year":1201,"ready":false}`).status() == 200
+  expect game.break_off(host, game.betroth_a_child()).status() == 200
+  _ = game.betroth_a_child()
 
   offer = game.offer(to_house: 1, children_join: 0)
   expect host.delete(game.propose(offer)).status() == 204
@@ -64,6 +69,7 @@ test "without its invitation, nobody else can tell that Ann has a game" {
         _ = outsider.post("{path}/proposals", `{"suitor":4,"partner":18,"children_join":0}`)
         _ = outsider.post("{path}/proposals/p/accept", "")
         _ = outsider.delete("{path}/proposals/p")
+        _ = outsider.delete("{path}/betrothals/4")
         _ = outsider.post("{path}/wardships", `{"ward":5,"guardian":2}`)
         _ = outsider.post("{path}/renunciations", `{"person":2,"realm":0}`)
       }
@@ -86,6 +92,7 @@ test "a third house can't tell that there's a proposal" {
     expect host.delete(proposal).status() == 404
     own = host.post("{path}/proposals", `{"suitor":4,"partner":18,"children_join":1}`)
     expect host.delete("{path}/proposals/{own.text_at("id")}").status() == 204
+    expect host.delete("{path}/betrothals/4").text_at("error") == "not_betrothed"
     expect host.post("{path}/wardships", `{"ward":13,"guardian":18}`).status() == 200
     expect host.post("{path}/renunciations", `{"person":4,"realm":0}`).status() == 200
   })
@@ -393,6 +400,7 @@ test "an outsider's orders are answered as if the game didn't exist" {
       cy.post("{game.path}/proposals", offer),
       cy.post("{proposal}/accept", ""),
       cy.delete(proposal),
+      game.break_off(cy, 4),
       cy.post("{game.path}/wardships", game.wardship()),
       cy.post("{game.path}/renunciations", game.abdication()),
     ]
@@ -611,5 +619,84 @@ test "a child who has come of age since the proposal marries at once" {
     game.end_year()
     expect game.accept(game.host, made).text_at("entries.0.kind") == "wedding"
     expect game.spouse_of(9) == "Lucan Harrow" and game.person(9).betrothal is none
+  })
+}
+
+// Matthias (13) is Ann's, and Emma (19) is Bo's.
+test "breaking a betrothal pays the other house a forfeit that grows each year" {
+  with_server(() => {
+    game = begin(plain_charter(seed: 1))
+    Table { host, guest, .. } = game
+    expect game.accept(guest, game.court(host, 13, 19, children_join: 0)).status() == 200
+    expect refusal(game.break_off(host, 13)) == "409 cannot_pay"
+
+    game.play_until(1202)
+    expect game.person(13).betrothal?.forfeit == 72 and game.prestige() == [96, 96, 96]
+    expect refusal(game.break_off(host, 19)) == "403 not_your_house"
+    broken = game.break_off(host, 13)
+    expect broken.status() == 200 and broken.int_at("entries.size") == 1
+    expect broken.text_at("entries.0.kind") == "betrothal_broken"
+    expect broken.text_at("entries.0.text")
+      == "House Montclair breaks the betrothal of Matthias Montclair to Emma Harrow, and forfeits 72 prestige to House Harrow."
+    expect game.prestige() == [24, 168, 96]
+
+    expect refusal(game.break_off(host, 13)) == "409 not_betrothed"
+    expect game.court(guest, 19, 5, children_join: 1).status() == 201
+  })
+}
+
+fn refusal(reply: Reply) -> Text { "{reply.status()} {reply.text_at("error")}" }
+
+// Ivo (5) and Helena (9) are Ann's, and are cousins.
+test "the forfeit for a betrothal within one house is lost" {
+  with_server(() => {
+    game = begin(plain_charter(seed: 1))
+    game.end_year()
+    expect game.court(game.guest, 22, 9, children_join: 1).status() == 201
+    expect game.accept(game.host, game.court(game.host, 5, 9, children_join: 0)).status() == 200
+    expect game.proposal_counts() == [0, 0]
+    expect game.break_off(game.host, 5).text_at("entries.0.text").ends_with("forfeits 24 prestige.")
+    expect game.prestige() == [24, 48, 48]
+  })
+}
+
+test "an unplayed house is paid its forfeit too" {
+  with_server(() => {
+    game = begin(plain_charter(seed: 1))
+    expect game.court(game.host, 9, 32, children_join: 2).status() == 201
+    game.end_year()
+    expect game.break_off(game.host, 9).status() == 200 and game.prestige() == [0, 48, 96]
+  })
+}
+
+test "when both houses break a betrothal at once, only one of them pays" {
+  with_server(() => {
+    game = begin(plain_charter(seed: 1))
+    game.end_year()
+    expect game.accept(game.guest, game.court(game.host, 13, 19, children_join: 0)).status() == 200
+    sides = [(game.host, 13), (game.guest, 19)]
+    statuses = simulate(only: [], () => {
+      tasks.map_index(2, at => game.break_off(sides[at].0, sides[at].1).status())
+    })
+
+    expect statuses.sorted() == [200, 409]
+    expect game.prestige() == if statuses[0] == 200 { [24, 72, 48] } else { [72, 24, 48] }
+  })
+}
+
+test "when two proposals for one child are accepted at once, there's only one betrothal" {
+  with_server(() => {
+    game = begin(plain_charter(seed: 1))
+    offers = [
+      (game.guest, game.court(game.host, 9, 22, children_join: 0)),
+      (game.host, game.court(game.guest, 23, 9, children_join: 1)),
+    ]
+    statuses = simulate(only: [], () => {
+      tasks.map_index(2, at => game.accept(offers[at].0, offers[at].1).status())
+    })
+
+    expect statuses.sorted() == [200, 404]
+    (chosen, other) = if statuses[0] == 200 { (22, 23) } else { (23, 22) }
+    expect game.person(9).betrothal?.to == PersonId(chosen) and game.person(other).betrothal is none
   })
 }

@@ -14,6 +14,7 @@ pub fn add_routes(edit router: http.Router<Text>) {
   router.write("POST /games/:id/proposals", propose)
   router.write("POST /games/:id/proposals/:proposal/accept", accept)
   router.write("DELETE /games/:id/proposals/:proposal", cancel)
+  router.write("DELETE /games/:id/betrothals/:person", break_betrothal)
   router.write("POST /games/:id/wardships", name_guardian)
   router.write("POST /games/:id/renunciations", renounce)
 }
@@ -38,6 +39,10 @@ fn cancel(caller: SignedIn<Text>, request: Request, id: Str, proposal: Str) -> R
     _ = obey(edit state, tx, id, :cancel(proposal))
     http.empty(204)
   })
+}
+
+fn break_betrothal(caller: SignedIn<Text>, request: Request, id: Str, person: u32) -> Response {
+  reply_with_entries(caller, request, id, :break_betrothal(PersonId(person)))
 }
 
 data Wardship is Json { ward: PersonId, guardian: PersonId }

@@ -64,6 +64,13 @@ spec fn refusal_of(game: Game, member: Str, command: Command) -> Refusal? {
       not_theirs(world.people, house, open.partner)
     }
     :cancel(id) => if visible.any(open => open.id == id) { none } else { :no_such_proposal }
+    :break_betrothal(id) => {
+      if not_theirs(world.people, house, id) is some(reason) { return reason }
+      betrothal = world.betrothals.first_where(one => one.suitor == id or one.partner == id)
+        else return :not_betrothed
+      prestige = try world.houses.get(Int(house))?.prestige
+      if prestige < 24 + 24 * (world.year - betrothal.made) { :cannot_pay } else { none }
+    }
     :name_guardian(ward, guardian) => {
       if not_theirs(world.people, house, ward) is some(reason) { return reason }
       if not_living(world.people, guardian) is some(reason) { return reason }

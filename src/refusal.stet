@@ -23,6 +23,8 @@ pub table Refusal   | status: u16 | message: Literal {
   not_noble         | 409         | "that person belongs to no house"
   neither_house     | 400         | "the children have to join the suitor's house or the partner's"
   already_courting  | 409         | "the suitor has an open proposal already"
+  not_betrothed     | 409         | "that person isn't betrothed"
+  cannot_pay        | 409         | "your house has less prestige than the forfeit"
   no_claim          | 409         | "that person has no claim in that realm"
   of_age            | 409         | "only a child under 16 has a guardian"
   has_guardian      | 409         | "that child has a living guardian"

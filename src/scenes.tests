@@ -93,7 +93,9 @@ pub fn Table.offer(self, to_house: Int, children_join: Int) -> Text {
   panic("these houses have no couple")
 }
 
-fn is_single(person: PersonView) -> Bool { person.age >= 16 and person.spouse is none }
+fn is_single(person: PersonView) -> Bool {
+  person.age >= 16 and person.spouse is none and person.betrothal is none
+}
 
 // Sends an offer as the host, and returns the proposal's path.
 pub fn Table.propose(self, offer: Str) -> Text {
@@ -114,6 +116,20 @@ pub fn Table.court(
 // Accepts the proposal that `made` was the reply to.
 pub fn Table.accept(self, player: TestClient, made: Reply) -> Reply {
   player.post("{@path}/proposals/{made.text_at("id")}/accept", "")
+}
+
+// Betroths the host's youngest to one of the guest's house, and returns their id.
+pub fn Table.betroth_a_child(self) -> Int {
+  child = @members(0).min_by(person => person.age) else panic("the house is extinct")
+  partner = @members(1).last_where(person => person.sex != child.sex and person.spouse is none)
+    else panic("these houses have no couple")
+  made = @court(@host, Int(child.id), Int(partner.id), children_join: 0)
+  expect @accept(@guest, made).text_at("entries.0.kind") == "betrothal"
+  Int(child.id)
+}
+
+pub fn Table.break_off(self, player: TestClient, id: Int) -> Reply {
+  player.delete("{@path}/betrothals/{id}")
 }
 
 // Returns the body of an order that sends a child of the host's house to the guest's.
