@@ -138,7 +138,7 @@ pub fn Game.year_ends(self) -> Moment? {
   if @phase is :playing(time) { time } else { none }
 }
 
-fn Game.check_playing(self) {
+pub fn Game.check_playing(self) {
   match @phase {
     :gathering => fail Refusal.not_started
     :playing(_) => {}

@@ -8,7 +8,7 @@ import ./samples { twin_realms }
 const noon = Moment.epoch() + 12h
 
 // Ann and Bo play, and the third house has no player.
-fn new_game(law: Law, other_law: Law, seed: Seed) -> Game {
+pub fn new_game(law: Law, other_law: Law, seed: Seed) -> Game {
   realms = twin_realms(law) + [RealmCharter { name: "Corvane", law: other_law }]
   host = Player { member: "ann", name: "Ann", house: HouseId(0) }
   var game = Game(Charter { name: "Test", realms }, seed, "code", host)
@@ -35,16 +35,22 @@ fn random_command(world: World, edit rng: Rng) -> Command {
   }
 }
 
+pub fn give_orders(edit game: Game, edit rng: Rng) -> List<Entry> {
+  var entries = List<Entry>()
+  for turn in 0..60 {
+    command = random_command(game.world, edit rng)
+    entries += game.obey(["ann", "bo"][turn % 2], command) catch _ { [] }
+  }
+
+  entries
+}
+
 // Plays to the end with random commands, and returns the chronicle. After each year it calls
 // `inspect` with the world before that year's end and after it.
 fn play_out(edit game: Game, inspect: fn(World, World)) -> List<Entry> {
   var rng = random.new(game.world.seed), entries = List<Entry>()
   while game.year_ends() is some(deadline) {
-    for turn in 0..60 {
-      command = random_command(game.world, edit rng)
-      entries += game.obey(["ann", "bo"][turn % 2], command) catch _ { [] }
-    }
-
+    entries += give_orders(edit game, edit rng)
     before = copy game.world
     entries += game.end_year_if_due(deadline)
     inspect(before, game.world)
@@ -99,7 +105,7 @@ fn with_courtships(law: Law, seed: Seed, inspect: fn(Game)) {
   }
 }
 
-fn pass_day(edit game: Game) -> List<Entry> {
+pub fn pass_day(edit game: Game) -> List<Entry> {
   game.end_year_if_due(game.year_ends() else panic("the game ended early"))
 }
 

@@ -5,6 +5,7 @@ import server/access_test { Customer }
 import server/request_search
 import server/scenarios { Reply, anonymous, becomes_true, day, kill, start, wait }
 import server/two_worlds
+import ./matches { Match }
 import ./scenes { Table, begin, charter, gather, log_in, plain_charter, sign_up }
 import ./world { PersonId }
 
@@ -27,6 +28,7 @@ fn set_up_customer(name: Str) -> Customer {
   expect host.post("{path}/ready", `{"year":1201,"ready":false}`).status() == 200
   expect game.break_off(host, game.betroth_a_child()).status() == 200
   _ = game.betroth_a_child()
+  expect game.matches(host, 5).int_at("matches.size") > 0
 
   offer = game.offer(to_house: 1, children_join: 0)
   expect host.delete(game.propose(offer)).status() == 204
@@ -70,6 +72,7 @@ test "without its invitation, nobody else can tell that Ann has a game" {
         _ = outsider.post("{path}/proposals/p/accept", "")
         _ = outsider.delete("{path}/proposals/p")
         _ = outsider.delete("{path}/betrothals/4")
+        _ = outsider.get("{path}/people/4/matches")
         _ = outsider.post("{path}/wardships", `{"ward":5,"guardian":2}`)
         _ = outsider.post("{path}/renunciations", `{"person":2,"realm":0}`)
       }
@@ -90,6 +93,7 @@ test "a third house can't tell that there's a proposal" {
     proposal = "{path}/proposals/{made.text_at("id")}"
     expect host.post("{proposal}/accept", "").status() == 404
     expect host.delete(proposal).status() == 404
+    expect host.get("{path}/people/4/matches").contains(`"id":18`)
     own = host.post("{path}/proposals", `{"suitor":4,"partner":18,"children_join":1}`)
     expect host.delete("{path}/proposals/{own.text_at("id")}").status() == 204
     expect host.delete("{path}/betrothals/4").text_at("error") == "not_betrothed"
@@ -105,7 +109,9 @@ test "no reply shows a drawn seed until the game is over, and then it replays th
     Table { host, guest, path, .. } = game
     var replies: List<Reply> = [game.ready(host, 1200), host.get("/games")]
     replies.push(guest.post("{path}/renunciations", game.abdication()))
-    for page in ["", "/people", "/realms/0/succession", "/chronicle", "/proposals"] {
+    for page in [
+      "", "/people", "/people/4/matches", "/realms/0/succession", "/chronicle", "/proposals",
+    ] {
       replies.push(host.get("{path}{page}"))
     }
 
@@ -401,6 +407,7 @@ test "an outsider's orders are answered as if the game didn't exist" {
       cy.post("{proposal}/accept", ""),
       cy.delete(proposal),
       game.break_off(cy, 4),
+      game.matches(cy, 4),
       cy.post("{game.path}/wardships", game.wardship()),
       cy.post("{game.path}/renunciations", game.abdication()),
     ]
@@ -698,5 +705,52 @@ test "when two proposals for one child are accepted at once, there's only one be
     expect statuses.sorted() == [200, 404]
     (chosen, other) = if statuses[0] == 200 { (22, 23) } else { (23, 22) }
     expect game.person(9).betrothal?.to == PersonId(chosen) and game.person(other).betrothal is none
+  })
+}
+
+// Helena (9) is Ann's, and is 13. Clemence (47) is born to Ann's house in 1203.
+test "a noble's matches come with their claims, and with an unplayed house's answer" {
+  with_server(() => {
+    game = begin(plain_charter(seed: 1))
+    found = game.matches_for(9)
+    expect found.map(one => Int(one.person.id)) == [4, 32, 5, 33, 22, 23, 12, 40, 13, 41]
+    expect game.matches(game.host, 9).json_at("matches.1")
+      == `{"person":{"id":32,"name":"Aldous Lisle","house":2},"age":22,"wedding_year":1203,"claims":[{"title":2,"position":1}],"answer":"keeps_children"}`
+    expect found[3].answer == :willing
+    expect found[5].wedding_year == 1205 and found[5].answer is none
+
+    game.play_until(1204)
+    (bertram, anselm) = (match_with(game, 47, 41), match_with(game, 47, 45))
+    expect bertram.answer == :too_far_apart
+    expect anselm.answer == :willing and anselm.wedding_year == 1219
+  })
+}
+
+fn match_with(game: Table, id: Int, other: Int) -> Match {
+  game.matches_for(id).first_where(one => Int(one.person.id) == other) else panic("no such match")
+}
+
+test "the married and the betrothed have no matches, but a suitor still has" {
+  with_server(() => {
+    game = begin(plain_charter(seed: 1))
+    expect game.matches(game.host, 2).body == `{"matches":[]}`
+    before = game.matches_for(13)
+    made = game.court(game.host, 13, 19, children_join: 0)
+    expect game.matches_for(13) == before
+    expect game.accept(game.guest, made).status() == 200
+    expect game.matches_for(13).is_empty()
+  })
+}
+
+test "a list of matches is refused as an order is" {
+  with_server(() => {
+    game = gather(sign_up("ann"), sign_up("bo"), plain_charter(seed: 1, years: 1))
+    expect refusal(game.matches(game.host, 9)) == "409 not_started"
+    expect game.host.post("{game.path}/start", "").status() == 200
+    expect refusal(game.matches(game.guest, 9)) == "403 not_your_house"
+    expect refusal(game.matches(game.host, 0)) == "409 dead"
+    expect refusal(game.matches(game.host, 42)) == "404 no_such_person"
+    game.end_year()
+    expect refusal(game.matches(game.host, 9)) == "409 game_over"
   })
 }

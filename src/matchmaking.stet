@@ -15,6 +15,9 @@ const unplayed_courting_age = 21
 const played_courting_age = 26
 const last_courting_age = 40
 
+// What an unplayed house thinks of a suitor who has no rival.
+pub type Answer = too_far_apart | keeps_children | willing
+
 // `played` lists the houses that have a player.
 pub fn make_matches(edit world: World, played: [HouseId]) -> List<Entry> {
   proved require is_sound(world)
@@ -37,7 +40,7 @@ fn has_lapsed_by_betrothal(world: World, answers: [Entry], proposal: Proposal) -
     and not answers.any(answer => answer.kind is :rejection and answer.people == couple)
 }
 
-fn holders_and_heirs(world: World) -> List<PersonId> {
+pub fn holders_and_heirs(world: World) -> List<PersonId> {
   proved require is_sound(world)
   claim never panics
 
@@ -49,7 +52,7 @@ fn holders_and_heirs(world: World) -> List<PersonId> {
   found
 }
 
-fn is_unplayed(world: World, played: [HouseId], id: PersonId) -> Bool {
+pub fn is_unplayed(world: World, played: [HouseId], id: PersonId) -> Bool {
   world.person(id).house is some(house) and not played.has(house)
 }
 
@@ -63,7 +66,7 @@ fn answer_proposals(edit world: World, played: [HouseId], heirs: [PersonId]) -> 
   var waiting = world.proposals.filter(open => is_unplayed(world, played, open.partner))
   waiting.sort_by(open => {
     var rng = fate.dice(world, :lot, open.suitor)
-    (not is_trusted(world, open), rng.next())
+    (not is_trusted(world, open.suitor, open.partner), rng.next())
   })
 
   world.proposals.retain(open => not waiting.has(open))
@@ -92,8 +95,8 @@ fn answer_proposals(edit world: World, played: [HouseId], heirs: [PersonId]) -> 
   entries
 }
 
-fn is_trusted(world: World, proposal: Proposal) -> Bool {
-  world.person(proposal.suitor).raised_by == world.person(proposal.partner).house
+fn is_trusted(world: World, suitor: PersonId, partner: PersonId) -> Bool {
+  world.person(suitor).raised_by == world.person(partner).house
 }
 
 fn objection(world: World, heirs: [PersonId], proposal: Proposal) -> Text? {
@@ -102,16 +105,19 @@ fn objection(world: World, heirs: [PersonId], proposal: Proposal) -> Text? {
   claim if world.is_spoken_for(proposal.partner) { result is not none }
 
   if world.is_spoken_for(proposal.partner) { return "another suitor was chosen" }
-  if not are_of_an_age(world, proposal.suitor, proposal.partner) {
-    return "they're too far apart in age"
-  }
-
   loses_children = world.person(proposal.partner).house != proposal.children_join
-  if heirs.has(proposal.partner) and loses_children and not is_trusted(world, proposal) {
-    return "a house gives up its heir's children only to a suitor that it raised"
+  match answer_to(world, heirs, proposal.suitor, proposal.partner) {
+    :too_far_apart => "they're too far apart in age"
+    :keeps_children if loses_children =>
+      "a house gives up its heir's children only to a suitor that it raised"
+    :keeps_children | :willing => none
   }
+}
 
-  none
+pub fn answer_to(world: World, heirs: [PersonId], suitor: PersonId, partner: PersonId) -> Answer {
+  if not are_of_an_age(world, suitor, partner) { return :too_far_apart }
+  if heirs.has(partner) and not is_trusted(world, suitor, partner) { return :keeps_children }
+  :willing
 }
 
 fn are_of_an_age(world: World, one: PersonId, other: PersonId) -> Bool {

@@ -6,14 +6,17 @@ import server/verbs { Verbs }
 import ./access
 import ./chronicle { Entry }
 import ./line_views { SuccessionView }
+import ./matches { Match }
+import ./refusal { Refusal }
 import ./state { database }
 import ./views { GameView, PersonView, ProposalView }
-import ./world { HouseId, RealmId, first_year }
+import ./world { HouseId, PersonId, RealmId, first_year }
 
 pub fn add_routes(edit router: http.Router<Text>) {
   router.read("GET /games", list_games)
   router.read("GET /games/:id", show_game)
   router.read("GET /games/:id/people", list_people)
+  router.read("GET /games/:id/people/:person/matches", list_matches)
   router.read("GET /games/:id/realms/:realm/succession", show_succession)
   router.read("GET /games/:id/chronicle", show_chronicle)
   router.read("GET /games/:id/proposals", list_proposals)
@@ -47,6 +50,19 @@ fn list_people(caller: SignedIn<Text>, request: Request, id: Str, wanted: People
     if wanted.house is some(house) { ids.retain(one => world.person(one).house == HouseId(house)) }
     if wanted.alive is some(alive) { ids.retain(one => world.person(one).is_alive() == alive) }
     People { people: ids.map(one => views.of_person(world, one)) }
+  })
+}
+
+data Matches is Json { matches: List<Match> }
+
+fn list_matches(caller: SignedIn<Text>, request: Request, id: Str, person: u32) -> Matches {
+  database.read(request, state => {
+    game = access.game_to_read(state, caller, id)
+    found = matches.for_noble(game, caller.id, PersonId(person)) catch Refusal(reason) {
+      fail reason.to_error()
+    }
+
+    Matches { matches: found }
   })
 }
 

@@ -2,6 +2,7 @@
 import json
 import server/scenarios { Reply, TestClient, anonymous, as_user }
 import ./chronicle { Entry }
+import ./matches { Match }
 import ./views { PersonView }
 
 pub fn sign_up(name: Str) -> TestClient {
@@ -55,6 +56,16 @@ pub fn Table.members(self, house: Int) -> List<PersonView> {
 pub fn Table.person(self, id: Int) -> PersonView {
   reply = @host.get("{@path}/people")
   json.try_decode<PersonView>(reply.json_at("people.{id}")) else panic("no such person")
+}
+
+pub fn Table.matches(self, player: TestClient, id: Int) -> Reply {
+  player.get("{@path}/people/{id}/matches")
+}
+
+// Returns the matches for one of the host's nobles.
+pub fn Table.matches_for(self, id: Int) -> List<Match> {
+  json.try_decode<List<Match>>(@matches(@host, id).json_at("matches"))
+    else panic("unreadable matches")
 }
 
 // Returns the chronicle's entries for one year.
