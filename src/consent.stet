@@ -1,7 +1,7 @@
 // What a player's orders may change. `Game.obey` claims these, and `State.rules` holds every route
 // to them. They call none of the code that checks an order.
 import ./game { Game }
-import ./world { Marriage, Person, PersonId, Proposal }
+import ./world { Betrothal, Marriage, Person, PersonId, Proposal }
 
 // Whether the person at position `at` is of the house that `member` plays.
 fn guides(game: Game, member: Str, at: Int) -> Bool {
@@ -16,8 +16,12 @@ pub fn proposes_only_for_own_house(was: Game, now: Game, member: Str) -> Bool {
   })
 }
 
-// Anyone who marries does so on the terms of a proposal that was made to the member's house.
+// Each new marriage or betrothal is on the terms of a proposal that was made to the member's house.
 pub fn accepts_only_for_own_house(was: Game, now: Game, member: Str) -> Bool {
+  weds_only_as_asked(was, now, member) and betroths_only_as_asked(was, now, member)
+}
+
+fn weds_only_as_asked(was: Game, now: Game, member: Str) -> Bool {
   every at, person in now.world.people {
     person.marriage == was.world.people.get(at)?.marriage or was.world.proposals.any(open => {
       guides(was, member, Int(open.partner)) and is_wed_by(open, at, person)
@@ -31,6 +35,39 @@ fn is_wed_by(proposal: Proposal, at: Int, person: Person) -> Bool {
     and (at == Int(proposal.suitor) and spouse == proposal.partner
       or at == Int(proposal.partner) and spouse == proposal.suitor)
 }
+
+fn betroths_only_as_asked(was: Game, now: Game, member: Str) -> Bool {
+  now.world.betrothals.all(betrothal => {
+    was.world.betrothals.has(betrothal) or was.world.proposals.any(open => {
+      Proposal { suitor, partner, children_join, .. } = open
+      guides(was, member, Int(partner))
+        and betrothal == Betrothal { suitor, partner, children_join, made: was.world.year }
+    })
+  })
+}
+
+// Just one betrothal has gone, which was of the member's own noble, and its forfeit has been paid.
+pub fn pays_forfeit(was: Game, now: Game, member: Str) -> Bool {
+  was.world.betrothals.any(broken => {
+    now.world.betrothals == was.world.betrothals.filter(other => other != broken)
+      and (guides(was, member, Int(broken.suitor))
+          and moves_forfeit(was, now, broken.made, broken.suitor, broken.partner)
+        or guides(was, member, Int(broken.partner))
+          and moves_forfeit(was, now, broken.made, broken.partner, broken.suitor))
+  })
+}
+
+// The house of `from` has lost the forfeit, and no other has gained or lost but the house of `to`.
+fn moves_forfeit(was: Game, now: Game, made: Int, from: PersonId, to: PersonId) -> Bool {
+  forfeit = 24 + 24 * (i128(was.world.year) - made)
+  (payer, payee) = (house_at(was, from), house_at(was, to))
+  every at, house in was.world.houses {
+    gain = if payer == at { -forfeit } else if payee == at { forfeit } else { 0 }
+    now.world.houses.get(at) is some(later) and i128(later.prestige) - house.prestige == gain
+  }
+}
+
+fn house_at(game: Game, id: PersonId) -> Int? { Int(try game.world.people.get(Int(id))?.house) }
 
 // Nobody of another house renounces a claim or gets a guardian.
 pub fn commands_only_own_house(was: Game, now: Game, member: Str) -> Bool {

@@ -4,6 +4,7 @@ import ./herald
 import ./law { Law }
 import ./line_views
 import ./samples { twin_realms }
+import ./world { Marriage }
 
 const noon = Moment.epoch() + 12h
 
@@ -269,6 +270,34 @@ test "a year's end marries a player's noble only to gentry, or as that player pr
 
       expect house is none or is_promised or is_proposed and not played.has(house)
     }
+  })
+}
+
+test "in real games, each betrothal lasts until its wedding is due or one of its two dies" (
+  law: Law,
+  seed: Seed,
+) {
+  var game = new_game(law, law, seed)
+  _ = play_out(edit game, (was, now) => {
+    for promise in was.betrothals {
+      couple = [promise.suitor, promise.partner]
+      is_due = couple.all(id => was.year - was.person(id).born >= 16)
+      stands = not is_due and couple.all(id => now.person(id).is_alive())
+      expect now.betrothals.has(promise) == stands
+      for at, id in couple {
+        wedding = Marriage { spouse: couple[1 - at], house: promise.children_join }
+        expect now.person(id).marriage
+          == if is_due { some(wedding) } else { was.person(id).marriage }
+      }
+    }
+
+    betrothed = now.betrothals.flat_map(promise => [promise.suitor, promise.partner])
+    expect Set.of(betrothed).size == betrothed.size
+    expect betrothed.all(id => now.person(id).is_alive() and now.spouse(id) is none)
+    expect now.proposals.all(
+      open => not betrothed.has(open.suitor) and not betrothed.has(open.partner)
+    )
+    for at, house in was.houses { expect 0 <= house.prestige <= now.houses[at].prestige }
   })
 }
 

@@ -6,6 +6,7 @@ import ./chronicle { Entry }
 import ./consent
 import ./game { Game }
 import ./soundness { keeps_holders }
+import ./world { Betrothal, Marriage, Person }
 
 pub data GameIndexes { member: store.Index<Text>, year_ends: store.Due }
 
@@ -82,6 +83,14 @@ pub State is saved_state.Stored {
     kept_seated = tx.keeps_rule("a holder keeps a title until they die or renounce it", seated)
     proved require kept_seated
 
+    promised = all_edits(before, after, (was, now) => {
+      honors_betrothals(was, now) or consent.pays_forfeit(was, now, tx.user_id)
+    })
+
+    kept_promised =
+      tx.keeps_rule("only a forfeit breaks a betrothal, or takes a house's prestige", promised)
+    proved require kept_promised
+
     same_seed = all_edits(before, after, (was, now) => now.world.seed == was.world.seed)
     kept_same_seed = tx.keeps_rule("a game's seed never changes", same_seed)
     proved require kept_same_seed
@@ -131,6 +140,26 @@ fn unseats_nobody(was: Game, now: Game) -> Bool {
       or now.world.people.get(Int(title.last_holder)) is some(holder)
         and (not holder.is_alive() or holder.renounced.has(title.realm))
   }
+}
+
+// No house has lost prestige, and no betrothal has ended but in a death or its own wedding.
+fn honors_betrothals(was: Game, now: Game) -> Bool {
+  (every at, house in was.world.houses {
+    now.world.houses.get(at) is some(later) and later.prestige >= house.prestige
+  })
+    and was.world.betrothals.all(betrothal => {
+      now.world.betrothals.has(betrothal) or is_wed_or_dead(now.world.people, betrothal)
+    })
+}
+
+fn is_wed_or_dead(people: [Person], betrothal: Betrothal) -> Bool {
+  suitor = people.get(Int(betrothal.suitor)) else return false
+  partner = people.get(Int(betrothal.partner)) else return false
+  house = betrothal.children_join
+  not suitor.is_alive()
+    or not partner.is_alive()
+    or suitor.marriage == Marriage { spouse: betrothal.partner, house }
+      and partner.marriage == Marriage { spouse: betrothal.suitor, house }
 }
 
 // At the end of a year, people marry and come of age on nobody's orders.

@@ -140,6 +140,75 @@ test "a wedding takes a proposal to the player's own house, and keeps to its ter
   expect may_replace(was, now) == is_fair
 }
 
+// Returns Ann's game in 1201, when each house has 48 prestige.
+fn with_betrothal(suitor: PersonId, partner: PersonId) -> Game {
+  var game = anns_game()
+  tamper(edit game, world => {
+    world.year = 1201
+    world.betrothals = [Betrothal { suitor, partner, children_join: HouseId(0), made: 1200 }]
+    for edit house in world.houses { house.prestige = 48 }
+  })
+
+  game
+}
+
+test "a betrothal takes a proposal to the player's own house, and keeps to its terms" {
+  (proposal, house, made, is_fair) = each(
+    (offer(bos, anns), 0, 1200, true),
+    (offer(bos, anns), 1, 1200, false),
+    (offer(bos, anns), 0, 1199, false),
+    (offer(anns, bos), 0, 1200, false),
+  )
+
+  var was = anns_game()
+  tamper(edit was, world => world.proposals = [proposal])
+  var now = copy was
+  Proposal { suitor, partner, .. } = proposal
+  betrothal = Betrothal { suitor, partner, children_join: HouseId(house), made }
+  tamper(edit now, world => world.betrothals = [betrothal])
+  expect may_replace(was, now) == is_fair
+}
+
+test "a player breaks only their own house's betrothal, and pays the whole forfeit" {
+  (couple, prestige, is_fair) = each(
+    ((anns, bos), [0, 96], true),
+    ((bos, anns), [0, 96], true),
+    ((anns, PersonId(5)), [0, 48], true),
+    ((anns, PersonId(5)), [48, 48], false),
+    ((anns, bos), [48, 48], false),
+    ((anns, bos), [24, 72], false),
+    ((anns, bos), [0, 48], false),
+    ((anns, bos), [96, 0], false),
+    ((bos, PersonId(19)), [48, 0], false),
+    ((bos, PersonId(19)), [0, 96], false),
+  )
+
+  was = with_betrothal(couple.0, couple.1)
+  var now = copy was
+  tamper(edit now, world => {
+    world.betrothals = []
+    for at, edit house in world.houses { house.prestige = prestige[at] }
+  })
+
+  expect may_replace(was, now) == is_fair
+}
+
+test "a year's end takes no prestige, and ends a betrothal only by a death or its own wedding" {
+  was = with_betrothal(anns, bos)
+  var now = copy was
+  event = each("wedding", "death", "other terms", "other spouse", "fine", "nothing")
+  tamper(edit now, world => {
+    world.year += 1
+    if event == "fine" { world.houses[1].prestige -= 1 } else { world.betrothals = [] }
+    if event == "wedding" { world.join_in_marriage(anns, bos, HouseId(0)) }
+    if event == "death" { world.person(bos).died = 1201 }
+    if event == "other terms" { world.join_in_marriage(anns, bos, HouseId(1)) }
+    if event == "other spouse" { world.join_in_marriage(anns, PersonId(19), HouseId(0)) }
+  })
+
+  expect is_allowed(24h, was, state => state.save("0", now)) == (event is "wedding" | "death")
+}
+
 test "a player renounces and names guardians only for their own house" {
   id = each(anns, bos)
   expect may_edit_world(world => world.person(id).renounced.push(RealmId(1))) == (id == anns)
