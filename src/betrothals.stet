@@ -2,7 +2,7 @@
 import ./authority
 import ./chronicle { Entry }
 import ./refusal { Refusal }
-import ./soundness { follows, is_sound }
+import ./soundness { follows, is_sound, keeps_history }
 import ./world { Betrothal, HouseId, PersonId, World }
 
 const forfeit_per_year = 24
@@ -15,7 +15,7 @@ pub fn forfeit(world: World, betrothal: Betrothal) -> Int {
 // A house frees its noble by paying the forfeit, which goes to the other house if there is one.
 pub fn break_off(edit world: World, house: HouseId, id: PersonId) -> Entry {
   proved require is_sound(world)
-  claim follows(old world, world)
+  claim keeps_history(old world, world)
 
   authority.check_member(world, house, id)
   betrothal = world.betrothal(id) else fail Refusal.not_betrothed
@@ -43,17 +43,20 @@ pub fn hold_weddings(edit world: World) -> List<Entry> {
   claim follows(old world, world)
 
   var entries = List<Entry>()
-  for betrothal in copy world.betrothals {
+  while world.betrothals.find_where(betrothal => are_both_adult(world, betrothal)) is some(at) {
     invariant follows(old world, world)
+    decreases world.betrothals.size
 
-    Betrothal { suitor, partner, children_join, .. } = betrothal
-    if not (world.is_adult(suitor) and world.is_adult(partner)) { continue }
-    world.betrothals.retain(other => other != betrothal)
+    Betrothal { suitor, partner, children_join, .. } = world.betrothals.remove(at)
     world.join_in_marriage(suitor, partner, children_join)
     entries.push(chronicle.wedding(world, suitor, partner, children_join))
   }
 
   entries
+}
+
+fn are_both_adult(world: World, betrothal: Betrothal) -> Bool {
+  world.is_adult(betrothal.suitor) and world.is_adult(betrothal.partner)
 }
 
 // Ends the betrothals of those who have died.

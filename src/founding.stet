@@ -5,7 +5,7 @@ import ./charter { RealmCharter, Realms, Seed }
 import ./lineage { is_founder }
 import ./names
 import ./prestige
-import ./soundness { follows, is_sound }
+import ./soundness { follows, is_sound, keeps_promises }
 import ./titles
 import ./world { House, HouseId, Person, PersonId, Realm, RealmId, Sex, Title, World, first_year }
 
@@ -18,6 +18,7 @@ pub fn found(realms: Realms, seed: Seed) -> World {
   surnames = rng.sample(names.houses, realms.size)
   for at, charter in realms {
     invariant is_sound(world) and world.houses.size == at and world.realms.size == at
+    invariant world.betrothals.is_empty()
     invariant every realm in 0..at { has_founder(world.people, realm) }
 
     realm = RealmId(at)
@@ -33,7 +34,9 @@ pub fn found(realms: Realms, seed: Seed) -> World {
 }
 
 fn titles_of(charter: RealmCharter, realm: RealmId, last_holder: PersonId) -> List<Title> {
-  claim every title in result { title.realm == realm and title.last_holder == last_holder }
+  claim every title in result {
+    title.realm == realm and title.last_holder == last_holder and title.worth >= 0
+  }
 
   count = charter.lands.size
   crown = Title {
@@ -55,6 +58,7 @@ fn titles_of(charter: RealmCharter, realm: RealmId, last_holder: PersonId) -> Li
 fn add_family(edit world: World, edit rng: Rng, house: HouseId) -> PersonId {
   proved require is_sound(world)
   proved require Int(house) < world.houses.size and world.year == first_year
+  proved require world.betrothals.is_empty()
   spec seat = old world.houses[Int(house)].seat
   spec founder_at = old world.people.size
   proved require has_only_realms_below(world.people, Int(seat))
@@ -95,6 +99,9 @@ fn add_family(edit world: World, edit rng: Rng, house: HouseId) -> PersonId {
 
       grandchild_sex = births.draw_sex(edit rng)
       _ = births.add_child(edit world, edit rng, child, grandchild_sex, born + age)
+
+      // Without this step, the proof takes a minute.
+      prove keeps_promises(old world, world)
     }
   }
 
@@ -107,6 +114,7 @@ fn add_spouse(edit world: World, edit rng: Rng, id: PersonId, house: HouseId) ->
   proved require is_sound(world)
   proved require world.has_person(id) and 2 <= world.people[Int(id)].born <= 9998
   proved require Int(house) < world.houses.size
+  proved require world.people[Int(id)].marriage is none and world.betrothals.is_empty()
   claim follows(old world, world)
   claim world.houses == old world.houses
   claim every at in old world.people.size..world.people.size { world.people[at].blood.is_empty() }

@@ -11,7 +11,7 @@ import ./marriage { concerns }
 import ./prestige
 import ./refusal { Refusal }
 import ./renunciation
-import ./soundness { follows, is_sound, keeps_holders }
+import ./soundness { is_sound, keeps_history, keeps_holders, keeps_promises }
 import ./titles { is_rightly_held }
 import ./wardship
 import ./world { HouseId, Person, PersonId, Proposal, RealmId, World, first_year }
@@ -42,6 +42,7 @@ pub type Game {
   pub readonly world: World,
 }
   // These are also tested on each saved game as it's read, so a new one has to hold of old games.
+  // allow(slow-guard): a game has at most a few hundred betrothals.
   claim is_sound(@world)
   claim @last_year < 1400 and (@world.year <= @last_year or @phase is :over)
   // allow(slow-guard): a game has at most 8 players.
@@ -54,7 +55,7 @@ pub type Game {
   // allow(slow-guard): a game has at most 40 titles.
   claim every title in @world.titles { is_rightly_held(@world, title) }
   // Nobody's parents or blood ever change, and no holder is unseated.
-  claim every method { follows(old @world, @world) }
+  claim every method { keeps_history(old @world, @world) }
 
 pub fn Game.new(charter: Charter, seed: Seed, invitation: Str, take host: Player) -> Game {
   proved require host.ready_for is none
@@ -160,6 +161,11 @@ pub fn Game.obey(edit self, member: Str, command: Command) -> List<Entry> {
   claim consent.proposes_only_for_own_house(old self, self, member)
   claim consent.accepts_only_for_own_house(old self, self, member)
   claim consent.commands_only_own_house(old self, self, member)
+  claim if command is :break_betrothal(_) and succeeds {
+    consent.pays_forfeit(old self, self, member)
+  } else {
+    keeps_promises(old @world, @world)
+  }
 
   // It's carried out unless there's a reason to refuse it, and privacy.stet lists those.
   claim if refusal_of(old self, member, command) is some(reason) {
@@ -215,6 +221,7 @@ pub fn Game.end_year_if_due(edit self, now: Moment) -> List<Entry> {
   }
 
   claim keeps_holders(old @world, @world) and @players == old @players
+  claim keeps_promises(old @world, @world)
 
   // A year can always end, short of having over four billion people or 2^63 prestige.
   claim never panics except [World.add_person, prestige.award]

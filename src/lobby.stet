@@ -10,7 +10,7 @@ import ./consent
 import ./game { Game, Player }
 import ./play
 import ./refusal { Refusal }
-import ./soundness { keeps_holders }
+import ./soundness { keeps_holders, keeps_promises }
 import ./state { database, State }
 import ./views
 import ./world { HouseId }
@@ -97,6 +97,7 @@ spec fn has_left(before: State, after: State, tx: Tx, id: Str) -> Bool {
   now = after.game(id) else return consent.has_no_other_player(was, tx.user_id)
   now.world.seed == was.world.seed
     and keeps_holders(was.world, now.world)
+    and keeps_promises(was.world, now.world)
     and consent.changes_only_own_seat(was, now, tx.user_id)
     and (now.world == was.world or ends_on_time(was, now, tx.now))
 }

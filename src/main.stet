@@ -13,6 +13,12 @@
 // - A rival's proposals keep a house single. game.tests ends years with and without them.
 // - A noble marries unasked while their own house's proposal is open. See the claims of
 //   `matchmaking.marry_the_unmatched`. game.tests tries whole years.
+// - Someone is betrothed twice, or marries another while betrothed. `Game` claims that its world is
+//   sound, which includes `soundness.are_exclusive`.
+// - A betrothal ends without its wedding, a death or its forfeit, or a house loses any other
+//   prestige. See `State.rules`. In a sound world, no house has less than 0.
+// - The list of matches is wrong about who may be proposed to, or gives away a secret. See the
+//   claims of `matches.for_noble`.
 // - A proposal is listed that can't be answered. See the claims of `Game.seen_by`.
 // - A game is deleted while someone is in it. See `State.rules`.
 // - Someone sees another's game, a drawn seed or others' proposals. See access.stet and

@@ -2,13 +2,15 @@
 import ./authority
 import ./chronicle { Entry }
 import ./refusal { Refusal }
-import ./soundness { follows, is_sound, is_sound_proposal, is_year }
+import ./soundness { follows, is_free, is_sound, is_sound_proposal, is_year }
 import ./world { Betrothal, HouseId, Person, PersonId, Proposal, World }
 
 // Returns why two people can't be matched, or none if they can. Their ages only delay the wedding.
 pub fn impediment(world: World, one: PersonId, other: PersonId) -> Refusal? {
   proved require is_sound(world), world.has_person(one), world.has_person(other)
   claim never panics
+  claim terminates
+  claim if result is none { is_free(world, one) and is_free(world, other) }
 
   couple = [one, other]
   if couple.any(id => not world.person(id).is_alive()) { return :dead }
@@ -105,6 +107,7 @@ pub fn accept(edit world: World, house: HouseId, id: Str) -> Entry {
 pub fn agree(edit world: World, proposal: Proposal) -> Entry {
   proved require is_sound(world), is_sound_proposal(world, proposal)
   proved require impediment(world, proposal.suitor, proposal.partner) is none
+  proved require is_free(world, proposal.suitor), is_free(world, proposal.partner)
   claim never panics
   claim follows(old world, world)
 
@@ -131,7 +134,10 @@ pub fn cancel(edit world: World, house: HouseId, id: Str) {
 pub fn wed(edit world: World, one: PersonId, other: PersonId, children_join: HouseId) -> Entry {
   proved require is_sound(world), world.has_person(one), world.has_person(other)
   proved require Int(children_join) < world.houses.size, impediment(world, one, other) is none
-  proved require world.is_adult(one), world.is_adult(other)
+  proved require world.is_adult(one),
+    world.is_adult(other),
+    is_free(world, one),
+    is_free(world, other)
   claim never panics
   claim follows(old world, world)
 

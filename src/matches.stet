@@ -1,7 +1,7 @@
 // The list of everyone to whom a player could propose one of their nobles.
 import json { Json }
 import ./authority
-import ./game { Game }
+import ./game { Game, refusal_of }
 import ./marriage
 import ./matchmaking { Answer }
 import ./soundness { is_sound }
@@ -26,6 +26,20 @@ pub data Claim { title: Int, position: Int }
 // Returns the matches with the best claims first, and otherwise in order of id.
 pub fn for_noble(game: Game, member: Str, id: PersonId) -> List<Match> {
   proved require game.has_no_secrets_from(member)
+  claim succeeds
+    == (game.phase is :playing(_)
+      and game.world.people.get(Int(id)) is some(noble)
+      and noble.is_alive()
+      and noble.house == game.player(member).house)
+
+  // It names those to whom a proposal would be taken. Having one open is the last refusal to apply.
+  claim if succeeds {
+    every other: PersonId {
+      result.any(one => one.person.id == other)
+        == (refusal_of(game, member, :propose("", id, other, game.player(member).house)) is none
+          | some(:already_courting))
+    }
+  }
 
   game.check_playing()
   world = game.world
@@ -33,7 +47,14 @@ pub fn for_noble(game: Game, member: Str, id: PersonId) -> List<Match> {
 
   (claims, heirs) = (claims_by_person(world), matchmaking.holders_and_heirs(world))
   played = game.players.map(player => player.house)
-  found = candidates(world, id).map(other => Match {
+  others = candidates(world, id)
+  prove every other: PersonId {
+    others.has(other)
+      == (refusal_of(game, member, :propose("", id, other, game.player(member).house)) is none
+        | some(:already_courting))
+  }
+
+  found = others.map(other => Match {
     person: mention(world, other),
     age: world.age(other),
     wedding_year: world.wedding_year(id, other),
@@ -45,6 +66,10 @@ pub fn for_noble(game: Game, member: Str, id: PersonId) -> List<Match> {
     },
   })
 
+  prove every other: PersonId {
+    found.any(one => one.person.id == other) == others.has(other)
+  }
+
   found.sorted_by(best_position)
 }
 
@@ -55,10 +80,27 @@ fn best_position(one: Match) -> Int {
 
 fn candidates(world: World, id: PersonId) -> List<PersonId> {
   proved require is_sound(world), world.has_person(id)
+  claim every other: PersonId { result.has(other) == may_be_asked(world, id, other) }
 
-  world.living().filter(other => {
-    world.person(other).house is not none and marriage.impediment(world, id, other) is none
-  })
+  var found = List<PersonId>()
+  for at, person in world.people {
+    invariant every other: PersonId {
+      found.has(other) == (Int(other) < at and may_be_asked(world, id, other))
+    }
+
+    if person.house is not none and marriage.impediment(world, id, PersonId(at)) is none {
+      found.push(PersonId(at))
+    }
+  }
+
+  found
+}
+
+spec fn may_be_asked(world: World, id: PersonId, other: PersonId) -> Bool {
+  is_sound(world)
+    and world.has_person(id)
+    and world.people.get(Int(other))?.house is not none
+    and marriage.impediment(world, id, other) is none
 }
 
 fn claims_by_person(world: World) -> List<List<Claim>> {

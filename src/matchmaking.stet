@@ -4,7 +4,7 @@ import ./births
 import ./chronicle { Entry }
 import ./fate
 import ./marriage
-import ./soundness { follows, is_sound, is_sound_proposal }
+import ./soundness { follows, is_free, is_sound, is_sound_proposal }
 import ./titles
 import ./world { HouseId, PersonId, Proposal, World }
 
@@ -52,7 +52,7 @@ pub fn holders_and_heirs(world: World) -> List<PersonId> {
   found
 }
 
-pub fn is_unplayed(world: World, played: [HouseId], id: PersonId) -> Bool {
+pub inline fn is_unplayed(world: World, played: [HouseId], id: PersonId) -> Bool {
   world.person(id).house is some(house) and not played.has(house)
 }
 
@@ -200,6 +200,7 @@ fn noble_match(
     world.has_person(other)
       and not held.has(other)
       and world.is_adult(other)
+      and is_free(world, other)
       and marriage.impediment(world, id, other) is none
   }
 
@@ -217,6 +218,7 @@ fn noble_match(
     world.has_person(other)
       and not held.has(other)
       and world.is_adult(other)
+      and is_free(world, other)
       and marriage.impediment(world, id, other) is none
   }
 

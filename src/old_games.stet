@@ -29,6 +29,7 @@ type GameV1 {
   phase: Phase = :gathering,
   world: World,
 }
+  // allow(slow-guard): a game has at most a few hundred betrothals.
   claim is_sound(@world)
   claim @last_year < 1400 and (@world.year <= @last_year or @phase is :over)
   // allow(slow-guard): a game has at most 8 players.

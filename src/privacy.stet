@@ -44,7 +44,7 @@ pub proof fn refusals_keep_secrets(game: Game, member: Str, command: Command) {
 }
 
 // Why `Game.obey` refuses an order, or none if it has to carry it out.
-spec fn refusal_of(game: Game, member: Str, command: Command) -> Refusal? {
+pub spec fn refusal_of(game: Game, member: Str, command: Command) -> Refusal? {
   if game.phase is :gathering { return :not_started }
   if game.phase is :over { return :game_over }
   player = try game.players.first_where(player => player.member == member)

@@ -1,7 +1,9 @@
 // What's true of every game's world. `Game` claims it, so each change to a world has to keep it.
 import ./lineage { has_blood, is_family_tree, keeps_lineage }
 import ./succession { may_inherit }
-import ./world { Betrothal, Person, PersonId, Proposal, RealmId, Title, World, first_year }
+import ./world {
+  Betrothal, Marriage, Person, PersonId, Proposal, RealmId, Title, World, first_year,
+}
 
 pub spec fn is_sound(world: World) -> Bool {
   first_year <= world.year
@@ -12,6 +14,9 @@ pub spec fn is_sound(world: World) -> Bool {
     and (every person in world.people { is_sound_person(world.people, world.houses.size, person) })
     and (every title in world.titles { is_sound_title(world, title) })
     and (every open in world.proposals { is_sound_proposal(world, open) })
+    and (every house in world.houses { house.prestige >= 0 })
+    and (every betrothal in world.betrothals { is_sound_betrothal(world, betrothal) })
+    and are_exclusive(world.people, world.betrothals)
 }
 
 // This is far wider than any game. It's only here to show that sums of years can't overflow.
@@ -30,6 +35,7 @@ pub spec fn is_sound_person(people: [Person], houses: Int, person: Person) -> Bo
 // Its last holder is of the blood, and still holds it unless they've died or renounced it.
 pub spec fn is_sound_title(world: World, title: Title) -> Bool {
   Int(title.realm) < world.realms.size
+    and title.worth >= 0
     and has_blood(world.people, title.realm, Int(title.last_holder))
     and (is_out(world.people, title.realm, Int(title.last_holder))
       or not title.is_vacant and may_inherit(world, title.realm, title.last_holder))
@@ -55,8 +61,69 @@ pub spec fn is_sound_betrothal(world: World, betrothal: Betrothal) -> Bool {
     and 0 <= betrothal.made <= world.year
 }
 
-// What every step of a game claims of the world that it leaves.
+// Nobody who is betrothed has a living spouse, or another betrothal.
+pub spec fn are_exclusive(people: [Person], betrothals: [Betrothal]) -> Bool {
+  opaque
+
+  every at, one in betrothals {
+    is_single(people, one.suitor)
+      and is_single(people, one.partner)
+      and every other in betrothals[..at] {
+        one.suitor != other.suitor
+          and one.suitor != other.partner
+          and one.partner != other.suitor
+          and one.partner != other.partner
+      }
+  }
+}
+
+pub spec fn is_single(people: [Person], id: PersonId) -> Bool {
+  people.get(Int(id))?.marriage is not some(marriage) or is_dead(people, marriage.spouse)
+}
+
+// Whether they're alive, and neither married nor betrothed.
+pub spec fn is_free(world: World, id: PersonId) -> Bool {
+  not is_dead(world.people, id)
+    and is_single(world.people, id)
+    and every betrothal in world.betrothals { betrothal.suitor != id and betrothal.partner != id }
+}
+
+pub spec fn is_dead(people: [Person], id: PersonId) -> Bool {
+  people.get(Int(id))?.died is not none
+}
+
+// What every step of a game claims of the world that it leaves, unless it breaks a betrothal.
 pub spec fn follows(was: World, now: World) -> Bool {
+  keeps_history(was, now) and keeps_promises(was, now)
+}
+
+// No house loses prestige, a marriage ends only in a death, and a betrothal in that or its wedding.
+pub spec fn keeps_promises(was: World, now: World) -> Bool {
+  opaque
+
+  (every at, house in was.houses {
+    now.houses.get(at) is some(later) and later.prestige >= house.prestige
+  })
+    and (every at, person in was.people {
+      person.marriage is not some(marriage)
+        or now.people.get(at)?.marriage == marriage
+        or is_dead(now.people, marriage.spouse)
+    })
+    and every betrothal in was.betrothals {
+      now.betrothals.has(betrothal) or has_run_its_course(now.people, betrothal)
+    }
+}
+
+pub spec fn has_run_its_course(people: [Person], betrothal: Betrothal) -> Bool {
+  Betrothal { suitor, partner, children_join: house, .. } = betrothal
+  is_dead(people, suitor)
+    or is_dead(people, partner)
+    or people.get(Int(suitor))?.marriage == Marriage { spouse: partner, house }
+      and people.get(Int(partner))?.marriage == Marriage { spouse: suitor, house }
+}
+
+// What's true across any change to a world.
+pub spec fn keeps_history(was: World, now: World) -> Bool {
   is_sound(now)
     and keeps_lineage(was.people, now.people)
     and now.seed == was.seed

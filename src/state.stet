@@ -5,7 +5,7 @@ import server/store
 import ./chronicle { Entry }
 import ./consent
 import ./game { Game }
-import ./soundness { keeps_holders }
+import ./soundness { keeps_holders, keeps_promises }
 import ./world { Betrothal, Marriage, Person }
 
 pub data GameIndexes { member: store.Index<Text>, year_ends: store.Due }
@@ -144,6 +144,8 @@ fn unseats_nobody(was: Game, now: Game) -> Bool {
 
 // No house has lost prestige, and no betrothal has ended but in a death or its own wedding.
 fn honors_betrothals(was: Game, now: Game) -> Bool {
+  claim if keeps_promises(was.world, now.world) { result }
+
   (every at, house in was.world.houses {
     now.world.houses.get(at) is some(later) and later.prestige >= house.prestige
   })
@@ -153,13 +155,13 @@ fn honors_betrothals(was: Game, now: Game) -> Bool {
 }
 
 fn is_wed_or_dead(people: [Person], betrothal: Betrothal) -> Bool {
-  suitor = people.get(Int(betrothal.suitor)) else return false
-  partner = people.get(Int(betrothal.partner)) else return false
+  suitor: read Person? = people.get(Int(betrothal.suitor))
+  partner: read Person? = people.get(Int(betrothal.partner))
   house = betrothal.children_join
-  not suitor.is_alive()
-    or not partner.is_alive()
-    or suitor.marriage == Marriage { spouse: betrothal.partner, house }
-      and partner.marriage == Marriage { spouse: betrothal.suitor, house }
+  suitor?.died is not none
+    or partner?.died is not none
+    or suitor?.marriage == Marriage { spouse: betrothal.partner, house }
+      and partner?.marriage == Marriage { spouse: betrothal.suitor, house }
 }
 
 // At the end of a year, people marry and come of age on nobody's orders.

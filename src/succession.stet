@@ -101,6 +101,8 @@ pub fn claimants(world: World, realm: RealmId, holder: PersonId) -> List<Claiman
     found.push(Claimant { person, route, rank: rank_of(world, law, person, route) })
   }
 
+  // Without this step, the proof takes minutes.
+  prove found.all_distinct(claimant => claimant.person)
   line = by_rank(found)
   proof ranks_give_the_order(world.people, law, line)
   line
