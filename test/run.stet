@@ -13,6 +13,12 @@ data Law { order: Text, lands: Text }
 data Realm { name: Text, law: Law, lands: List<Text> }
 data Charter is Json { name: Text, realms: List<Realm>, years: Int, seed: Int }
 data Game is Json { id: Text, status: Text, year: Int }
+data Person { id: Int, age: Int }
+data People is Json { people: List<Person> }
+data Mention { id: Int }
+data Match { person: Mention, answer: Text? }
+data Matches is Json { matches: List<Match> }
+data Offer is Json { suitor: Int, partner: Int, children_join: Int }
 data Entry { kind: Text }
 data Page is Json { entries: List<Entry>, next: Text? }
 
@@ -35,10 +41,21 @@ fn largest_charter() -> Charter {
   Charter { name: "Eight Crowns", realms, years: 200, seed: (1 << 53) - 1 }
 }
 
+// Proposes the house's youngest to their best match who is willing.
+fn court(api: web.Client, id: Str) {
+  nobles = api.get_json<People>("/games/{id}/people?house=0&alive=true").people
+  suitor = nobles.min_by(person => person.age) else return
+  matches = api.get_json<Matches>("/games/{id}/people/{suitor.id}/matches").matches
+  best = matches.first_where(one => one.answer == "willing") else return
+  offer = Offer { suitor: suitor.id, partner: best.person.id, children_join: 0 }
+  _ = api.post_json<json.RawJson>("/games/{id}/proposals", json.encode(offer))
+}
+
 fn play(api: web.Client) -> Game {
   id = api.post_json<Game>("/games", json.encode(largest_charter())).id
   var game = api.post_json<Game>("/games/{id}/start", json.object().finish())
   while game.status == "playing" {
+    if game.year % 5 == 0 { court(api, id) }
     game = api.post_json<Game>("/games/{id}/ready", json.object().put("year", game.year).finish())
   }
 
@@ -53,6 +70,7 @@ fn read_everything(api: web.Client, id: Str) {
   }
 
   var page = api.get_json<Page>("/games/{id}/chronicle?limit=500")
+  if not page.entries.any(entry => entry.kind == "betrothal") { panic("nobody was betrothed") }
   while page.next is some(next) {
     page = api.get_json<Page>("/games/{id}/chronicle?limit=500&from={next}")
   }
