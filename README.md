@@ -15,7 +15,7 @@ a domain name, set `HOSTS` to that name.
 **The server is meant for a circle of friends.** Anyone who can reach it may sign up. Orders have no
 rate limit, though each one saves its whole game, of up to about 300 KB. Games never expire.
 
-This plays the first year of a solo game:
+This plays the first year of a solo game, and proposes person 4 to the best match who is willing:
 
 ```sh
 field() { python3 -c "import json, sys; print(json.load(sys.stdin)['$1'])"; }
@@ -28,7 +28,9 @@ GAME=/games/$(api /games --json '{"name": "Two Crowns", "seed": 7, "realms": [
 api $GAME/start -X POST
 api "$GAME/people?alive=true"
 api $GAME/realms/1/succession
-api $GAME/proposals --json '{"suitor": 4, "partner": 18, "children_join": 1}'
+PARTNER=$(api $GAME/people/4/matches | python3 -c "import json, sys
+print(next(m['person']['id'] for m in json.load(sys.stdin)['matches'] if m.get('answer') == 'willing'))")
+api $GAME/proposals --json '{"suitor": 4, "partner": '$PARTNER', "children_join": 0}'
 api $GAME/ready --json '{"year": 1200}'
 api $GAME/chronicle
 ```
@@ -39,9 +41,9 @@ api $GAME/chronicle
 year for their holders' houses: all for the crown, or 24 for it and 24 among its lands. A holder's
 spouse from another house earns that house half as much again.
 
-**A year** ends after 24 hours, and sooner only if every player is ready. Houses with no player
-answer their proposals, single nobles may marry by themselves, children are born, people die, titles
-pass, and prestige is counted, in that order.
+**A year** ends after 24 hours, and sooner only if every player is ready. Betrothed couples who are
+of age marry, houses with no player answer their proposals, single nobles may marry by themselves,
+children are born, people die, titles pass, and prestige is counted, in that order.
 
 **Luck** comes from the game's seed. If the host doesn't choose one, a 53-bit number is drawn. It's
 hidden from the players until the game is over, but wouldn't withstand a determined offline search,
@@ -71,10 +73,26 @@ dealt to the branches in turn.
 which of their houses the children join. A house with no player refuses a gap of over 15 years, and
 gives up the children of a holder or a first in line only to a suitor that it raised.
 
+**Betrothals.** A proposal may name a child. If either is under 16 when it's accepted, the two are
+betrothed, and every other proposal that names them lapses. They marry on its terms at the end of the
+first year in which both are 16, and nobody is asked again. Until then they marry nobody else, and
+earn nothing as spouses. A death ends a betrothal at no cost. The people list shows every player each
+one's `betrothal`, with `to`, `children_join`, `made`, `wedding_year` and `forfeit`.
+
+**Breaking a betrothal** costs your house 24 prestige in the year that it was made, and 24 more for
+each year since, and you need to have that much. It goes to the other house, or is lost if both are
+yours. A house with no player never breaks one.
+
+**A noble's matches** are everyone to whom you could propose them now, if their own open proposal
+were withdrawn. Each has a `person`, an `age`, a `wedding_year`, and `claims`: a `title` and a
+`position` for each title that they hold (0) or are in line for. The best position comes first. If
+their house has no player, `answer` says what it would do as things stand, with no rival suitor:
+`too_far_apart` in age, `keeps_children` if it only agrees to the children joining it, or `willing`.
+
 **Don't put off an answer for a noble of 26 or over, or you may lose the match.** From that age until
 40, your single nobles may marry gentry by themselves as a year ends, so that your house outlives
-your absence. Only your own house's proposal holds them back. Other houses' proposals to them lapse
-with the wedding.
+your absence. Only a betrothal or your own house's proposal holds them back. Other houses' proposals
+to them lapse with the wedding.
 
 **Guardians.** A child's guardian may be an adult of any house, and serves until one of them dies or
 the child is 16. A child counts as raised by that house after four years or more with the guardian,
@@ -99,12 +117,14 @@ numbers for ids. A refusal has an `error` code and a `message`.
 | `POST /games/:id/start` | | Start it, as the host |
 | `POST /games/:id/ready` | `year`, and `ready: false` to take it back | Agree to end the year |
 | `GET /games/:id/people` | `house`, `alive` | The family trees |
+| `GET /games/:id/people/:person/matches` | | To whom you could propose your own noble |
 | `GET /games/:id/realms/:realm/succession` | | Each title's line, with reasons |
 | `GET /games/:id/chronicle` | `since` a year, `limit`, `from` a page's `next` | What has happened |
 | `GET /games/:id/proposals` | | Your house's open proposals. A finished game has none |
 | `POST /games/:id/proposals` | `suitor`, `partner`, `children_join` | Propose |
-| `POST /games/:id/proposals/:proposal/accept` | | Hold the wedding at once |
+| `POST /games/:id/proposals/:proposal/accept` | | Hold the wedding at once, or betroth them |
 | `DELETE /games/:id/proposals/:proposal` | | Withdraw or decline |
+| `DELETE /games/:id/betrothals/:person` | | Break your own noble's betrothal |
 | `POST /games/:id/wardships` | `ward`, `guardian` | Name a guardian |
 | `POST /games/:id/renunciations` | `person`, `realm` | Renounce or abdicate |
 
@@ -134,8 +154,15 @@ Proved, for calls that return:
 - **Waiting for an answer.** If your house's proposal for a noble is still open once the unplayed
   houses have answered theirs, that noble doesn't marry by themselves at that year's end, and isn't
   picked as anyone's spouse. That's proved of the step in which nobles find their own matches. That
-  no other step marries them unasked, or drops the proposal without a refusal or a wedding, is only
-  tested.
+  no other step marries them unasked, or drops the proposal without a refusal, a wedding or a
+  betrothal, is only tested.
+- **Betrothals.** In every saved game, nobody has two betrothals, or both a betrothal and a living
+  spouse. That the wedding comes in the right year, and that a death does end one, is only tested.
+- **Prestige** is never below 0.
+- **Who is in a list of matches.** You get one for your own living noble in a game that's under way,
+  and for nobody else. It names exactly those to whom a proposal wouldn't be refused, but for one
+  that's open already. Both take who may marry from the same code, where it's only tested. The list
+  is made from the copy of the game that's read for you (see Secrets).
 - **Open proposals.** The copy of a game that's read for a player has just the proposals that they
   could withdraw or decline, and so none once the game is over. That the list is made from that copy
   is only tested.
@@ -153,10 +180,14 @@ Proved for every route and job, and also checked on every save:
   included, has agreed to end that year. That each deadline is a day away is only tested.
 - A player joins, leaves and is ready only for themselves, and no game is deleted while anyone else
   is in it.
-- A player proposes, renounces and names guardians only for their own house, and a wedding takes a
-  proposal that was made to it. This leaves out the change that ends a year. That it makes no match
-  for a played house but to gentry, or as the player proposed, is only tested. So is that an open
-  proposal isn't dropped by a third house, or by a year's end before its time.
+- A player proposes, renounces and names guardians only for their own house, and a wedding or a
+  betrothal takes a proposal that was made to it. This leaves out the change that ends a year. That
+  it makes no match for a played house but to gentry, or as the player proposed or promised, is only
+  tested. So is that an open proposal isn't dropped by a third house, or by a year's end before its
+  time.
+- A betrothal ends only in its wedding, on its terms, or in a death, or when the player of one of its
+  houses pays the whole forfeit. That goes to the other house, if there is one. No house loses
+  prestige in any other way.
 - A game's seed never changes.
 
 The proofs trust the server library's sign-in and store. What they assume of a saved game is checked
@@ -167,8 +198,10 @@ Only checked on every save: the chronicle isn't rewritten, and a member is in at
 Only tested:
 - The replies that show a line, and the heirs in whole games. They're compared with a separate, slow
   model, as are lines in heavily intermarried families of several realms.
+- A match's claims, answer and wedding year, and the order of the list. Claims are compared with the
+  slow model, and answers with what the house then does.
 - The explanations, and the chronicle's words.
 - That orders and reads never panic.
 - That another house's proposal never decides whether your noble marries by themselves.
-- Who is born and who dies, who may marry, guardians' effects and prestige.
+- Who is born and who dies, who may marry, guardians' effects and what titles earn.
 - That the same seed and orders give the same history, and that games survive crashes and races.
