@@ -75,6 +75,7 @@ pub fn add_child(
   claim never panics except [World.add_person]
   claim follows(old world, world)
   claim adds_one(old world, world, result) and world.people[Int(result)].born == born
+  claim world.people[Int(result)].marriage is none
   claim every realm in world.people[Int(result)].blood {
     any elder in old world.people { elder.blood.has(realm) }
   }

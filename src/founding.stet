@@ -5,7 +5,7 @@ import ./charter { RealmCharter, Realms, Seed }
 import ./lineage { is_founder }
 import ./names
 import ./prestige
-import ./soundness { follows, is_sound, keeps_promises }
+import ./soundness { follows, is_sound }
 import ./titles
 import ./world { House, HouseId, Person, PersonId, Realm, RealmId, Sex, Title, World, first_year }
 
@@ -18,7 +18,6 @@ pub fn found(realms: Realms, seed: Seed) -> World {
   surnames = rng.sample(names.houses, realms.size)
   for at, charter in realms {
     invariant is_sound(world) and world.houses.size == at and world.realms.size == at
-    invariant world.betrothals.is_empty()
     invariant every realm in 0..at { has_founder(world.people, realm) }
 
     realm = RealmId(at)
@@ -99,9 +98,6 @@ fn add_family(edit world: World, edit rng: Rng, house: HouseId) -> PersonId {
 
       grandchild_sex = births.draw_sex(edit rng)
       _ = births.add_child(edit world, edit rng, child, grandchild_sex, born + age)
-
-      // Without this step, the proof takes a minute.
-      prove keeps_promises(old world, world)
     }
   }
 
