@@ -1,9 +1,12 @@
 # Notes
 
 ## Open questions about the spec
-- Should a betrothal free a noble at once, as a wedding does in rule 13? A proposal can lapse during
-  a year's end because an unplayed house has just agreed to betroth one of its two to someone else.
-  Rule 13 makes no exception for that, so the noble who is left stays single through that year's end.
+- Should a ruler be able to take back an abdication once an heir has the title? Giving them back
+  what they gave up would unseat the heir, against rule 4, so it gets `too_late` for as long as
+  someone else holds it. You could relax rule 4, or let them back into the line without the title.
+- Is it all right that a house can now choose its heir? Those who stand first can renounce, let the
+  ruler abdicate, and then take their claims back. The new holder stays, by rule 4, and only the old
+  ruler's claim is lost. That's allowed today.
 
 ## Rules that must always hold
 1. A title passes to the first living, eligible person under its realm's law. It falls vacant only
@@ -30,6 +33,8 @@
 15. Prestige never falls below 0, and no house loses any except by breaking its own betrothal.
 16. The list of matches names exactly those to whom I could propose, and gives away nothing that's
     hidden from me.
+17. Only my house can take back my noble's renunciation.
+18. Once the year in which it was made has ended, a renunciation lasts for good.
 
 ## Other rules that a player would notice
 - A seed that the host chose is shown to every player. A drawn one is hidden until the game is over.
@@ -41,6 +46,9 @@
 - An order counts for the year that's open when it's saved.
 - A better heir who is born later doesn't unseat a holder. A vacant title is filled as soon as
   someone becomes eligible.
+- A noble who takes back a renunciation gains the realm's vacant titles, if they're eligible, even
+  ones that they never held. A title that has passed them by in the meantime stays with its holder.
+- When a vacant title returns to its last holder, the `succession` entry names only them.
 - A child may be given a dead relative's name. So a line's reasons and routes name the dead with
   their years, as in "Hugh Sable (1122-1200)".
 - A claimant's relation to the holder is named by the route of their claim. So a half-sister through
@@ -59,6 +67,8 @@
   are of one house.
 - If its partner marries by themselves, a proposal lapses with no chronicle entry. Its suitor doesn't
   marry by themselves, and isn't picked as anyone's spouse, at that same year's end.
+- A noble whose proposal lapses through someone else's betrothal, as a year ends, stays single
+  through that year's end.
 - Betrothed couples who are due in the same year marry in the order in which they were betrothed.
 - A betrothal that a death ends has one entry, even if both die. It comes after all of the year's
   deaths, and before the titles pass.
