@@ -106,19 +106,24 @@ pub fn successions(before: [Title], world: World) -> List<Entry> {
 
   var entries = List<Entry>()
   for at, title in world.titles {
-    if title != before[at] { entries.push(passing(world, title, before[at].last_holder)) }
+    if title != before[at] { entries.push(passing(world, title, before[at])) }
   }
 
   entries
 }
 
-fn passing(world: World, title: Title, from: PersonId) -> Entry {
-  proved require is_sound(world), has_passed(world, title, from)
+fn passing(world: World, title: Title, was: Title) -> Entry {
+  proved require is_sound(world), has_passed(world, title, was)
   claim never panics
 
+  from = was.last_holder
   heir = title.holder() else {
     text = "The {title.name} falls vacant, as {world.name(from)} leaves no eligible heir."
     return entry(world, :vacancy, text, [from])
+  }
+
+  if heir == from {
+    return entry(world, :succession, "{world.name(heir)} regains the {title.name}.", [heir])
   }
 
   claimants = succession.claimants(world, title.realm, from)

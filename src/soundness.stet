@@ -32,16 +32,20 @@ pub spec fn is_sound_person(people: [Person], houses: Int, person: Person) -> Bo
       or is_year(wardship.since) and people.get(Int(wardship.guardian))?.house is not none)
 }
 
-// Its last holder is of the blood, and still holds it unless they've died or renounced it.
+// Its last holder is of the blood, and may hold it unless it's vacant or about to pass.
 pub spec fn is_sound_title(world: World, title: Title) -> Bool {
   Int(title.realm) < world.realms.size
     and title.worth >= 0
     and has_blood(world.people, title.realm, Int(title.last_holder))
-    and (is_out(world.people, title.realm, Int(title.last_holder))
-      or not title.is_vacant and may_inherit(world, title.realm, title.last_holder))
+    and (is_open(world.people, title) or may_inherit(world, title.realm, title.last_holder))
 }
 
-// Whether the person at position `at` can never hold a title in the realm again.
+// Whether a title can be given to someone without unseating its holder.
+pub spec fn is_open(people: [Person], title: Title) -> Bool {
+  title.is_vacant or is_out(people, title.realm, Int(title.last_holder))
+}
+
+// Whether the person at position `at` has died, or has renounced the realm.
 pub spec fn is_out(people: [Person], realm: RealmId, at: Int) -> Bool {
   person = people.get(at) else return false
   person.died is not none or person.renounced.has(realm)
@@ -141,22 +145,20 @@ pub spec fn keeps_holders(was: World, now: World) -> Bool {
   })
     and was.titles.size == now.titles.size
     and every at, title in was.titles {
-      now.titles[at] == title
-        or now.titles[at].realm == title.realm
-          and is_out(now.people, title.realm, Int(title.last_holder))
+      now.titles[at] == title or now.titles[at].realm == title.realm and is_open(now.people, title)
     }
 }
 
-// Each title is as it was in `before`, or else has left the person who last held it then.
+// Each title is as it was in `before`, or else has been filled or has left its holder.
 pub spec fn are_settled_from(before: [Title], world: World) -> Bool {
   before.size == world.titles.size and every at, title in world.titles {
-    title == before[at] or has_passed(world, title, before[at].last_holder)
+    title == before[at] or has_passed(world, title, before[at])
   }
 }
 
-pub spec fn has_passed(world: World, title: Title, from: PersonId) -> Bool {
+pub spec fn has_passed(world: World, title: Title, was: Title) -> Bool {
   Int(title.realm) < world.realms.size
-    and has_blood(world.people, title.realm, Int(from))
-    and is_out(world.people, title.realm, Int(from))
+    and has_blood(world.people, title.realm, Int(was.last_holder))
+    and is_open(world.people, was)
     and (title.is_vacant or may_inherit(world, title.realm, title.last_holder))
 }

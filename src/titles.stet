@@ -122,7 +122,7 @@ fn settled(world: World, at: Size) -> Title {
 
   claim is_rightly_held(world, result)
   claim result.last_holder == held.last_holder or may_inherit(world, held.realm, result.last_holder)
-  claim result == held or has_passed(world, result, held.last_holder)
+  claim result == held or has_passed(world, result, held)
 
   title = world.titles[at]
   if succession.bar(world, title.realm, title.last_holder) is none {

@@ -1,4 +1,5 @@
 import random
+import ./chronicle
 import ./herald
 import ./law { Law }
 import ./samples { add, holders, kingdom, named, royal_family, tangled_realms }
@@ -55,6 +56,19 @@ test "a title with no eligible heir is vacant until there is one" {
   expect holders(without(world, [])) == "vacant vacant vacant"
   world.year = 1206
   expect holders(without(world, [])) == "Bo Bo Bo"
+}
+
+test "a vacant title returns to its last holder, if they're eligible again" {
+  var world = kingdom(Law { order: :eldest })
+  for edit title in world.titles { title.is_vacant = true }
+  before = copy world.titles
+  settle(edit world)
+  expect holders(world) == "King King King"
+
+  entries = chronicle.successions(before, world)
+  expect entries.map(entry => entry.kind) == [:succession, :succession, :succession]
+  expect entries[0].text == "King regains the Crown of Aldmark."
+  expect entries[0].people == [named(world, "King")]
 }
 
 test "a better heir who is born later doesn't unseat a holder" {
