@@ -5,7 +5,7 @@ import ./refusal { Refusal }
 import ./soundness { follows, is_sound }
 import ./succession { may_inherit }
 import ./titles { is_rightly_held }
-import ./world { HouseId, PersonId, RealmId, World }
+import ./world { HouseId, PersonId, RealmId, Renunciation, World }
 
 // Bars a person from a realm's titles for good. Any that they hold pass at once.
 pub fn renounce(edit world: World, house: HouseId, id: PersonId, realm: RealmId) -> List<Entry> {
@@ -25,6 +25,8 @@ pub fn renounce(edit world: World, house: HouseId, id: PersonId, realm: RealmId)
   if not person.blood.has(realm) or person.renounced.has(realm) { fail Refusal.no_claim }
 
   before = copy world.titles
+  is_abdication = before.any(title => title.realm == realm and title.holder() == id)
+  world.recent_renunciations.push(Renunciation { person: id, realm, is_abdication })
   world.person(id).renounced.push(realm)
   titles.settle(edit world)
   text = "{world.name(id)} renounces all claims in {world.realm(realm).name}."

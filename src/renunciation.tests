@@ -1,4 +1,5 @@
 import ./samples { aldmark, holders, named, thorne, two_houses, valmont }
+import ./year
 
 test "a holder who renounces abdicates, and an heir who has renounced is skipped" {
   var world = two_houses()
@@ -23,4 +24,15 @@ test "only a house's own adults renounce, and only a claim that they have" {
 
   _ = renounce(edit world, valmont, named(world, "Anne"), aldmark)
   expect renounce(edit world, valmont, named(world, "Anne"), aldmark) fails :no_claim
+}
+
+test "a renunciation is recent until its year ends" {
+  var world = two_houses()
+  (anne, king) = (named(world, "Anne"), named(world, "King"))
+  for id in [anne, king] { _ = renounce(edit world, valmont, id, aldmark) }
+  expect world.recent_renunciations.map(one => (one.person, one.is_abdication))
+    == [(anne, false), (king, true)]
+
+  _ = year.end(edit world)
+  expect world.recent_renunciations.is_empty()
 }

@@ -62,6 +62,9 @@ pub data Proposal {
 // A proposal that was accepted in the year `made`, while one of the couple was a child.
 pub data Betrothal { suitor: PersonId, partner: PersonId, children_join: HouseId, made: Int }
 
+// `is_abdication` says that they held a title in the realm when they renounced it.
+pub data Renunciation { person: PersonId, realm: RealmId, is_abdication: Bool }
+
 pub data World {
   seed: Seed,
   year: Int = first_year,
@@ -70,7 +73,8 @@ pub data World {
   people: List<Person> = [],  // Parents come before their children.
   titles: List<Title> = [],   // Each realm's crown comes before its lands.
   proposals: List<Proposal> = [],
-  betrothals: List<Betrothal> = [],  // Only those that still stand.
+  betrothals: List<Betrothal> = [],               // Only those that still stand.
+  recent_renunciations: List<Renunciation> = [],  // This year's. Any other is final.
 }
 
 pub fn Sex.opposite(self) -> Sex {

@@ -29,6 +29,7 @@ pub fn end(edit world: World, played: [HouseId] = []) -> List<Entry> {
   prestige.award(edit world)
 
   world.year += 1
+  world.recent_renunciations = []
   marriage.drop_lapsed(edit world)
   entries += wardship.release_adults(edit world)
 
