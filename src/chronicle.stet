@@ -20,6 +20,7 @@ pub type Kind =
   | betrothal
   | betrothal_ended
   | betrothal_broken
+  | renunciation_withdrawn
 
 pub data Entry { year: Int, kind: Kind, text: Text, people: List<PersonId> }
 pub Entry is Json

@@ -69,7 +69,7 @@ fn moves_forfeit(was: Game, now: Game, made: Int, from: PersonId, to: PersonId) 
 
 fn house_at(game: Game, id: PersonId) -> Int? { Int(try game.world.people.get(Int(id))?.house) }
 
-// Nobody of another house renounces a claim or gets a guardian.
+// Nobody of another house renounces a claim, takes that back or gets a guardian.
 pub fn commands_only_own_house(was: Game, now: Game, member: Str) -> Bool {
   every at, person in now.world.people {
     was.world.people.get(at) is some(before)

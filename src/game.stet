@@ -30,6 +30,7 @@ pub type Command =
   | break_betrothal(person: PersonId)
   | name_guardian(ward: PersonId, guardian: PersonId)
   | renounce(person: PersonId, realm: RealmId)
+  | take_back(person: PersonId, realm: RealmId)
 
 pub type Game {
   pub name: Text,
@@ -149,7 +150,7 @@ pub fn Game.check_playing(self) {
 
 // Carries out a player's command for their house, and returns what to add to the chronicle.
 pub fn Game.obey(edit self, member: Str, command: Command) -> List<Entry> {
-  // Nobody renounces a claim or gets a guardian on another house's orders.
+  // Nobody renounces a claim, takes that back or gets a guardian on another house's orders.
   claim @world.people.size == old @world.people.size
   claim every at, was in old @world.people {
     if not (old @players).any(player => player.member == member and player.house == was.house) {
@@ -188,6 +189,7 @@ pub fn Game.obey(edit self, member: Str, command: Command) -> List<Entry> {
     :name_guardian(ward, guardian) =>
       entries.push(wardship.name_guardian(edit @world, house, ward, guardian))
     :renounce(person, realm) => entries = renunciation.renounce(edit @world, house, person, realm)
+    :take_back(person, realm) => entries = renunciation.take_back(edit @world, house, person, realm)
   }
 
   entries

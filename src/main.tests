@@ -7,7 +7,7 @@ import server/scenarios { Reply, anonymous, becomes_true, day, kill, start, wait
 import server/two_worlds
 import ./matches { Match }
 import ./scenes { Table, begin, charter, gather, log_in, plain_charter, sign_up }
-import ./world { PersonId }
+import ./world { PersonId, RealmId }
 
 with scenarios
 
@@ -35,6 +35,8 @@ fn set_up_customer(name: Str) -> Customer {
   expect guest.post("{game.propose(offer)}/accept", "").status() == 200
   _ = game.propose(game.offer(to_house: 1, children_join: 1))
   expect host.post("{path}/renunciations", game.abdication()).status() == 200
+  expect game.renounce(host, 5, 0).status() == 200 and game.take_back(host, 5, 0).status() == 200
+  expect game.renounce(host, 5, 0).status() == 200
   expect host.post("{path}/wardships", game.wardship()).status() == 200
   Customer {
     people: [host, guest, leaver],
@@ -52,6 +54,10 @@ test "each route keeps customers apart" {
 test "no sequence of requests breaks a rule" (seed: request_search.Seed) {
   request_search.run(with_server, seed, set_up_customer)
 }
+
+// The two tests below send this write themselves. With two numbers in its path, making it up takes
+// so many requests that the runner gives up.
+const taking_back = "DELETE /games/:id/renunciations/:person/:realm"
 
 test "without its invitation, nobody else can tell that Ann has a game" {
   set_time_limit(5m)
@@ -75,15 +81,16 @@ test "without its invitation, nobody else can tell that Ann has a game" {
         _ = outsider.get("{path}/people/4/matches")
         _ = outsider.post("{path}/wardships", `{"ward":5,"guardian":2}`)
         _ = outsider.post("{path}/renunciations", `{"person":2,"realm":0}`)
+        _ = outsider.delete("{path}/renunciations/2/0")
       }
     },
-    except: ["POST /games/:id/players"],
+    except: ["POST /games/:id/players", taking_back],
   )
 }
 
 test "a third house can't tell that there's a proposal" {
   set_time_limit(5m)
-  two_worlds.run(with_server, worlds => {
+  two_worlds.run(with_server, except: [taking_back], worlds => {
     Table { host, guest, path, .. } = begin(plain_charter())
     offer = `{"suitor":18,"partner":32,"children_join":2}`
     made =
@@ -99,6 +106,7 @@ test "a third house can't tell that there's a proposal" {
     expect host.delete("{path}/betrothals/4").text_at("error") == "not_betrothed"
     expect host.post("{path}/wardships", `{"ward":13,"guardian":18}`).status() == 200
     expect host.post("{path}/renunciations", `{"person":4,"realm":0}`).status() == 200
+    expect host.delete("{path}/renunciations/4/0").status() == 200
   })
 }
 
@@ -410,6 +418,7 @@ test "an outsider's orders are answered as if the game didn't exist" {
       game.matches(cy, 4),
       cy.post("{game.path}/wardships", game.wardship()),
       cy.post("{game.path}/renunciations", game.abdication()),
+      game.take_back(cy, 4, 0),
     ]
 
     missing = cy.post("/games/missing/proposals", offer)
@@ -752,5 +761,129 @@ test "a list of matches is refused as an order is" {
     expect refusal(game.matches(game.host, 42)) == "404 no_such_person"
     game.end_year()
     expect refusal(game.matches(game.host, 9)) == "409 game_over"
+  })
+}
+
+// Tristan (2) rules realm 0 until he dies as 1201 ends. Aldous (4) and Ivo (5) are next in line.
+test "a noble who takes back a renunciation is in line again, and inherits" {
+  with_server(() => {
+    game = begin(plain_charter(seed: 1))
+    expect game.renounce(game.host, 4, 0).status() == 200
+    expect game.line(0) == [5, 6, 8, 9, 10, 12, 13]
+
+    reply = game.take_back(game.host, 4, 0)
+    expect reply.status() == 200 and reply.int_at("entries.size") == 1
+    expect reply.json_at("entries.0")
+      == `{"year":1200,"kind":"renunciation_withdrawn","text":"Aldous Montclair takes back their renunciation of A.","people":[4]}`
+    expect game.line(0) == [4, 5, 6, 8, 9, 10, 12, 13] and game.person(4).renounced.is_empty()
+    expect game.entries(1200).last_items(2).map(entry => entry.kind)
+      == [:renunciation, :renunciation_withdrawn]
+    expect refusal(game.take_back(game.host, 4, 0)) == "409 not_renounced"
+
+    game.play_until(1202)
+    expect game.person(2).died == 1201 and game.ruler(0) == 4
+  })
+}
+
+test "a renunciation lasts for good once its year has ended" {
+  by_deadline = each(false, true)
+  with_server(() => {
+    game = begin(plain_charter(seed: 1))
+    expect game.renounce(game.host, 4, 0).status() == 200
+    if by_deadline { wait(day + 1m) } else { game.end_year() }
+    expect game.year() == 1201 and refusal(game.take_back(game.host, 4, 0)) == "409 too_late"
+    game.end_year()
+    expect game.ruler(0) == 5
+  })
+}
+
+test "only its own house takes a renunciation back, even when ready and after a restart" {
+  with_server(() => {
+    game = begin(plain_charter(seed: 1))
+    expect game.renounce(game.host, 4, 0).status() == 200
+    expect refusal(game.take_back(game.guest, 4, 0)) == "403 not_your_house"
+    for (id, realm) in [(5, 0), (4, 1), (4, 7)] {
+      expect refusal(game.take_back(game.host, id, realm)) == "409 not_renounced"
+    }
+
+    expect refusal(game.take_back(game.host, 0, 0)) == "409 dead"
+    expect refusal(game.take_back(game.host, 999, 0)) == "404 no_such_person"
+
+    expect game.ready(game.host, 1200).int_at("year") == 1200
+    kill()
+    start([])
+    expect game.take_back(game.host, 4, 0).status() == 200
+  })
+}
+
+// Judith (18) is Bo's.
+test "taking back one noble's renunciation leaves another's, and they may renounce again" {
+  with_server(() => {
+    game = begin(plain_charter(seed: 1))
+    for id in [4, 5] { expect game.renounce(game.host, id, 0).status() == 200 }
+    expect game.take_back(game.host, 5, 0).status() == 200
+    expect game.line(0) == [5, 6, 8, 9, 10, 12, 13]
+
+    found = game.matches(game.guest, 18)
+    last = "matches.{found.int_at("matches.size") - 1}"
+    expect found.int_at("matches.0.person.id") == 5
+    expect found.json_at("matches.0.claims") == `[{"title":0,"position":1}]`
+    expect found.int_at("{last}.person.id") == 4 and found.json_at("{last}.claims") == "[]"
+
+    expect game.renounce(game.host, 5, 0).status() == 200
+    expect game.take_back(game.host, 5, 0).status() == 200
+  })
+}
+
+// Agnes (45) is born to Ivo (5) and Bo's Emma (19), so she has the blood of both realms.
+test "a noble takes back this year's renunciation, but not last year's of another realm" {
+  with_server(() => {
+    game = begin(plain_charter(seed: 1))
+    expect game.accept(game.guest, game.court(game.host, 5, 19, children_join: 0)).status() == 200
+    game.play_until(1218)
+    expect game.person(45).born == 1202 and game.renounce(game.host, 45, 0).status() == 200
+    game.end_year()
+    expect game.renounce(game.host, 45, 1).status() == 200
+
+    expect refusal(game.take_back(game.host, 45, 0)) == "409 too_late"
+    expect game.take_back(game.host, 45, 1).status() == 200
+    expect game.person(45).renounced == [RealmId(0)]
+    expect game.line(1).has(45) and not game.line(0).has(45)
+  })
+}
+
+// Emma (6) rules, and only Adela (8) and Mabel (10) could follow her.
+test "a ruler who left the crown vacant takes it back" {
+  with_server(() => {
+    law = `"A","law":{"order":"eldest","sexes":"women_only","adults_only":true}`
+    game = begin(plain_charter(seed: 1).replace(`"A","law":{"order":"eldest"}`, law))
+    for id in [8, 10] { expect game.renounce(game.host, id, 0).status() == 200 }
+    expect game.renounce(game.host, 6, 0).text_at("entries.1.kind") == "vacancy"
+
+    reply = game.take_back(game.host, 6, 0)
+    expect reply.int_at("entries.size") == 2
+    expect reply.text_at("entries.0.kind") == "renunciation_withdrawn"
+    expect reply.text_at("entries.1.kind") == "succession"
+    expect game.ruler(0) == 6 and game.line(0).is_empty()
+    game.end_year()
+    expect game.prestige() == [48, 48, 48]
+  })
+}
+
+test "a ruler can't take back a crown that has passed to an heir" {
+  with_server(() => {
+    game = begin(plain_charter(seed: 1))
+    expect game.renounce(game.host, 2, 0).status() == 200
+    expect refusal(game.take_back(game.host, 2, 0)) == "409 too_late"
+    expect game.ruler(0) == 4 and game.person(2).renounced == [RealmId(0)]
+  })
+}
+
+test "nothing is taken back once the game is over" {
+  with_server(() => {
+    game = begin(plain_charter(seed: 1, years: 1))
+    expect game.renounce(game.host, 4, 0).status() == 200
+    game.end_year()
+    expect refusal(game.take_back(game.host, 4, 0)) == "409 game_over"
   })
 }

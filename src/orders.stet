@@ -17,6 +17,7 @@ pub fn add_routes(edit router: http.Router<Text>) {
   router.write("DELETE /games/:id/betrothals/:person", break_betrothal)
   router.write("POST /games/:id/wardships", name_guardian)
   router.write("POST /games/:id/renunciations", renounce)
+  router.write("DELETE /games/:id/renunciations/:person/:realm", take_back)
 }
 
 data Offer is Json { suitor: PersonId, partner: PersonId, children_join: HouseId }
@@ -55,6 +56,16 @@ data Renunciation is Json { person: PersonId, realm: RealmId }
 
 fn renounce(caller: SignedIn<Text>, request: Request, id: Str, sent: Renunciation) -> Response {
   reply_with_entries(caller, request, id, :renounce(sent.person, sent.realm))
+}
+
+fn take_back(
+  caller: SignedIn<Text>,
+  request: Request,
+  id: Str,
+  person: u32,
+  realm: u32,
+) -> Response {
+  reply_with_entries(caller, request, id, :take_back(PersonId(person), RealmId(realm)))
 }
 
 data Happened is Json { entries: List<Entry> }

@@ -86,6 +86,14 @@ pub spec fn refusal_of(game: Game, member: Str, command: Command) -> Refusal? {
       if world.year - person.born < 16 { return :under_age }
       if person.blood.has(realm) and not person.renounced.has(realm) { none } else { :no_claim }
     }
+    :take_back(id, realm) => {
+      if not_theirs(world.people, house, id) is some(reason) { return reason }
+      if not world.people[Int(id)].renounced.has(realm) { return :not_renounced }
+      made = world.recent_renunciations.first_where(one => one.person == id and one.realm == realm)
+        else return :too_late
+      is_vacant = every title in world.titles { title.realm != realm or title.is_vacant }
+      if made.is_abdication and not is_vacant { :too_late } else { none }
+    }
   }
 }
 

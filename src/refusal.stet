@@ -26,6 +26,8 @@ pub table Refusal   | status: u16 | message: Literal {
   not_betrothed     | 409         | "that person isn't betrothed"
   cannot_pay        | 409         | "your house has less prestige than the forfeit"
   no_claim          | 409         | "that person has no claim in that realm"
+  not_renounced     | 409         | "that person has no renunciation standing in that realm"
+  too_late          | 409         | "that renunciation can no longer be taken back"
   of_age            | 409         | "only a child under 16 has a guardian"
   has_guardian      | 409         | "that child has a living guardian"
 }

@@ -1,13 +1,13 @@
-// Giving up a claim.
+// Giving up a claim, and taking that back.
 import ./authority
 import ./chronicle { Entry }
 import ./refusal { Refusal }
-import ./soundness { follows, is_sound }
+import ./soundness { follows, is_sound, keeps_history, keeps_promises }
 import ./succession { may_inherit }
 import ./titles { is_rightly_held }
 import ./world { HouseId, PersonId, RealmId, Renunciation, World }
 
-// Bars a person from a realm's titles for good. Any that they hold pass at once.
+// Bars a person from a realm's titles. Any that they hold pass at once.
 pub fn renounce(edit world: World, house: HouseId, id: PersonId, realm: RealmId) -> List<Entry> {
   proved require is_sound(world)
   claim follows(old world, world)
@@ -31,4 +31,30 @@ pub fn renounce(edit world: World, house: HouseId, id: PersonId, realm: RealmId)
   titles.settle(edit world)
   text = "{world.name(id)} renounces all claims in {world.realm(realm).name}."
   [chronicle.entry(world, :renunciation, text, [id])] + chronicle.successions(before, world)
+}
+
+// Lifts the bar of a renunciation that was made this year. Vacant titles may be filled at once.
+pub fn take_back(edit world: World, house: HouseId, id: PersonId, realm: RealmId) -> List<Entry> {
+  proved require is_sound(world)
+  claim keeps_history(old world, world) and keeps_promises(old world, world)
+  claim if succeeds {
+    every title in world.titles { is_rightly_held(world, title) }
+  }
+
+  authority.check_member(world, house, id)
+  if not world.person(id).renounced.has(realm) { fail Refusal.not_renounced }
+  made =
+    world.recent_renunciations.first_where(one => one.is_of(id, realm)) else fail Refusal.too_late
+
+  // They can't have their titles back without unseating whoever holds them now.
+  has_ruler = world.titles.any(title => title.realm == realm and not title.is_vacant)
+  if made.is_abdication and has_ruler { fail Refusal.too_late }
+
+  before = copy world.titles
+  world.recent_renunciations.retain(one => not one.is_of(id, realm))
+  world.person(id).renounced.retain(other => other != realm)
+  titles.settle(edit world)
+  text = "{world.name(id)} takes back their renunciation of {world.realm(realm).name}."
+  [chronicle.entry(world, :renunciation_withdrawn, text, [id])]
+    + chronicle.successions(before, world)
 }

@@ -151,8 +151,27 @@ pub fn Table.wardship(self) -> Text {
 
 // Returns the body of a renunciation by the first realm's ruler.
 pub fn Table.abdication(self) -> Text {
-  ruler = @host.get(@path).int_at("realms.0.titles.0.holder.id")
-  json.object().put("person", ruler).put("realm", 0).finish()
+  json.object().put("person", @ruler(0)).put("realm", 0).finish()
+}
+
+pub fn Table.renounce(self, player: TestClient, id: Int, realm: Int) -> Reply {
+  player.post("{@path}/renunciations", json.object().put("person", id).put("realm", realm).finish())
+}
+
+pub fn Table.take_back(self, player: TestClient, id: Int, realm: Int) -> Reply {
+  player.delete("{@path}/renunciations/{id}/{realm}")
+}
+
+// Returns the id of whoever holds a realm's crown.
+pub fn Table.ruler(self, realm: Int) -> Int {
+  @host.get(@path).int_at("realms.{realm}.titles.0.holder.id")
+}
+
+// Returns the ids of those in line for a realm's crown.
+pub fn Table.line(self, realm: Int) -> List<Int> {
+  reply = @host.get("{@path}/realms/{realm}/succession")
+  size = reply.int_at("titles.0.line.size")
+  List.filled_by(size, at => reply.int_at("titles.0.line.{at}.person.id"))
 }
 
 pub fn charter(name: Str = "Three Crowns", years: Int = 60) -> Text {

@@ -96,9 +96,17 @@ pub spec fn is_dead(people: [Person], id: PersonId) -> Bool {
   people.get(Int(id))?.died is not none
 }
 
-// What every step of a game claims of the world that it leaves, unless it breaks a betrothal.
+// What every step of a game claims of the world that it leaves, unless it breaks a betrothal or
+// takes back a renunciation.
 pub spec fn follows(was: World, now: World) -> Bool {
-  keeps_history(was, now) and keeps_promises(was, now)
+  keeps_history(was, now) and keeps_promises(was, now) and keeps_renunciations(was, now)
+}
+
+pub spec fn keeps_renunciations(was: World, now: World) -> Bool {
+  every at, person in was.people {
+    now.people.get(at) is some(later)
+      and every realm in person.renounced { later.renounced.has(realm) }
+  }
 }
 
 // No house loses prestige, a marriage ends only in a death, and a betrothal in that or its wedding.
@@ -136,12 +144,10 @@ pub spec fn keeps_history(was: World, now: World) -> Bool {
     and keeps_holders(was, now)
 }
 
-// Nobody comes back from death or a renunciation, and a title leaves its holder only after one.
+// Nobody comes back from death, and a title leaves its holder only if they die or renounce it.
 pub spec fn keeps_holders(was: World, now: World) -> Bool {
   (every at, person in was.people {
-    now.people.get(at) is some(later)
-      and (person.died is none or later.died is not none)
-      and every realm in person.renounced { later.renounced.has(realm) }
+    now.people.get(at) is some(later) and (person.died is none or later.died is not none)
   })
     and was.titles.size == now.titles.size
     and every at, title in was.titles {

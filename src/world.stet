@@ -94,6 +94,10 @@ pub fn Betrothal.other(self, id: PersonId) -> PersonId {
   if id == @suitor { @partner } else { @suitor }
 }
 
+pub fn Renunciation.is_of(self, id: PersonId, realm: RealmId) -> Bool {
+  @person == id and @realm == realm
+}
+
 pub spec fn World.has_person(self, id: PersonId) -> Bool { Int(id) < @people.size }
 
 pub fn World.person(self, id: PersonId) -> edit Person { @people[Int(id)] }
