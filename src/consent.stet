@@ -1,7 +1,7 @@
 // What a player's orders may change. `Game.obey` claims these, and `State.rules` holds every route
 // to them. They call none of the code that checks an order.
 import ./game { Game }
-import ./world { Betrothal, Marriage, Person, PersonId, Proposal }
+import ./world { Betrothal, Marriage, Person, PersonId, Proposal, RealmId }
 
 // Whether the person at position `at` is of the house that `member` plays.
 fn guides(game: Game, member: Str, at: Int) -> Bool {
@@ -77,6 +77,25 @@ pub fn commands_only_own_house(was: Game, now: Game, member: Str) -> Bool {
         and person.wardship == before.wardship
       or guides(was, member, at)
   }
+}
+
+// A renunciation is only lifted while it's recent, and stops being recent when its year ends.
+pub fn keeps_final_renunciations(was: Game, now: Game) -> Bool {
+  (before, after) = (was.world.recent_renunciations, now.world.recent_renunciations)
+  is_same_year = now.world.year == was.world.year
+  (every at, person in was.world.people {
+    person.renounced.all(realm => {
+      has_renounced(now, at, realm)
+        or is_same_year and before.any(one => Int(one.person) == at and one.realm == realm)
+    })
+  })
+    and after.all(one => {
+      is_same_year and (not has_renounced(was, Int(one.person), one.realm) or before.has(one))
+    })
+}
+
+fn has_renounced(game: Game, at: Int, realm: RealmId) -> Bool {
+  game.world.people.get(at) is some(person) and person.renounced.has(realm)
 }
 
 // Every other player is still there, with the same house, and no more or less ready than they were.

@@ -887,3 +887,22 @@ test "nothing is taken back once the game is over" {
     expect refusal(game.take_back(game.host, 4, 0)) == "409 game_over"
   })
 }
+
+test "a renunciation that's taken back as the year ends is lifted in that year, or not at all" {
+  with_server(() => {
+    game = begin(plain_charter(seed: 1))
+    expect game.renounce(game.host, 4, 0).status() == 200
+    expect game.ready(game.host, 1200).status() == 200
+    replies = simulate(only: [], () => {
+      tasks.map_index(3, at => {
+        if at == 0 { game.ready(game.guest, 1200) } else { game.take_back(game.host, 4, 0) }
+      })
+    })
+
+    is_lifted = game.person(4).renounced.is_empty()
+    expect game.year() == 1201
+    expect replies[1..].map(reply => reply.status()).sorted()
+      == if is_lifted { [200, 409] } else { [409, 409] }
+    expect game.entries(1200).any(entry => entry.kind is :renunciation_withdrawn) == is_lifted
+  })
+}

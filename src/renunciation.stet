@@ -38,6 +38,21 @@ pub fn take_back(edit world: World, house: HouseId, id: PersonId, realm: RealmId
   proved require is_sound(world)
   claim keeps_history(old world, world) and keeps_promises(old world, world)
   claim if succeeds {
+    world.person(id).house == house and not world.person(id).renounced.has(realm)
+  }
+
+  // Every other renunciation stands, and can be taken back if it could before.
+  claim every at, person in old world.people {
+    every other in person.renounced {
+      at == Int(id) and other == realm or world.people[at].renounced.has(other)
+    }
+  }
+
+  claim every one in old world.recent_renunciations {
+    one.person == id and one.realm == realm or world.recent_renunciations.has(one)
+  }
+
+  claim if succeeds {
     every title in world.titles { is_rightly_held(world, title) }
   }
 

@@ -91,6 +91,10 @@ pub State is saved_state.Stored {
       tx.keeps_rule("only a forfeit breaks a betrothal, or takes a house's prestige", promised)
     proved require kept_promised
 
+    for_good = all_edits(before, after, consent.keeps_final_renunciations)
+    kept_for_good = tx.keeps_rule("a renunciation lasts for good once its year has ended", for_good)
+    proved require kept_for_good
+
     same_seed = all_edits(before, after, (was, now) => now.world.seed == was.world.seed)
     kept_same_seed = tx.keeps_rule("a game's seed never changes", same_seed)
     proved require kept_same_seed

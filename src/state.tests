@@ -4,7 +4,7 @@ import ./charter { Charter }
 import ./game { Player, tamper }
 import ./law { Law }
 import ./samples { twin_realms }
-import ./world { HouseId, PersonId, Proposal, RealmId, Wardship, World }
+import ./world { HouseId, PersonId, Proposal, RealmId, Renunciation, Wardship, World }
 
 fn anns_game() -> Game {
   charter = Charter { name: "Test", realms: twin_realms(Law { order: :eldest }) }
@@ -214,4 +214,34 @@ test "a player renounces and names guardians only for their own house" {
   expect may_edit_world(world => world.person(id).renounced.push(RealmId(1))) == (id == anns)
   wardship = Wardship { guardian: PersonId(2), since: 1200 }
   expect may_edit_world(world => world.person(id).wardship = wardship) == (id == anns)
+}
+
+fn renunciation_of(id: PersonId) -> Renunciation {
+  Renunciation { person: id, realm: RealmId(1), is_abdication: false }
+}
+
+fn with_renunciation(id: PersonId, is_recent: Bool) -> Game {
+  var game = anns_game()
+  tamper(edit game, world => {
+    world.person(id).renounced.push(RealmId(1))
+    if is_recent { world.recent_renunciations.push(renunciation_of(id)) }
+  })
+
+  game
+}
+
+test "a renunciation is taken back only by its own house, and before its year ends" {
+  (id, is_recent, years) = (each(anns, bos), each(true, false), each(0, 1))
+  var now = anns_game()
+  tamper(edit now, world => world.year += years)
+  expect is_allowed(24h, with_renunciation(id, is_recent), state => state.save("0", now))
+    == (id == anns and is_recent and years == 0)
+}
+
+test "a renunciation doesn't stay recent past its year, or become recent again" {
+  (was_recent, is_recent, years) = (each(true, false), each(true, false), each(0, 1))
+  var now = with_renunciation(anns, is_recent)
+  tamper(edit now, world => world.year += years)
+  expect is_allowed(24h, with_renunciation(anns, was_recent), state => state.save("0", now))
+    == (not is_recent or was_recent and years == 0)
 }

@@ -18,7 +18,7 @@ pub fn end(edit world: World, played: [HouseId] = []) -> List<Entry> {
   proved require is_year(world.year + 1)
   claim never panics except [World.add_person, prestige.award]
   claim follows(old world, world)
-  claim world.year == old world.year + 1
+  claim world.year == old world.year + 1 and world.recent_renunciations.is_empty()
   claim every title in world.titles { is_rightly_held(world, title) }
 
   var entries = betrothals.hold_weddings(edit world)
