@@ -26,12 +26,14 @@ fn random_command(world: World, edit rng: Rng) -> Command {
   (one, other) = (rng.choice(living) else PersonId(0), rng.choice(living) else PersonId(0))
   proposal = rng.choice(world.proposals)?.id else "missing"
   betrothed = rng.choice(world.betrothals.flat_map(promise => [promise.suitor, promise.partner]))
+  recent = rng.choice(world.recent_renunciations)
   match rng.below(30) {
     0 => :renounce(one, RealmId(rng.below(4)))
     1 => :cancel(proposal)
     2..=4 => :accept(proposal)
     5..=7 => :name_guardian(one, other)
     8 => :break_betrothal(betrothed else one)
+    9 => :take_back(recent?.person else one, recent?.realm else RealmId(0))
     else => :propose("{rng.next()}", one, other, HouseId(rng.below(3)))
   }
 }
@@ -299,6 +301,68 @@ test "in real games, each betrothal lasts until its wedding is due or one of its
     )
     for at, house in was.houses { expect 0 <= house.prestige <= now.houses[at].prestige }
   })
+}
+
+// A renunciation as a player would remember it, with the positions of the titles that it gave up.
+data GivenUp { id: PersonId, realm: RealmId, year: Int, titles: List<Int> }
+
+fn answer_to_taking_back(
+  world: World,
+  standing: [GivenUp],
+  id: PersonId,
+  realm: RealmId,
+) -> Refusal? {
+  given =
+    standing.first_where(one => one.id == id and one.realm == realm) else return :not_renounced
+  has_passed = given.titles.any(at => world.titles[at].holder() is not none)
+  if given.year < world.year or has_passed { :too_late } else { none }
+}
+
+// Checks what a successful order to take back a renunciation did.
+fn expect_taken_back(was: World, now: World, given: GivenUp, entries: [Entry]) {
+  var gained = 0
+  for at, title in now.titles {
+    if was.titles[at].holder() is not none { expect title == was.titles[at] }
+    if given.titles.has(at) { expect title.holder() == given.id }
+    if title.holder() != was.titles[at].holder() { gained += 1 }
+  }
+
+  expect entries.map(entry => entry.kind)
+    == [chronicle.Kind.renunciation_withdrawn] + List.filled(gained, chronicle.Kind.succession)
+  expect entries.all(entry => entry.people[0] == given.id) and now.houses == was.houses
+  expect_the_heralds_lines(now)
+}
+
+// Most of these orders are renunciations, so that titles often pass and fall vacant.
+test "renunciations are taken back as a player would expect, and unseat nobody" (
+  law: Law,
+  seed: Seed,
+) {
+  var game = new_game(law, law, seed), rng = random.new(seed), standing = List<GivenUp>()
+  for _ in 0..80 {
+    if rng.below(30) == 0 { _ = pass_day(edit game) }
+    was = copy game.world
+    nobles = was.living().filter(id => was.person(id).house == HouseId(0) and was.is_adult(id))
+    (id, realm) = (rng.choice(nobles) else break, RealmId(0))
+    if rng.below(4) > 0 {
+      _ = game.obey("ann", :renounce(id, realm)) catch :no_claim { continue }
+      held =
+        List.filled_by(was.titles.size, at => Int(at)).filter(at => was.titles[at].holder() == id)
+      standing.push(GivenUp { id, realm, year: was.year, titles: held })
+    } else if answer_to_taking_back(was, standing, id, realm) is some(reason) {
+      expect game.obey("ann", :take_back(id, realm)) fails Refusal(given) and given == reason
+      expect game.world == was
+    } else {
+      entries = game.obey("ann", :take_back(id, realm))
+      given = standing.remove(standing.find_where(one => one.id == id) else panic("it stands"))
+      expect_taken_back(was, game.world, given, entries)
+    }
+
+    now = game.world
+    expect now.titles.map(title => title.holder().map(one => Int(one))) == herald.holders(was, now)
+    expect now.everyone().filter(one => not now.person(one).renounced.is_empty())
+      == standing.map(one => one.id).sorted()
+  }
 }
 
 test "years keep their time of day, unless one ends early or over an hour late" {

@@ -1,4 +1,5 @@
-import ./samples { aldmark, holders, named, thorne, two_houses, valmont }
+import ./law { Law }
+import ./samples { aldmark, holders, named, royal_family, thorne, two_houses, valmont }
 import ./year
 
 test "a holder who renounces abdicates, and an heir who has renounced is skipped" {
@@ -35,4 +36,35 @@ test "a renunciation is recent until its year ends" {
 
   _ = year.end(edit world)
   expect world.recent_renunciations.is_empty()
+}
+
+test "a title that passed a noble by stays with its holder when they take their claim back" {
+  var world = two_houses()
+  anne = named(world, "Anne")
+  for id in [anne, named(world, "King")] { _ = renounce(edit world, valmont, id, aldmark) }
+  expect take_back(edit world, valmont, anne, aldmark).size == 1
+  expect holders(world) == "Ada Ada Ada" and titles.line(world, 0).claimants[0].person == anne
+}
+
+test "vacant titles go to the first to take a claim back, and then it's too late for the ruler" {
+  var world = royal_family(Law { order: :eldest, sexes: :men_only, adults_only: true })
+  (king, bert) = (named(world, "King"), named(world, "Bert"))
+  for id in [bert, named(world, "Duke"), king] { _ = renounce(edit world, valmont, id, aldmark) }
+  expect holders(world) == "vacant vacant vacant"
+
+  entries = take_back(edit world, valmont, bert, aldmark)
+  expect entries.size == 4
+  expect entries[1].text == "Bert, son of King, inherits the Crown of Aldmark."
+  expect take_back(edit world, valmont, king, aldmark) fails :too_late
+
+  // It's in time again once nobody would be unseated.
+  _ = renounce(edit world, valmont, bert, aldmark)
+  _ = take_back(edit world, valmont, king, aldmark)
+  expect holders(world) == "King King King"
+}
+
+test "a renunciation that was saved before any could be taken back is final" {
+  var world = two_houses()
+  world.person(named(world, "Anne")).renounced = [aldmark]
+  expect take_back(edit world, valmont, named(world, "Anne"), aldmark) fails :too_late
 }

@@ -13,12 +13,13 @@ data Law { order: Text, lands: Text }
 data Realm { name: Text, law: Law, lands: List<Text> }
 data Charter is Json { name: Text, realms: List<Realm>, years: Int, seed: Int }
 data Game is Json { id: Text, status: Text, year: Int }
-data Person { id: Int, age: Int }
+data Person { id: Int, age: Int, blood: List<Int>, titles: List<Text> }
 data People is Json { people: List<Person> }
 data Mention { id: Int }
 data Match { person: Mention, answer: Text? }
 data Matches is Json { matches: List<Match> }
 data Offer is Json { suitor: Int, partner: Int, children_join: Int }
+data Renunciation is Json { person: Int, realm: Int }
 data Entry { kind: Text }
 data Page is Json { entries: List<Entry>, next: Text? }
 
@@ -51,11 +52,31 @@ fn court(api: web.Client, id: Str) {
   _ = api.post_json<json.RawJson>("/games/{id}/proposals", json.encode(offer))
 }
 
+// Has each adult of the house with no title renounce every claim, and then take them all back.
+fn waver(api: web.Client, id: Str) {
+  nobles = api.get_json<People>("/games/{id}/people?house=0&alive=true").people
+  claims = nobles
+    .filter(person => person.age >= 16 and person.titles.is_empty())
+    .flat_map(person => person.blood.map(realm => Renunciation { person: person.id, realm }))
+  if claims.is_empty() { panic("nobody has a claim") }
+
+  for one in claims {
+    _ = api.post_json<json.RawJson>("/games/{id}/renunciations", json.encode(one))
+  }
+
+  for one in claims {
+    _ = api.request("/games/{id}/renunciations/{one.person}/{one.realm}", web.Request {
+      method: "DELETE",
+    })
+  }
+}
+
 fn play(api: web.Client) -> Game {
   id = api.post_json<Game>("/games", json.encode(largest_charter())).id
   var game = api.post_json<Game>("/games/{id}/start", json.object().finish())
   while game.status == "playing" {
     if game.year % 5 == 0 { court(api, id) }
+    if game.year == 1399 { waver(api, id) }
     game = api.post_json<Game>("/games/{id}/ready", json.object().put("year", game.year).finish())
   }
 
