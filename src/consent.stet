@@ -81,6 +81,8 @@ pub fn commands_only_own_house(was: Game, now: Game, member: Str) -> Bool {
 
 // A renunciation is only lifted while it's recent, and stops being recent when its year ends.
 pub fn keeps_final_renunciations(was: Game, now: Game) -> Bool {
+  claim if now.world == was.world { result }
+
   (before, after) = (was.world.recent_renunciations, now.world.recent_renunciations)
   is_same_year = now.world.year == was.world.year
   (every at, person in was.world.people {

@@ -36,6 +36,7 @@ pub fn renounce(edit world: World, house: HouseId, id: PersonId, realm: RealmId)
 // Lifts the bar of a renunciation that was made this year. Vacant titles may be filled at once.
 pub fn take_back(edit world: World, house: HouseId, id: PersonId, realm: RealmId) -> List<Entry> {
   proved require is_sound(world)
+  proved require every title in world.titles { is_rightly_held(world, title) }
   claim keeps_history(old world, world) and keeps_promises(old world, world)
   claim if succeeds {
     world.person(id).house == house and not world.person(id).renounced.has(realm)
