@@ -2,7 +2,7 @@
 import ./authority
 import ./chronicle { Entry }
 import ./refusal { Refusal }
-import ./soundness { follows, is_sound, keeps_history }
+import ./soundness { follows, is_sound, keeps_history, keeps_renunciations }
 import ./world { Betrothal, HouseId, PersonId, World }
 
 const forfeit_per_year = 24
@@ -15,7 +15,7 @@ pub fn forfeit(world: World, betrothal: Betrothal) -> Int {
 // A house frees its noble by paying the forfeit, which goes to the other house if there is one.
 pub fn break_off(edit world: World, house: HouseId, id: PersonId) -> Entry {
   proved require is_sound(world)
-  claim keeps_history(old world, world)
+  claim keeps_history(old world, world) and keeps_renunciations(old world, world)
 
   authority.check_member(world, house, id)
   betrothal = world.betrothal(id) else fail Refusal.not_betrothed

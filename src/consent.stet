@@ -1,7 +1,7 @@
 // What a player's orders may change. `Game.obey` claims these, and `State.rules` holds every route
 // to them. They call none of the code that checks an order.
 import ./game { Game }
-import ./world { Betrothal, Marriage, Person, PersonId, Proposal, RealmId }
+import ./world { Betrothal, Marriage, Person, PersonId, Proposal, RealmId, World }
 
 // Whether the person at position `at` is of the house that `member` plays.
 fn guides(game: Game, member: Str, at: Int) -> Bool {
@@ -80,12 +80,12 @@ pub fn commands_only_own_house(was: Game, now: Game, member: Str) -> Bool {
 }
 
 // A renunciation is only lifted while it's recent, and stops being recent when its year ends.
-pub fn keeps_final_renunciations(was: Game, now: Game) -> Bool {
-  claim if now.world == was.world { result }
+pub fn keeps_final_renunciations(was: World, now: World) -> Bool {
+  claim if now == was { result }
 
-  (before, after) = (was.world.recent_renunciations, now.world.recent_renunciations)
-  is_same_year = now.world.year == was.world.year
-  (every at, person in was.world.people {
+  (before, after) = (was.recent_renunciations, now.recent_renunciations)
+  is_same_year = now.year == was.year
+  (every at, person in was.people {
     person.renounced.all(realm => {
       has_renounced(now, at, realm)
         or is_same_year and before.any(one => Int(one.person) == at and one.realm == realm)
@@ -96,8 +96,8 @@ pub fn keeps_final_renunciations(was: Game, now: Game) -> Bool {
     })
 }
 
-fn has_renounced(game: Game, at: Int, realm: RealmId) -> Bool {
-  game.world.people.get(at) is some(person) and person.renounced.has(realm)
+fn has_renounced(world: World, at: Int, realm: RealmId) -> Bool {
+  world.people.get(at) is some(person) and person.renounced.has(realm)
 }
 
 // Every other player is still there, with the same house, and no more or less ready than they were.

@@ -162,7 +162,7 @@ pub fn Game.obey(edit self, member: Str, command: Command) -> List<Entry> {
   claim consent.proposes_only_for_own_house(old self, self, member)
   claim consent.accepts_only_for_own_house(old self, self, member)
   claim consent.commands_only_own_house(old self, self, member)
-  claim consent.keeps_final_renunciations(old self, self)
+  claim consent.keeps_final_renunciations(old @world, @world)
   claim if command is :break_betrothal(_) and succeeds {
     consent.pays_forfeit(old self, self, member)
   } else {
@@ -225,7 +225,7 @@ pub fn Game.end_year_if_due(edit self, now: Moment) -> List<Entry> {
 
   claim keeps_holders(old @world, @world) and @players == old @players
   claim keeps_promises(old @world, @world)
-  claim consent.keeps_final_renunciations(old self, self)
+  claim consent.keeps_final_renunciations(old @world, @world)
 
   // A year can always end, short of having over four billion people or 2^63 prestige.
   claim never panics except [World.add_person, prestige.award]

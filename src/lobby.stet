@@ -98,7 +98,7 @@ spec fn has_left(before: State, after: State, tx: Tx, id: Str) -> Bool {
   now.world.seed == was.world.seed
     and keeps_holders(was.world, now.world)
     and keeps_promises(was.world, now.world)
-    and consent.keeps_final_renunciations(was, now)
+    and consent.keeps_final_renunciations(was.world, now.world)
     and consent.changes_only_own_seat(was, now, tx.user_id)
     and (now.world == was.world or ends_on_time(was, now, tx.now))
 }

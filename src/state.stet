@@ -91,7 +91,11 @@ pub State is saved_state.Stored {
       tx.keeps_rule("only a forfeit breaks a betrothal, or takes a house's prestige", promised)
     proved require kept_promised
 
-    for_good = all_edits(before, after, consent.keeps_final_renunciations)
+    for_good = all_edits(
+      before,
+      after,
+      (was, now) => consent.keeps_final_renunciations(was.world, now.world),
+    )
     kept_for_good = tx.keeps_rule("a renunciation lasts for good once its year has ended", for_good)
     proved require kept_for_good
 
