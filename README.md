@@ -13,7 +13,8 @@ It listens on `HOST`:`PORT` (127.0.0.1:8080), and keeps its data in the folder `
 a domain name, set `HOSTS` to that name.
 
 **The server is meant for a circle of friends.** Anyone who can reach it may sign up. Orders have no
-rate limit, though each one saves its whole game, of up to about 300 KB. Games never expire.
+rate limit, though each one saves its whole game, of up to about 300 KB. Renouncing and taking that
+back can lengthen a chronicle without end. Games never expire.
 
 This plays the first year of a solo game, and proposes person 4 to the best match who is willing:
 
@@ -99,8 +100,16 @@ the child is 16. A child counts as raised by that house after four years or more
 and only if the guardian is alive when the child turns 16. But half of what a child's titles earn
 goes to the guardian's house. With no guardian, it's lost.
 
-**Renouncing** bars an adult in one realm for good, and passes on any titles that they hold there.
-Their children keep their claims.
+**Renouncing** bars an adult in one realm, and passes on any titles that they hold there. Their
+children keep their claims. Once the year has ended, it lasts for good.
+
+**Taking back a renunciation** is free until then. Your noble has their claim in that realm again,
+gains its titles if they're vacant and the law allows, and may renounce again. Nobody is unseated, so
+**an abdication can't be taken back while someone else holds the title.** The reply's `entries` are a
+`renunciation_withdrawn`, and then a `succession` for each title gained. It's refused with 409
+`not_renounced` if no renunciation of theirs stands in that realm. It gets 409 `too_late` if its year
+has ended, if someone else holds a title that it gave up, or if it was saved by a release without
+this route.
 
 ## Routes
 
@@ -127,6 +136,7 @@ numbers for ids. A refusal has an `error` code and a `message`.
 | `DELETE /games/:id/betrothals/:person` | | Break your own noble's betrothal |
 | `POST /games/:id/wardships` | `ward`, `guardian` | Name a guardian |
 | `POST /games/:id/renunciations` | `person`, `realm` | Renounce or abdicate |
+| `DELETE /games/:id/renunciations/:person/:realm` | | Take back your own noble's renunciation of this year |
 
 A game has 2 to 8 realms with up to 4 lands each, and lasts up to 200 years. A member can be in 20
 games at once, including finished ones that they haven't left.
@@ -142,7 +152,8 @@ Proved, for calls that return:
   `src/titles.stet` state those rules for the prover.
 - **Who holds a title.** In every saved game, each holder is living and eligible, and no title is
   vacant while anyone could hold it. Settling the titles gives each one that has to pass to the first
-  in its line. That nothing else picks an heir is only tested.
+  in its line, unless it's vacant and its last holder is eligible again. That nothing else picks an
+  heir is only tested.
 - **Deaths.** A year's deaths give the same heirs in any order.
 - **A year can always end.** Once its day is up or everyone is ready, working out the next year
   finishes and can't panic, whatever was ordered and whoever has left. This leaves out a game with
@@ -159,6 +170,7 @@ Proved, for calls that return:
 - **Betrothals.** In every saved game, nobody has two betrothals, or both a betrothal and a living
   spouse. That the wedding comes in the right year, and that a death does end one, is only tested.
 - **Prestige** is never below 0.
+- **Taking back a renunciation** lifts that one, and leaves every other standing.
 - **Who is in a list of matches.** You get one for your own living noble in a game that's under way,
   and for nobody else. It names exactly those to whom a proposal wouldn't be refused, but for one
   that's open already. Both take who may marry from the same code, where it's only tested. The list
@@ -176,6 +188,8 @@ Proved, for calls that return:
 
 Proved for every route and job, and also checked on every save:
 - A holder keeps a title until they die or renounce it.
+- A renunciation is only taken back by the player of that noble's house, and never once the year in
+  which it was made has ended.
 - Years pass one at a time, and before their deadline only if every remaining player, the caller
   included, has agreed to end that year. That each deadline is a day away is only tested.
 - A player joins, leaves and is ready only for themselves, and no game is deleted while anyone else
@@ -200,6 +214,8 @@ Only tested:
   model, as are lines in heavily intermarried families of several realms.
 - A match's claims, answer and wedding year, and the order of the list. Claims are compared with the
   slow model, and answers with what the house then does.
+- That a renunciation can be taken back all through its year, that a ruler then regains the titles
+  that they left vacant, and that an abdication is too late once a title has passed.
 - The explanations, and the chronicle's words.
 - That orders and reads never panic.
 - That another house's proposal never decides whether your noble marries by themselves.
