@@ -143,7 +143,7 @@ games at once, including finished ones that they haven't left.
 
 ## What's proved, and what's tested
 
-Proved, for calls that return:
+Proved of the game's own code. A proof doesn't rule out a panic, unless it says so.
 - **Who is in line.** A line of succession has every living, eligible person but the holder, once
   each, and nobody else. To be of the blood is to descend from the realm's founder, and nobody's
   parents or blood ever change.
@@ -151,17 +151,17 @@ Proved, for calls that return:
   all their routes, and divided lands are dealt as described. `src/line_order.stet` and `share` in
   `src/titles.stet` state those rules for the prover.
 - **Who holds a title.** In every saved game, each holder is living and eligible, and no title is
-  vacant while anyone could hold it. Settling the titles gives each one that has to pass to the first
-  in its line, unless it's vacant and its last holder is eligible again. That nothing else picks an
-  heir is only tested.
-- **Deaths.** A year's deaths give the same heirs in any order.
+  vacant while anyone could hold it. The step that passes titles on gives each to the first in its
+  line, or gives a vacant one back to its last holder if they're eligible again. That no other step
+  picks an heir is only tested.
+- **Deaths** that are handled together give the same heirs in any order. That all of a year's deaths
+  are handled together is only tested.
 - **A year can always end.** Once its day is up or everyone is ready, working out the next year
   finishes and can't panic, whatever was ordered and whoever has left. This leaves out a game with
   over four billion people or 2^63 prestige, and running out of memory or time. That the daily job
   runs, and saves the year with its chronicle, is only tested.
-- **Orders.** An order is refused only for a reason in `refusal_of`, in `src/privacy.stet`. That takes
-  who may marry from the code, where it's only tested. That an order which isn't refused does just
-  what was asked is only tested too.
+- **Orders.** The game refuses an order exactly when one of its listed reasons applies. The list is
+  `refusal_of`, in `src/privacy.stet`.
 - **Waiting for an answer.** If your house's proposal for a noble is still open once the unplayed
   houses have answered theirs, that noble doesn't marry by themselves at that year's end, and isn't
   picked as anyone's spouse. That's proved of the step in which nobles find their own matches. That
@@ -172,19 +172,22 @@ Proved, for calls that return:
 - **Prestige** is never below 0.
 - **Taking back a renunciation** lifts that one, and leaves every other standing.
 - **Who is in a list of matches.** You get one for your own living noble in a game that's under way,
-  and for nobody else. It names exactly those to whom a proposal wouldn't be refused, but for one
-  that's open already. Both take who may marry from the same code, where it's only tested. The list
-  is made from the copy of the game that's read for you (see Secrets).
-- **Open proposals.** The copy of a game that's read for a player has just the proposals that they
-  could withdraw or decline, and so none once the game is over. That the list is made from that copy
-  is only tested.
-- **Who sees a game.** It's read only for its players, for someone with its invitation, or by the
-  server's own year ends and checks.
-- **Secrets.** The copy of a game that's read for a player, and whether and why their order is
-  refused, don't depend on a drawn seed before the game is over, or on a proposal between two other
-  houses. That every reply is made from that copy, and that the chronicle entries from an order give
-  nothing away, is only tested. The starting families and each year's events do depend on the seed,
-  and a noble whom a proposal holds back won't marry by themselves, so a player may draw conclusions.
+  and for nobody else. It names exactly those to whom you could propose that noble, if their own open
+  proposal were withdrawn.
+- **Who sees a game.** Only its players, someone with its invitation, and the server's own year ends
+  and checks can open it.
+- **Secrets.** A player's view of a game doesn't depend on a drawn seed before the game is over, or
+  on a proposal between two other houses. Nor does whether or why their order is refused. A player
+  may still draw conclusions, since the starting families and each year's events come from the seed,
+  and a noble whom a proposal holds back won't marry by themselves.
+- **Open proposals.** A player's view has just the proposals that they could withdraw or decline, and
+  so none once the game is over.
+
+Those proofs rest on three things that are only tested:
+- Who may marry. The proofs about orders and matches take that from the code.
+- That a request is carried out as it was sent, as for the noble and the realm that it names.
+- That every reply is made from the player's view, and that the chronicle entries from an order give
+  no secret away.
 
 Proved for every route and job, and also checked on every save:
 - A holder keeps a title until they die or renounce it.
@@ -194,11 +197,10 @@ Proved for every route and job, and also checked on every save:
   included, has agreed to end that year. That each deadline is a day away is only tested.
 - A player joins, leaves and is ready only for themselves, and no game is deleted while anyone else
   is in it.
-- A player proposes, renounces and names guardians only for their own house, and a wedding or a
-  betrothal takes a proposal that was made to it. This leaves out the change that ends a year. That
-  it makes no match for a played house but to gentry, or as the player proposed or promised, is only
-  tested. So is that an open proposal isn't dropped by a third house, or by a year's end before its
-  time.
+- A player proposes, renounces and names guardians only for their own house, and can only wed or
+  betroth a couple by accepting a proposal that was made to it. **This doesn't cover what happens as
+  a year ends.** It's only tested that a year's end makes nobody renounce, and makes no match for a
+  played house but to gentry, or as the player proposed or promised.
 - A betrothal ends only in its wedding, on its terms, or in a death, or when the player of one of its
   houses pays the whole forfeit. That goes to the other house, if there is one. No house loses
   prestige in any other way.
@@ -219,5 +221,6 @@ Only tested:
 - The explanations, and the chronicle's words.
 - That orders and reads never panic.
 - That another house's proposal never decides whether your noble marries by themselves.
-- Who is born and who dies, who may marry, guardians' effects and what titles earn.
+- That an open proposal isn't dropped by a third house, or by a year's end before its time.
+- Who is born and who dies, guardians' effects and what titles earn.
 - That the same seed and orders give the same history, and that games survive crashes and races.
