@@ -31,3 +31,45 @@ README.md or NOTES.md names each of these. The examples have seed 1 and three `e
    added 90,000 entries to one year, which is 180 pages of the largest size. Nobody can filter them
    out, or remove that player. The server stayed quick, and its data grew to 20 MB. Should a noble
    have only a few take-backs a year?
+
+## 2027-01-08, at 5346fba
+**One bug found,** and it takes a mischievous player. This review looked where the last one didn't.
+
+### Bug: a rival can leave you in a game that you can't get out of
+- **Input.** Ann hosts with seed 1 and three `eldest` realms, Bo joins as house 1, and Ann starts.
+  For each of persons 18, 19, 20 and 22, Bo renounces realm 1 and takes it back 40,000 times. That's
+  320,000 entries, and took three minutes. Bo leaves, and gets 204. Ann then sends
+  `DELETE /games/:id/players/me`.
+- **Right answer.** 204, and the game is gone. NOTES.md says that a game is deleted when its last
+  player leaves, and leaving is the only way to free one of a member's 20 places.
+- **What it did.** 422 `over_cpu`, "nothing was saved, so ask for less at once", though there's
+  nothing less to ask for. She got that on every retry, on an idle server, after a restart, and once
+  the game was over. So it keeps one of her 20 places, and only deleting her account got her out.
+  Each try also held up another game's order for about 1.4 s, where it otherwise takes 2 ms.
+- **Size.** It began at about 200,000 entries here, and may begin sooner on a slower machine. The
+  longest game below had 4,651, and was left in 20 ms. So only the flood in question 3 above gets
+  there, but that does more harm than README.md admits.
+
+### Tried, with no fault
+- 60 random games of 60 to 160 years, with players leaving, and proposals withdrawn and declined. A
+  separate model checked each year's prestige, who was raised by whom, who sees which proposal and
+  when it lapses, the lists of matches, unplayed houses' answers, and who marries by themselves.
+- The relation, route and reason of 260,000 places in lines, against the family trees.
+- A twin of each of those games, with the same orders. The chronicles matched, through 29 kills.
+- 200 years of 8 houses that intermarried until everyone had all 8 realms' blood. No request took
+  over 25 ms.
+- The lobby: a host who leaves and comes back, a full game, and a deleted account's name taken again.
+- Races: accepting against withdrawing and against a rival suitor, joining while the account is
+  deleted, with a kill just after, and creating 16 games at once near the limit of 20.
+- A second server on the same data, directly and through a link, which refuses to start. A write
+  that the disk refuses gets 507, and loses nothing.
+- Years that end by the clock, in a throwaway build whose years last a second. Through 21 kills, 20
+  games of 100 years had the same chronicles as on the real build with everyone ready.
+
+### For the owner to decide
+4. **`divided` lands aren't always divided among siblings.** Take seed 40 and three realms with
+   `{"order": "eldest", "lands": "divided"}` and four lands each, and give no orders. Hedwig Ravenel
+   (20) holds two duchies, and her only living descendants are her dead son's children, Ida (47),
+   Lambert (58) and Clemence (68). She dies as 1212 ends, and Ida gets both. The three count as one
+   branch, which fits README.md, but SPEC.md says "lands divided among siblings". It happened in 2 of
+   60 such games. Where there's only one branch, should its own children share the titles?
