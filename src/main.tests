@@ -6,7 +6,9 @@ import server/request_search
 import server/scenarios { Reply, anonymous, becomes_true, day, kill, start, wait }
 import server/two_worlds
 import ./matches { Match }
-import ./scenes { Table, begin, charter, gather, log_in, plain_charter, sign_up }
+import ./scenes {
+  Table, begin, begin_alone, charter, divided_charter, gather, log_in, plain_charter, sign_up,
+}
 import ./world { PersonId, RealmId }
 
 with scenarios
@@ -904,5 +906,57 @@ test "a renunciation that's taken back as the year ends is lifted in that year, 
     expect replies[1..].map(reply => reply.status()).sorted()
       == if is_lifted { [200, 409] } else { [409, 409] }
     expect game.entries(1200).any(entry => entry.kind is :renunciation_withdrawn) == is_lifted
+  })
+}
+
+// Hedwig (20) holds two duchies. Ida (47), Lambert (58) and Clemence (68) are her dead son's.
+test "a dead only son's children share the divided lands, as their lines had shown" {
+  with_server(() => {
+    game = begin_alone(divided_charter(seed: 40))
+    game.play_alone_until(1212)
+    expect [1, 4].all(at => game.holders(1)[at] == 20)
+    others: List<Int> = [68, 18, 43, 50, 67, 19, 59, 26, 27, 77]
+    expect game.line(1, title: 1) == [47, 58] + others
+    expect game.line(1, title: 4) == [58, 47] + others
+
+    lines = game.host.get("{game.path}/realms/1/succession")
+    dealt =
+      "as the titles are divided among siblings, and this one falls to the line of Lambert Ravenel."
+    expect lines.text_at("titles.4.line.0.why") == "First, {dealt}"
+    expect lines.text_at("titles.4.line.1.why") == "After Lambert Ravenel, {dealt}"
+
+    game.play_alone_until(1213)
+    expect game.person(20).died == 1212
+    expect game.holders(1)[1] == 47 and game.holders(1)[4] == 58
+  })
+}
+
+// Eleanor (2) and her son Casimir (4) die as Lucan (55) is born, who is Elspeth's (53) brother. So
+// does Eleanor's childless sister Clemence (6), whose other heir is Matthias (10).
+test "a newborn shares with his sister, but a branch's share isn't divided again" {
+  with_server(() => {
+    game = begin_alone(divided_charter(seed: 195))
+    game.play_alone_until(1206)
+    expect [0, 3, 1, 4].map(at => game.holders(0)[at]) == [2, 2, 6, 6]
+
+    game.play_alone_until(1207)
+    expect game.person(55).born == 1206 and [2, 4, 6].all(id => game.person(id).died == 1206)
+    expect [0, 3, 1, 4].map(at => game.holders(0)[at]) == [53, 55, 53, 10]
+  })
+}
+
+// Tristan (2) has the sons Aldous (4) and Ivo (5). Alaric (12) and Matthias (13) are his sister's.
+test "the sons of a barred sister share the divided lands" {
+  with_server(() => {
+    law = `"A","law":{"order":"eldest","lands":"divided","sexes":"men_only"}`
+    realm = law + `,"lands":["A1","A2","A3","A4"]`
+    game = begin_alone(plain_charter(seed: 1).replace(`"A","law":{"order":"eldest"}`, realm))
+    expect game.holders(0) == [2, 12, 2, 12, 2]
+    for id in [4, 5] { expect game.renounce(game.host, id, 0).status() == 200 }
+    expect [0, 2, 4].map(title => game.line(0, title)) == [[12, 13], [13, 12], [12, 13]]
+    expect match_with(game, 9, 13).claims.map(one => (one.title, one.position)).has((2, 1))
+
+    expect game.renounce(game.host, 2, 0).status() == 200
+    expect game.holders(0) == [12, 12, 13, 12, 12]
   })
 }

@@ -32,6 +32,14 @@ pub fn begin(body: Str) -> Table {
   table
 }
 
+// Starts a game that Ann plays alone, so she's the guest too.
+pub fn begin_alone(body: Str) -> Table {
+  ann = sign_up("ann")
+  path = "/games/{ann.post("/games", body).text_at("id")}"
+  expect ann.post("{path}/start", "").text_at("status") == "playing"
+  Table { host: ann, guest: ann, path, invitation: "" }
+}
+
 pub fn Table.year(self) -> Int { @host.get(@path).int_at("year") }
 
 pub fn Table.ready(self, player: TestClient, year: Int) -> Reply {
@@ -46,6 +54,10 @@ pub fn Table.end_year(self) {
 
 pub fn Table.play_until(self, year: Int) {
   while @year() < year { @end_year() }
+}
+
+pub fn Table.play_alone_until(self, year: Int) {
+  for now in @year()..year { expect @ready(@host, now).int_at("year") == now + 1 }
 }
 
 pub fn Table.members(self, house: Int) -> List<PersonView> {
@@ -167,11 +179,18 @@ pub fn Table.ruler(self, realm: Int) -> Int {
   @host.get(@path).int_at("realms.{realm}.titles.0.holder.id")
 }
 
-// Returns the ids of those in line for a realm's crown.
-pub fn Table.line(self, realm: Int) -> List<Int> {
+// Returns the ids of those who hold a realm's titles, the crown's first.
+pub fn Table.holders(self, realm: Int) -> List<Int> {
+  reply = @host.get(@path)
+  size = reply.int_at("realms.{realm}.titles.size")
+  List.filled_by(size, at => reply.int_at("realms.{realm}.titles.{at}.holder.id"))
+}
+
+// Returns the ids of those in line for a realm's crown, or for its title at position `title`.
+pub fn Table.line(self, realm: Int, title: Int = 0) -> List<Int> {
   reply = @host.get("{@path}/realms/{realm}/succession")
-  size = reply.int_at("titles.0.line.size")
-  List.filled_by(size, at => reply.int_at("titles.0.line.{at}.person.id"))
+  size = reply.int_at("titles.{title}.line.size")
+  List.filled_by(size, at => reply.int_at("titles.{title}.line.{at}.person.id"))
 }
 
 pub fn charter(name: Str = "Three Crowns", years: Int = 60) -> Text {
@@ -194,4 +213,15 @@ pub fn plain_charter(seed: Int = 4, years: Int = 60) -> Text {
     `
 
   "\{\"name\":\"Plain\",\"seed\":{seed},\"years\":{years},\"realms\":{realms}}"
+}
+
+// Three realms with four divided lands each, so realm 1's titles have the ids 5 to 9.
+pub fn divided_charter(seed: Int) -> Text {
+  realms = `
+    [{"name":"A","law":{"order":"eldest","lands":"divided"},"lands":["A1","A2","A3","A4"]},
+     {"name":"B","law":{"order":"eldest","lands":"divided"},"lands":["B1","B2","B3","B4"]},
+     {"name":"C","law":{"order":"eldest","lands":"divided"},"lands":["C1","C2","C3","C4"]}]
+    `
+
+  "\{\"name\":\"Divided\",\"seed\":{seed},\"realms\":{realms}}"
 }
