@@ -25,7 +25,9 @@ pub fn line(world: World, at: Int) -> List<Int> {
     if (earlier.realm, earlier.last_holder) == (realm, last_holder) { turn += 1 }
   }
 
-  if law.lands is :divided and turn > 0 { deal(edit kept, turn) }
+  if law.lands is :divided and turn > 0 {
+    deal(edit kept, turn, id => not is_eligible(world.people[id], realm, law, world.year))
+  }
   kept.map(visit => visit.person)
 }
 
@@ -45,10 +47,12 @@ pub fn holders(was: World, now: World) -> List<Int?> {
 // Returns a realm's founder and all of their descendants.
 pub fn royals(world: World, realm: RealmId) -> Set<Int> {
   founder = world.people.find_where(person => person.parents.is_empty() and person.blood.has(realm))
-  Set.of(subtree(world, world.realms[Int(realm)].law, founder else panic("there's no founder")))
+  top = founder else panic("there's no founder")
+  Set.of(subtree(world, world.realms[Int(realm)].law, [top]).map(visit => visit.person))
 }
 
-data Visit { person: Int, ancestor: Int, child: Int? }
+// `path` runs from an ancestor of the holder down to the person, and includes both.
+data Visit { person: Int, path: List<Int> }
 
 fn visits(world: World, realm: RealmId, holder: Int) -> List<Visit> {
   (law, of_the_blood) = (world.realms[Int(realm)].law, royals(world, realm))
@@ -56,11 +60,9 @@ fn visits(world: World, realm: RealmId, holder: Int) -> List<Visit> {
   while not generation.is_empty() {
     generation.sort_with((a, b) => goes_before(world, law, a, b))
     for ancestor in generation {
-      for child in children(world, law, ancestor) {
-        for person in subtree(world, law, child) { all.push(Visit { person, ancestor, child }) }
-      }
-
-      all.push(Visit { person: ancestor, ancestor, child: none })
+      family = subtree(world, law, [ancestor])
+      all.extend(family[1..])
+      all.push(family[0])
     }
 
     parents = generation.flat_map(at => world.people[at].parents.map(id => Int(id)))
@@ -70,19 +72,32 @@ fn visits(world: World, realm: RealmId, holder: Int) -> List<Visit> {
   all
 }
 
-fn deal(edit line: List<Visit>, turn: Int) {
+fn deal(edit line: List<Visit>, turn: Int, is_dead_or_barred: fn(Int) -> Bool) {
   first = line.first() else return
-  if first.child is none { return }
-  sharing = line.filter(visit => visit.ancestor == first.ancestor)
-  siblings = Set.of(sharing.filter_map(visit => visit.child)).keys()
-  if siblings.size == 1 { return }
-  sibling = siblings[turn % siblings.size]
-  line.sort_by(visit => not (visit.ancestor == first.ancestor and visit.child == sibling))
+  var above: List<Int> = [first.path[0]]
+  while above != first.path {
+    sharing = line.filter(visit => is_below(visit, above))
+    heads = Set.of(sharing.map(visit => visit.path[above.size])).keys()
+    if heads.size > 1 {
+      head = heads[turn % heads.size]
+      line.sort_by(visit => not (is_below(visit, above) and visit.path[above.size] == head))
+      return
+    }
+
+    if not is_dead_or_barred(heads[0]) { return }
+    above.push(heads[0])
+  }
 }
 
-fn subtree(world: World, law: Law, top: Int) -> List<Int> {
-  var all: List<Int> = [top]
-  for child in children(world, law, top) { all.append(subtree(world, law, child)) }
+fn is_below(visit: Visit, path: [Int]) -> Bool {
+  visit.path.size > path.size and visit.path[..path.size] == path
+}
+
+// Visits the person at the end of `path`, and then their descendants.
+fn subtree(world: World, law: Law, path: [Int]) -> List<Visit> {
+  person = path[path.size - 1]
+  var all: List<Visit> = [Visit { person, path }]
+  for child in children(world, law, person) { all.append(subtree(world, law, path + [child])) }
   all
 }
 

@@ -89,22 +89,47 @@ spec fn turn_of(titles: [Title], at: Int) -> Int {
 // The first title follows the usual line. The rest go round the branches of the heir's family.
 spec fn share(usual: [Claimant], turn: Int) -> Branch? {
   heir = try usual.first()
-  branches = branches_under(heir.route.ancestor, usual)
-  if turn <= 0 or heir.route.descent.is_empty() or branches.size < 2 { return none }
-  branches[turn % branches.size]
+  if turn <= 0 {
+    none
+  } else {
+    share_under(heir.route.ancestor, heir.route.descent, usual, turn)
+  }
+}
+
+// `descent` leads from `ancestor` to the heir. A lone branch is divided among its head's children,
+// unless that head is in the line.
+spec fn share_under(
+  ancestor: PersonId,
+  descent: [PersonId],
+  usual: [Claimant],
+  turn: Int,
+) -> Branch? {
+  decreases descent.size
+
+  head = try descent.first()
+  branches = branches_under(ancestor, usual)
+  if branches.size >= 2 { return branches.get(turn % branches.size) }
+  if any one in usual { one.person == head } { return none }
+  share_under(head, descent[1..], usual, turn)
 }
 
 // The branches of an ancestor's children that have claimants, in the order of their best ones.
 spec fn branches_under(ancestor: PersonId, line: [Claimant]) -> [Branch] {
   last = line.last() else return []
   before = branches_under(ancestor, line[..line.size - 1])
-  head = last.route.descent.first() else return before
+  head = head_under(ancestor, last) else return before
   branch = Branch { ancestor, head }
-  if last.route.ancestor != ancestor or before.has(branch) { before } else { before + [branch] }
+  if before.has(branch) { before } else { before + [branch] }
 }
 
 spec fn is_in_branch(claimant: Claimant, branch: Branch) -> Bool {
-  claimant.route.ancestor == branch.ancestor and claimant.route.descent.first() == branch.head
+  head_under(branch.ancestor, claimant) == branch.head
+}
+
+// Who comes after `ancestor` on the way down to the claimant.
+spec fn head_under(ancestor: PersonId, claimant: Claimant) -> PersonId? {
+  path = [claimant.route.ancestor] + claimant.route.descent
+  path.get((try path.find(ancestor)) + 1)
 }
 
 // Returns the title at position `at` as it is once it has passed, if it has to.

@@ -107,3 +107,33 @@ test "deaths in any order give the herald's heirs" (laws: [Law; 3], seed: Int) {
   expect after.titles.map(title => title.holder().map(id => Int(id)))
     == herald.holders(world, after)
 }
+
+// Most people are dead here, so that claims often pass through several generations of them.
+test "under divided, an heir whose sibling claims through their parent never takes everything" (
+  law: Law,
+  seed: Int,
+) {
+  var world = tangled_realms([Law { ..law, lands: :divided }; 3], seed)
+  var rng = random.stream(seed, 1)
+  for edit person in world.people {
+    if rng.below(2) == 0 { person.died = 1199 }
+  }
+
+  for holder in world.everyone().filter(id => world.person(id).blood.has(RealmId(0))) {
+    world.titles = List.filled(2, Title { ..world.titles[0], last_holder: holder })
+    in_line = line(world, 0).claimants
+    heir = in_line.first() else continue
+    parents = forebears(heir)
+    if in_line.any(one => parents.has(one.person)) or parents.is_empty() { continue }
+    if in_line[1..].any(one => forebears(one) == parents) {
+      expect line(world, 1).claimants[0].person != heir.person
+    }
+
+    expect line(world, 1).claimants.map(one => Int(one.person)) == herald.line(world, 1)
+  }
+}
+
+// Those through whom someone claims, from the ancestor that they share with the holder down.
+fn forebears(claimant: Claimant) -> List<PersonId> {
+  ([claimant.route.ancestor] + claimant.route.descent).filter(id => id != claimant.person)
+}
