@@ -10,7 +10,8 @@
 
 ## Rules that must always hold
 1. A title passes to the first living, eligible person under its realm's law. It falls vacant only
-   if there's nobody like that.
+   if there's nobody like that. Under `divided`, siblings share even when the only branch with
+   claimants runs through their dead or barred parent.
 2. Nobody stands twice in a line of succession, however many ways they're related.
 3. Deaths in the same year give the same heirs, in whatever order they're handled.
 4. I keep my title until I die or renounce it.

@@ -67,8 +67,11 @@ who can be reached twice keeps the better place. A claim passes through anyone w
 Seniority ranks the same people by age instead, after any preference of sex.
 
 **Divided lands.** Each land is a title with its own line. A holder's first title follows the line
-above. If the heir's branch of the family has sibling branches with claimants, the other titles are
-dealt to the branches in turn.
+above. A *branch* is an ancestor's child, its *head*, with those who claim through them. If the heir's
+branch has sibling branches with claimants, the other titles are dealt to the branches in turn. If it
+has none, and its head is dead or barred, they're dealt among the branches of that head's children,
+and so on down. A title's line has its branch first, and then everyone else in the usual order.
+**A branch's share isn't divided again,** and a lone branch isn't divided if its head is in the line.
 
 **Marriages** join a single man and woman of 16 or over, no closer than cousins. The proposal says
 which of their houses the children join. A house with no player refuses a gap of over 15 years, and

@@ -28,6 +28,7 @@ pub fn line(world: World, at: Int) -> List<Int> {
   if law.lands is :divided and turn > 0 {
     deal(edit kept, turn, id => not is_eligible(world.people[id], realm, law, world.year))
   }
+
   kept.map(visit => visit.person)
 }
 

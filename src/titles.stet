@@ -9,9 +9,13 @@ pub data Branch { ancestor: PersonId, head: PersonId }
 // Where lands are divided, `share_of` is the branch that this title is dealt to.
 pub data Line { claimants: List<Claimant>, share_of: Branch? = none }
 
-// Returns none for a claimant who is the holder's ancestor.
-pub fn branch_of(claimant: Claimant) -> Branch? {
-  Branch { ancestor: claimant.route.ancestor, head: try claimant.route.descent.first() }
+pub fn Branch.has(self, claimant: Claimant) -> Bool { branch_of(claimant, @ancestor) == self }
+
+// Returns the branch of one of `ancestor`'s children that the claimant is in, if there is one.
+fn branch_of(claimant: Claimant, ancestor: PersonId) -> Branch? {
+  descent = claimant.route.descent
+  at = if claimant.route.ancestor == ancestor { 0 } else { (try descent.find(ancestor)) + 1 }
+  Branch { ancestor, head: try descent.get(at) }
 }
 
 // Returns who would inherit the title at position `at` if its holder died now, in order.
@@ -53,21 +57,38 @@ pub fn line(world: World, at: Size) -> Line {
   Line { claimants: with_branch_first(claimants, branch), share_of: branch }
 }
 
-// A holder's titles are dealt in turn to the first heir's branch and to those of its siblings.
-// Returns none where the usual line stands: for the first title, or if there's only one branch.
+// A holder's titles are dealt in turn to the first heir's branch and to those of its siblings. If
+// it has none, and its head is dead or barred, they're dealt a generation further down. Returns
+// none where the usual line stands: for the first title, or if there are no siblings to share.
 fn branch_dealt(claimants: [Claimant], turn: Size) -> Branch? {
   claim result == share(claimants, turn)
 
-  first = try branch_of(try claimants.first())
-  var branches = List<Branch>()
-  for at, claimant in claimants {
-    invariant branches == branches_under(first.ancestor, claimants[..at])
+  if turn == 0 { return none }
+  route = (try claimants.first()).route
+  var ancestor = route.ancestor
+  for at, head in route.descent {
+    invariant share(claimants, turn) == share_under(ancestor, route.descent[at..], claimants, turn)
 
-    branch = branch_of(claimant) else continue
-    if branch.ancestor == first.ancestor { branches.push_unique(branch) }
+    branches = branches_of(claimants, ancestor)
+    if branches.size >= 2 { return branches[turn % branches.size] }
+    if claimants.any(claimant => claimant.person == head) { return none }
+    ancestor = head
   }
 
-  if turn == 0 or branches.size < 2 { none } else { branches[turn % branches.size] }
+  none
+}
+
+fn branches_of(claimants: [Claimant], ancestor: PersonId) -> List<Branch> {
+  claim result == branches_under(ancestor, claimants)
+
+  var branches = List<Branch>()
+  for at, claimant in claimants {
+    invariant branches == branches_under(ancestor, claimants[..at])
+
+    branches.push_unique(branch_of(claimant, ancestor) else continue)
+  }
+
+  branches
 }
 
 fn with_branch_first(claimants: [Claimant], branch: Branch) -> List<Claimant> {
@@ -76,8 +97,8 @@ fn with_branch_first(claimants: [Claimant], branch: Branch) -> List<Claimant> {
     == claimants.filter(one => is_in_branch(one, branch))
       + claimants.filter(one => not is_in_branch(one, branch))
 
-  claimants.filter(claimant => branch_of(claimant) == branch)
-    + claimants.filter(claimant => branch_of(claimant) != branch)
+  claimants.filter(claimant => branch.has(claimant))
+    + claimants.filter(claimant => not branch.has(claimant))
 }
 
 // How many of its holder's titles in the realm come before the one at position `at`.

@@ -39,6 +39,33 @@ test "with only one branch there's nothing to divide, so the line is the crown's
   expect names == ["Son", "Brother", "Grandson"]
 }
 
+// King's only child is Son, whose only child is Grandson, who has three children.
+fn one_branch(law: Law) -> World {
+  var world = kingdom(law)
+  add(edit world, "Son", :male, 1148, ["King"])
+  add(edit world, "Grandson", :male, 1166, ["Son"])
+  for at, name in ["Ada", "Bea", "Cat"] { add(edit world, name, :female, 1184 + at, ["Grandson"]) }
+  world
+}
+
+test "a lone branch is divided further down, but not past a head who is in the line" {
+  world = one_branch(divided)
+  expect holders(without(world, ["King", "Son", "Grandson"])) == "Ada Bea Cat"
+  expect holders(without(world, ["King", "Son"])) == "Grandson Grandson Grandson"
+  expect holders(without(world, ["King", "Grandson"])) == "Son Son Son"
+
+  // Here the heir comes before her own father, who is still in the line.
+  by_age = one_branch(Law { order: :seniority, sexes: :women_first, lands: :divided })
+  expect holders(without(by_age, ["King", "Son"])) == "Ada Ada Ada"
+  expect holders(without(by_age, ["King", "Son", "Grandson"])) == "Ada Bea Cat"
+}
+
+test "a branch's share isn't divided again" {
+  var world = one_branch(divided)
+  add(edit world, "Daughter", :female, 1150, ["King"])
+  expect holders(without(world, ["King", "Son", "Grandson"])) == "Ada Daughter Ada"
+}
+
 // If the crown passed through Both, it would go on to his half-sister on his mother's side.
 test "a title doesn't pass through an heir who dies in the same year" {
   var world = royal_family(Law { order: :eldest })
