@@ -5,6 +5,7 @@ import server/access_test { Customer }
 import server/request_search
 import server/scenarios { Reply, anonymous, becomes_true, day, kill, start, wait }
 import server/two_worlds
+import ./chronicle { Entry }
 import ./matches { Match }
 import ./scenes {
   Table, begin, begin_alone, charter, divided_charter, gather, log_in, plain_charter, sign_up,
@@ -958,5 +959,25 @@ test "the sons of a barred sister share the divided lands" {
 
     expect game.renounce(game.host, 2, 0).status() == 200
     expect game.holders(0) == [12, 12, 13, 12, 12]
+  })
+}
+
+fn lengthen_chronicle(game: Table, count: Size) {
+  entry = Entry { year: 1200, kind: :betrothal_broken, text: "It's broken.", people: [] }
+  game.restart_with(_ => List.filled(count, entry))
+}
+
+test "the last player leaves a game with a very long chronicle" {
+  with_server(() => {
+    game = begin(plain_charter(seed: 1))
+    Table { host, guest, path, .. } = game
+    lengthen_chronicle(game, 50_000)
+    for player in [guest, host] { expect player.delete("{path}/players/me").status() == 204 }
+
+    kill()
+    start([])
+    expect host.get("/games").body == `{"games":[]}`
+    expect host.get(path).status() == 404 and host.get("{path}/chronicle").status() == 404
+    expect becomes_true(1m, () => scenarios.stored_rows("chronicle").is_empty())
   })
 }

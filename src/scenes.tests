@@ -1,8 +1,13 @@
 // Steps that the tests of the whole server share.
 import json
-import server/scenarios { Reply, TestClient, anonymous, as_user }
+import server/private_rows
+import server/rules
+import server/saved_state
+import server/scenarios { Reply, TestClient, anonymous, as_user, kill, main_host, start }
 import ./chronicle { Entry }
+import ./game { Game }
 import ./matches { Match }
+import ./state { database }
 import ./views { PersonView }
 
 pub fn sign_up(name: Str) -> TestClient {
@@ -58,6 +63,28 @@ pub fn Table.play_until(self, year: Int) {
 
 pub fn Table.play_alone_until(self, year: Int) {
   for now in @year()..year { expect @ready(@host, now).int_at("year") == now + 1 }
+}
+
+// Restarts the server on a game that `change` has edited, with the entries that it returns added.
+// That's for what an earlier release could save, or what would take too many requests.
+pub fn Table.restart_with(self, change: pure fn(edit Game) -> List<Entry>) {
+  id = @path.trim_prefix("/games/")
+  kill()
+  main_host().run_function(() => {
+    with saved_state.Store = database.open_in("data") {
+      database.change(rules.no_caller(), (state, _) => {
+        stored = state.games.get(id) else panic("no such game")
+        var game: Game =
+          copy (stored.read(private_rows.read_as(id)) else panic("a game owns its row"))
+        entries = change(edit game)
+        state.save(id, game, entries)
+      })
+
+      database.close()
+    }
+  })
+
+  start([])
 }
 
 pub fn Table.members(self, house: Int) -> List<PersonView> {
