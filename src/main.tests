@@ -981,3 +981,27 @@ test "the last player leaves a game with a very long chronicle" {
     expect becomes_true(1m, () => scenarios.stored_rows("chronicle").is_empty())
   })
 }
+
+type Hundreds = Int where 0 <= it <= 30
+
+test "everyone can leave a game or delete their account, and then just that game's chronicle goes" (
+  hundreds: Hundreds,
+  is_over: Bool,
+  deletes_account: [Bool; 2],
+) {
+  with_server(() => {
+    game = begin(plain_charter(years: 1))
+    other = gather(sign_up("cy"), sign_up("di"), plain_charter())
+    expect other.host.post("{other.path}/start", "").status() == 200
+    lengthen_chronicle(game, 100 * hundreds)
+    if is_over { game.end_year() }
+
+    for at, player in [game.guest, game.host] {
+      path = if deletes_account[at] { "/me" } else { "{game.path}/players/me" }
+      expect player.delete(path).status() == 204
+    }
+
+    expect becomes_true(1m, () => scenarios.stored_rows("chronicle").size == 3)
+    expect scenarios.stored_rows("games").size == 1 and other.entries(1200).size == 3
+  })
+}

@@ -25,6 +25,9 @@ pub type State {
 
 pub State is store.Tables
 
+// Anything that removed a whole chronicle at once would run out of time on a long one.
+const max_entries_removed = 1000
+
 pub const database = saved_state.Database<State>.new()
 
 pub spec fn State.game(self, id: Str) -> Game? { @games.row(id)?.read(private_rows.read_as(id)) }
@@ -62,6 +65,9 @@ pub State is saved_state.Stored {
 
     only_added = entries.all_old_rows(before.chronicle, entry => not games.has(entry.owner))
     tx.guard_rule("a chronicle isn't rewritten while its game exists", only_added)
+
+    is_small = before.chronicle.size() - entries.size() <= max_entries_removed
+    tx.guard_rule("a change shortens the chronicles by at most 1,000 entries", is_small)
 
     on_time = all_edits(before, after, (was, now) => is_on_time(was, now, tx))
     kept_on_time =

@@ -55,6 +55,17 @@ test "a chronicle isn't rewritten while its game exists" {
   expect may_replace(without(["bo"]), without(["ann", "bo"]))
 }
 
+test "a change shortens the chronicles by at most 1,000 entries" {
+  count = each(1000, 1001)
+  var before = State {}
+  before.save("0", without(["bo"]), List.filled(count, plague))
+  var after = copy before, tx = saved_state.fake_tx("ann", Moment.epoch())
+  after.games.remove("0")
+  _ = after.chronicle.remove_range(:under("0"))
+  saved_state.run_rules(before, after, edit tx)
+  expect (tx.broken_rule is none) == (count == 1000)
+}
+
 test "years pass one at a time" {
   expect may_edit_world(24h, world => world.year += 1)
   expect not may_edit_world(23h, world => world.year += 1)
