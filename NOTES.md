@@ -36,6 +36,7 @@
     hidden from me.
 17. Only my house can take back my noble's renunciation.
 18. Once the year in which it was made has ended, a renunciation lasts for good.
+19. I can always leave a game, whatever anyone has done in it.
 
 ## Other rules that a player would notice
 - A seed that the host chose is shown to every player. A drawn one is hidden until the game is over.
@@ -84,3 +85,4 @@
 - A house whose player leaves becomes unplayed, and its proposals stay open. If it then accepts
   another proposal for one of its suitors, that suitor's own proposal lapses unanswered.
 - If the host leaves, the next to have joined is host. A game is deleted when its last player leaves.
+  Its chronicle can't be read from then on, and is cleared in the background.

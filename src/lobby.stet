@@ -2,6 +2,7 @@
 import error
 import json { Json }
 import server/http { Created, Reply, Request, Response, SignedIn }
+import server/jobs
 import server/saved_state { Tx }
 import server/verbs { Verbs }
 import ./access
@@ -11,7 +12,7 @@ import ./game { Game, Player }
 import ./play
 import ./refusal { Refusal }
 import ./soundness { keeps_holders, keeps_promises }
-import ./state { database, State }
+import ./state { clear_leftover, database, State }
 import ./views
 import ./world { HouseId }
 
@@ -19,6 +20,9 @@ pub fn add_routes(edit router: http.Router<Text>) {
   router.write("POST /games", create)
   router.write("POST /games/:id/players", join)
   router.write("DELETE /games/:id/players/me", leave)
+  router.background(
+    () => jobs.when_due(database, state => state.leftovers.times(it => it.due), clear_leftover)
+  )
 }
 
 fn create(caller: SignedIn<Text>, request: Request, charter: Charter) -> Response {

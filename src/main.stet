@@ -23,6 +23,8 @@
 //   claims of `matches.for_noble`.
 // - A proposal is listed that can't be answered. See the claims of `Game.seen_by`.
 // - A game is deleted while someone is in it. See `State.rules`.
+// - A game is too long to leave, or its chronicle is kept for good. `State.rules` limits how much
+//   of a chronicle one change removes, and has the rest wait for `state.clear_leftover`.
 // - Someone sees another's game, a drawn seed or others' proposals. See access.stet and
 //   privacy.stet.
 // - A seed gives two histories. All luck comes from the seed, and game.tests replays whole games.

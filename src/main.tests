@@ -226,7 +226,7 @@ test "the next player takes over from a host who leaves, and the last to leave e
     expect becomes_true(1m, () => guest.get(path).text_at("host") == "bo")
     expect guest.delete("{path}/players/me").status() == 204
     expect scenarios.stored_rows("games").is_empty()
-    expect scenarios.stored_rows("chronicle").is_empty()
+    expect becomes_true(1s, () => scenarios.stored_rows("chronicle").is_empty())
   })
 }
 
@@ -1003,5 +1003,23 @@ test "everyone can leave a game or delete their account, and then just that game
 
     expect becomes_true(1m, () => scenarios.stored_rows("chronicle").size == 3)
     expect scenarios.stored_rows("games").size == 1 and other.entries(1200).size == 3
+  })
+}
+
+test "whatever fails as the last player leaves, the game stays whole, or goes with its chronicle" {
+  with_server(() => {
+    game = begin_alone(plain_charter())
+    lengthen_chronicle(game, 1500)
+    reply = simulate(() => {
+      left = game.host.delete("{game.path}/players/me")
+      wait(1s)
+      left
+    })
+
+    status = game.host.get(game.path).status()
+    if reply.end is :status(204) { expect status == 404 }
+    kept = if status == 404 { 0 } else { 1503 }
+    expect becomes_true(5m, () => scenarios.stored_rows("chronicle").size == kept)
+    expect scenarios.stored_rows("leftovers").is_empty()
   })
 }

@@ -17,10 +17,20 @@ pub GameIndexes is store.Indexes<Text, Private<Game>> {
   }
 }
 
-// Each row's owner is the id of its game.
+// The chronicle of a deleted game, whose next part is to be cleared at the time `due`.
+pub data Leftover { due: Moment = Moment.epoch() }
+
+pub data LeftoverIndexes { due: store.Due }
+
+pub LeftoverIndexes is store.Indexes<Text, Leftover> {
+  fn add_keys(edit self, _id: Text, leftover: Leftover) { @due.add(leftover.due) }
+}
+
+// Each private row's owner is the id of its game.
 pub type State {
   pub games: store.Table<Text, Private<Game>, store.InMemory, GameIndexes> = store.Table(),
   pub chronicle: store.Table<(Text, Int), Private<Entry>> = store.Table(),  // by game, in order
+  pub leftovers: store.Table<Text, Leftover, store.InMemory, LeftoverIndexes> = store.Table(),
 }
 
 pub State is store.Tables
@@ -32,12 +42,14 @@ pub const database = saved_state.Database<State>.new()
 
 pub spec fn State.game(self, id: Str) -> Game? { @games.row(id)?.read(private_rows.read_as(id)) }
 
-// Saves a game and adds to its chronicle, or removes both if its last player has left.
+// Saves a game and adds to its chronicle. If its last player has left, this deletes the game, and
+// leaves the chronicle to `clear_leftover`.
 pub fn State.save(edit self, id: Str, take game: Game, entries: [Entry] = []) {
-  State { games: _, chronicle: _ } = self  // A new table won't compile until it's listed here.
+  // A new table won't compile until it's listed here.
+  State { games: _, chronicle: _, leftovers: _ } = self
   if game.players.is_empty() {
     @games.remove(id)
-    _ = @chronicle.remove_range(:under(id))
+    @leftovers.put(id, Leftover {})
     return
   }
 
@@ -46,12 +58,22 @@ pub fn State.save(edit self, id: Str, take game: Game, entries: [Entry] = []) {
   for at, entry in entries { @chronicle.insert((id, written + at), Private(id, entry)) }
 }
 
+// Removes the next part of a deleted game's chronicle. A job repeats this until there's none left.
+pub fn clear_leftover(edit state: State, edit tx: Tx, id: Str) {
+  _ = state.chronicle.remove_range(:under(id), limit: max_entries_removed)
+  if state.chronicle.count_under(id) == 0 {
+    state.leftovers.remove(id)
+  } else {
+    state.leftovers.put(id, Leftover { due: tx.now + 1ms })
+  }
+}
+
 pub State is saved_state.Stored {
   keeps_members = true
 
   fn rules(before: State, after: State, edit tx: Tx) {
     // A new table won't compile until it's listed here. Give it a rule, or write `name: _`.
-    State { games, chronicle: entries } = after
+    State { games, chronicle: entries, leftovers } = after
 
     tx.guard_rule(
       "a member is in at most 20 games",
@@ -68,6 +90,10 @@ pub State is saved_state.Stored {
 
     is_small = before.chronicle.size() - entries.size() <= max_entries_removed
     tx.guard_rule("a change shortens the chronicles by at most 1,000 entries", is_small)
+
+    none_forgotten = games.all_changes(before.games, (id, _, _) => not is_forgotten(after, id))
+      and leftovers.all_changes(before.leftovers, (id, _, _) => not is_forgotten(after, id))
+    tx.guard_rule("a deleted game's chronicle is gone, or due to be cleared", none_forgotten)
 
     on_time = all_edits(before, after, (was, now) => is_on_time(was, now, tx))
     kept_on_time =
@@ -113,6 +139,10 @@ pub State is saved_state.Stored {
     kept_in_own_name = tx.keeps_rule("a player gives orders only for their own house", in_own_name)
     proved require kept_in_own_name
   }
+}
+
+fn is_forgotten(state: State, id: Str) -> Bool {
+  not state.games.has(id) and not state.leftovers.has(id) and state.chronicle.count_under(id) > 0
 }
 
 // Tests `rule` on each game that was edited, as it was and as it is.

@@ -60,10 +60,23 @@ test "a change shortens the chronicles by at most 1,000 entries" {
   var before = State {}
   before.save("0", without(["bo"]), List.filled(count, plague))
   var after = copy before, tx = saved_state.fake_tx("ann", Moment.epoch())
-  after.games.remove("0")
+  after.save("0", without(["ann", "bo"]))
   _ = after.chronicle.remove_range(:under("0"))
   saved_state.run_rules(before, after, edit tx)
   expect (tx.broken_rule is none) == (count == 1000)
+}
+
+test "a deleted game's chronicle is gone, or due to be cleared" {
+  expect not is_allowed(0s, without(["bo"]), state => state.games.remove("0"))
+
+  var before = State {}
+  before.save("0", anns_game(), [plague])
+  before.save("0", without(["ann", "bo"]))
+  var after = copy before, tx = saved_state.fake_tx("", Moment.epoch())
+  is_cleared = each(true, false)
+  if is_cleared { clear_leftover(edit after, edit tx, "0") } else { after.leftovers.remove("0") }
+  saved_state.run_rules(before, after, edit tx)
+  expect after.leftovers.size() == 0 and (tx.broken_rule is none) == is_cleared
 }
 
 test "years pass one at a time" {
