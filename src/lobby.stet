@@ -57,6 +57,7 @@ fn join(caller: SignedIn<Text>, request: Request, id: Str, joining: Joining) -> 
 
 fn leave(caller: SignedIn<Text>, request: Request, id: Str) -> Response {
   database.write(request, caller, (state, tx) => {
+    tx.allow_when_full()  // Leaving may add rows, but it's also how room is freed.
     leave_game(edit state, tx, id)
     http.empty(204)
   })
