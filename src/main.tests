@@ -1023,3 +1023,30 @@ test "whatever fails as the last player leaves, the game stays whole, or goes wi
     expect scenarios.stored_rows("leftovers").is_empty()
   })
 }
+
+// Judith (18), Emma (19) and Lucan (22) are Bo's.
+test "a house takes back ten renunciations a year, even across a restart" {
+  with_server(() => {
+    game = begin(plain_charter(seed: 1))
+    Table { host, guest, .. } = game
+    for id in List.filled(6, 18) + List.filled(4, 19) {
+      expect game.renounce(guest, id, 1).status() == 200
+      expect game.take_back(guest, id, 1).status() == 200
+      expect refusal(game.take_back(guest, id, 1)) == "409 not_renounced"
+    }
+
+    expect game.renounce(guest, 22, 1).status() == 200
+    kill()
+    start([])
+    entries = game.entries(1200)
+    expect refusal(game.take_back(guest, 22, 1)) == "409 too_many"
+    expect game.entries(1200) == entries and game.line(1) == [18, 19, 20, 23, 24, 26, 27]
+    expect refusal(game.take_back(guest, 18, 1)) == "409 not_renounced"
+    expect game.renounce(host, 4, 0).status() == 200 and game.take_back(host, 4, 0).status() == 200
+
+    game.end_year()
+    expect refusal(game.take_back(guest, 22, 1)) == "409 too_late"
+    expect game.renounce(guest, 18, 1).status() == 200
+    expect game.take_back(guest, 18, 1).status() == 200
+  })
+}
