@@ -1,7 +1,7 @@
 // What a player's orders may change. `Game.obey` claims these, and `State.rules` holds every route
 // to them. They call none of the code that checks an order.
 import ./game { Game }
-import ./world { Betrothal, Marriage, Person, PersonId, Proposal, RealmId, World }
+import ./world { Betrothal, Marriage, Person, PersonId, Proposal, RealmId, Renunciation, World }
 
 // Whether the person at position `at` is of the house that `member` plays.
 fn guides(game: Game, member: Str, at: Int) -> Bool {
@@ -94,6 +94,29 @@ pub fn keeps_final_renunciations(was: World, now: World) -> Bool {
     and after.all(one => {
       is_same_year and (not has_renounced(was, Int(one.person), one.realm) or before.has(one))
     })
+}
+
+// Within a year, each renunciation that's lifted counts against its house, which may have ten.
+pub fn limits_take_backs(was: World, now: World) -> Bool {
+  claim if now == was { result }
+
+  if now.year != was.year { return true }
+  if now.take_backs == was.take_backs { return lifts_no_other(was, now, none) }
+  house = now.take_backs.last() else return false
+  now.take_backs == was.take_backs + [house]
+    and was.take_backs.count(other => other == house) < 10
+    and was.recent_renunciations.any(lifted => {
+      was.people.get(Int(lifted.person))?.house == house and lifts_no_other(was, now, lifted)
+    })
+}
+
+fn lifts_no_other(was: World, now: World, lifted: Renunciation?) -> Bool {
+  every at, person in was.people {
+    person.renounced.all(realm => {
+      has_renounced(now, at, realm)
+        or lifted is some(one) and Int(one.person) == at and one.realm == realm
+    })
+  }
 }
 
 fn has_renounced(world: World, at: Int, realm: RealmId) -> Bool {

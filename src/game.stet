@@ -163,6 +163,7 @@ pub fn Game.obey(edit self, member: Str, command: Command) -> List<Entry> {
   claim consent.accepts_only_for_own_house(old self, self, member)
   claim consent.commands_only_own_house(old self, self, member)
   claim consent.keeps_final_renunciations(old @world, @world)
+  claim consent.limits_take_backs(old @world, @world)
   claim if command is :break_betrothal(_) and succeeds {
     consent.pays_forfeit(old self, self, member)
   } else {

@@ -365,6 +365,43 @@ test "renunciations are taken back as a player would expect, and unseat nobody" 
   }
 }
 
+// Here one founder is the others' parent, so every noble has a claim in each realm. Nobody who
+// holds a title renounces.
+test "each house takes back ten renunciations a year, over all its nobles and realms" (seed: Seed) {
+  var game = new_game(Law { order: :eldest }, Law { order: :eldest }, seed), rng = random.new(seed)
+  for at, edit person in game.world.people {
+    if person.blood.is_empty() { continue }
+    person.blood = [RealmId(0), RealmId(1), RealmId(2)]
+    if at > 0 and person.parents.is_empty() { person.parents = [PersonId(0)] }
+  }
+
+  for _ in 0..3 {
+    var withdrawn = [0, 0]
+    for _ in 0..40 {
+      (house, realm, world) = (rng.below(2), RealmId(rng.below(3)), copy game.world)
+      nobles = world.living().filter(id => {
+        world.person(id).house == HouseId(house)
+          and world.is_adult(id)
+          and not world.person(id).renounced.has(realm)
+          and world.titles.all(title => title.holder() != id)
+      })
+
+      (member, id) = (["ann", "bo"][house], rng.choice(nobles) else continue)
+      _ = game.obey(member, :renounce(id, realm))
+      before = copy game
+      entries = game.obey(member, :take_back(id, realm)) catch Refusal(reason) {
+        expect reason.name == "too_many" and withdrawn[house] == 10 and game == before
+        continue
+      }
+
+      withdrawn[house] += entries.count(entry => entry.kind is :renunciation_withdrawn)
+      expect withdrawn[house] <= 10
+    }
+
+    _ = pass_day(edit game)
+  }
+}
+
 test "years keep their time of day, unless one ends early or over an hour late" {
   expect next_deadline(noon, noon + each(0s, 5s, 1h)) == noon + 24h
   off = each(-3h, 61m, 240h)

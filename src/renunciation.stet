@@ -69,6 +69,7 @@ pub fn take_back(edit world: World, house: HouseId, id: PersonId, realm: RealmId
   before = copy world.titles
   world.recent_renunciations.retain(one => not one.is_of(id, realm))
   world.person(id).renounced.retain(other => other != realm)
+  world.take_backs.push(house)
   titles.settle(edit world)
   text = "{world.name(id)} takes back their renunciation of {world.realm(realm).name}."
   [chronicle.entry(world, :renunciation_withdrawn, text, [id])]

@@ -131,6 +131,11 @@ pub State is saved_state.Stored {
     kept_for_good = tx.keeps_rule("a renunciation lasts for good once its year has ended", for_good)
     proved require kept_for_good
 
+    within_ten =
+      all_edits(before, after, (was, now) => consent.limits_take_backs(was.world, now.world))
+    kept_within_ten = tx.keeps_rule("a house takes back at most ten a year", within_ten)
+    proved require kept_within_ten
+
     same_seed = all_edits(before, after, (was, now) => now.world.seed == was.world.seed)
     kept_same_seed = tx.keeps_rule("a game's seed never changes", same_seed)
     proved require kept_same_seed

@@ -257,7 +257,11 @@ fn with_renunciation(id: PersonId, is_recent: Bool) -> Game {
 test "a renunciation is taken back only by its own house, and before its year ends" {
   (id, is_recent, years) = (each(anns, bos), each(true, false), each(0, 1))
   var now = anns_game()
-  tamper(edit now, world => world.year += years)
+  tamper(edit now, world => {
+    world.year += years
+    world.take_backs.push(HouseId(if id == anns { 0 } else { 1 }))
+  })
+
   expect is_allowed(24h, with_renunciation(id, is_recent), state => state.save("0", now))
     == (id == anns and is_recent and years == 0)
 }
@@ -268,4 +272,26 @@ test "a renunciation doesn't stay recent past its year, or become recent again" 
   tamper(edit now, world => world.year += years)
   expect is_allowed(24h, with_renunciation(anns, was_recent), state => state.save("0", now))
     == (not is_recent or was_recent and years == 0)
+}
+
+test "each take-back counts against its own house, which has ten a year" {
+  (earlier, counted, is_fair) =
+    each<(Int, List<Int>, Bool)>((9, [0], true), (10, [0], false), (0, [1], false), (0, [], false))
+
+  var was = with_renunciation(anns, true), now = anns_game()
+  so_far = List.filled(10, HouseId(1)) + List.filled(earlier, HouseId(0))
+  tamper(edit was, world => world.take_backs = so_far)
+  tamper(edit now, world => world.take_backs = so_far + counted.map(house => HouseId(house)))
+  expect may_replace(was, now) == is_fair
+}
+
+test "a take-back lifts just one renunciation, and isn't forgotten until its year ends" {
+  var was = with_renunciation(anns, true), now = anns_game()
+  tamper(edit was, world => {
+    world.person(PersonId(5)).renounced.push(RealmId(1))
+    world.recent_renunciations.push(renunciation_of(PersonId(5)))
+  })
+
+  tamper(edit now, world => world.take_backs = [HouseId(0)])
+  expect not may_replace(was, now) and not may_replace(now, anns_game())
 }

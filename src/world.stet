@@ -73,8 +73,9 @@ pub data World {
   people: List<Person> = [],  // Parents come before their children.
   titles: List<Title> = [],   // Each realm's crown comes before its lands.
   proposals: List<Proposal> = [],
-  betrothals: List<Betrothal> = [],               // Only those that still stand.
+  betrothals: List<Betrothal> = [],  // Only those that still stand.
   recent_renunciations: List<Renunciation> = [],  // This year's. Any other is final.
+  take_backs: List<HouseId> = [],  // A house for each renunciation that it took back this year.
 }
 
 pub fn Sex.opposite(self) -> Sex {

@@ -19,6 +19,7 @@ pub fn end(edit world: World, played: [HouseId] = []) -> List<Entry> {
   claim never panics except [World.add_person, prestige.award]
   claim follows(old world, world)
   claim world.year == old world.year + 1 and world.recent_renunciations.is_empty()
+  claim world.take_backs.is_empty()
   claim every title in world.titles { is_rightly_held(world, title) }
 
   var entries = betrothals.hold_weddings(edit world)
@@ -30,6 +31,7 @@ pub fn end(edit world: World, played: [HouseId] = []) -> List<Entry> {
 
   world.year += 1
   world.recent_renunciations = []
+  world.take_backs = []
   marriage.drop_lapsed(edit world)
   entries += wardship.release_adults(edit world)
 
