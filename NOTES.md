@@ -37,6 +37,7 @@
 17. Only my house can take back my noble's renunciation.
 18. Once the year in which it was made has ended, a renunciation lasts for good.
 19. I can always leave a game, whatever anyone has done in it.
+20. No house takes back more than ten renunciations in a year.
 
 ## Other rules that a player would notice
 - A seed that the host chose is shown to every player. A drawn one is hidden until the game is over.

@@ -13,8 +13,8 @@ It listens on `HOST`:`PORT` (127.0.0.1:8080), and keeps its data in the folder `
 a domain name, set `HOSTS` to that name.
 
 **The server is meant for a circle of friends.** Anyone who can reach it may sign up. Orders have no
-rate limit, though each one saves its whole game, of up to about 300 KB. Renouncing and taking that
-back can lengthen a chronicle without end. Games never expire.
+rate limit, though each one saves its whole game, of up to about 300 KB. Two houses together can
+lengthen a chronicle without end, by making and breaking a betrothal. Games never expire.
 
 This plays the first year of a solo game, and proposes person 4 to the best match who is willing:
 
@@ -113,6 +113,10 @@ gains its titles if they're vacant and the law allows, and may renounce again. N
 `not_renounced` if no renunciation of theirs stands in that realm. It gets 409 `too_late` if its year
 has ended, if someone else holds a title that it gave up, or if it was saved by a release without
 this route.
+
+**A house may take back ten renunciations a year,** over all its nobles and realms. After that, one
+that isn't refused for another reason gets 409 `too_many`, and the renunciation stands. Refused
+requests don't count, and renouncing has no limit.
 
 ## Routes
 

@@ -311,11 +311,13 @@ fn answer_to_taking_back(
   standing: [GivenUp],
   id: PersonId,
   realm: RealmId,
+  taken_back: Int,
 ) -> Refusal? {
   given =
     standing.first_where(one => one.id == id and one.realm == realm) else return :not_renounced
   has_passed = given.titles.any(at => world.titles[at].holder() is not none)
-  if given.year < world.year or has_passed { :too_late } else { none }
+  if given.year < world.year or has_passed { return :too_late }
+  if taken_back == 10 { :too_many } else { none }
 }
 
 // Checks what a successful order to take back a renunciation did.
@@ -339,8 +341,13 @@ test "renunciations are taken back as a player would expect, and unseat nobody" 
   seed: Seed,
 ) {
   var game = new_game(law, law, seed), rng = random.new(seed), standing = List<GivenUp>()
+  var taken_back = 0
   for _ in 0..80 {
-    if rng.below(30) == 0 { _ = pass_day(edit game) }
+    if rng.below(30) == 0 {
+      _ = pass_day(edit game)
+      taken_back = 0
+    }
+
     was = copy game.world
     nobles = was.living().filter(id => was.person(id).house == HouseId(0) and was.is_adult(id))
     (id, realm) = (rng.choice(nobles) else break, RealmId(0))
@@ -349,13 +356,14 @@ test "renunciations are taken back as a player would expect, and unseat nobody" 
       held =
         List.filled_by(was.titles.size, at => Int(at)).filter(at => was.titles[at].holder() == id)
       standing.push(GivenUp { id, realm, year: was.year, titles: held })
-    } else if answer_to_taking_back(was, standing, id, realm) is some(reason) {
+    } else if answer_to_taking_back(was, standing, id, realm, taken_back) is some(reason) {
       expect game.obey("ann", :take_back(id, realm)) fails Refusal(given) and given == reason
       expect game.world == was
     } else {
       entries = game.obey("ann", :take_back(id, realm))
       given = standing.remove(standing.find_where(one => one.id == id) else panic("it stands"))
       expect_taken_back(was, game.world, given, entries)
+      taken_back += 1
     }
 
     now = game.world
@@ -390,7 +398,7 @@ test "each house takes back ten renunciations a year, over all its nobles and re
       _ = game.obey(member, :renounce(id, realm))
       before = copy game
       entries = game.obey(member, :take_back(id, realm)) catch Refusal(reason) {
-        expect reason.name == "too_many" and withdrawn[house] == 10 and game == before
+        expect reason is :too_many and withdrawn[house] == 10 and game == before
         continue
       }
 

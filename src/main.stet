@@ -12,6 +12,7 @@
 // - Someone gives orders for another house. `State.rules` holds every route to consent.stet.
 // - Another house takes back a renunciation, or anyone does once its year has ended. See
 //   `State.rules`.
+// - A house takes back more than ten renunciations in a year. See `State.rules`.
 // - A rival's proposals keep a house single. game.tests ends years with and without them.
 // - A noble marries unasked while their own house's proposal is open. See the claims of
 //   `matchmaking.marry_the_unmatched`. game.tests tries whole years.

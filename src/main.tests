@@ -1050,3 +1050,24 @@ test "a house takes back ten renunciations a year, even across a restart" {
     expect game.take_back(guest, 18, 1).status() == 200
   })
 }
+
+test "of three take-backs at once, only one is a house's tenth, and other refusals come first" {
+  with_server(() => {
+    game = begin(plain_charter(seed: 1))
+    for _ in 0..9 {
+      expect game.renounce(game.host, 4, 0).status() == 200
+      expect game.take_back(game.host, 4, 0).status() == 200
+    }
+
+    ids = [4, 5, 8]
+    for id in ids { expect game.renounce(game.host, id, 0).status() == 200 }
+    statuses = simulate(only: [], () => {
+      tasks.map_index(3, at => game.take_back(game.host, ids[at], 0).status())
+    })
+
+    expect statuses.sorted() == [200, 409, 409]
+    expect game.renounce(game.host, 2, 0).status() == 200
+    expect refusal(game.take_back(game.host, 2, 0)) == "409 too_late"
+    expect refusal(game.take_back(game.host, 18, 1)) == "403 not_your_house"
+  })
+}

@@ -92,7 +92,8 @@ pub spec fn refusal_of(game: Game, member: Str, command: Command) -> Refusal? {
       made = world.recent_renunciations.first_where(one => one.person == id and one.realm == realm)
         else return :too_late
       is_vacant = every title in world.titles { title.realm != realm or title.is_vacant }
-      if made.is_abdication and not is_vacant { :too_late } else { none }
+      if made.is_abdication and not is_vacant { return :too_late }
+      if world.take_backs.count(other => other == house) >= 10 { :too_many } else { none }
     }
   }
 }

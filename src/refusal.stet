@@ -28,6 +28,7 @@ pub table Refusal   | status: u16 | message: Literal {
   no_claim          | 409         | "that person has no claim in that realm"
   not_renounced     | 409         | "that person has no renunciation standing in that realm"
   too_late          | 409         | "that renunciation can no longer be taken back"
+  too_many          | 409         | "your house has taken back ten renunciations this year"
   of_age            | 409         | "only a child under 16 has a guardian"
   has_guardian      | 409         | "that child has a living guardian"
 }

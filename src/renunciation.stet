@@ -7,6 +7,9 @@ import ./succession { may_inherit }
 import ./titles { is_rightly_held }
 import ./world { HouseId, PersonId, RealmId, Renunciation, World }
 
+// A house's limit for a year, so that it can't bury the chronicle.
+const max_take_backs = 10
+
 // Bars a person from a realm's titles. Any that they hold pass at once.
 pub fn renounce(edit world: World, house: HouseId, id: PersonId, realm: RealmId) -> List<Entry> {
   proved require is_sound(world)
@@ -65,6 +68,7 @@ pub fn take_back(edit world: World, house: HouseId, id: PersonId, realm: RealmId
   // They can't have their titles back without unseating whoever holds them now.
   has_ruler = world.titles.any(title => title.realm == realm and not title.is_vacant)
   if made.is_abdication and has_ruler { fail Refusal.too_late }
+  if world.take_backs.count(other => other == house) >= max_take_backs { fail Refusal.too_many }
 
   before = copy world.titles
   world.recent_renunciations.retain(one => not one.is_of(id, realm))
