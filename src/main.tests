@@ -6,6 +6,7 @@ import server/request_search
 import server/scenarios { Reply, anonymous, becomes_true, day, kill, start, wait }
 import server/two_worlds
 import ./chronicle { Entry }
+import ./game { tamper }
 import ./matches { Match }
 import ./scenes {
   Table, begin, begin_alone, charter, divided_charter, gather, log_in, plain_charter, sign_up,
@@ -1069,5 +1070,44 @@ test "of three take-backs at once, only one is a house's tenth, and other refusa
     expect game.renounce(game.host, 2, 0).status() == 200
     expect refusal(game.take_back(game.host, 2, 0)) == "409 too_late"
     expect refusal(game.take_back(game.host, 18, 1)) == "403 not_your_house"
+  })
+}
+
+test "a name that nobody can see is refused" {
+  (name, blank) =
+    (each("Three Crowns", "Aldmark", "Fenmoor"), each("\u{200b}", "\u{3164}", "\u{200b} \u{feff}"))
+
+  with_server(() => {
+    expect refusal(sign_up("ann").post("/games", charter().replace(name, blank)))
+      == "400 bad_request"
+  })
+}
+
+test "names that differ only invisibly are repeats" {
+  (name, repeat) = each(("Brevia", "Ald\u{200b}mark"), ("Fenmoor", "ald\u{ad}mark"))
+  with_server(() => {
+    expect refusal(sign_up("ann").post("/games", charter().replace(name, repeat)))
+      == "400 repeated_name"
+  })
+}
+
+test "other names are kept as they were typed, even if they look alike" {
+  (at, name, typed) = each((0, "Aldmark", "Ald\u{200c}mark"), (1, "Brevia", "\u{410}ldmark"))
+  with_server(() => {
+    created = sign_up("ann").post("/games", charter().replace(name, typed))
+    expect created.status() == 201 and created.text_at("realms.{at}.name") == typed
+  })
+}
+
+test "a game that was saved with an invisible name still opens, and its year ends" {
+  with_server(() => {
+    game = begin(charter())
+    game.restart_with(saved => {
+      tamper(edit saved, world => world.realms[0].name = "\u{200b}")
+      []
+    })
+
+    expect game.host.get(game.path).text_at("realms.0.name") == "\u{200b}"
+    game.end_year()
   })
 }
