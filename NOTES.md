@@ -41,6 +41,7 @@
 
 ## Other rules that a player would notice
 - A seed that the host chose is shown to every player. A drawn one is hidden until the game is over.
+- A name's invisible characters count toward its limit of 40, and marks of text direction are refused.
 - Games begin in 1200. Each house starts with its dead founder's three children and six
   grandchildren, and the law picks the first holders.
 - Houses that tie share the win. A finished game shows the year after its last.

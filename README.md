@@ -148,6 +148,11 @@ numbers for ids. A refusal has an `error` code and a `message`.
 A game has 2 to 8 realms with up to 4 lands each, and lasts up to 200 years. A member can be in 20
 games at once, including finished ones that they haven't left.
 
+A name can't be blank, and two of a game's realms or lands can't have the same one, which gets 400
+`repeated_name`. Invisible characters (Unicode's default ignorables) count for nothing in either
+test, but a name is kept as it was typed. Letters that only look alike, such as a Latin and a
+Cyrillic A, count as different.
+
 ## What's proved, and what's tested
 
 Proved of the game's own code. A proof doesn't rule out a panic, unless it says so.

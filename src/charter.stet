@@ -20,16 +20,26 @@ pub Charter is Json
 
 fn is_name(text: Str) -> Bool {
   text.char_count() <= 40
-    and not unicode.trim(text).is_empty()
+    and not unicode.trim(visible(text)).is_empty()
     and not text.char_list().any(char => char.is_unsafe_to_print())
+}
+
+// Returns a name without the characters that nobody can see.
+fn visible(name: Str) -> Text {
+  var shown = ""
+  for char in name.chars {
+    if not unicode.is_default_ignorable(char) { shown.push_char(char) }
+  }
+
+  shown
 }
 
 // The chronicle tells realms and lands apart by their names alone.
 pub fn Charter.repeats_a_name(self) -> Bool {
   var seen = Set<Text>(), count = 0
   for realm in @realms {
-    seen.add(unicode.name_key(realm.name))
-    for land in realm.lands { seen.add(unicode.name_key(land)) }
+    seen.add(unicode.name_key(visible(realm.name)))
+    for land in realm.lands { seen.add(unicode.name_key(visible(land))) }
     count += 1 + realm.lands.size
   }
 

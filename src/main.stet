@@ -28,6 +28,7 @@
 //   of a chronicle one change removes, and has the rest wait for `state.clear_leftover`.
 // - Someone sees another's game, a drawn seed or others' proposals. See access.stet and
 //   privacy.stet.
+// - A realm's or land's name can't be seen, or repeats another. charter.stet refuses it.
 // - A seed gives two histories. All luck comes from the seed, and game.tests replays whole games.
 
 import cores
