@@ -52,22 +52,23 @@ fn court(api: web.Client, id: Str) {
   _ = api.post_json<json.RawJson>("/games/{id}/proposals", json.encode(offer))
 }
 
-// Has each adult of the house with no title renounce every claim, and then take them all back.
+// Has each adult of the house with no title renounce every claim, and then ask for them all back.
+// The house gets ten.
 fn waver(api: web.Client, id: Str) {
   nobles = api.get_json<People>("/games/{id}/people?house=0&alive=true").people
   claims = nobles
     .filter(person => person.age >= 16 and person.titles.is_empty())
     .flat_map(person => person.blood.map(realm => Renunciation { person: person.id, realm }))
-  if claims.is_empty() { panic("nobody has a claim") }
+  if claims.size <= 10 { panic("the house has too few claims") }
 
   for one in claims {
     _ = api.post_json<json.RawJson>("/games/{id}/renunciations", json.encode(one))
   }
 
-  for one in claims {
-    _ = api.request("/games/{id}/renunciations/{one.person}/{one.realm}", web.Request {
-      method: "DELETE",
-    })
+  for at, one in claims {
+    path: Url = "/games/{id}/renunciations/{one.person}/{one.realm}"
+    status = api.send(path, web.Request { method: "DELETE" }).status()
+    if status != if at < 10 { 200 } else { 409 } { panic("a take-back got the wrong answer") }
   }
 }
 
@@ -113,6 +114,7 @@ fn main() {
   server = start()
   if api.get_json<Game>("/games/{game.id}") != game { panic("the game is lost") }
   read_everything(api, game.id)
+  _ = api.request("/games/{game.id}/players/me", web.Request { method: "DELETE" })
 
   // On Windows, :term is a kill.
   stopped = exec.stop(server, :term, 10s)
