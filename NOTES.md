@@ -1,12 +1,7 @@
 # Notes
 
 ## Open questions about the spec
-- Should a ruler be able to take back an abdication once an heir has the title? Giving them back
-  what they gave up would unseat the heir, against rule 4, so it gets `too_late` for as long as
-  someone else holds it. You could relax rule 4, or let them back into the line without the title.
-- Is it all right that a house can now choose its heir? Those who stand first can renounce, let the
-  ruler abdicate, and then take their claims back. The new holder stays, by rule 4, and only the old
-  ruler's claim is lost. That's allowed today.
+None.
 
 ## Rules that must always hold
 1. A title passes to the first living, eligible person under its realm's law. It falls vacant only

@@ -118,6 +118,10 @@ this route.
 that isn't refused for another reason gets 409 `too_many`, and the renunciation stands. Refused
 requests don't count, and renouncing has no limit.
 
+**You can choose your heir this way.** Have your nobles who stand ahead of them renounce, let the
+ruler abdicate, and then take the others' renunciations back. The new holder stays, and only the old
+ruler's claim is lost. The same steps can keep divided lands together.
+
 ## Routes
 
 Sign up with `POST /join` or log in with `POST /login`, and send the token with every other request.
@@ -205,6 +209,7 @@ Proved for every route and job, and also checked on every save:
 - A holder keeps a title until they die or renounce it.
 - A renunciation is only taken back by the player of that noble's house, and never once the year in
   which it was made has ended.
+- No house takes back more than ten renunciations in a year.
 - Years pass one at a time, and before their deadline only if every remaining player, the caller
   included, has agreed to end that year. That each deadline is a day away is only tested.
 - A player joins, leaves and is ready only for themselves, and no game is deleted while anyone else
@@ -221,7 +226,8 @@ Proved for every route and job, and also checked on every save:
 The proofs trust the server library's sign-in and store. What they assume of a saved game is checked
 as it's read from disk.
 
-Only checked on every save: the chronicle isn't rewritten, and a member is in at most 20 games.
+Only checked on every save: the chronicle isn't rewritten, a deleted game's is queued to be cleared,
+no change clears over 1,000 entries, and a member is in at most 20 games.
 
 Only tested:
 - The replies that show a line, and the heirs in whole games. They're compared with a separate, slow
@@ -230,6 +236,11 @@ Only tested:
   slow model, and answers with what the house then does.
 - That a renunciation can be taken back all through its year, that a ruler then regains the titles
   that they left vacant, and that an abdication is too late once a title has passed.
+- That a house gets its full ten take-backs each year.
+- That you can leave a game however long its chronicle is, and that the chronicle is then cleared.
+  `slow/flood.stet`, which the gate doesn't run, tries that at full size and with the server's memory
+  full.
+- Which names are blank or repeated.
 - The explanations, and the chronicle's words.
 - That orders and reads never panic.
 - That another house's proposal never decides whether your noble marries by themselves.

@@ -1,5 +1,8 @@
 # Reviews
 
+The owner has since settled questions 1 to 4 below. The first two stay as they were. Take-backs now
+have a limit, a lone branch's lands are divided, and a flooded game can be left.
+
 ## 2027-01-08, at 78521e4
 **No bug found.** These were tried over HTTP, on the built server:
 - 80 random games of 70 years under mixed laws, and one of 200 years with 8 players and 40 titles.
