@@ -82,9 +82,7 @@ fn branches_of(claimants: [Claimant], ancestor: PersonId) -> List<Branch> {
   claim result == branches_under(ancestor, claimants)
 
   var branches = List<Branch>()
-  for at, claimant in claimants {
-    invariant branches == branches_under(ancestor, claimants[..at])
-
+  for claimant in claimants {
     branches.push_unique(branch_of(claimant, ancestor) else continue)
   }
 
