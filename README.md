@@ -154,8 +154,9 @@ games at once, including finished ones that they haven't left.
 
 A name can't be blank, and two of a game's realms or lands can't have the same one, which gets 400
 `repeated_name`. Invisible characters (Unicode's default ignorables) count for nothing in either
-test, but a name is kept as it was typed. Letters that only look alike, such as a Latin and a
-Cyrillic A, count as different.
+test, but a name is kept as it was typed, and they count toward its limit of 40 characters. Marks of
+text direction are refused. Letters that only look alike, such as a Latin and a Cyrillic A, count as
+different.
 
 ## What's proved, and what's tested
 

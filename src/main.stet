@@ -1,35 +1,38 @@
 // Heirs and Marriages, a dynasty game served over HTTP.
 //
-// What must never happen (see NOTES.md), and what stops it:
-// - A title goes to the wrong person, or is vacant while it has an heir. titles.stet and
-//   succession.stet have the claims, line_order.stet has the law's order, and herald.tests a model.
-// - Someone has a realm's blood without descending from its founder. `Game` claims that its world
-//   is sound, and `lineage.blood_is_descent` says what follows.
-// - Someone stands twice in a line. `titles.line` claims that nobody does.
-// - The order of deaths changes an heir. See `titles.order_of_deaths_is_ignored`.
-// - A holder is unseated, or a year passes twice or too soon. See `State.rules`.
-// - A year can't end. `Game.end_year_if_due` claims that it terminates and never panics.
-// - Someone gives orders for another house. `State.rules` holds every route to consent.stet.
-// - Another house takes back a renunciation, or anyone does once its year has ended. See
-//   `State.rules`.
-// - A house takes back more than ten renunciations in a year. See `State.rules`.
-// - A rival's proposals keep a house single. game.tests ends years with and without them.
-// - A noble marries unasked while their own house's proposal is open. See the claims of
-//   `matchmaking.marry_the_unmatched`. game.tests tries whole years.
-// - Someone is betrothed twice, or marries another while betrothed. `Game` claims that its world is
-//   sound, which includes `soundness.are_exclusive`.
-// - A betrothal ends without its wedding, a death or its forfeit, or a house loses any other
-//   prestige. See `State.rules`. In a sound world, no house has less than 0.
-// - The list of matches is wrong about who may be proposed to, or gives away a secret. See the
-//   claims of `matches.for_noble`.
-// - A proposal is listed that can't be answered. See the claims of `Game.seen_by`.
-// - A game is deleted while someone is in it. See `State.rules`.
-// - A game is too long to leave, or its chronicle is kept for good. `State.rules` limits how much
-//   of a chronicle one change removes, and has the rest wait for `state.clear_leftover`.
-// - Someone sees another's game, a drawn seed or others' proposals. See access.stet and
-//   privacy.stet.
-// - A realm's or land's name can't be seen, or repeats another. charter.stet refuses it.
-// - A seed gives two histories. All luck comes from the seed, and game.tests replays whole games.
+// What enforces each rule that must always hold. NOTES.md gives the rules in full, under the same
+// headings and numbers.
+//
+// Titles
+//  1. A title passes to the right heir. titles.stet and succession.stet have the claims,
+//     line_order.stet has the law's order, and herald.tests a model.
+//  2. Nobody stands twice in a line. `titles.line` claims it.
+//  3. The order of deaths changes no heir. See `titles.order_of_deaths_is_ignored`.
+//  4. Blood is descent from the founder. `Game` claims that its world is sound, and
+//     `lineage.blood_is_descent` says what follows.
+//  5. No holder is unseated. See `State.rules`.
+//  6. A renunciation is final after its year, and take-backs are limited. See `State.rules`.
+//
+// Marriages
+//  7. Only a house's own proposals hold its nobles back. See the claims of
+//     `matchmaking.marry_the_unmatched`. game.tests ends years with and without rivals' proposals.
+//  8. A betrothal is exclusive, and is kept or paid for. A sound world has
+//     `soundness.are_exclusive`, and `State.rules` says how one may end.
+//  9. Only a forfeit takes prestige. See `State.rules`. In a sound world, no house has less than 0.
+// 10. The lists of matches and proposals are exact. See the claims of `matches.for_noble` and
+//     `Game.seen_by`.
+//
+// Years
+// 11. A year passes once, and not too soon. See `State.rules`. The server's tests try crashes.
+// 12. A year can always end. `Game.end_year_if_due` claims that it terminates and never panics.
+// 13. A seed gives one history. All luck comes from the seed, and game.tests replays whole games.
+//
+// Players and games
+// 14. Nobody gives orders for another house. `State.rules` holds every route to consent.stet.
+// 15. Games and their secrets stay hidden. See access.stet and privacy.stet.
+// 16. A player can leave, and only an empty game is deleted. See `State.rules`, which also limits
+//     how much of a chronicle one change removes, and has the rest wait for `state.clear_leftover`.
+// 17. Names can be seen, and aren't repeated. charter.stet refuses any others.
 
 import cores
 import settings
