@@ -6,11 +6,12 @@ import server/request_search
 import server/scenarios { Reply, anonymous, becomes_true, day, kill, start, wait }
 import server/two_worlds
 import ./chronicle { Entry }
+import ./drafts {
+  Draft, LawDraft, Named, divided_charter, divided_realm, mixed_charter, plain_charter,
+}
 import ./game { tamper }
 import ./matches { Match }
-import ./scenes {
-  Table, begin, begin_alone, charter, divided_charter, gather, log_in, plain_charter, sign_up,
-}
+import ./scenes { Table, begin, begin_alone, create, gather, log_in, sign_up }
 import ./world { PersonId, RealmId }
 
 with scenarios
@@ -20,8 +21,11 @@ fn with_server(scenario: fn()) { scenarios.run(main, scenario) }
 // A customer is the players of one game. The tests that use this find each route by themselves. If
 // one of them can't make a request work, send that route one here.
 fn set_up_customer(name: Str) -> Customer {
-  body = charter(name).replace("Aldmark", "North {name}").replace("Brevia", "South {name}")
-  game = gather(sign_up(name), sign_up("{name}2"), body)
+  charter = mixed_charter()
+    .renamed(:game, name)
+    .renamed(:first_realm, "North {name}")
+    .renamed(:second_realm, "South {name}")
+  game = gather(sign_up(name), sign_up("{name}2"), charter)
   Table { host, guest, path, invitation } = game
   leaver = sign_up("{name}3")
   expect leaver.post("{path}/players", invitation.replace("}", `,"house":2}`)).status() == 201
@@ -73,7 +77,7 @@ test "without its invitation, nobody else can tell that Ann has a game" {
       // Without a login of his own to copy, Bo would be handed Ann's password.
       (ann, bo) = (log_in("ann"), log_in("bo"))
       outsiders = [bo, anonymous()]
-      created = worlds.secretly(owner: ann, outsiders, () => ann.post("/games", charter()))
+      created = worlds.secretly(owner: ann, outsiders, () => create(ann, mixed_charter()))
 
       // The test can't make up orders by itself.
       path = "/games/{created.text_at("id")}"
@@ -116,8 +120,7 @@ test "a third house can't tell that there's a proposal" {
 
 test "no reply shows a drawn seed until the game is over, and then it replays the game" {
   with_server(() => {
-    body = charter(years: 1)
-    game = begin(body.replace(`"seed":7,`, ""))
+    game = begin(mixed_charter(seed: none, years: 1))
     Table { host, guest, path, .. } = game
     var replies: List<Reply> = [game.ready(host, 1200), host.get("/games")]
     replies.push(guest.post("{path}/renunciations", game.abdication()))
@@ -130,7 +133,7 @@ test "no reply shows a drawn seed until the game is over, and then it replays th
     seed = game.ready(guest, 1200).int_at("seed")
     expect replies.all(reply => not reply.contains("{seed}"))
 
-    twin = gather(host, guest, body.replace(`"seed":7`, "\"seed\":{seed}"))
+    twin = gather(host, guest, mixed_charter(seed, years: 1))
     expect twin.host.post("{twin.path}/start", "").int_at("seed") == seed
     twin.end_year()
     expect host.get("{twin.path}/chronicle").body == host.get("{path}/chronicle").body
@@ -157,10 +160,10 @@ test "an old session needs the password to delete the account" {
 test "a game is created once for each idempotency key, even across a crash" {
   with_server(() => {
     ann = sign_up("ann").with_header("idempotency-key", "k")
-    id = ann.post("/games", charter()).text_at("id")
+    id = create(ann, mixed_charter()).text_at("id")
     kill()
     start([])
-    expect ann.post("/games", charter()).text_at("id") == id
+    expect create(ann, mixed_charter()).text_at("id") == id
     expect scenarios.stored_rows("games").size == 1
   })
 }
@@ -168,21 +171,24 @@ test "a game is created once for each idempotency key, even across a crash" {
 test "a bad charter is refused" {
   with_server(() => {
     ann = sign_up("ann")
-    expect anonymous().post("/games", charter()).status() == 401
-    expect ann.post("/games", charter(years: 201)).text_at("field") == "years"
-    expect ann.post("/games", `{"name":"Empty","realms":[]}`).text_at("field") == "realms"
+    expect create(anonymous(), mixed_charter()).status() == 401
+    expect create(ann, mixed_charter(years: 201)).text_at("field") == "years"
+    expect create(ann, Draft { name: "Empty", seed: none, years: none, realms: [] })
+        .text_at("field")
+      == "realms"
 
-    unknown_law = ann.post("/games", charter().replace("youngest", "tallest"))
-    expect unknown_law.text_at("field") == "realms[1].law.order"
+    var unknown_law = mixed_charter()
+    unknown_law.realms[1].law.order = "tallest"
+    expect create(ann, unknown_law).text_at("field") == "realms[1].law.order"
 
-    repeated = ann.post("/games", charter().replace("Fenmoor", "brevia"))
+    repeated = create(ann, mixed_charter().renamed(:land, "brevia"))
     expect repeated.status() == 400 and repeated.text_at("error") == "repeated_name"
   })
 }
 
 test "a game shows its houses, its rulers and its people" {
   with_server(() => {
-    Table { guest, path, .. } = gather(sign_up("ann"), sign_up("bo"), charter())
+    Table { guest, path, .. } = gather(sign_up("ann"), sign_up("bo"), mixed_charter())
     game = guest.get(path)
     expect game.text_at("host") == "ann" and game.text_at("houses.1.player") == "bo"
     expect game.text_at("realms.2.titles.1.name") == "Duchy of Fenmoor"
@@ -197,7 +203,7 @@ test "a game shows its houses, its rulers and its people" {
 
 test "joining takes the invitation and a free house" {
   with_server(() => {
-    Table { guest, path, invitation, .. } = gather(sign_up("ann"), sign_up("bo"), charter())
+    Table { guest, path, invitation, .. } = gather(sign_up("ann"), sign_up("bo"), mixed_charter())
     (cy, players) = (sign_up("cy"), "{path}/players")
     expect cy.post(players, `{"invitation":""}`).status() == 404 and cy.get(path).status() == 404
     expect guest.post(players, invitation).text_at("error") == "already_joined"
@@ -210,7 +216,7 @@ test "joining takes the invitation and a free house" {
 
 test "when two members ask for the last house at once, only one gets it" {
   with_server(() => {
-    Table { path, invitation, .. } = gather(sign_up("ann"), sign_up("bo"), charter())
+    Table { path, invitation, .. } = gather(sign_up("ann"), sign_up("bo"), mixed_charter())
     rivals = [sign_up("cy"), sign_up("di")]
     statuses = simulate(only: [], () => {
       tasks.map_index(2, at => rivals[at].post("{path}/players", invitation).status())
@@ -222,7 +228,7 @@ test "when two members ask for the last house at once, only one gets it" {
 
 test "the next player takes over from a host who leaves, and the last to leave ends the game" {
   with_server(() => {
-    Table { host, guest, path, .. } = begin(charter())
+    Table { host, guest, path, .. } = begin(mixed_charter())
     expect host.delete("/me").status() == 204
     expect becomes_true(1m, () => guest.get(path).text_at("host") == "bo")
     expect guest.delete("{path}/players/me").status() == 204
@@ -233,7 +239,7 @@ test "the next player takes over from a host who leaves, and the last to leave e
 
 test "a realm's succession has an explained line for each title, and says who is passed over" {
   with_server(() => {
-    Table { guest, path, .. } = gather(sign_up("ann"), sign_up("bo"), charter())
+    Table { guest, path, .. } = gather(sign_up("ann"), sign_up("bo"), mixed_charter())
     corvane = guest.get("{path}/realms/2/succession")
     expect corvane.int_at("titles.size") == 3 and corvane.int_at("titles.2.line.size") == 8
     expect corvane.int_at("titles.0.line.0.position") == 1
@@ -252,7 +258,7 @@ test "a realm's succession has an explained line for each title, and says who is
 
 test "only the host starts a game, and nobody joins after that" {
   with_server(() => {
-    game = gather(sign_up("ann"), sign_up("bo"), charter())
+    game = gather(sign_up("ann"), sign_up("bo"), mixed_charter())
     Table { host, guest, path, invitation } = game
     expect game.ready(host, 1200).text_at("error") == "not_started"
     expect guest.post("{path}/start", "").status() == 403
@@ -264,7 +270,7 @@ test "only the host starts a game, and nobody joins after that" {
 
 test "a year passes each day until the last, and then a drawn seed is revealed" {
   with_server(() => {
-    game = begin(charter(years: 2).replace(`"seed":7,`, ""))
+    game = begin(mixed_charter(seed: none, years: 2))
     wait(day - 1m)
     expect game.year() == 1200
     wait(2m)
@@ -280,7 +286,7 @@ test "a year passes each day until the last, and then a drawn seed is revealed" 
 
 test "after days of downtime only one year passes, and the next lasts a full day" {
   with_server(() => {
-    game = begin(charter())
+    game = begin(mixed_charter())
     kill()
     wait(4 * day - 2h)
     start([])
@@ -293,7 +299,7 @@ test "after days of downtime only one year passes, and the next lasts a full day
 
 test "a year ends early only while every player is ready for that year" {
   with_server(() => {
-    game = begin(charter())
+    game = begin(mixed_charter())
     game.end_year()
     expect game.ready(game.guest, 1200).text_at("error") == "wrong_year"
     expect game.ready(game.guest, 1201).status() == 200
@@ -305,7 +311,7 @@ test "a year ends early only while every player is ready for that year" {
 
 test "whatever fails while both players say they're ready, the year passes once" {
   with_server(() => {
-    game = begin(charter())
+    game = begin(mixed_charter())
     players = [game.host, game.guest]
     replies = simulate(() => tasks.map_index(2, at => game.ready(players[at], 1200)))
     if replies.all(reply => reply.end is :status(200)) { expect game.year() == 1201 }
@@ -313,7 +319,7 @@ test "whatever fails while both players say they're ready, the year passes once"
     expect game.year() == 1201
 
     // The same seed gives the same history, with no faults.
-    twin = gather(game.host, game.guest, charter())
+    twin = gather(game.host, game.guest, mixed_charter())
     expect twin.host.post("{twin.path}/start", "").status() == 200
     twin.end_year()
     expect game.host.get("{game.path}/chronicle").body
@@ -323,7 +329,7 @@ test "whatever fails while both players say they're ready, the year passes once"
 
 test "the chronicle comes in pages, from any year" {
   with_server(() => {
-    game = begin(charter())
+    game = begin(mixed_charter())
     for _ in 0..4 { game.end_year() }
     path = "{game.path}/chronicle"
     (all, first) = (game.guest.get(path), game.guest.get("{path}?limit=2"))
@@ -337,7 +343,7 @@ test "the chronicle comes in pages, from any year" {
 
 test "a proposal outlasts a crash, and only the other player can accept it" {
   with_server(() => {
-    game = begin(charter())
+    game = begin(mixed_charter())
     proposal = game.propose(game.offer(to_house: 1, children_join: 0))
     kill()
     start([])
@@ -353,7 +359,7 @@ test "a proposal outlasts a crash, and only the other player can accept it" {
 
 test "a proposal is hidden from a third house" {
   with_server(() => {
-    game = begin(charter())
+    game = begin(mixed_charter())
     proposal = game.propose(game.offer(to_house: 2, children_join: 0))
     expect game.guest.get("{game.path}/proposals").int_at("proposals.size") == 0
     expect game.guest.delete(proposal).status() == 404
@@ -362,7 +368,7 @@ test "a proposal is hidden from a third house" {
 
 test "a proposal that's accepted and withdrawn at once is only one of those" {
   with_server(() => {
-    game = begin(charter())
+    game = begin(mixed_charter())
     proposal = game.propose(game.offer(to_house: 1, children_join: 1))
     calls = [
       game.guest.new_request("POST", "{proposal}/accept", ""),
@@ -376,7 +382,7 @@ test "a proposal that's accepted and withdrawn at once is only one of those" {
 
 test "when a ruler abdicates, the crown goes to whoever was shown first in line" {
   with_server(() => {
-    game = begin(charter())
+    game = begin(mixed_charter())
     heir = game.host.get("{game.path}/realms/0/succession").json_at("titles.0.line.0.person")
     expect game.guest.post("{game.path}/renunciations", game.abdication()).status() == 403
     reply = game.host.post("{game.path}/renunciations", game.abdication())
@@ -390,7 +396,7 @@ test "when a ruler abdicates, the crown goes to whoever was shown first in line"
 
 test "the house with the most prestige wins, and then no more orders are taken" {
   with_server(() => {
-    game = begin(charter(years: 1))
+    game = begin(mixed_charter(years: 1))
     game.end_year()
     ended = game.guest.get(game.path)
     expect ended.int_at("houses.0.prestige") == 48 and ended.json_at("winners") == "[0,1,2]"
@@ -402,7 +408,7 @@ test "the house with the most prestige wins, and then no more orders are taken" 
 
 test "a child's own player names their guardian" {
   with_server(() => {
-    game = begin(charter())
+    game = begin(mixed_charter())
     expect game.guest.post("{game.path}/wardships", game.wardship()).status() == 403
     expect game.host.post("{game.path}/wardships", game.wardship()).status() == 200
     expect game.members(0).filter_map(person => person.guardian) == [game.members(1)[0].id]
@@ -411,7 +417,7 @@ test "a child's own player names their guardian" {
 
 test "an outsider's orders are answered as if the game didn't exist" {
   with_server(() => {
-    (game, cy) = (begin(charter()), sign_up("cy"))
+    (game, cy) = (begin(mixed_charter()), sign_up("cy"))
     offer = game.offer(to_house: 1, children_join: 0)
     proposal = game.propose(offer)
     replies = [
@@ -859,8 +865,9 @@ test "a noble takes back this year's renunciation, but not last year's of anothe
 // Emma (6) rules, and only Adela (8) and Mabel (10) could follow her.
 test "a ruler who left the crown vacant takes it back" {
   with_server(() => {
-    law = `"A","law":{"order":"eldest","sexes":"women_only","adults_only":true}`
-    game = begin(plain_charter(seed: 1).replace(`"A","law":{"order":"eldest"}`, law))
+    var charter = plain_charter(seed: 1)
+    charter.realms[0].law = LawDraft { order: "eldest", sexes: "women_only", adults_only: true }
+    game = begin(charter)
     for id in [8, 10] { expect game.renounce(game.host, id, 0).status() == 200 }
     expect game.renounce(game.host, 6, 0).text_at("entries.1.kind") == "vacancy"
 
@@ -950,9 +957,10 @@ test "a newborn shares with his sister, but a branch's share isn't divided again
 // Tristan (2) has the sons Aldous (4) and Ivo (5). Alaric (12) and Matthias (13) are his sister's.
 test "the sons of a barred sister share the divided lands" {
   with_server(() => {
-    law = `"A","law":{"order":"eldest","lands":"divided","sexes":"men_only"}`
-    realm = law + `,"lands":["A1","A2","A3","A4"]`
-    game = begin_alone(plain_charter(seed: 1).replace(`"A","law":{"order":"eldest"}`, realm))
+    var charter = plain_charter(seed: 1)
+    charter.realms[0] = divided_realm("A")
+    charter.realms[0].law.sexes = "men_only"
+    game = begin_alone(charter)
     expect game.holders(0) == [2, 12, 2, 12, 2]
     for id in [4, 5] { expect game.renounce(game.host, id, 0).status() == 200 }
     expect [0, 2, 4].map(title => game.line(0, title)) == [[12, 13], [13, 12], [12, 13]]
@@ -1074,34 +1082,37 @@ test "of three take-backs at once, only one is a house's tenth, and other refusa
 }
 
 test "a name that nobody can see is refused" {
-  (name, blank) =
-    (each("Three Crowns", "Aldmark", "Fenmoor"), each("\u{200b}", "\u{3164}", "\u{200b} \u{feff}"))
+  (place, blank) = (
+    each(Named.game, Named.first_realm, Named.land),
+    each("\u{200b}", "\u{3164}", "\u{200b} \u{feff}"),
+  )
 
   with_server(() => {
-    expect refusal(sign_up("ann").post("/games", charter().replace(name, blank)))
+    expect refusal(create(sign_up("ann"), mixed_charter().renamed(place, blank)))
       == "400 bad_request"
   })
 }
 
 test "names that differ only invisibly are repeats" {
-  (name, repeat) = each(("Brevia", "Ald\u{200b}mark"), ("Fenmoor", "ald\u{ad}mark"))
+  (place, repeat) = each((Named.second_realm, "Ald\u{200b}mark"), (Named.land, "ald\u{ad}mark"))
   with_server(() => {
-    expect refusal(sign_up("ann").post("/games", charter().replace(name, repeat)))
+    expect refusal(create(sign_up("ann"), mixed_charter().renamed(place, repeat)))
       == "400 repeated_name"
   })
 }
 
 test "other names are kept as they were typed, even if they look alike" {
-  (at, name, typed) = each((0, "Aldmark", "Ald\u{200c}mark"), (1, "Brevia", "\u{410}ldmark"))
+  (at, place, typed) =
+    each((0, Named.first_realm, "Ald\u{200c}mark"), (1, Named.second_realm, "\u{410}ldmark"))
   with_server(() => {
-    created = sign_up("ann").post("/games", charter().replace(name, typed))
+    created = create(sign_up("ann"), mixed_charter().renamed(place, typed))
     expect created.status() == 201 and created.text_at("realms.{at}.name") == typed
   })
 }
 
 test "a game that was saved with an invisible name still opens, and its year ends" {
   with_server(() => {
-    game = begin(charter())
+    game = begin(mixed_charter())
     game.restart_with(saved => {
       tamper(edit saved, world => world.realms[0].name = "\u{200b}")
       []

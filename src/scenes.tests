@@ -5,6 +5,7 @@ import server/rules
 import server/saved_state
 import server/scenarios { Reply, TestClient, anonymous, as_user, kill, main_host, start }
 import ./chronicle { Entry }
+import ./drafts { Draft }
 import ./game { Game }
 import ./matches { Match }
 import ./state { database }
@@ -19,11 +20,15 @@ pub fn log_in(name: Str) -> TestClient {
     .with_login(anonymous().post("/login", "name={name}&password={name}+password", :form))
 }
 
+pub fn create(host: TestClient, charter: Draft) -> Reply {
+  host.post("/games", json.encode(charter))
+}
+
 pub data Table { host: TestClient, guest: TestClient, path: Text, invitation: Text }
 
 // Creates a game whose host has house 0 and whose guest has house 1. Nobody has house 2.
-pub fn gather(host: TestClient, guest: TestClient, body: Str) -> Table {
-  created = host.post("/games", body)
+pub fn gather(host: TestClient, guest: TestClient, charter: Draft) -> Table {
+  created = create(host, charter)
   path = "/games/{created.text_at("id")}"
   invitation = json.object().put("invitation", created.text_at("invitation")).finish()
   expect guest.post("{path}/players", invitation).int_at("your_house") == 1
@@ -31,16 +36,16 @@ pub fn gather(host: TestClient, guest: TestClient, body: Str) -> Table {
 }
 
 // Starts a game between Ann and Bo.
-pub fn begin(body: Str) -> Table {
-  table = gather(sign_up("ann"), sign_up("bo"), body)
+pub fn begin(charter: Draft) -> Table {
+  table = gather(sign_up("ann"), sign_up("bo"), charter)
   expect table.host.post("{table.path}/start", "").text_at("status") == "playing"
   table
 }
 
 // Starts a game that Ann plays alone, so she's the guest too.
-pub fn begin_alone(body: Str) -> Table {
+pub fn begin_alone(charter: Draft) -> Table {
   ann = sign_up("ann")
-  path = "/games/{ann.post("/games", body).text_at("id")}"
+  path = "/games/{create(ann, charter).text_at("id")}"
   expect ann.post("{path}/start", "").text_at("status") == "playing"
   Table { host: ann, guest: ann, path, invitation: "" }
 }
@@ -218,37 +223,4 @@ pub fn Table.line(self, realm: Int, title: Int = 0) -> List<Int> {
   reply = @host.get("{@path}/realms/{realm}/succession")
   size = reply.int_at("titles.{title}.line.size")
   List.filled_by(size, at => reply.int_at("titles.{title}.line.{at}.person.id"))
-}
-
-pub fn charter(name: Str = "Three Crowns", years: Int = 60) -> Text {
-  realms = `
-    [{"name":"Aldmark","law":{"order":"seniority","sexes":"men_first","adults_only":true}},
-     {"name":"Brevia","law":{"order":"youngest"}},
-     {"name":"Corvane","law":{"order":"eldest","lands":"divided"},"lands":["Fenmoor","Highfell"]}]
-    `
-
-  "\{\"name\":{json.quote(name)},\"seed\":7,\"years\":{years},\"realms\":{realms}}"
-}
-
-// With the default seed, persons 4, 18 and 32 are single adults of houses 0, 1 and 2, and 18 can
-// marry either of the others.
-pub fn plain_charter(seed: Int = 4, years: Int = 60) -> Text {
-  realms = `
-    [{"name":"A","law":{"order":"eldest"}},
-     {"name":"B","law":{"order":"eldest"}},
-     {"name":"C","law":{"order":"eldest"}}]
-    `
-
-  "\{\"name\":\"Plain\",\"seed\":{seed},\"years\":{years},\"realms\":{realms}}"
-}
-
-// Three realms with four divided lands each, so realm 1's titles have the ids 5 to 9.
-pub fn divided_charter(seed: Int) -> Text {
-  realms = `
-    [{"name":"A","law":{"order":"eldest","lands":"divided"},"lands":["A1","A2","A3","A4"]},
-     {"name":"B","law":{"order":"eldest","lands":"divided"},"lands":["B1","B2","B3","B4"]},
-     {"name":"C","law":{"order":"eldest","lands":"divided"},"lands":["C1","C2","C3","C4"]}]
-    `
-
-  "\{\"name\":\"Divided\",\"seed\":{seed},\"realms\":{realms}}"
 }
