@@ -11,7 +11,7 @@ import ./drafts {
 }
 import ./game { tamper }
 import ./matches { Match }
-import ./scenes { Table, begin, begin_alone, create, gather, log_in, sign_up }
+import ./scenes { Table, begin, create, gather, log_in, sign_up }
 import ./world { PersonId, RealmId }
 
 with scenarios
@@ -25,11 +25,10 @@ fn set_up_customer(name: Str) -> Customer {
     .renamed(:game, name)
     .renamed(:first_realm, "North {name}")
     .renamed(:second_realm, "South {name}")
-  game = gather(sign_up(name), sign_up("{name}2"), charter)
-  Table { host, guest, path, invitation } = game
-  leaver = sign_up("{name}3")
-  expect leaver.post("{path}/players", invitation.replace("}", `,"house":2}`)).status() == 201
-  expect host.post("{path}/start", "").status() == 200
+  game = gather(charter, [name, "{name}2"])
+  (host, guest, leaver, path) = (game.host, game.guest(), sign_up("{name}3"), game.path)
+  expect game.join(leaver, house: 2).status() == 201
+  expect game.start(host).status() == 200
 
   // A house has no prestige for a forfeit until a year has passed.
   for player in [host, guest, leaver] { expect game.ready(player, 1200).status() == 200 }
@@ -99,7 +98,8 @@ test "without its invitation, nobody else can tell that Ann has a game" {
 test "a third house can't tell that there's a proposal" {
   set_time_limit(5m)
   two_worlds.run(with_server, except: [taking_back], worlds => {
-    Table { host, guest, path, .. } = begin(plain_charter())
+    game = begin(plain_charter())
+    (host, guest, path) = (game.host, game.guest(), game.path)
     offer = `{"suitor":18,"partner":32,"children_join":2}`
     made =
       worlds.secretly(owner: guest, outsiders: [host], () => guest.post("{path}/proposals", offer))
@@ -121,7 +121,7 @@ test "a third house can't tell that there's a proposal" {
 test "no reply shows a drawn seed until the game is over, and then it replays the game" {
   with_server(() => {
     game = begin(mixed_charter(seed: none, years: 1))
-    Table { host, guest, path, .. } = game
+    (host, guest, path) = (game.host, game.guest(), game.path)
     var replies: List<Reply> = [game.ready(host, 1200), host.get("/games")]
     replies.push(guest.post("{path}/renunciations", game.abdication()))
     for page in [
@@ -133,10 +133,9 @@ test "no reply shows a drawn seed until the game is over, and then it replays th
     seed = game.ready(guest, 1200).int_at("seed")
     expect replies.all(reply => not reply.contains("{seed}"))
 
-    twin = gather(host, guest, mixed_charter(seed, years: 1))
-    expect twin.host.post("{twin.path}/start", "").int_at("seed") == seed
+    twin = game.twin(mixed_charter(seed, years: 1))
     twin.end_year()
-    expect host.get("{twin.path}/chronicle").body == host.get("{path}/chronicle").body
+    expect twin.chronicle().body == game.chronicle().body
   })
 }
 
@@ -188,12 +187,13 @@ test "a bad charter is refused" {
 
 test "a game shows its houses, its rulers and its people" {
   with_server(() => {
-    Table { guest, path, .. } = gather(sign_up("ann"), sign_up("bo"), mixed_charter())
-    game = guest.get(path)
-    expect game.text_at("host") == "ann" and game.text_at("houses.1.player") == "bo"
-    expect game.text_at("realms.2.titles.1.name") == "Duchy of Fenmoor"
-    expect game.int_at("realms.2.titles.1.holder.house") == 2
-    expect guest.get("/games").json_at("games.0") == game.body
+    game = gather(mixed_charter())
+    (guest, path) = (game.guest(), game.path)
+    shown = guest.get(path)
+    expect shown.text_at("host") == "ann" and shown.text_at("houses.1.player") == "bo"
+    expect shown.text_at("realms.2.titles.1.name") == "Duchy of Fenmoor"
+    expect shown.int_at("realms.2.titles.1.holder.house") == 2
+    expect guest.get("/games").json_at("games.0") == shown.body
 
     expect guest.get("{path}/people").int_at("people.size") == 42
     expect guest.get("{path}/people?house=1&alive=true").int_at("people.size") == 9
@@ -203,24 +203,21 @@ test "a game shows its houses, its rulers and its people" {
 
 test "joining takes the invitation and a free house" {
   with_server(() => {
-    Table { guest, path, invitation, .. } = gather(sign_up("ann"), sign_up("bo"), mixed_charter())
-    (cy, players) = (sign_up("cy"), "{path}/players")
-    expect cy.post(players, `{"invitation":""}`).status() == 404 and cy.get(path).status() == 404
-    expect guest.post(players, invitation).text_at("error") == "already_joined"
-    for (house, code) in [(1, "house_taken"), (3, "no_such_house")] {
-      expect cy.post(players, invitation.replace("}", ",\"house\":{house}}")).text_at("error")
-        == code
-    }
+    (game, cy) = (gather(mixed_charter()), sign_up("cy"))
+    uninvited = Table { ..game, invitation: "" }
+    expect uninvited.join(cy).status() == 404 and cy.get(game.path).status() == 404
+    expect game.join(game.guest()).text_at("error") == "already_joined"
+    expect game.join(cy, house: 1).text_at("error") == "house_taken"
+    expect game.join(cy, house: 3).text_at("error") == "no_such_house"
   })
 }
 
 test "when two members ask for the last house at once, only one gets it" {
   with_server(() => {
-    Table { path, invitation, .. } = gather(sign_up("ann"), sign_up("bo"), mixed_charter())
+    game = gather(mixed_charter())
     rivals = [sign_up("cy"), sign_up("di")]
-    statuses = simulate(only: [], () => {
-      tasks.map_index(2, at => rivals[at].post("{path}/players", invitation).status())
-    })
+    statuses =
+      simulate(only: [], () => { tasks.map_index(2, at => game.join(rivals[at]).status()) })
 
     expect statuses.sorted() == [201, 409]
   })
@@ -228,10 +225,11 @@ test "when two members ask for the last house at once, only one gets it" {
 
 test "the next player takes over from a host who leaves, and the last to leave ends the game" {
   with_server(() => {
-    Table { host, guest, path, .. } = begin(mixed_charter())
+    game = begin(mixed_charter())
+    (host, guest, path) = (game.host, game.guest(), game.path)
     expect host.delete("/me").status() == 204
     expect becomes_true(1m, () => guest.get(path).text_at("host") == "bo")
-    expect guest.delete("{path}/players/me").status() == 204
+    expect game.leave(guest).status() == 204
     expect scenarios.stored_rows("games").is_empty()
     expect becomes_true(1s, () => scenarios.stored_rows("chronicle").is_empty())
   })
@@ -239,7 +237,8 @@ test "the next player takes over from a host who leaves, and the last to leave e
 
 test "a realm's succession has an explained line for each title, and says who is passed over" {
   with_server(() => {
-    Table { guest, path, .. } = gather(sign_up("ann"), sign_up("bo"), mixed_charter())
+    game = gather(mixed_charter())
+    (guest, path) = (game.guest(), game.path)
     corvane = guest.get("{path}/realms/2/succession")
     expect corvane.int_at("titles.size") == 3 and corvane.int_at("titles.2.line.size") == 8
     expect corvane.int_at("titles.0.line.0.position") == 1
@@ -258,13 +257,13 @@ test "a realm's succession has an explained line for each title, and says who is
 
 test "only the host starts a game, and nobody joins after that" {
   with_server(() => {
-    game = gather(sign_up("ann"), sign_up("bo"), mixed_charter())
-    Table { host, guest, path, invitation } = game
+    game = gather(mixed_charter())
+    (host, guest) = (game.host, game.guest())
     expect game.ready(host, 1200).text_at("error") == "not_started"
-    expect guest.post("{path}/start", "").status() == 403
-    expect host.post("{path}/start", "").status() == 200
-    expect host.post("{path}/start", "").text_at("error") == "already_started"
-    expect sign_up("cy").post("{path}/players", invitation).text_at("error") == "already_started"
+    expect game.start(guest).status() == 403
+    expect game.start(host).status() == 200
+    expect game.start(host).text_at("error") == "already_started"
+    expect game.join(sign_up("cy")).text_at("error") == "already_started"
   })
 }
 
@@ -301,29 +300,27 @@ test "a year ends early only while every player is ready for that year" {
   with_server(() => {
     game = begin(mixed_charter())
     game.end_year()
-    expect game.ready(game.guest, 1200).text_at("error") == "wrong_year"
-    expect game.ready(game.guest, 1201).status() == 200
-    expect game.guest.post("{game.path}/ready", `{"year":1201,"ready":false}`).status() == 200
+    expect game.ready(game.guest(), 1200).text_at("error") == "wrong_year"
+    expect game.ready(game.guest(), 1201).status() == 200
+    expect game.guest().post("{game.path}/ready", `{"year":1201,"ready":false}`).status() == 200
     expect game.ready(game.host, 1201).int_at("year") == 1201
-    expect game.guest.delete("{game.path}/players/me").status() == 204 and game.year() == 1202
+    expect game.leave(game.guest()).status() == 204 and game.year() == 1202
   })
 }
 
 test "whatever fails while both players say they're ready, the year passes once" {
   with_server(() => {
     game = begin(mixed_charter())
-    players = [game.host, game.guest]
+    players = game.players()
     replies = simulate(() => tasks.map_index(2, at => game.ready(players[at], 1200)))
     if replies.all(reply => reply.end is :status(200)) { expect game.year() == 1201 }
     for player in players { _ = game.ready(player, 1200) }
     expect game.year() == 1201
 
     // The same seed gives the same history, with no faults.
-    twin = gather(game.host, game.guest, mixed_charter())
-    expect twin.host.post("{twin.path}/start", "").status() == 200
+    twin = game.twin(mixed_charter())
     twin.end_year()
-    expect game.host.get("{game.path}/chronicle").body
-      == game.host.get("{twin.path}/chronicle").body
+    expect game.chronicle().body == twin.chronicle().body
   })
 }
 
@@ -332,12 +329,12 @@ test "the chronicle comes in pages, from any year" {
     game = begin(mixed_charter())
     for _ in 0..4 { game.end_year() }
     path = "{game.path}/chronicle"
-    (all, first) = (game.guest.get(path), game.guest.get("{path}?limit=2"))
+    (all, first) = (game.guest().get(path), game.guest().get("{path}?limit=2"))
     expect all.text_at("entries.0.text").ends_with("holds the Crown of Aldmark.")
-    second = game.guest.get("{path}?from={first.text_at("next")}")
+    second = game.guest().get("{path}?from={first.text_at("next")}")
     expect first.int_at("entries.size") == 2
       and second.json_at("entries.0") == all.json_at("entries.2")
-    expect game.guest.get("{path}?since=1201").int_at("entries.0.year") >= 1201
+    expect game.guest().get("{path}?since=1201").int_at("entries.0.year") >= 1201
   })
 }
 
@@ -347,12 +344,12 @@ test "a proposal outlasts a crash, and only the other player can accept it" {
     proposal = game.propose(game.offer(to_house: 1, children_join: 0))
     kill()
     start([])
-    expect game.guest.get("{game.path}/proposals").int_at("proposals.0.partner.house") == 1
+    expect game.guest().get("{game.path}/proposals").int_at("proposals.0.partner.house") == 1
     expect game.host.post("{proposal}/accept", "").status() == 403
 
-    wedding = game.guest.post("{proposal}/accept", "")
+    wedding = game.guest().post("{proposal}/accept", "")
     expect wedding.text_at("entries.0.kind") == "wedding"
-    expect game.host.get("{game.path}/chronicle").contains(wedding.text_at("entries.0.text"))
+    expect game.chronicle().contains(wedding.text_at("entries.0.text"))
     expect game.host.get("{game.path}/proposals").int_at("proposals.size") == 0
   })
 }
@@ -361,8 +358,8 @@ test "a proposal is hidden from a third house" {
   with_server(() => {
     game = begin(mixed_charter())
     proposal = game.propose(game.offer(to_house: 2, children_join: 0))
-    expect game.guest.get("{game.path}/proposals").int_at("proposals.size") == 0
-    expect game.guest.delete(proposal).status() == 404
+    expect game.guest().get("{game.path}/proposals").int_at("proposals.size") == 0
+    expect game.guest().delete(proposal).status() == 404
   })
 }
 
@@ -371,11 +368,11 @@ test "a proposal that's accepted and withdrawn at once is only one of those" {
     game = begin(mixed_charter())
     proposal = game.propose(game.offer(to_house: 1, children_join: 1))
     calls = [
-      game.guest.new_request("POST", "{proposal}/accept", ""),
+      game.guest().new_request("POST", "{proposal}/accept", ""),
       game.host.new_request("DELETE", proposal, ""),
     ]
     statuses = simulate(only: [], () => tasks.map_index(2, at => calls[at].send().status()))
-    is_wed = game.host.get("{game.path}/chronicle").contains("marries")
+    is_wed = game.chronicle().contains("marries")
     expect statuses == if is_wed { [200, 404] } else { [404, 204] }
   })
 }
@@ -384,7 +381,7 @@ test "when a ruler abdicates, the crown goes to whoever was shown first in line"
   with_server(() => {
     game = begin(mixed_charter())
     heir = game.host.get("{game.path}/realms/0/succession").json_at("titles.0.line.0.person")
-    expect game.guest.post("{game.path}/renunciations", game.abdication()).status() == 403
+    expect game.guest().post("{game.path}/renunciations", game.abdication()).status() == 403
     reply = game.host.post("{game.path}/renunciations", game.abdication())
     expect reply.text_at("entries.1.kind") == "succession"
 
@@ -398,9 +395,9 @@ test "the house with the most prestige wins, and then no more orders are taken" 
   with_server(() => {
     game = begin(mixed_charter(years: 1))
     game.end_year()
-    ended = game.guest.get(game.path)
+    ended = game.guest().get(game.path)
     expect ended.int_at("houses.0.prestige") == 48 and ended.json_at("winners") == "[0,1,2]"
-    expect game.guest.get("{game.path}/chronicle?since=1201").contains("wins, with 48 prestige.")
+    expect game.guest().get("{game.path}/chronicle?since=1201").contains("wins, with 48 prestige.")
     expect game.host.post("{game.path}/renunciations", game.abdication()).text_at("error")
       == "game_over"
   })
@@ -409,7 +406,7 @@ test "the house with the most prestige wins, and then no more orders are taken" 
 test "a child's own player names their guardian" {
   with_server(() => {
     game = begin(mixed_charter())
-    expect game.guest.post("{game.path}/wardships", game.wardship()).status() == 403
+    expect game.guest().post("{game.path}/wardships", game.wardship()).status() == 403
     expect game.host.post("{game.path}/wardships", game.wardship()).status() == 200
     expect game.members(0).filter_map(person => person.guardian) == [game.members(1)[0].id]
   })
@@ -441,12 +438,12 @@ test "the year ends after a player leaves a suitor who is also being courted" {
     game = begin(plain_charter())
     _ = game.propose(`{"suitor":4,"partner":18,"children_join":1}`)
     onward = `{"suitor":18,"partner":32,"children_join":2}`
-    expect game.guest.post("{game.path}/proposals", onward).status() == 201
-    expect game.guest.delete("{game.path}/players/me").status() == 204
+    expect game.guest().post("{game.path}/proposals", onward).status() == 201
+    expect game.leave(game.guest()).status() == 204
 
     expect game.ready(game.host, 1200).int_at("year") == 1201
     expect game.members(1).first_where(person => Int(person.id) == 18)?.spouse == PersonId(4)
-    expect game.host.delete("{game.path}/players/me").status() == 204
+    expect game.leave(game.host).status() == 204
   })
 }
 
@@ -456,8 +453,8 @@ test "a proposal can still be accepted the year after its player has left" {
   with_server(() => {
     game = begin(plain_charter(seed: 13))
     offer = json.object().put("suitor", 19).put("partner", 5).put("children_join", children_join)
-    made = game.guest.post("{game.path}/proposals", offer.finish())
-    expect game.guest.delete("{game.path}/players/me").status() == 204
+    made = game.guest().post("{game.path}/proposals", offer.finish())
+    expect game.leave(game.guest()).status() == 204
 
     expect game.ready(game.host, 1200).int_at("year") == 1201
     wedding = game.host.post("{game.path}/proposals/{made.text_at("id")}/accept", "")
@@ -471,7 +468,7 @@ test "a noble marries by themselves though a rival has proposed to them" {
   with_server(() => {
     game = begin(plain_charter(seed: 1))
     game.play_until(year_made)
-    made = game.guest.post("{game.path}/proposals", `{"suitor":19,"partner":4,"children_join":1}`)
+    made = game.guest().post("{game.path}/proposals", `{"suitor":19,"partner":4,"children_join":1}`)
     game.play_until(1203)
     expect game.proposal_counts() == [1, 1]
 
@@ -480,14 +477,13 @@ test "a noble marries by themselves though a rival has proposed to them" {
     expect game.proposal_counts() == [0, 0]
     expect game.host.post("{game.path}/proposals/{made.text_at("id")}/accept", "").status() == 404
 
-    chronicle = game.host.get("{game.path}/chronicle")
+    chronicle = game.chronicle()
     expect chronicle.contains("Elspeth Greaves. Their children will belong to House Montclair.")
 
     // It's just as if nobody had proposed, so there's no entry for the lapse.
-    twin = gather(game.host, game.guest, plain_charter(seed: 1))
-    expect twin.host.post("{twin.path}/start", "").status() == 200
+    twin = game.twin(plain_charter(seed: 1))
     twin.play_until(1204)
-    expect chronicle.body == twin.host.get("{twin.path}/chronicle").body
+    expect chronicle.body == twin.chronicle().body
   })
 }
 
@@ -515,7 +511,7 @@ test "a suitor whose partner marries by themselves stays single for that year" {
     game.play_until(1204)
     offer = `{"suitor":18,"partner":4,"children_join":1}`
     if has_proposed {
-      expect game.guest.post("{game.path}/proposals", offer).status() == 201
+      expect game.guest().post("{game.path}/proposals", offer).status() == 201
     }
 
     game.end_year()
@@ -527,12 +523,12 @@ test "a suitor whose partner marries by themselves stays single for that year" {
 test "a finished game lists no proposals, and still refuses to answer one" {
   with_server(() => {
     game = begin(plain_charter(seed: 1, years: 1))
-    made = game.guest.post("{game.path}/proposals", `{"suitor":18,"partner":4,"children_join":1}`)
+    made = game.guest().post("{game.path}/proposals", `{"suitor":18,"partner":4,"children_join":1}`)
     game.end_year()
     expect game.host.get(game.path).text_at("status") == "over"
 
     proposal = "{game.path}/proposals/{made.text_at("id")}"
-    for player in [game.host, game.guest] {
+    for player in game.players() {
       expect player.get("{game.path}/proposals").body == `{"proposals":[]}`
       for reply in [player.post("{proposal}/accept", ""), player.delete(proposal)] {
         expect reply.status() == 409 and reply.text_at("error") == "game_over"
@@ -545,7 +541,7 @@ test "a finished game lists no proposals, and still refuses to answer one" {
 test "a betrothal is public, and ends in its wedding though a player has left" {
   with_server(() => {
     game = begin(plain_charter(seed: 1))
-    Table { host, guest, path, .. } = game
+    (host, guest, path) = (game.host, game.guest(), game.path)
     accepted = game.accept(guest, game.court(host, 13, 19, children_join: 0))
     expect accepted.int_at("entries.size") == 1
       and accepted.text_at("entries.0.kind") == "betrothal"
@@ -558,7 +554,7 @@ test "a betrothal is public, and ends in its wedding though a player has left" {
     refused = game.court(guest, 19, 5, children_join: 1)
     expect refused.status() == 409 and refused.text_at("error") == "already_betrothed"
 
-    expect guest.delete("{path}/players/me").status() == 204
+    expect game.leave(guest).status() == 204
     kill()
     start([])
     for year in 1200..1206 { expect game.ready(host, year).int_at("year") == year + 1 }
@@ -609,7 +605,7 @@ test "of two suitors for a child, the lot's winner is betrothed and the other is
   with_server(() => {
     game = begin(plain_charter(seed: 1))
     expect game.court(game.host, 5, 37, children_join: 0).status() == 201
-    expect game.court(game.guest, 22, 37, children_join: 1).status() == 201
+    expect game.court(game.guest(), 22, 37, children_join: 1).status() == 201
     game.end_year()
     expect game.person(22).betrothal?.to == PersonId(37)
     refusal = "Ivo Montclair is refused the hand of Isolde Lisle, as another suitor was chosen."
@@ -624,7 +620,7 @@ test "of two suitors for a child, the lot's winner is betrothed and the other is
 test "a death ends a betrothal at no cost" {
   with_server(() => {
     game = begin(plain_charter(seed: 1))
-    expect game.accept(game.guest, game.court(game.host, 4, 27, children_join: 0)).status() == 200
+    expect game.accept(game.guest(), game.court(game.host, 4, 27, children_join: 0)).status() == 200
     game.play_until(1204)
     expect game.person(27).died == 1203 and game.spouse_of(4) is none
     expect [4, 27].all(id => game.person(id).betrothal is none)
@@ -641,7 +637,7 @@ test "a child who has come of age since the proposal marries at once" {
   with_server(() => {
     game = begin(plain_charter(seed: 1))
     game.play_until(1202)
-    made = game.court(game.guest, 22, 9, children_join: 1)
+    made = game.court(game.guest(), 22, 9, children_join: 1)
     game.end_year()
     expect game.accept(game.host, made).text_at("entries.0.kind") == "wedding"
     expect game.spouse_of(9) == "Lucan Harrow" and game.person(9).betrothal is none
@@ -652,7 +648,7 @@ test "a child who has come of age since the proposal marries at once" {
 test "breaking a betrothal pays the other house a forfeit that grows each year" {
   with_server(() => {
     game = begin(plain_charter(seed: 1))
-    Table { host, guest, .. } = game
+    (host, guest) = (game.host, game.guest())
     expect game.accept(guest, game.court(host, 13, 19, children_join: 0)).status() == 200
     expect refusal(game.break_off(host, 13)) == "409 cannot_pay"
 
@@ -678,7 +674,7 @@ test "the forfeit for a betrothal within one house is lost" {
   with_server(() => {
     game = begin(plain_charter(seed: 1))
     game.end_year()
-    expect game.court(game.guest, 22, 9, children_join: 1).status() == 201
+    expect game.court(game.guest(), 22, 9, children_join: 1).status() == 201
     expect game.accept(game.host, game.court(game.host, 5, 9, children_join: 0)).status() == 200
     expect game.proposal_counts() == [0, 0]
     expect game.break_off(game.host, 5).text_at("entries.0.text").ends_with("forfeits 24 prestige.")
@@ -699,8 +695,9 @@ test "when both houses break a betrothal at once, only one of them pays" {
   with_server(() => {
     game = begin(plain_charter(seed: 1))
     game.end_year()
-    expect game.accept(game.guest, game.court(game.host, 13, 19, children_join: 0)).status() == 200
-    sides = [(game.host, 13), (game.guest, 19)]
+    expect game.accept(game.guest(), game.court(game.host, 13, 19, children_join: 0)).status()
+      == 200
+    sides = [(game.host, 13), (game.guest(), 19)]
     statuses = simulate(only: [], () => {
       tasks.map_index(2, at => game.break_off(sides[at].0, sides[at].1).status())
     })
@@ -714,8 +711,8 @@ test "when two proposals for one child are accepted at once, there's only one be
   with_server(() => {
     game = begin(plain_charter(seed: 1))
     offers = [
-      (game.guest, game.court(game.host, 9, 22, children_join: 0)),
-      (game.host, game.court(game.guest, 23, 9, children_join: 1)),
+      (game.guest(), game.court(game.host, 9, 22, children_join: 0)),
+      (game.host, game.court(game.guest(), 23, 9, children_join: 1)),
     ]
     statuses = simulate(only: [], () => {
       tasks.map_index(2, at => game.accept(offers[at].0, offers[at].1).status())
@@ -756,17 +753,17 @@ test "the married and the betrothed have no matches, but a suitor still has" {
     before = game.matches_for(13)
     made = game.court(game.host, 13, 19, children_join: 0)
     expect game.matches_for(13) == before
-    expect game.accept(game.guest, made).status() == 200
+    expect game.accept(game.guest(), made).status() == 200
     expect game.matches_for(13).is_empty()
   })
 }
 
 test "a list of matches is refused as an order is" {
   with_server(() => {
-    game = gather(sign_up("ann"), sign_up("bo"), plain_charter(seed: 1, years: 1))
+    game = gather(plain_charter(seed: 1, years: 1))
     expect refusal(game.matches(game.host, 9)) == "409 not_started"
-    expect game.host.post("{game.path}/start", "").status() == 200
-    expect refusal(game.matches(game.guest, 9)) == "403 not_your_house"
+    expect game.start(game.host).status() == 200
+    expect refusal(game.matches(game.guest(), 9)) == "403 not_your_house"
     expect refusal(game.matches(game.host, 0)) == "409 dead"
     expect refusal(game.matches(game.host, 42)) == "404 no_such_person"
     game.end_year()
@@ -811,7 +808,7 @@ test "only its own house takes a renunciation back, even when ready and after a 
   with_server(() => {
     game = begin(plain_charter(seed: 1))
     expect game.renounce(game.host, 4, 0).status() == 200
-    expect refusal(game.take_back(game.guest, 4, 0)) == "403 not_your_house"
+    expect refusal(game.take_back(game.guest(), 4, 0)) == "403 not_your_house"
     for (id, realm) in [(5, 0), (4, 1), (4, 7)] {
       expect refusal(game.take_back(game.host, id, realm)) == "409 not_renounced"
     }
@@ -834,7 +831,7 @@ test "taking back one noble's renunciation leaves another's, and they may renoun
     expect game.take_back(game.host, 5, 0).status() == 200
     expect game.line(0) == [5, 6, 8, 9, 10, 12, 13]
 
-    found = game.matches(game.guest, 18)
+    found = game.matches(game.guest(), 18)
     last = "matches.{found.int_at("matches.size") - 1}"
     expect found.int_at("matches.0.person.id") == 5
     expect found.json_at("matches.0.claims") == `[{"title":0,"position":1}]`
@@ -849,7 +846,7 @@ test "taking back one noble's renunciation leaves another's, and they may renoun
 test "a noble takes back this year's renunciation, but not last year's of another realm" {
   with_server(() => {
     game = begin(plain_charter(seed: 1))
-    expect game.accept(game.guest, game.court(game.host, 5, 19, children_join: 0)).status() == 200
+    expect game.accept(game.guest(), game.court(game.host, 5, 19, children_join: 0)).status() == 200
     game.play_until(1218)
     expect game.person(45).born == 1202 and game.renounce(game.host, 45, 0).status() == 200
     game.end_year()
@@ -906,7 +903,7 @@ test "a renunciation that's taken back as the year ends is lifted in that year, 
     expect game.ready(game.host, 1200).status() == 200
     replies = simulate(only: [], () => {
       tasks.map_index(3, at => {
-        if at == 0 { game.ready(game.guest, 1200) } else { game.take_back(game.host, 4, 0) }
+        if at == 0 { game.ready(game.guest(), 1200) } else { game.take_back(game.host, 4, 0) }
       })
     })
 
@@ -921,8 +918,8 @@ test "a renunciation that's taken back as the year ends is lifted in that year, 
 // Hedwig (20) holds two duchies. Ida (47), Lambert (58) and Clemence (68) are her dead son's.
 test "a dead only son's children share the divided lands, as their lines had shown" {
   with_server(() => {
-    game = begin_alone(divided_charter(seed: 40))
-    game.play_alone_until(1212)
+    game = begin(divided_charter(seed: 40), ["ann"])
+    game.play_until(1212)
     expect [1, 4].all(at => game.holders(1)[at] == 20)
     others: List<Int> = [68, 18, 43, 50, 67, 19, 59, 26, 27, 77]
     expect game.line(1, title: 1) == [47, 58] + others
@@ -934,7 +931,7 @@ test "a dead only son's children share the divided lands, as their lines had sho
     expect lines.text_at("titles.4.line.0.why") == "First, {dealt}"
     expect lines.text_at("titles.4.line.1.why") == "After Lambert Ravenel, {dealt}"
 
-    game.play_alone_until(1213)
+    game.play_until(1213)
     expect game.person(20).died == 1212
     expect game.holders(1)[1] == 47 and game.holders(1)[4] == 58
   })
@@ -944,11 +941,11 @@ test "a dead only son's children share the divided lands, as their lines had sho
 // does Eleanor's childless sister Clemence (6), whose other heir is Matthias (10).
 test "a newborn shares with his sister, but a branch's share isn't divided again" {
   with_server(() => {
-    game = begin_alone(divided_charter(seed: 195))
-    game.play_alone_until(1206)
+    game = begin(divided_charter(seed: 195), ["ann"])
+    game.play_until(1206)
     expect [0, 3, 1, 4].map(at => game.holders(0)[at]) == [2, 2, 6, 6]
 
-    game.play_alone_until(1207)
+    game.play_until(1207)
     expect game.person(55).born == 1206 and [2, 4, 6].all(id => game.person(id).died == 1206)
     expect [0, 3, 1, 4].map(at => game.holders(0)[at]) == [53, 55, 53, 10]
   })
@@ -960,7 +957,7 @@ test "the sons of a barred sister share the divided lands" {
     var charter = plain_charter(seed: 1)
     charter.realms[0] = divided_realm("A")
     charter.realms[0].law.sexes = "men_only"
-    game = begin_alone(charter)
+    game = begin(charter, ["ann"])
     expect game.holders(0) == [2, 12, 2, 12, 2]
     for id in [4, 5] { expect game.renounce(game.host, id, 0).status() == 200 }
     expect [0, 2, 4].map(title => game.line(0, title)) == [[12, 13], [13, 12], [12, 13]]
@@ -979,9 +976,9 @@ fn lengthen_chronicle(game: Table, count: Size) {
 test "the last player leaves a game with a very long chronicle" {
   with_server(() => {
     game = begin(plain_charter(seed: 1))
-    Table { host, guest, path, .. } = game
+    (host, guest, path) = (game.host, game.guest(), game.path)
     lengthen_chronicle(game, 50_000)
-    for player in [guest, host] { expect player.delete("{path}/players/me").status() == 204 }
+    for player in [guest, host] { expect game.leave(player).status() == 204 }
 
     kill()
     start([])
@@ -1000,12 +997,11 @@ test "everyone can leave a game or delete their account, and then just that game
 ) {
   with_server(() => {
     game = begin(plain_charter(years: 1))
-    other = gather(sign_up("cy"), sign_up("di"), plain_charter())
-    expect other.host.post("{other.path}/start", "").status() == 200
+    other = begin(plain_charter(), ["cy", "di"])
     lengthen_chronicle(game, 100 * hundreds)
     if is_over { game.end_year() }
 
-    for at, player in [game.guest, game.host] {
+    for at, player in [game.guest(), game.host] {
       path = if deletes_account[at] { "/me" } else { "{game.path}/players/me" }
       expect player.delete(path).status() == 204
     }
@@ -1017,10 +1013,10 @@ test "everyone can leave a game or delete their account, and then just that game
 
 test "whatever fails as the last player leaves, the game stays whole, or goes with its chronicle" {
   with_server(() => {
-    game = begin_alone(plain_charter())
+    game = begin(plain_charter(), ["ann"])
     lengthen_chronicle(game, 1500)
     reply = simulate(() => {
-      left = game.host.delete("{game.path}/players/me")
+      left = game.leave(game.host)
       wait(1s)
       left
     })
@@ -1037,7 +1033,7 @@ test "whatever fails as the last player leaves, the game stays whole, or goes wi
 test "a house takes back ten renunciations a year, even across a restart" {
   with_server(() => {
     game = begin(plain_charter(seed: 1))
-    Table { host, guest, .. } = game
+    (host, guest) = (game.host, game.guest())
     for id in List.filled(6, 18) + List.filled(4, 19) {
       expect game.renounce(guest, id, 1).status() == 200
       expect game.take_back(guest, id, 1).status() == 200

@@ -1,5 +1,5 @@
 // Steps that the tests of the whole server share.
-import json
+import json { Json }
 import server/private_rows
 import server/rules
 import server/saved_state
@@ -24,31 +24,55 @@ pub fn create(host: TestClient, charter: Draft) -> Reply {
   host.post("/games", json.encode(charter))
 }
 
-pub data Table { host: TestClient, guest: TestClient, path: Text, invitation: Text }
+// A game and its players. The host has house 0, and the guests have the next ones.
+pub data Table { host: TestClient, guests: List<TestClient>, path: Text, invitation: Text }
 
-// Creates a game whose host has house 0 and whose guest has house 1. Nobody has house 2.
-pub fn gather(host: TestClient, guest: TestClient, charter: Draft) -> Table {
-  created = create(host, charter)
+// Returns the table of a game that nobody has joined, given the reply to `create`.
+pub fn Table.of(host: TestClient, created: Reply) -> Table {
   path = "/games/{created.text_at("id")}"
-  invitation = json.object().put("invitation", created.text_at("invitation")).finish()
-  expect guest.post("{path}/players", invitation).int_at("your_house") == 1
-  Table { host, guest, path, invitation }
+  Table { host, guests: [], path, invitation: created.text_at("invitation") }
 }
 
-// Starts a game between Ann and Bo.
-pub fn begin(charter: Draft) -> Table {
-  table = gather(sign_up("ann"), sign_up("bo"), charter)
-  expect table.host.post("{table.path}/start", "").text_at("status") == "playing"
+// Signs up the players, the first of whom is the host, and seats them in a new game.
+pub fn gather(charter: Draft, names: [Str] = ["ann", "bo"]) -> Table {
+  seat(names.map(name => sign_up(name)), charter)
+}
+
+fn seat(players: [TestClient], charter: Draft) -> Table {
+  table = Table { ..Table.of(players[0], create(players[0], charter)), guests: players[1..] }
+  for at, guest in table.guests { expect table.join(guest).int_at("your_house") == at + 1 }
   table
 }
 
-// Starts a game that Ann plays alone, so she's the guest too.
-pub fn begin_alone(charter: Draft) -> Table {
-  ann = sign_up("ann")
-  path = "/games/{create(ann, charter).text_at("id")}"
-  expect ann.post("{path}/start", "").text_at("status") == "playing"
-  Table { host: ann, guest: ann, path, invitation: "" }
+// Gathers a game, and starts it.
+pub fn begin(charter: Draft, names: [Str] = ["ann", "bo"]) -> Table {
+  table = gather(charter, names)
+  expect table.start(table.host).text_at("status") == "playing"
+  table
 }
+
+// Starts a second game between the same players, whose history can be compared with this one's.
+pub fn Table.twin(self, charter: Draft) -> Table {
+  twin = seat(@players(), charter)
+  started = twin.start(twin.host)
+  expect started.status() == 200 and started.int_at("seed") == charter.seed
+  twin
+}
+
+pub fn Table.players(self) -> List<TestClient> { [@host] + @guests }
+
+// Returns the player of house 1.
+pub fn Table.guest(self) -> TestClient { @guests[0] }
+
+data Joining is Json { invitation: Text, house: Int? }
+
+pub fn Table.join(self, player: TestClient, house: Int? = none) -> Reply {
+  player.post("{@path}/players", json.encode(Joining { invitation: @invitation, house }))
+}
+
+pub fn Table.start(self, player: TestClient) -> Reply { player.post("{@path}/start", "") }
+
+pub fn Table.leave(self, player: TestClient) -> Reply { player.delete("{@path}/players/me") }
 
 pub fn Table.year(self) -> Int { @host.get(@path).int_at("year") }
 
@@ -56,18 +80,17 @@ pub fn Table.ready(self, player: TestClient, year: Int) -> Reply {
   player.post("{@path}/ready", json.object().put("year", year).finish())
 }
 
+// The year ends when the last of the players is ready, and not before.
 pub fn Table.end_year(self) {
   year = @year()
-  expect @ready(@host, year).int_at("year") == year
-  expect @ready(@guest, year).int_at("year") == year + 1
+  for at, player in @players() {
+    is_last = at == @guests.size
+    expect @ready(player, year).int_at("year") == if is_last { year + 1 } else { year }
+  }
 }
 
 pub fn Table.play_until(self, year: Int) {
   while @year() < year { @end_year() }
-}
-
-pub fn Table.play_alone_until(self, year: Int) {
-  for now in @year()..year { expect @ready(@host, now).int_at("year") == now + 1 }
 }
 
 // Restarts the server on a game that `change` has edited, with the entries that it returns added.
@@ -112,6 +135,9 @@ pub fn Table.matches_for(self, id: Int) -> List<Match> {
     else panic("unreadable matches")
 }
 
+// Returns the first page of the chronicle, as it was sent.
+pub fn Table.chronicle(self) -> Reply { @host.get("{@path}/chronicle") }
+
 // Returns the chronicle's entries for one year.
 pub fn Table.entries(self, year: Int) -> List<Entry> {
   reply = @host.get("{@path}/chronicle?since={year}")
@@ -133,7 +159,7 @@ pub fn Table.prestige(self) -> List<Int> {
 
 // Returns how many proposals are listed for the host, and how many for the guest.
 pub fn Table.proposal_counts(self) -> List<Int> {
-  [@host, @guest].map(player => player.get("{@path}/proposals").int_at("proposals.size"))
+  @players().map(player => player.get("{@path}/proposals").int_at("proposals.size"))
 }
 
 // Returns the body of a proposal from the host's house to another.
@@ -179,7 +205,7 @@ pub fn Table.betroth_a_child(self) -> Int {
   partner = @members(1).last_where(person => person.sex != child.sex and person.spouse is none)
     else panic("these houses have no couple")
   made = @court(@host, Int(child.id), Int(partner.id), children_join: 0)
-  expect @accept(@guest, made).text_at("entries.0.kind") == "betrothal"
+  expect @accept(@guest(), made).text_at("entries.0.kind") == "betrothal"
   Int(child.id)
 }
 
