@@ -1,5 +1,4 @@
 // These tests run the real server on a simulated network, disk and clock.
-import json
 import tasks
 import server/access_test { Customer }
 import server/request_search
@@ -37,14 +36,14 @@ fn set_up_customer(name: Str) -> Customer {
   _ = game.betroth_a_child()
   expect game.matches(host, 5).int_at("matches.size") > 0
 
-  offer = game.offer(to_house: 1, children_join: 0)
-  expect host.delete(game.propose(offer)).status() == 204
-  expect guest.post("{game.propose(offer)}/accept", "").status() == 200
-  _ = game.propose(game.offer(to_house: 1, children_join: 1))
-  expect host.post("{path}/renunciations", game.abdication()).status() == 200
+  couple = game.couple(with_house: 1)
+  expect game.cancel(host, game.propose(host, couple, children_join: 0)).status() == 204
+  expect game.accept(guest, game.propose(host, couple, children_join: 0)).status() == 200
+  expect game.propose(host, game.couple(with_house: 1), children_join: 1).status() == 201
+  expect game.abdicate(host).status() == 200
   expect game.renounce(host, 5, 0).status() == 200 and game.take_back(host, 5, 0).status() == 200
   expect game.renounce(host, 5, 0).status() == 200
-  expect host.post("{path}/wardships", game.wardship()).status() == 200
+  expect game.foster_a_child(host).status() == 200
   Customer {
     people: [host, guest, leaver],
     leavers: [(leaver, leaver.new_request("DELETE", "{path}/players/me", ""))],
@@ -79,16 +78,16 @@ test "without its invitation, nobody else can tell that Ann has a game" {
       created = worlds.secretly(owner: ann, outsiders, () => create(ann, mixed_charter()))
 
       // The test can't make up orders by itself.
-      path = "/games/{created.text_at("id")}"
+      game = Table.of(ann, created)
       for outsider in outsiders {
-        _ = outsider.post("{path}/proposals", `{"suitor":4,"partner":18,"children_join":0}`)
-        _ = outsider.post("{path}/proposals/p/accept", "")
-        _ = outsider.delete("{path}/proposals/p")
-        _ = outsider.delete("{path}/betrothals/4")
-        _ = outsider.get("{path}/people/4/matches")
-        _ = outsider.post("{path}/wardships", `{"ward":5,"guardian":2}`)
-        _ = outsider.post("{path}/renunciations", `{"person":2,"realm":0}`)
-        _ = outsider.delete("{path}/renunciations/2/0")
+        _ = game.propose(outsider, (4, 18), children_join: 0)
+        _ = outsider.post("{game.path}/proposals/p/accept", "")
+        _ = outsider.delete("{game.path}/proposals/p")
+        _ = game.break_off(outsider, 4)
+        _ = game.matches(outsider, 4)
+        _ = game.name_guardian(outsider, ward: 5, guardian: 2)
+        _ = game.renounce(outsider, 2, 0)
+        _ = game.take_back(outsider, 2, 0)
       }
     },
     except: ["POST /games/:id/players", taking_back],
@@ -99,22 +98,20 @@ test "a third house can't tell that there's a proposal" {
   set_time_limit(5m)
   two_worlds.run(with_server, except: [taking_back], worlds => {
     game = begin(plain_charter())
-    (host, guest, path) = (game.host, game.guest(), game.path)
-    offer = `{"suitor":18,"partner":32,"children_join":2}`
-    made =
-      worlds.secretly(owner: guest, outsiders: [host], () => guest.post("{path}/proposals", offer))
+    (host, guest) = (game.host, game.guest())
+    made = worlds.secretly(owner: guest, outsiders: [host], () => {
+      game.propose(guest, (18, 32), children_join: 2)
+    })
 
     // Ann asks for it by its id, courts its suitor, and gives each other kind of order.
-    proposal = "{path}/proposals/{made.text_at("id")}"
-    expect host.post("{proposal}/accept", "").status() == 404
-    expect host.delete(proposal).status() == 404
-    expect host.get("{path}/people/4/matches").contains(`"id":18`)
-    own = host.post("{path}/proposals", `{"suitor":4,"partner":18,"children_join":1}`)
-    expect host.delete("{path}/proposals/{own.text_at("id")}").status() == 204
-    expect host.delete("{path}/betrothals/4").text_at("error") == "not_betrothed"
-    expect host.post("{path}/wardships", `{"ward":13,"guardian":18}`).status() == 200
-    expect host.post("{path}/renunciations", `{"person":4,"realm":0}`).status() == 200
-    expect host.delete("{path}/renunciations/4/0").status() == 200
+    expect game.accept(host, made).status() == 404
+    expect game.cancel(host, made).status() == 404
+    expect game.matches(host, 4).contains(`"id":18`)
+    expect game.cancel(host, game.propose(host, (4, 18), children_join: 1)).status() == 204
+    expect game.break_off(host, 4).text_at("error") == "not_betrothed"
+    expect game.name_guardian(host, ward: 13, guardian: 18).status() == 200
+    expect game.renounce(host, 4, 0).status() == 200
+    expect game.take_back(host, 4, 0).status() == 200
   })
 }
 
@@ -123,7 +120,7 @@ test "no reply shows a drawn seed until the game is over, and then it replays th
     game = begin(mixed_charter(seed: none, years: 1))
     (host, guest, path) = (game.host, game.guest(), game.path)
     var replies: List<Reply> = [game.ready(host, 1200), host.get("/games")]
-    replies.push(guest.post("{path}/renunciations", game.abdication()))
+    replies.push(game.abdicate(guest))
     for page in [
       "", "/people", "/people/4/matches", "/realms/0/succession", "/chronicle", "/proposals",
     ] {
@@ -341,13 +338,13 @@ test "the chronicle comes in pages, from any year" {
 test "a proposal outlasts a crash, and only the other player can accept it" {
   with_server(() => {
     game = begin(mixed_charter())
-    proposal = game.propose(game.offer(to_house: 1, children_join: 0))
+    made = game.propose(game.host, game.couple(with_house: 1), children_join: 0)
     kill()
     start([])
     expect game.guest().get("{game.path}/proposals").int_at("proposals.0.partner.house") == 1
-    expect game.host.post("{proposal}/accept", "").status() == 403
+    expect game.accept(game.host, made).status() == 403
 
-    wedding = game.guest().post("{proposal}/accept", "")
+    wedding = game.accept(game.guest(), made)
     expect wedding.text_at("entries.0.kind") == "wedding"
     expect game.chronicle().contains(wedding.text_at("entries.0.text"))
     expect game.host.get("{game.path}/proposals").int_at("proposals.size") == 0
@@ -357,23 +354,24 @@ test "a proposal outlasts a crash, and only the other player can accept it" {
 test "a proposal is hidden from a third house" {
   with_server(() => {
     game = begin(mixed_charter())
-    proposal = game.propose(game.offer(to_house: 2, children_join: 0))
+    made = game.propose(game.host, game.couple(with_house: 2), children_join: 0)
     expect game.guest().get("{game.path}/proposals").int_at("proposals.size") == 0
-    expect game.guest().delete(proposal).status() == 404
+    expect game.cancel(game.guest(), made).status() == 404
   })
 }
 
 test "a proposal that's accepted and withdrawn at once is only one of those" {
   with_server(() => {
     game = begin(mixed_charter())
-    proposal = game.propose(game.offer(to_house: 1, children_join: 1))
-    calls = [
-      game.guest().new_request("POST", "{proposal}/accept", ""),
-      game.host.new_request("DELETE", proposal, ""),
-    ]
-    statuses = simulate(only: [], () => tasks.map_index(2, at => calls[at].send().status()))
+    made = game.propose(game.host, game.couple(with_house: 1), children_join: 1)
+    replies = simulate(only: [], () => {
+      tasks.map_index(2, at => {
+        if at == 0 { game.accept(game.guest(), made) } else { game.cancel(game.host, made) }
+      })
+    })
+
     is_wed = game.chronicle().contains("marries")
-    expect statuses == if is_wed { [200, 404] } else { [404, 204] }
+    expect replies.map(reply => reply.status()) == if is_wed { [200, 404] } else { [404, 204] }
   })
 }
 
@@ -381,8 +379,8 @@ test "when a ruler abdicates, the crown goes to whoever was shown first in line"
   with_server(() => {
     game = begin(mixed_charter())
     heir = game.host.get("{game.path}/realms/0/succession").json_at("titles.0.line.0.person")
-    expect game.guest().post("{game.path}/renunciations", game.abdication()).status() == 403
-    reply = game.host.post("{game.path}/renunciations", game.abdication())
+    expect game.abdicate(game.guest()).status() == 403
+    reply = game.abdicate(game.host)
     expect reply.text_at("entries.1.kind") == "succession"
 
     after = game.host.get("{game.path}/realms/0/succession")
@@ -398,16 +396,15 @@ test "the house with the most prestige wins, and then no more orders are taken" 
     ended = game.guest().get(game.path)
     expect ended.int_at("houses.0.prestige") == 48 and ended.json_at("winners") == "[0,1,2]"
     expect game.guest().get("{game.path}/chronicle?since=1201").contains("wins, with 48 prestige.")
-    expect game.host.post("{game.path}/renunciations", game.abdication()).text_at("error")
-      == "game_over"
+    expect game.abdicate(game.host).text_at("error") == "game_over"
   })
 }
 
 test "a child's own player names their guardian" {
   with_server(() => {
     game = begin(mixed_charter())
-    expect game.guest().post("{game.path}/wardships", game.wardship()).status() == 403
-    expect game.host.post("{game.path}/wardships", game.wardship()).status() == 200
+    expect game.foster_a_child(game.guest()).status() == 403
+    expect game.foster_a_child(game.host).status() == 200
     expect game.members(0).filter_map(person => person.guardian) == [game.members(1)[0].id]
   })
 }
@@ -415,20 +412,20 @@ test "a child's own player names their guardian" {
 test "an outsider's orders are answered as if the game didn't exist" {
   with_server(() => {
     (game, cy) = (begin(mixed_charter()), sign_up("cy"))
-    offer = game.offer(to_house: 1, children_join: 0)
-    proposal = game.propose(offer)
+    couple = game.couple(with_house: 1)
+    made = game.propose(game.host, couple, children_join: 0)
     replies = [
-      cy.post("{game.path}/proposals", offer),
-      cy.post("{proposal}/accept", ""),
-      cy.delete(proposal),
+      game.propose(cy, couple, children_join: 0),
+      game.accept(cy, made),
+      game.cancel(cy, made),
       game.break_off(cy, 4),
       game.matches(cy, 4),
-      cy.post("{game.path}/wardships", game.wardship()),
-      cy.post("{game.path}/renunciations", game.abdication()),
+      game.foster_a_child(cy),
+      game.abdicate(cy),
       game.take_back(cy, 4, 0),
     ]
 
-    missing = cy.post("/games/missing/proposals", offer)
+    missing = Table { ..game, path: "/games/missing" }.propose(cy, couple, children_join: 0)
     expect replies.all(reply => reply.status() == 404 and reply.body == missing.body)
   })
 }
@@ -436,9 +433,8 @@ test "an outsider's orders are answered as if the game didn't exist" {
 test "the year ends after a player leaves a suitor who is also being courted" {
   with_server(() => {
     game = begin(plain_charter())
-    _ = game.propose(`{"suitor":4,"partner":18,"children_join":1}`)
-    onward = `{"suitor":18,"partner":32,"children_join":2}`
-    expect game.guest().post("{game.path}/proposals", onward).status() == 201
+    expect game.propose(game.host, (4, 18), children_join: 1).status() == 201
+    expect game.propose(game.guest(), (18, 32), children_join: 2).status() == 201
     expect game.leave(game.guest()).status() == 204
 
     expect game.ready(game.host, 1200).int_at("year") == 1201
@@ -452,12 +448,11 @@ test "a proposal can still be accepted the year after its player has left" {
   children_join = each(0, 1)
   with_server(() => {
     game = begin(plain_charter(seed: 13))
-    offer = json.object().put("suitor", 19).put("partner", 5).put("children_join", children_join)
-    made = game.guest().post("{game.path}/proposals", offer.finish())
+    made = game.propose(game.guest(), (19, 5), children_join)
     expect game.leave(game.guest()).status() == 204
 
     expect game.ready(game.host, 1200).int_at("year") == 1201
-    wedding = game.host.post("{game.path}/proposals/{made.text_at("id")}/accept", "")
+    wedding = game.accept(game.host, made)
     expect wedding.status() == 200 and wedding.contains("Odo Orsay marries Mabel Thorne.")
   })
 }
@@ -468,14 +463,14 @@ test "a noble marries by themselves though a rival has proposed to them" {
   with_server(() => {
     game = begin(plain_charter(seed: 1))
     game.play_until(year_made)
-    made = game.guest().post("{game.path}/proposals", `{"suitor":19,"partner":4,"children_join":1}`)
+    made = game.propose(game.guest(), (19, 4), children_join: 1)
     game.play_until(1203)
     expect game.proposal_counts() == [1, 1]
 
     game.end_year()
     expect game.spouse_of(4) == "Elspeth Greaves" and game.spouse_of(19) is none
     expect game.proposal_counts() == [0, 0]
-    expect game.host.post("{game.path}/proposals/{made.text_at("id")}/accept", "").status() == 404
+    expect game.accept(game.host, made).status() == 404
 
     chronicle = game.chronicle()
     expect chronicle.contains("Elspeth Greaves. Their children will belong to House Montclair.")
@@ -489,15 +484,11 @@ test "a noble marries by themselves though a rival has proposed to them" {
 
 // Aldous is the suitor of Bo's Emma, or the partner of his cousin Adela (8).
 test "a noble waits for the answer to their own house's proposal" {
-  (offer, counts) = each(
-    (`{"suitor":4,"partner":19,"children_join":0}`, [1, 1]),
-    (`{"suitor":8,"partner":4,"children_join":0}`, [1, 0]),
-  )
-
+  (couple, counts) = each(((4, 19), [1, 1]), ((8, 4), [1, 0]))
   with_server(() => {
     game = begin(plain_charter(seed: 1))
     game.play_until(1203)
-    _ = game.propose(offer)
+    expect game.propose(game.host, couple, children_join: 0).status() == 201
     game.end_year()
     expect game.spouse_of(4) is none and game.proposal_counts() == counts
   })
@@ -509,9 +500,8 @@ test "a suitor whose partner marries by themselves stays single for that year" {
   with_server(() => {
     game = begin(plain_charter(seed: 84))
     game.play_until(1204)
-    offer = `{"suitor":18,"partner":4,"children_join":1}`
     if has_proposed {
-      expect game.guest().post("{game.path}/proposals", offer).status() == 201
+      expect game.propose(game.guest(), (18, 4), children_join: 1).status() == 201
     }
 
     game.end_year()
@@ -523,14 +513,13 @@ test "a suitor whose partner marries by themselves stays single for that year" {
 test "a finished game lists no proposals, and still refuses to answer one" {
   with_server(() => {
     game = begin(plain_charter(seed: 1, years: 1))
-    made = game.guest().post("{game.path}/proposals", `{"suitor":18,"partner":4,"children_join":1}`)
+    made = game.propose(game.guest(), (18, 4), children_join: 1)
     game.end_year()
     expect game.host.get(game.path).text_at("status") == "over"
 
-    proposal = "{game.path}/proposals/{made.text_at("id")}"
     for player in game.players() {
       expect player.get("{game.path}/proposals").body == `{"proposals":[]}`
-      for reply in [player.post("{proposal}/accept", ""), player.delete(proposal)] {
+      for reply in [game.accept(player, made), game.cancel(player, made)] {
         expect reply.status() == 409 and reply.text_at("error") == "game_over"
       }
     }
@@ -542,7 +531,7 @@ test "a betrothal is public, and ends in its wedding though a player has left" {
   with_server(() => {
     game = begin(plain_charter(seed: 1))
     (host, guest, path) = (game.host, game.guest(), game.path)
-    accepted = game.accept(guest, game.court(host, 13, 19, children_join: 0))
+    accepted = game.accept(guest, game.propose(host, (13, 19), children_join: 0))
     expect accepted.int_at("entries.size") == 1
       and accepted.text_at("entries.0.kind") == "betrothal"
 
@@ -551,7 +540,7 @@ test "a betrothal is public, and ends in its wedding though a player has left" {
     expect people.json_at("people.13.betrothal") == terms
     expect people.json_at("people.19.betrothal") == terms.replace(`"to":19`, `"to":13`)
     expect people.body.count("betrothal") == 2
-    refused = game.court(guest, 19, 5, children_join: 1)
+    refused = game.propose(guest, (19, 5), children_join: 1)
     expect refused.status() == 409 and refused.text_at("error") == "already_betrothed"
 
     expect game.leave(guest).status() == 204
@@ -574,7 +563,7 @@ test "an unplayed house's heir waits for the child that he's promised to" {
   with_server(() => {
     game = begin(plain_charter(seed: 1))
     if has_proposed {
-      expect game.court(game.host, 9, 32, children_join: 2).status() == 201
+      expect game.propose(game.host, (9, 32), children_join: 2).status() == 201
     }
 
     game.end_year()
@@ -591,7 +580,7 @@ test "an unplayed house's heir waits for the child that he's promised to" {
 test "an unplayed house keeps its heir's children from a child too" {
   with_server(() => {
     game = begin(plain_charter(seed: 1))
-    expect game.court(game.host, 9, 32, children_join: 0).status() == 201
+    expect game.propose(game.host, (9, 32), children_join: 0).status() == 201
     game.end_year()
     reason = "as a house gives up its heir's children only to a suitor that it raised."
     expect game.entries(1200)
@@ -604,8 +593,8 @@ test "an unplayed house keeps its heir's children from a child too" {
 test "of two suitors for a child, the lot's winner is betrothed and the other is refused" {
   with_server(() => {
     game = begin(plain_charter(seed: 1))
-    expect game.court(game.host, 5, 37, children_join: 0).status() == 201
-    expect game.court(game.guest(), 22, 37, children_join: 1).status() == 201
+    expect game.propose(game.host, (5, 37), children_join: 0).status() == 201
+    expect game.propose(game.guest(), (22, 37), children_join: 1).status() == 201
     game.end_year()
     expect game.person(22).betrothal?.to == PersonId(37)
     refusal = "Ivo Montclair is refused the hand of Isolde Lisle, as another suitor was chosen."
@@ -620,7 +609,8 @@ test "of two suitors for a child, the lot's winner is betrothed and the other is
 test "a death ends a betrothal at no cost" {
   with_server(() => {
     game = begin(plain_charter(seed: 1))
-    expect game.accept(game.guest(), game.court(game.host, 4, 27, children_join: 0)).status() == 200
+    expect game.accept(game.guest(), game.propose(game.host, (4, 27), children_join: 0)).status()
+      == 200
     game.play_until(1204)
     expect game.person(27).died == 1203 and game.spouse_of(4) is none
     expect [4, 27].all(id => game.person(id).betrothal is none)
@@ -637,7 +627,7 @@ test "a child who has come of age since the proposal marries at once" {
   with_server(() => {
     game = begin(plain_charter(seed: 1))
     game.play_until(1202)
-    made = game.court(game.guest(), 22, 9, children_join: 1)
+    made = game.propose(game.guest(), (22, 9), children_join: 1)
     game.end_year()
     expect game.accept(game.host, made).text_at("entries.0.kind") == "wedding"
     expect game.spouse_of(9) == "Lucan Harrow" and game.person(9).betrothal is none
@@ -649,7 +639,7 @@ test "breaking a betrothal pays the other house a forfeit that grows each year" 
   with_server(() => {
     game = begin(plain_charter(seed: 1))
     (host, guest) = (game.host, game.guest())
-    expect game.accept(guest, game.court(host, 13, 19, children_join: 0)).status() == 200
+    expect game.accept(guest, game.propose(host, (13, 19), children_join: 0)).status() == 200
     expect refusal(game.break_off(host, 13)) == "409 cannot_pay"
 
     game.play_until(1202)
@@ -663,7 +653,7 @@ test "breaking a betrothal pays the other house a forfeit that grows each year" 
     expect game.prestige() == [24, 168, 96]
 
     expect refusal(game.break_off(host, 13)) == "409 not_betrothed"
-    expect game.court(guest, 19, 5, children_join: 1).status() == 201
+    expect game.propose(guest, (19, 5), children_join: 1).status() == 201
   })
 }
 
@@ -674,8 +664,8 @@ test "the forfeit for a betrothal within one house is lost" {
   with_server(() => {
     game = begin(plain_charter(seed: 1))
     game.end_year()
-    expect game.court(game.guest(), 22, 9, children_join: 1).status() == 201
-    expect game.accept(game.host, game.court(game.host, 5, 9, children_join: 0)).status() == 200
+    expect game.propose(game.guest(), (22, 9), children_join: 1).status() == 201
+    expect game.accept(game.host, game.propose(game.host, (5, 9), children_join: 0)).status() == 200
     expect game.proposal_counts() == [0, 0]
     expect game.break_off(game.host, 5).text_at("entries.0.text").ends_with("forfeits 24 prestige.")
     expect game.prestige() == [24, 48, 48]
@@ -685,7 +675,7 @@ test "the forfeit for a betrothal within one house is lost" {
 test "an unplayed house is paid its forfeit too" {
   with_server(() => {
     game = begin(plain_charter(seed: 1))
-    expect game.court(game.host, 9, 32, children_join: 2).status() == 201
+    expect game.propose(game.host, (9, 32), children_join: 2).status() == 201
     game.end_year()
     expect game.break_off(game.host, 9).status() == 200 and game.prestige() == [0, 48, 96]
   })
@@ -695,7 +685,7 @@ test "when both houses break a betrothal at once, only one of them pays" {
   with_server(() => {
     game = begin(plain_charter(seed: 1))
     game.end_year()
-    expect game.accept(game.guest(), game.court(game.host, 13, 19, children_join: 0)).status()
+    expect game.accept(game.guest(), game.propose(game.host, (13, 19), children_join: 0)).status()
       == 200
     sides = [(game.host, 13), (game.guest(), 19)]
     statuses = simulate(only: [], () => {
@@ -711,8 +701,8 @@ test "when two proposals for one child are accepted at once, there's only one be
   with_server(() => {
     game = begin(plain_charter(seed: 1))
     offers = [
-      (game.guest(), game.court(game.host, 9, 22, children_join: 0)),
-      (game.host, game.court(game.guest(), 23, 9, children_join: 1)),
+      (game.guest(), game.propose(game.host, (9, 22), children_join: 0)),
+      (game.host, game.propose(game.guest(), (23, 9), children_join: 1)),
     ]
     statuses = simulate(only: [], () => {
       tasks.map_index(2, at => game.accept(offers[at].0, offers[at].1).status())
@@ -751,7 +741,7 @@ test "the married and the betrothed have no matches, but a suitor still has" {
     game = begin(plain_charter(seed: 1))
     expect game.matches(game.host, 2).body == `{"matches":[]}`
     before = game.matches_for(13)
-    made = game.court(game.host, 13, 19, children_join: 0)
+    made = game.propose(game.host, (13, 19), children_join: 0)
     expect game.matches_for(13) == before
     expect game.accept(game.guest(), made).status() == 200
     expect game.matches_for(13).is_empty()
@@ -846,7 +836,8 @@ test "taking back one noble's renunciation leaves another's, and they may renoun
 test "a noble takes back this year's renunciation, but not last year's of another realm" {
   with_server(() => {
     game = begin(plain_charter(seed: 1))
-    expect game.accept(game.guest(), game.court(game.host, 5, 19, children_join: 0)).status() == 200
+    expect game.accept(game.guest(), game.propose(game.host, (5, 19), children_join: 0)).status()
+      == 200
     game.play_until(1218)
     expect game.person(45).born == 1202 and game.renounce(game.host, 45, 0).status() == 200
     game.end_year()

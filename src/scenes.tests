@@ -162,13 +162,12 @@ pub fn Table.proposal_counts(self) -> List<Int> {
   @players().map(player => player.get("{@path}/proposals").int_at("proposals.size"))
 }
 
-// Returns the body of a proposal from the host's house to another.
-pub fn Table.offer(self, to_house: Int, children_join: Int) -> Text {
-  (suitors, partners) = (@members(0).filter(is_single), @members(to_house).filter(is_single))
+// Returns a single adult of the host's house, and one of `with_house` to propose them to.
+pub fn Table.couple(self, with_house: Int) -> (Int, Int) {
+  (suitors, partners) = (@members(0).filter(is_single), @members(with_house).filter(is_single))
   for suitor in suitors {
     partner = partners.first_where(person => person.sex != suitor.sex) else continue
-    couple = json.object().put("suitor", Int(suitor.id)).put("partner", Int(partner.id))
-    return couple.put("children_join", children_join).finish()
+    return (Int(suitor.id), Int(partner.id))
   }
 
   panic("these houses have no couple")
@@ -178,20 +177,11 @@ fn is_single(person: PersonView) -> Bool {
   person.age >= 16 and person.spouse is none and person.betrothal is none
 }
 
-// Sends an offer as the host, and returns the proposal's path.
-pub fn Table.propose(self, offer: Str) -> Text {
-  "{@path}/proposals/{@host.post("{@path}/proposals", offer).text_at("id")}"
-}
+data Offer is Json { suitor: Int, partner: Int, children_join: Int }
 
-pub fn Table.court(
-  self,
-  player: TestClient,
-  suitor: Int,
-  partner: Int,
-  children_join: Int,
-) -> Reply {
-  couple = json.object().put("suitor", suitor).put("partner", partner)
-  player.post("{@path}/proposals", couple.put("children_join", children_join).finish())
+pub fn Table.propose(self, player: TestClient, couple: (Int, Int), children_join: Int) -> Reply {
+  (suitor, partner) = couple
+  player.post("{@path}/proposals", json.encode(Offer { suitor, partner, children_join }))
 }
 
 // Accepts the proposal that `made` was the reply to.
@@ -199,12 +189,21 @@ pub fn Table.accept(self, player: TestClient, made: Reply) -> Reply {
   player.post("{@path}/proposals/{made.text_at("id")}/accept", "")
 }
 
+// Withdraws or declines the proposal that `made` was the reply to.
+pub fn Table.cancel(self, player: TestClient, made: Reply) -> Reply {
+  player.delete("{@path}/proposals/{made.text_at("id")}")
+}
+
+fn Table.youngest(self) -> PersonView {
+  copy (@members(0).min_by(person => person.age) else panic("the house is extinct"))
+}
+
 // Betroths the host's youngest to one of the guest's house, and returns their id.
 pub fn Table.betroth_a_child(self) -> Int {
-  child = @members(0).min_by(person => person.age) else panic("the house is extinct")
+  child = @youngest()
   partner = @members(1).last_where(person => person.sex != child.sex and person.spouse is none)
     else panic("these houses have no couple")
-  made = @court(@host, Int(child.id), Int(partner.id), children_join: 0)
+  made = @propose(@host, (Int(child.id), Int(partner.id)), children_join: 0)
   expect @accept(@guest(), made).text_at("entries.0.kind") == "betrothal"
   Int(child.id)
 }
@@ -213,20 +212,22 @@ pub fn Table.break_off(self, player: TestClient, id: Int) -> Reply {
   player.delete("{@path}/betrothals/{id}")
 }
 
-// Returns the body of an order that sends a child of the host's house to the guest's.
-pub fn Table.wardship(self) -> Text {
-  ward = @members(0).min_by(person => person.age) else panic("the house is extinct")
-  json.object().put("ward", Int(ward.id)).put("guardian", Int(@members(1)[0].id)).finish()
+pub fn Table.name_guardian(self, player: TestClient, ward: Int, guardian: Int) -> Reply {
+  body = json.object().put("ward", ward).put("guardian", guardian).finish()
+  player.post("{@path}/wardships", body)
 }
 
-// Returns the body of a renunciation by the first realm's ruler.
-pub fn Table.abdication(self) -> Text {
-  json.object().put("person", @ruler(0)).put("realm", 0).finish()
+// Orders that the host's youngest be the ward of the first of the guest's house.
+pub fn Table.foster_a_child(self, player: TestClient) -> Reply {
+  @name_guardian(player, Int(@youngest().id), Int(@members(1)[0].id))
 }
 
 pub fn Table.renounce(self, player: TestClient, id: Int, realm: Int) -> Reply {
   player.post("{@path}/renunciations", json.object().put("person", id).put("realm", realm).finish())
 }
+
+// Orders the first realm's ruler to renounce it.
+pub fn Table.abdicate(self, player: TestClient) -> Reply { @renounce(player, @ruler(0), 0) }
 
 pub fn Table.take_back(self, player: TestClient, id: Int, realm: Int) -> Reply {
   player.delete("{@path}/renunciations/{id}/{realm}")
