@@ -4,12 +4,12 @@ import server/private_rows
 import server/rules
 import server/saved_state
 import server/scenarios { Reply, TestClient, anonymous, as_user, kill, main_host, start }
-import ./chronicle { Entry }
+import ../chronicle { Entry }
+import ../game { Game }
+import ../matches { Match }
+import ../state { database }
+import ../views { PersonView }
 import ./drafts { Draft }
-import ./game { Game }
-import ./matches { Match }
-import ./state { database }
-import ./views { PersonView }
 
 pub fn sign_up(name: Str) -> TestClient {
   as_user(name).with_login(anonymous().post("/join", "name={name}&password={name}+password", :form))
@@ -19,6 +19,9 @@ pub fn log_in(name: Str) -> TestClient {
   as_user(name)
     .with_login(anonymous().post("/login", "name={name}&password={name}+password", :form))
 }
+
+// Returns a refusal's status and code, as in "409 too_late".
+pub fn refusal(reply: Reply) -> Text { "{reply.status()} {reply.text_at("error")}" }
 
 pub fn create(host: TestClient, charter: Draft) -> Reply {
   host.post("/games", json.encode(charter))
@@ -133,6 +136,10 @@ pub fn Table.matches(self, player: TestClient, id: Int) -> Reply {
 pub fn Table.matches_for(self, id: Int) -> List<Match> {
   json.try_decode<List<Match>>(@matches(@host, id).json_at("matches"))
     else panic("unreadable matches")
+}
+
+pub fn Table.match_with(self, id: Int, other: Int) -> Match {
+  @matches_for(id).first_where(one => Int(one.person.id) == other) else panic("no such match")
 }
 
 // Returns the first page of the chronicle, as it was sent.
