@@ -6,7 +6,8 @@ import ./line_views
 import ./samples { twin_realms }
 import ./world { Marriage }
 
-const noon = Moment.epoch() + 12h
+// When each game of these tests starts.
+pub const noon = Moment.epoch() + 12h
 
 // Ann and Bo play, and the third house has no player.
 pub fn new_game(law: Law, other_law: Law, seed: Seed) -> Game {

@@ -1,18 +1,10 @@
 // These tests break each rule in `State.rules` on purpose. The routes never do, so nothing else
 // would notice if a rule were weakened or removed.
-import ./charter { Charter }
-import ./game { Player, tamper }
+import ./game { new_game, noon, tamper }
 import ./law { Law }
-import ./samples { twin_realms }
 import ./world { HouseId, PersonId, Proposal, RealmId, Renunciation, Wardship, World }
 
-fn anns_game() -> Game {
-  charter = Charter { name: "Test", realms: twin_realms(Law { order: :eldest }) }
-  var game = Game(charter, 7, "code", Player { member: "ann", name: "Ann", house: HouseId(0) })
-  game.join("bo", "Bo", none)
-  _ = game.start("ann", Moment.epoch())
-  game
-}
+fn anns_game() -> Game { new_game(Law { order: :eldest }, Law { order: :eldest }, 7) }
 
 fn without(members: [Str]) -> Game {
   var game = anns_game()
@@ -26,7 +18,7 @@ const plague = Entry { year: 1200, kind: :plague, text: "Plague.", people: [] }
 fn is_allowed(elapsed: Duration = 0s, game: Game = anns_game(), make_edit: fn(edit State)) -> Bool {
   var before = State {}
   before.save("0", game, [plague])
-  var after = copy before, tx = saved_state.fake_tx("ann", Moment.epoch() + elapsed)
+  var after = copy before, tx = saved_state.fake_tx("ann", noon + elapsed)
   make_edit(edit after)
   saved_state.run_rules(before, after, edit tx)
   tx.broken_rule is none
@@ -59,7 +51,7 @@ test "a change shortens the chronicles by at most 1,000 entries" {
   count = each(1000, 1001)
   var before = State {}
   before.save("0", without(["bo"]), List.filled(count, plague))
-  var after = copy before, tx = saved_state.fake_tx("ann", Moment.epoch())
+  var after = copy before, tx = saved_state.fake_tx("ann", noon)
   after.save("0", without(["ann", "bo"]))
   _ = after.chronicle.remove_range(:under("0"))
   saved_state.run_rules(before, after, edit tx)
@@ -72,7 +64,7 @@ test "a deleted game's chronicle is gone, or due to be cleared" {
   var before = State {}
   before.save("0", anns_game(), [plague])
   before.save("0", without(["ann", "bo"]))
-  var after = copy before, tx = saved_state.fake_tx("", Moment.epoch())
+  var after = copy before, tx = saved_state.fake_tx("", noon)
   is_cleared = each(true, false)
   if is_cleared { clear_leftover(edit after, edit tx, "0") } else { after.leftovers.remove("0") }
   saved_state.run_rules(before, after, edit tx)
@@ -103,7 +95,7 @@ test "a year ends early only if Bo was ready, and Ann now is or has left" {
 test "agreeing to end one year doesn't end the next" {
   var was = anns_game()
   for member in ["ann", "bo"] { was.set_ready(member, 1200, true) }
-  _ = was.end_year_if_due(Moment.epoch())
+  _ = was.end_year_if_due(noon)
   var now = copy was
   tamper(edit now, world => world.year += 1)
   expect was.world.year == 1201 and not may_replace(was, now)
@@ -211,7 +203,7 @@ test "a player breaks only their own house's betrothal, and pays the whole forfe
   var now = copy was
   tamper(edit now, world => {
     world.betrothals = []
-    for at, edit house in world.houses { house.prestige = prestige[at] }
+    for at, amount in prestige { world.houses[at].prestige = amount }
   })
 
   expect may_replace(was, now) == is_fair
