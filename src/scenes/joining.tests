@@ -2,8 +2,8 @@
 import tasks
 import server/scenarios
 import ../main { with_server }
-import ./drafts { mixed_charter }
-import ./table { Table, gather, sign_up }
+import ./drafts { mixed_charter, plain_charter }
+import ./table { Table, gather, refusal, sign_up }
 
 with scenarios
 
@@ -38,5 +38,18 @@ test "only the host starts a game, and nobody joins after that" {
     expect game.start(host).status() == 200
     expect game.start(host).text_at("error") == "already_started"
     expect game.join(sign_up("cy")).text_at("error") == "already_started"
+  })
+}
+
+test "a player who names no house gets the first free one, and a host who returns isn't host" {
+  with_server(() => {
+    game = gather(plain_charter(seed: 1), ["ann"])
+    (ann, bo, cy) = (game.host, sign_up("bo"), sign_up("cy"))
+    expect game.join(bo, house: 2).int_at("your_house") == 2
+    expect game.join(cy).int_at("your_house") == 1
+    expect game.leave(ann).status() == 204 and bo.get(game.path).text_at("host") == "bo"
+    expect game.join(ann).int_at("your_house") == 0
+    for player in [cy, ann] { expect refusal(game.start(player)) == "403 not_host" }
+    expect game.start(bo).status() == 200
   })
 }

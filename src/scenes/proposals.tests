@@ -2,8 +2,9 @@
 import tasks
 import server/scenarios { kill, start }
 import ../main { with_server }
+import ../world { PersonId }
 import ./drafts { mixed_charter, plain_charter }
-import ./table { begin }
+import ./table { begin, refusal }
 
 with scenarios
 
@@ -104,5 +105,48 @@ test "a suitor whose partner marries by themselves stays single for that year" {
     game.end_year()
     expect game.spouse_of(4) == "Hedwig Holt" and game.proposal_counts() == [0, 0]
     expect game.spouse_of(18) == if has_proposed { none } else { some("Anselm Pell") }
+  })
+}
+
+// Bo's Hedwig (27) is betrothed to Bertram Lisle (41) as 1203 ends, and then dies in the plague.
+test "a suitor whose partner is betrothed to another stays single for that year" {
+  with_server(() => {
+    game = begin(plain_charter(seed: 1))
+    game.play_until(1203)
+    expect game.propose(game.host, (4, 27), children_join: 0).status() == 201
+    expect game.propose(game.guest(), (27, 41), children_join: 1).status() == 201
+    game.end_year()
+    expect game.entries(1203)
+      .any(entry => entry.kind is :betrothal and entry.people == [PersonId(27), PersonId(41)])
+    expect game.person(27).died == 1203
+    expect game.spouse_of(4) is none and game.proposal_counts() == [0, 0]
+  })
+}
+
+test "a suitor is free at once if another proposal's wedding takes their partner" {
+  with_server(() => {
+    game = begin(plain_charter(seed: 1))
+    game.play_until(1203)
+    expect game.propose(game.host, (4, 19), children_join: 0).status() == 201
+    expect game.propose(game.guest(), (19, 33), children_join: 1).status() == 201
+    game.end_year()
+    weddings = game.entries(1203).filter(entry => entry.kind is :wedding)
+    expect weddings[0].text.starts_with("Emma Harrow marries Edmund Lisle.")
+    expect weddings[1].text.starts_with("Aldous Montclair marries Elspeth Greaves.")
+  })
+}
+
+test "a proposal lapses at the end of the year after it's made" {
+  year = each(1201, 1202)
+  with_server(() => {
+    game = begin(plain_charter(seed: 1))
+    made = game.propose(game.host, (5, 19), children_join: 0)
+    game.play_until(year)
+    if year == 1201 {
+      expect game.proposal_counts() == [1, 1] and game.accept(game.guest(), made).status() == 200
+    } else {
+      expect game.proposal_counts() == [0, 0]
+      expect refusal(game.accept(game.guest(), made)) == "404 no_such_proposal"
+    }
   })
 }

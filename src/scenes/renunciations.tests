@@ -95,6 +95,17 @@ test "a ruler can't take back a crown that has passed to an heir" {
   })
 }
 
+// Emma (6) is the sister of Tristan (2).
+test "a house chooses its heir, and loses only the old ruler's claim" {
+  with_server(() => {
+    game = begin(plain_charter(seed: 1))
+    for id in [4, 5, 2] { expect game.renounce(game.host, id, 0).status() == 200 }
+    for id in [4, 5] { expect game.take_back(game.host, id, 0).status() == 200 }
+    expect game.ruler(0) == 6 and game.line(0) == [8, 9, 4, 5, 10, 12, 13]
+    expect refusal(game.take_back(game.host, 2, 0)) == "409 too_late"
+  })
+}
+
 test "a renunciation lasts for good once its year has ended" {
   by_deadline = each(false, true)
   with_server(() => {

@@ -2,8 +2,8 @@
 import tasks
 import server/scenarios { day, kill, start, wait }
 import ../main { with_server }
-import ./drafts { mixed_charter }
-import ./table { begin }
+import ./drafts { mixed_charter, plain_charter }
+import ./table { begin, refusal }
 
 with scenarios
 
@@ -86,5 +86,51 @@ test "the house with the most prestige wins, and then no more orders are taken" 
     expect ended.int_at("houses.0.prestige") == 48 and ended.json_at("winners") == "[0,1,2]"
     expect game.guest().get("{game.path}/chronicle?since=1201").contains("wins, with 48 prestige.")
     expect game.abdicate(game.host).text_at("error") == "game_over"
+  })
+}
+
+test "a game with no orders has the history that its seed has always given" {
+  with_server(() => {
+    game = begin(plain_charter(seed: 1))
+    game.play_until(1260)
+    ended = game.host.get(game.path)
+    expect game.prestige() == [2736, 2880, 2880] and ended.json_at("winners") == "[1,2]"
+    expect game.host.get("{game.path}/people").int_at("people.size") == 221
+    expect game.host.get("{game.path}/chronicle?limit=500").int_at("entries.size") == 304
+    expect game.entries(1260).last_items(2).map(entry => copy entry.text)
+      == ["House Harrow wins, with 2880 prestige.", "House Lisle wins, with 2880 prestige."]
+
+    for (year, heir) in [(1201, "Aldous"), (1228, "Clemence"), (1240, "Osric")] {
+      expect game.entries(year).any(entry => {
+        entry.text.starts_with("{heir} Montclair,") and entry.text.ends_with("the Crown of A.")
+      })
+    }
+  })
+}
+
+test "everything that a year's orders left pending outlasts a crash" {
+  with_server(() => {
+    game = begin(plain_charter(seed: 1))
+    (host, guest) = (game.host, game.guest())
+    game.end_year()
+    expect game.accept(guest, game.propose(host, (13, 19), children_join: 0)).status() == 200
+    made = game.propose(host, (8, 22), children_join: 0)
+    for _ in 0..9 {
+      expect game.renounce(host, 4, 0).status() == 200
+      expect game.take_back(host, 4, 0).status() == 200
+    }
+
+    for id in [4, 5] { expect game.renounce(host, id, 0).status() == 200 }
+    expect game.ready(host, 1201).status() == 200
+    kill()
+    start([])
+
+    expect game.take_back(host, 4, 0).status() == 200
+    expect refusal(game.take_back(host, 5, 0)) == "409 too_many"
+    expect host.get("{game.path}/people").json_at("people.13.betrothal")
+      == `{"to":19,"children_join":0,"made":1201,"wedding_year":1206,"forfeit":24}`
+    accepted = game.accept(guest, made)
+    expect accepted.int_at("entries.size") == 1 and accepted.text_at("entries.0.kind") == "wedding"
+    expect game.ready(guest, 1201).int_at("year") == 1202 and game.ruler(0) == 4
   })
 }
