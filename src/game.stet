@@ -5,7 +5,7 @@ import server/store
 import ./betrothals
 import ./charter { Charter, Seed }
 import ./chronicle { Entry }
-import ./consent
+import ./conditions
 import ./founding
 import ./marriage { concerns }
 import ./prestige
@@ -124,7 +124,7 @@ pub fn Game.join(edit self, member: Str, name: Str, wanted: HouseId?) {
 
 // Their house plays on without them.
 pub fn Game.leave(edit self, member: Str) {
-  claim not @has_member(member) and consent.changes_only_own_seat(old self, self, member)
+  claim not @has_member(member) and conditions.changes_only_own_seat(old self, self, member)
 
   @players.retain(player => player.member != member)
 }
@@ -159,13 +159,13 @@ pub fn Game.obey(edit self, member: Str, command: Command) -> List<Entry> {
   }
 
   claim keeps_holders(old @world, @world)
-  claim consent.proposes_only_for_own_house(old self, self, member)
-  claim consent.accepts_only_for_own_house(old self, self, member)
-  claim consent.commands_only_own_house(old self, self, member)
-  claim consent.keeps_final_renunciations(old @world, @world)
-  claim consent.limits_take_backs(old @world, @world)
+  claim conditions.proposes_only_for_own_house(old self, self, member)
+  claim conditions.accepts_only_for_own_house(old self, self, member)
+  claim conditions.commands_only_own_house(old self, self, member)
+  claim conditions.keeps_final_renunciations(old @world, @world)
+  claim conditions.limits_take_backs(old @world, @world)
   claim if command is :break_betrothal(_) and succeeds {
-    consent.pays_forfeit(old self, self, member)
+    conditions.pays_forfeit(old self, self, member)
   } else {
     keeps_promises(old @world, @world)
   }
@@ -206,7 +206,7 @@ pub fn Game.set_ready(edit self, member: Str, for_year: Int, is_ready: Bool) {
     }
   }
 
-  claim consent.changes_only_own_seat(old self, self, member)
+  claim conditions.changes_only_own_seat(old self, self, member)
 
   @check_playing()
   if for_year != @world.year { fail Refusal.wrong_year }
@@ -226,7 +226,7 @@ pub fn Game.end_year_if_due(edit self, now: Moment) -> List<Entry> {
 
   claim keeps_holders(old @world, @world) and @players == old @players
   claim keeps_promises(old @world, @world)
-  claim consent.keeps_final_renunciations(old @world, @world)
+  claim conditions.keeps_final_renunciations(old @world, @world)
 
   // A year can always end, short of having over four billion people or 2^63 prestige.
   claim never panics except [World.add_person, prestige.award]

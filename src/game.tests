@@ -249,7 +249,7 @@ fn expect_the_heralds_lines(world: World) {
   }
 }
 
-// The rule in consent.stet leaves out a year's end, when unplayed houses give their answers.
+// The rule in conditions.stet leaves out a year's end, when unplayed houses give their answers.
 test "a year's end marries a player's noble only to gentry, or as that player proposed or promised" (
   law: Law,
   seed: Seed,

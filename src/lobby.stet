@@ -7,7 +7,7 @@ import server/saved_state { Tx }
 import server/verbs { Verbs }
 import ./access
 import ./charter { Charter, max_seed }
-import ./consent
+import ./conditions
 import ./game { Game, Player }
 import ./play
 import ./refusal { Refusal }
@@ -73,7 +73,7 @@ fn leave_game(edit state: State, tx: Tx, id: Str) {
     entries = game.end_year_if_due(tx.now)
 
     // Without this step, the proof takes a minute.
-    prove consent.changes_only_own_seat(was, game, tx.user_id)
+    prove conditions.changes_only_own_seat(was, game, tx.user_id)
     entries
   })
 }
@@ -99,12 +99,12 @@ pub fn leave_all(edit state: State, edit tx: Tx, member: Str) {
 // What the store's rules need to know of a game that the caller has left.
 spec fn has_left(before: State, after: State, tx: Tx, id: Str) -> Bool {
   was = before.game(id) else return after.game(id) is none
-  now = after.game(id) else return consent.has_no_other_player(was, tx.user_id)
+  now = after.game(id) else return conditions.has_no_other_player(was, tx.user_id)
   now.world.seed == was.world.seed
     and keeps_holders(was.world, now.world)
     and keeps_promises(was.world, now.world)
-    and consent.keeps_final_renunciations(was.world, now.world)
-    and consent.changes_only_own_seat(was, now, tx.user_id)
+    and conditions.keeps_final_renunciations(was.world, now.world)
+    and conditions.changes_only_own_seat(was, now, tx.user_id)
     and (now.world == was.world or ends_on_time(was, now, tx.now))
 }
 

@@ -28,7 +28,7 @@
 // 13. A seed gives one history. All luck comes from the seed, and game.tests replays whole games.
 //
 // Players and games
-// 14. Nobody gives orders for another house. `State.rules` holds every route to consent.stet.
+// 14. Nobody gives orders for another house. `State.rules` holds every route to conditions.stet.
 // 15. Games and their secrets stay hidden. See access.stet and privacy.stet.
 // 16. A player can leave, and only an empty game is deleted. See `State.rules`, which also limits
 //     how much of a chronicle one change removes, and has the rest wait for `state.clear_leftover`.

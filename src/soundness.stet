@@ -110,6 +110,7 @@ pub spec fn keeps_renunciations(was: World, now: World) -> Bool {
 }
 
 // No house loses prestige, a marriage ends only in a death, and a betrothal in that or its wedding.
+// Saves are tested by the weaker `conditions.honors_betrothals`, whose file says why both exist.
 pub spec fn keeps_promises(was: World, now: World) -> Bool {
   opaque
 
@@ -145,6 +146,7 @@ pub spec fn keeps_history(was: World, now: World) -> Bool {
 }
 
 // Nobody comes back from death, and a title leaves its holder only if they die or renounce it.
+// Saves are tested by the weaker `conditions.unseats_nobody`, whose file says why both exist.
 pub spec fn keeps_holders(was: World, now: World) -> Bool {
   (every at, person in was.people {
     now.people.get(at) is some(later) and (person.died is none or later.died is not none)

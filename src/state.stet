@@ -3,10 +3,8 @@ import server/private_rows { Private }
 import server/saved_state { Tx }
 import server/store
 import ./chronicle { Entry }
-import ./consent
+import ./conditions
 import ./game { Game }
-import ./soundness { keeps_holders, keeps_promises }
-import ./world { Betrothal, Marriage, Person }
 
 pub data GameIndexes { member: store.Index<Text>, year_ends: store.Due }
 
@@ -95,28 +93,28 @@ pub State is saved_state.Stored {
       and leftovers.all_changes(before.leftovers, (id, _, _) => not is_forgotten(after, id))
     tx.guard_rule("a deleted game's chronicle is gone, or due to be cleared", none_forgotten)
 
-    on_time = all_edits(before, after, (was, now) => is_on_time(was, now, tx))
+    on_time = all_edits(before, after, (was, now) => conditions.is_on_time(was, now, tx.now))
     kept_on_time =
       tx.keeps_rule("years pass one at a time, when the day is up or everyone is ready", on_time)
     proved require kept_on_time
 
     own_seat =
-      all_edits(before, after, (was, now) => consent.changes_only_own_seat(was, now, tx.user_id))
+      all_edits(before, after, (was, now) => conditions.changes_only_own_seat(was, now, tx.user_id))
     kept_own_seat =
       tx.keeps_rule("a player joins, leaves and is ready only for themselves", own_seat)
     proved require kept_own_seat
 
     alone =
-      all_added_or_removed(before, after, game => consent.has_no_other_player(game, tx.user_id))
+      all_added_or_removed(before, after, game => conditions.has_no_other_player(game, tx.user_id))
     kept_alone = tx.keeps_rule("a game is created or deleted with nobody else in it", alone)
     proved require kept_alone
 
-    seated = all_edits(before, after, unseats_nobody)
+    seated = all_edits(before, after, conditions.unseats_nobody)
     kept_seated = tx.keeps_rule("a holder keeps a title until they die or renounce it", seated)
     proved require kept_seated
 
     promised = all_edits(before, after, (was, now) => {
-      honors_betrothals(was, now) or consent.pays_forfeit(was, now, tx.user_id)
+      conditions.honors_betrothals(was, now) or conditions.pays_forfeit(was, now, tx.user_id)
     })
 
     kept_promised =
@@ -126,13 +124,13 @@ pub State is saved_state.Stored {
     for_good = all_edits(
       before,
       after,
-      (was, now) => consent.keeps_final_renunciations(was.world, now.world),
+      (was, now) => conditions.keeps_final_renunciations(was.world, now.world),
     )
     kept_for_good = tx.keeps_rule("a renunciation lasts for good once its year has ended", for_good)
     proved require kept_for_good
 
     within_ten =
-      all_edits(before, after, (was, now) => consent.limits_take_backs(was.world, now.world))
+      all_edits(before, after, (was, now) => conditions.limits_take_backs(was.world, now.world))
     kept_within_ten = tx.keeps_rule("a house takes back at most ten a year", within_ten)
     proved require kept_within_ten
 
@@ -140,7 +138,8 @@ pub State is saved_state.Stored {
     kept_same_seed = tx.keeps_rule("a game's seed never changes", same_seed)
     proved require kept_same_seed
 
-    in_own_name = all_edits(before, after, (was, now) => is_in_own_name(was, now, tx.user_id))
+    in_own_name =
+      all_edits(before, after, (was, now) => conditions.is_in_own_name(was, now, tx.user_id))
     kept_in_own_name = tx.keeps_rule("a player gives orders only for their own house", in_own_name)
     proved require kept_in_own_name
   }
@@ -169,55 +168,4 @@ fn all_added_or_removed(before: State, after: State, rule: fn(Game) -> Bool) -> 
       else => true
     }
   })
-}
-
-// The last player to be ready, or to leave, ends the year in the same change. So this asks who is
-// left afterward, and which year they agreed to end.
-fn is_on_time(was: Game, now: Game, tx: Tx) -> Bool {
-  if now.world.year == was.world.year { return true }
-  deadline = was.year_ends() else return false
-  all_agree = now.players.all(player => player.ready_for == was.world.year)
-  now.world.year == was.world.year + 1 and (deadline <= tx.now or all_agree)
-}
-
-fn unseats_nobody(was: Game, now: Game) -> Bool {
-  claim if keeps_holders(was.world, now.world) { result }
-
-  every at, title in was.world.titles {
-    title.is_vacant
-      or now.world.titles.get(at)?.holder() == title.last_holder
-      or now.world.people.get(Int(title.last_holder)) is some(holder)
-        and (not holder.is_alive() or holder.renounced.has(title.realm))
-  }
-}
-
-// No house has lost prestige, and no betrothal has ended but in a death or its own wedding.
-fn honors_betrothals(was: Game, now: Game) -> Bool {
-  claim if keeps_promises(was.world, now.world) { result }
-
-  (every at, house in was.world.houses {
-    now.world.houses.get(at) is some(later) and later.prestige >= house.prestige
-  })
-    and was.world.betrothals.all(betrothal => {
-      now.world.betrothals.has(betrothal) or is_wed_or_dead(now.world.people, betrothal)
-    })
-}
-
-fn is_wed_or_dead(people: [Person], betrothal: Betrothal) -> Bool {
-  suitor: read Person? = people.get(Int(betrothal.suitor))
-  partner: read Person? = people.get(Int(betrothal.partner))
-  house = betrothal.children_join
-  suitor?.died is not none
-    or partner?.died is not none
-    or suitor?.marriage == Marriage { spouse: betrothal.partner, house }
-      and partner?.marriage == Marriage { spouse: betrothal.suitor, house }
-}
-
-// At the end of a year, people marry and come of age on nobody's orders.
-fn is_in_own_name(was: Game, now: Game, member: Str) -> Bool {
-  now.world == was.world
-    or now.world.year > was.world.year
-    or consent.proposes_only_for_own_house(was, now, member)
-      and consent.accepts_only_for_own_house(was, now, member)
-      and consent.commands_only_own_house(was, now, member)
 }

@@ -2,7 +2,7 @@
 // would notice if a rule were weakened or removed.
 import ./game { new_game, noon, tamper }
 import ./law { Law }
-import ./world { HouseId, PersonId, Proposal, RealmId, Renunciation, Wardship, World }
+import ./world { Betrothal, HouseId, PersonId, Proposal, RealmId, Renunciation, Wardship, World }
 
 fn anns_game() -> Game { new_game(Law { order: :eldest }, Law { order: :eldest }, 7) }
 
