@@ -12,6 +12,10 @@ fn without(members: [Str]) -> Game {
   game
 }
 
+// Ann has house 0, with person 4. Bo has house 1, with person 18.
+const anns = PersonId(4)
+const bos = PersonId(18)
+
 const plague = Entry { year: 1200, kind: :plague, text: "Plague.", people: [] }
 
 // Returns whether the rules let Ann make this edit, starting from a State that has `game` as "0".
@@ -26,6 +30,12 @@ fn is_allowed(elapsed: Duration = 0s, game: Game = anns_game(), make_edit: fn(ed
 
 fn may_replace(was: Game, now: Game) -> Bool { is_allowed(0s, was, state => state.save("0", now)) }
 
+fn may_edit_world(elapsed: Duration = 0s, make_edit: fn(edit World)) -> Bool {
+  var game = anns_game()
+  tamper(edit game, make_edit)
+  is_allowed(elapsed, state => state.save("0", game))
+}
+
 test "a member is in at most 20 games" {
   expect is_allowed(state => for i in 1..20 { state.save("{i}", without(["bo"])) })
   expect not is_allowed(state => for i in 1..21 { state.save("{i}", without(["bo"])) })
@@ -35,11 +45,23 @@ test "a game's row is owned by that game" {
   expect not is_allowed(state => state.games.put("1", Private("0", without(["bo"]))))
 }
 
-fn may_edit_world(elapsed: Duration = 0s, make_edit: fn(edit World)) -> Bool {
-  var game = anns_game()
-  tamper(edit game, make_edit)
-  is_allowed(elapsed, state => state.save("0", game))
+test "a player joins, leaves and is ready only for themselves" {
+  member = each("ann", "bo")
+  var ready = anns_game(), left = anns_game()
+  ready.set_ready(member, 1200, true)
+  left.leave(member)
+  expect may_replace(anns_game(), ready) == (member == "ann")
+  expect may_replace(anns_game(), left) == (member == "ann")
+  expect may_replace(left, anns_game()) == (member == "ann")
 }
+
+test "a game is created or deleted with nobody else in it" {
+  (game, is_alone) = each((without(["bo"]), true), (without(["ann"]), false), (anns_game(), false))
+  expect is_allowed(state => state.save("1", game)) == is_alone
+  expect may_replace(game, without(["ann", "bo"])) == is_alone
+}
+
+test "a game's seed never changes" { expect not may_edit_world(world => world.seed = 0) }
 
 test "a chronicle isn't rewritten while its game exists" {
   expect is_allowed(state => state.save("0", anns_game(), [plague]))
@@ -101,22 +123,6 @@ test "agreeing to end one year doesn't end the next" {
   expect was.world.year == 1201 and not may_replace(was, now)
 }
 
-test "a player joins, leaves and is ready only for themselves" {
-  member = each("ann", "bo")
-  var ready = anns_game(), left = anns_game()
-  ready.set_ready(member, 1200, true)
-  left.leave(member)
-  expect may_replace(anns_game(), ready) == (member == "ann")
-  expect may_replace(anns_game(), left) == (member == "ann")
-  expect may_replace(left, anns_game()) == (member == "ann")
-}
-
-test "a game is created or deleted with nobody else in it" {
-  (game, is_alone) = each((without(["bo"]), true), (without(["ann"]), false), (anns_game(), false))
-  expect is_allowed(state => state.save("1", game)) == is_alone
-  expect may_replace(game, without(["ann", "bo"])) == is_alone
-}
-
 test "a holder keeps a title until they die or renounce it" {
   expect not may_edit_world(world => world.titles[0].last_holder = PersonId(0))
   expect not may_edit_world(world => world.titles[0].is_vacant = true)
@@ -126,11 +132,61 @@ test "a holder keeps a title until they die or renounce it" {
   })
 }
 
-test "a game's seed never changes" { expect not may_edit_world(world => world.seed = 0) }
+fn renunciation_of(id: PersonId) -> Renunciation {
+  Renunciation { person: id, realm: RealmId(1), is_abdication: false }
+}
 
-// Ann has house 0, with person 4. Bo has house 1, with person 18.
-const anns = PersonId(4)
-const bos = PersonId(18)
+fn with_renunciation(id: PersonId, is_recent: Bool) -> Game {
+  var game = anns_game()
+  tamper(edit game, world => {
+    world.person(id).renounced.push(RealmId(1))
+    if is_recent { world.recent_renunciations.push(renunciation_of(id)) }
+  })
+
+  game
+}
+
+test "a renunciation is taken back only by its own house, and before its year ends" {
+  (id, is_recent, years) = (each(anns, bos), each(true, false), each(0, 1))
+  var now = anns_game()
+  tamper(edit now, world => {
+    world.year += years
+    world.take_backs.push(HouseId(if id == anns { 0 } else { 1 }))
+  })
+
+  expect is_allowed(24h, with_renunciation(id, is_recent), state => state.save("0", now))
+    == (id == anns and is_recent and years == 0)
+}
+
+test "a renunciation doesn't stay recent past its year, or become recent again" {
+  (was_recent, is_recent, years) = (each(true, false), each(true, false), each(0, 1))
+  var now = with_renunciation(anns, is_recent)
+  tamper(edit now, world => world.year += years)
+  expect is_allowed(24h, with_renunciation(anns, was_recent), state => state.save("0", now))
+    == (not is_recent or was_recent and years == 0)
+}
+
+test "each take-back counts against its own house, which has ten a year" {
+  (earlier, counted, is_fair) =
+    each<(Int, List<Int>, Bool)>((9, [0], true), (10, [0], false), (0, [1], false), (0, [], false))
+
+  var was = with_renunciation(anns, true), now = anns_game()
+  so_far = List.filled(10, HouseId(1)) + List.filled(earlier, HouseId(0))
+  tamper(edit was, world => world.take_backs = so_far)
+  tamper(edit now, world => world.take_backs = so_far + counted.map(house => HouseId(house)))
+  expect may_replace(was, now) == is_fair
+}
+
+test "a take-back lifts just one renunciation, and isn't forgotten until its year ends" {
+  var was = with_renunciation(anns, true), now = anns_game()
+  tamper(edit was, world => {
+    world.person(PersonId(5)).renounced.push(RealmId(1))
+    world.recent_renunciations.push(renunciation_of(PersonId(5)))
+  })
+
+  tamper(edit now, world => world.take_backs = [HouseId(0)])
+  expect not may_replace(was, now) and not may_replace(now, anns_game())
+}
 
 fn offer(suitor: PersonId, partner: PersonId) -> Proposal {
   Proposal { id: "p", suitor, partner, children_join: HouseId(0), made: 1200 }
@@ -230,60 +286,4 @@ test "a player renounces and names guardians only for their own house" {
   expect may_edit_world(world => world.person(id).renounced.push(RealmId(1))) == (id == anns)
   wardship = Wardship { guardian: PersonId(2), since: 1200 }
   expect may_edit_world(world => world.person(id).wardship = wardship) == (id == anns)
-}
-
-fn renunciation_of(id: PersonId) -> Renunciation {
-  Renunciation { person: id, realm: RealmId(1), is_abdication: false }
-}
-
-fn with_renunciation(id: PersonId, is_recent: Bool) -> Game {
-  var game = anns_game()
-  tamper(edit game, world => {
-    world.person(id).renounced.push(RealmId(1))
-    if is_recent { world.recent_renunciations.push(renunciation_of(id)) }
-  })
-
-  game
-}
-
-test "a renunciation is taken back only by its own house, and before its year ends" {
-  (id, is_recent, years) = (each(anns, bos), each(true, false), each(0, 1))
-  var now = anns_game()
-  tamper(edit now, world => {
-    world.year += years
-    world.take_backs.push(HouseId(if id == anns { 0 } else { 1 }))
-  })
-
-  expect is_allowed(24h, with_renunciation(id, is_recent), state => state.save("0", now))
-    == (id == anns and is_recent and years == 0)
-}
-
-test "a renunciation doesn't stay recent past its year, or become recent again" {
-  (was_recent, is_recent, years) = (each(true, false), each(true, false), each(0, 1))
-  var now = with_renunciation(anns, is_recent)
-  tamper(edit now, world => world.year += years)
-  expect is_allowed(24h, with_renunciation(anns, was_recent), state => state.save("0", now))
-    == (not is_recent or was_recent and years == 0)
-}
-
-test "each take-back counts against its own house, which has ten a year" {
-  (earlier, counted, is_fair) =
-    each<(Int, List<Int>, Bool)>((9, [0], true), (10, [0], false), (0, [1], false), (0, [], false))
-
-  var was = with_renunciation(anns, true), now = anns_game()
-  so_far = List.filled(10, HouseId(1)) + List.filled(earlier, HouseId(0))
-  tamper(edit was, world => world.take_backs = so_far)
-  tamper(edit now, world => world.take_backs = so_far + counted.map(house => HouseId(house)))
-  expect may_replace(was, now) == is_fair
-}
-
-test "a take-back lifts just one renunciation, and isn't forgotten until its year ends" {
-  var was = with_renunciation(anns, true), now = anns_game()
-  tamper(edit was, world => {
-    world.person(PersonId(5)).renounced.push(RealmId(1))
-    world.recent_renunciations.push(renunciation_of(PersonId(5)))
-  })
-
-  tamper(edit now, world => world.take_backs = [HouseId(0)])
-  expect not may_replace(was, now) and not may_replace(now, anns_game())
 }
