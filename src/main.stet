@@ -14,8 +14,8 @@
 //  6. A renunciation is final after its year, and take-backs are limited. See `State.rules`.
 //
 // Marriages
-//  7. Only a house's own proposals hold its nobles back. See the claims of
-//     `matchmaking.marry_the_unmatched`. game.tests ends years with and without rivals' proposals.
+//  7. Only a house's own proposals hold its nobles back. `matchmaking.held_back` decides who, and
+//     `marry_the_unmatched` has the claim. game.tests ends years with and without rivals' proposals.
 //  8. A betrothal is exclusive, and is kept or paid for. A sound world has
 //     `soundness.are_exclusive`, and `State.rules` says how one may end.
 //  9. Only a forfeit takes prestige. See `State.rules`. In a sound world, no house has less than 0.

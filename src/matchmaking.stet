@@ -18,6 +18,9 @@ const last_courting_age = 40
 // What an unplayed house thinks of a suitor who has no rival.
 pub type Answer = too_far_apart | keeps_children | willing
 
+// What the unplayed houses did with the proposals to them.
+data Answers { entries: List<Entry> = [], refused: List<Proposal> = [] }
+
 // `played` lists the houses that have a player.
 pub fn make_matches(edit world: World, played: [HouseId]) -> List<Entry> {
   proved require is_sound(world)
@@ -28,16 +31,8 @@ pub fn make_matches(edit world: World, played: [HouseId]) -> List<Entry> {
   heirs = holders_and_heirs(world)
   proposals = copy world.proposals
   answers = answer_proposals(edit world, played, heirs)
-  lapsed = proposals.filter(open => has_lapsed_by_betrothal(world, answers, open))
-  answers + marry_the_unmatched(edit world, played, heirs, lapsed)
-}
-
-// Only a refusal or a wedding frees a noble at once. A proposal that another's betrothal has ended
-// holds them back until the new year.
-fn has_lapsed_by_betrothal(world: World, answers: [Entry], proposal: Proposal) -> Bool {
-  couple = [proposal.suitor, proposal.partner]
-  couple.any(id => world.is_betrothed(id))
-    and not answers.any(answer => answer.kind is :rejection and answer.people == couple)
+  held = held_back(world, proposals, answers.refused)
+  answers.entries + marry_the_unmatched(edit world, played, heirs, held)
 }
 
 pub fn holders_and_heirs(world: World) -> List<PersonId> {
@@ -58,7 +53,7 @@ pub inline fn is_unplayed(world: World, played: [HouseId], id: PersonId) -> Bool
 
 // An unplayed house hears suitors that it raised first, and the rest by lot, so that it doesn't
 // matter who proposed earlier in the day.
-fn answer_proposals(edit world: World, played: [HouseId], heirs: [PersonId]) -> List<Entry> {
+fn answer_proposals(edit world: World, played: [HouseId], heirs: [PersonId]) -> Answers {
   proved require is_sound(world)
   claim never panics
   claim follows(old world, world)
@@ -70,7 +65,7 @@ fn answer_proposals(edit world: World, played: [HouseId], heirs: [PersonId]) -> 
   })
 
   world.proposals.retain(open => not waiting.has(open))
-  var entries = List<Entry>()
+  var answers = Answers {}
   for open in waiting {
     invariant follows(old world, world) and world.year == old world.year
 
@@ -83,16 +78,15 @@ fn answer_proposals(edit world: World, played: [HouseId], heirs: [PersonId]) -> 
       continue
     }
 
-    entries.push(
-      if objection(world, heirs, open) is some(reason) {
-        chronicle.rejection(world, open, reason)
-      } else {
-        marriage.agree(edit world, open)
-      }
-    )
+    if objection(world, heirs, open) is some(reason) {
+      answers.refused.push(open)
+      answers.entries.push(chronicle.rejection(world, open, reason))
+    } else {
+      answers.entries.push(marriage.agree(edit world, open))
+    }
   }
 
-  entries
+  answers
 }
 
 fn is_trusted(world: World, suitor: PersonId, partner: PersonId) -> Bool {
@@ -124,15 +118,48 @@ fn are_of_an_age(world: World, one: PersonId, other: PersonId) -> Bool {
   (world.age(one) - world.age(other)).abs() <= widest_age_gap
 }
 
+// Returns those who don't marry by themselves at this year's end, and aren't picked as a spouse.
+// `asked` is the proposals that were open before the unplayed houses answered. It's decided once,
+// so a suitor waits until the new year even if their partner then marries by themselves.
+fn held_back(world: World, asked: [Proposal], refused: [Proposal]) -> List<PersonId> {
+  proved require is_sound(world), every open in asked { is_sound_proposal(world, open) }
+  claim never panics
+  claim every id in result { world.has_person(id) }
+  claim covers_open_proposals(world, result)
+
+  // Only a refusal or a wedding frees a noble at once. A proposal that a betrothal has ended still
+  // holds them back.
+  ended_by_betrothal = asked.filter(open => {
+    (world.is_betrothed(open.suitor) or world.is_betrothed(open.partner)) and not refused.has(open)
+  })
+
+  // A proposal holds back only the house that made it, or a rival could keep a house single.
+  holding = world.proposals + ended_by_betrothal
+  within_a_house = holding.filter(open => {
+    world.person(open.suitor).house == world.person(open.partner).house
+  })
+
+  holding.map(open => open.suitor) + within_a_house.map(open => open.partner)
+}
+
+// Whether `held` has everyone for whom their own house has a proposal open.
+spec fn covers_open_proposals(world: World, held: [PersonId]) -> Bool {
+  every open in world.proposals {
+    (suitor, partner) = (world.people.get(Int(open.suitor)), world.people.get(Int(open.partner)))
+    held.has(open.suitor) and (partner?.house != suitor?.house or held.has(open.partner))
+  }
+}
+
 // Nobles who stay single find their own matches, so a house outlives its player's absence. Those
 // of a played house wait longer, and marry only gentry, which gives no rival a claim.
 fn marry_the_unmatched(
   edit world: World,
   played: [HouseId],
   heirs: [PersonId],
-  lapsed: [Proposal],
+  held: [PersonId],
 ) -> List<Entry> {
-  proved require is_sound(world), every open in lapsed { is_sound_proposal(world, open) }
+  proved require is_sound(world), every id in held { world.has_person(id) }
+  proved require covers_open_proposals(world, held)
   claim never panics except [World.add_person]
   claim follows(old world, world)
 
@@ -143,8 +170,6 @@ fn marry_the_unmatched(
       and (partner.house != suitor.house or world.person(open.partner).marriage == partner.marriage)
   }
 
-  // A wedding below may end a proposal, but its suitor still waits until the new year.
-  held = held_by(world, world.proposals) + held_by(world, lapsed)
   var entries = List<Entry>()
   for id in world.living() {
     invariant follows(old world, world)
@@ -173,18 +198,6 @@ fn marry_the_unmatched(
   entries
 }
 
-// A proposal holds back only the house that made it, or a rival could keep a house single.
-fn held_by(world: World, proposals: [Proposal]) -> List<PersonId> {
-  proved require every open in proposals { is_sound_proposal(world, open) }
-  claim never panics
-
-  within_a_house = proposals.filter(open => {
-    world.person(open.suitor).house == world.person(open.partner).house
-  })
-
-  proposals.map(open => open.suitor) + within_a_house.map(open => open.partner)
-}
-
 // Looks in the other unplayed houses for someone who can be spared.
 fn noble_match(
   world: World,
@@ -196,13 +209,7 @@ fn noble_match(
 ) -> PersonId? {
   proved require is_sound(world), world.has_person(id)
   claim never panics
-  claim if result is some(other) {
-    world.has_person(other)
-      and not held.has(other)
-      and world.is_adult(other)
-      and is_free(world, other)
-      and marriage.impediment(world, id, other) is none
-  }
+  claim if result is some(other) { may_be_picked(world, held, id, other) }
 
   suitable = world.living().filter(other => {
     is_unplayed(world, played, other)
@@ -214,13 +221,17 @@ fn noble_match(
       and marriage.impediment(world, id, other) is none
   })
 
-  prove every other in suitable {
-    world.has_person(other)
-      and not held.has(other)
-      and world.is_adult(other)
-      and is_free(world, other)
-      and marriage.impediment(world, id, other) is none
-  }
-
+  prove every other in suitable { may_be_picked(world, held, id, other) }
   rng.choice(suitable)
+}
+
+// What a wedding needs of the spouse who is found for `id`.
+spec fn may_be_picked(world: World, held: [PersonId], id: PersonId, other: PersonId) -> Bool {
+  is_sound(world)
+    and world.has_person(id)
+    and world.has_person(other)
+    and not held.has(other)
+    and world.is_adult(other)
+    and is_free(world, other)
+    and marriage.impediment(world, id, other) is none
 }

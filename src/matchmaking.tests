@@ -77,7 +77,7 @@ test "a proposal lapses unanswered if an earlier answer has married off its suit
   marriage.propose(edit world, thorne, suit(world, "Tom", "Cleo"))
   marriage.propose(edit world, valmont, suit(world, "Cleo", each("Tom", "Ted")))
   world.person(named(world, "Tom")).raised_by = valmont
-  entries = answer_proposals(edit world, [], [])
+  entries = answer_proposals(edit world, [], []).entries
   expect entries.map(entry => entry.kind) == [:wedding] and world.proposals.is_empty()
   expect world.spouse(named(world, "Cleo")) == named(world, "Tom")
 }
