@@ -178,7 +178,7 @@ Proved of the game's own code. A proof doesn't rule out a panic, unless it says 
   over four billion people or 2^63 prestige, and running out of memory or time. That the daily job
   runs, and saves the year with its chronicle, is only tested.
 - **Orders.** The game refuses an order exactly when one of its listed reasons applies. The list is
-  `refusal_of`, in `src/privacy.stet`.
+  `refusal_of`, in `src/order_refusals.stet`.
 - **Waiting for an answer.** If your house's proposal for a noble is still open once the unplayed
   houses have answered theirs, that noble doesn't marry by themselves at that year's end, and isn't
   picked as anyone's spouse. That's proved of the step in which nobles find their own matches. That

@@ -1,5 +1,5 @@
 // A game: who is playing, and when its years end.
-part privacy, old_games
+part order_refusals, privacy, old_games
 
 import server/store
 import ./betrothals
@@ -170,7 +170,7 @@ pub fn Game.obey(edit self, member: Str, command: Command) -> List<Entry> {
     keeps_promises(old @world, @world)
   }
 
-  // It's carried out unless there's a reason to refuse it, and privacy.stet lists those.
+  // It's carried out unless there's a reason to refuse it, and order_refusals.stet lists those.
   claim if refusal_of(old self, member, command) is some(reason) {
     fails Refusal(given) and given == reason
   } else {

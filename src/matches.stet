@@ -32,12 +32,10 @@ pub fn for_noble(game: Game, member: Str, id: PersonId) -> List<Match> {
       and noble.is_alive()
       and noble.house == game.player(member).house)
 
-  // It names those to whom a proposal would be taken. Having one open is the last refusal to apply.
+  // It names those to whom a proposal would be taken.
   claim if succeeds {
     every other: PersonId {
-      result.any(one => one.person.id == other)
-        == (refusal_of(game, member, :propose("", id, other, game.player(member).house)) is none
-          | some(:already_courting))
+      result.any(one => one.person.id == other) == could_propose(game, member, id, other)
     }
   }
 
@@ -48,11 +46,7 @@ pub fn for_noble(game: Game, member: Str, id: PersonId) -> List<Match> {
   (claims, heirs) = (claims_by_person(world), matchmaking.holders_and_heirs(world))
   played = game.players.map(player => player.house)
   others = candidates(world, id)
-  prove every other: PersonId {
-    others.has(other)
-      == (refusal_of(game, member, :propose("", id, other, game.player(member).house)) is none
-        | some(:already_courting))
-  }
+  prove every other: PersonId { others.has(other) == could_propose(game, member, id, other) }
 
   found = others.map(other => Match {
     person: mention(world, other),
@@ -71,6 +65,13 @@ pub fn for_noble(game: Game, member: Str, id: PersonId) -> List<Match> {
   }
 
   found.sorted_by(best_position)
+}
+
+// Whether a proposal of `id` to `other` would be taken, if `id` had none open. Having one is the
+// last refusal to apply.
+spec fn could_propose(game: Game, member: Str, id: PersonId, other: PersonId) -> Bool {
+  house = game.players.first_where(player => player.member == member)?.house else return false
+  refusal_of(game, member, :propose("", id, other, house)) is none | some(:already_courting)
 }
 
 // Those who have no claim come last.
