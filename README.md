@@ -165,8 +165,8 @@ Proved of the game's own code. A proof doesn't rule out a panic, unless it says 
   each, and nobody else. To be of the blood is to descend from the realm's founder, and nobody's
   parents or blood ever change.
 - **In what order.** A line is in the order that its law gives above, with each person at the best of
-  all their routes, and divided lands are dealt as described. `src/line_order.stet` and `share` in
-  `src/titles.stet` state those rules for the prover.
+  all their routes, and divided lands are dealt as described. `src/line_order.stet` and
+  `src/dealing_spec.stet` state those rules for the prover.
 - **Who holds a title.** In every saved game, each holder is living and eligible, and no title is
   vacant while anyone could hold it. The step that passes titles on gives each to the first in its
   line, or gives a vacant one back to its last holder if they're eligible again. That no other step

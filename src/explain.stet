@@ -1,7 +1,7 @@
 // Puts a line of succession into words.
 import ./law { Law }
+import ./lines { Line }
 import ./succession { Bar, Claimant }
-import ./titles { Line }
 import ./world { PersonId, World }
 
 // A name is free again once its bearer has died, so the dead are told apart by their years.
@@ -42,7 +42,7 @@ pub fn place(world: World, law: Law, line: Line, at: Size) -> Text {
     return "After {name(world, line.claimants[at - 1].person)}, as {gap(world, law, line, at)}."
   }
 
-  if line.share_of is some(branch) { return "First, as {share(world, branch.head)}." }
+  if line.dealt_to is some(branch) { return "First, as {share(world, branch.head)}." }
   second = line.claimants.get(1) else return "First, as nobody else is living and eligible."
   "First, ahead of {name(world, second.person)}, as {gap(world, law, line, 1)}."
 }
@@ -50,7 +50,7 @@ pub fn place(world: World, law: Law, line: Line, at: Size) -> Text {
 // Returns why the claimant at position `at` follows the one before.
 fn gap(world: World, law: Law, line: Line, at: Size) -> Text {
   (ahead, behind) = (line.claimants[at - 1], line.claimants[at])
-  if line.share_of is some(branch) and branch.has(ahead) and not branch.has(behind) {
+  if line.dealt_to is some(branch) and branch.has(ahead) and not branch.has(behind) {
     share(world, branch.head)
   } else if law.order is :seniority {
     precedence(world, law, ahead.person, behind.person)

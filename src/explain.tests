@@ -2,7 +2,7 @@ import ./kinship { Route }
 import ./samples { add, kingdom, named, royal_family, tangled_realms }
 
 fn reasons(world: World, title: Size = 0) -> List<Text> {
-  line = titles.line(world, title)
+  line = lines.of_title(world, title)
   List.filled_by(line.claimants.size, at => {
     "{world.name(line.claimants[at].person)}: {place(world, world.realms[0].law, line, at)}"
   })
@@ -68,7 +68,7 @@ test "relations have their usual names" {
   )
 
   world = royal_family(Law { order: :eldest })
-  anne = titles.line(world, 0).claimants[0]
+  anne = lines.of_title(world, 0).claimants[0]
   route = Route { up, ancestor: anne.person, descent: List.filled(down, anne.person) }
   expect relation(world, Claimant { ..anne, route }) == word
 }

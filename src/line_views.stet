@@ -2,9 +2,9 @@
 import json { Json }
 import ./explain
 import ./law { Law }
+import ./lines { Line }
 import ./soundness { is_sound }
 import ./succession { Bar }
-import ./titles { Line }
 import ./views { Mention, mention }
 import ./world { RealmId, World }
 
@@ -35,16 +35,16 @@ pub data PassedOver { person: Mention, bar: Bar, why: Text }
 pub fn of_realm(world: World, realm: RealmId) -> SuccessionView {
   proved require is_sound(world)
 
-  var lines = List<LineView>()
+  var views = List<LineView>()
   for at, title in world.titles {
-    if title.realm == realm { lines.push(of_title(world, at)) }
+    if title.realm == realm { views.push(of_title(world, at)) }
   }
 
   SuccessionView {
     realm: world.realm(realm).name,
     law: world.realm(realm).law,
     year: world.year,
-    titles: lines,
+    titles: views,
     passed_over: passed_over(world, realm),
   }
 }
@@ -53,7 +53,7 @@ fn of_title(world: World, id: Size) -> LineView {
   proved require is_sound(world), id < world.titles.size
 
   title = world.titles[id]
-  line = titles.line(world, id)
+  line = lines.of_title(world, id)
   LineView {
     id,
     name: title.name,

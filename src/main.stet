@@ -4,10 +4,10 @@
 // headings and numbers.
 //
 // Titles
-//  1. A title passes to the right heir. titles.stet and succession.stet have the claims,
-//     line_order.stet has the law's order, and herald.tests a model.
-//  2. Nobody stands twice in a line. `titles.line` claims it.
-//  3. The order of deaths changes no heir. See `titles.order_of_deaths_is_ignored`.
+//  1. A title passes to the right heir. titles.stet, lines.stet and succession.stet have the claims,
+//     line_order.stet and dealing_spec.stet state the law, and herald.tests has a model.
+//  2. Nobody stands twice in a line. `lines.of_title` claims it.
+//  3. The order of deaths changes no heir. See `deaths.order_of_deaths_is_ignored`.
 //  4. Blood is descent from the founder. `Game` claims that its world is sound, and
 //     `lineage.blood_is_descent` says what follows.
 //  5. No holder is unseated. See `State.rules`.

@@ -2,10 +2,10 @@
 import json { Json }
 import ./authority
 import ./game { Game, refusal_of }
+import ./lines
 import ./marriage
 import ./matchmaking { Answer }
 import ./soundness { is_sound }
-import ./titles
 import ./views { Mention, mention }
 import ./world { PersonId, World }
 
@@ -110,7 +110,7 @@ fn claims_by_person(world: World) -> List<List<Claim>> {
   var claims = List.filled(world.people.size, List<Claim>())
   for at, title in world.titles {
     if title.holder() is some(holder) { claims[Int(holder)].push(Claim { title: at, position: 0 }) }
-    for ahead, claimant in titles.line(world, at).claimants {
+    for ahead, claimant in lines.of_title(world, at).claimants {
       claims[Int(claimant.person)].push(Claim { title: at, position: ahead + 1 })
     }
   }

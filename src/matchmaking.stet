@@ -3,9 +3,9 @@ import random { Rng }
 import ./births
 import ./chronicle { Entry }
 import ./fate
+import ./lines
 import ./marriage
 import ./soundness { follows, is_free, is_sound, is_sound_proposal }
-import ./titles
 import ./world { HouseId, PersonId, Proposal, World }
 
 const widest_age_gap = 15
@@ -41,7 +41,7 @@ pub fn holders_and_heirs(world: World) -> List<PersonId> {
 
   var found = world.titles.filter_map(title => title.holder())
   for at in 0..world.titles.size {
-    if titles.line(world, at).claimants.first() is some(heir) { found.push(heir.person) }
+    if lines.of_title(world, at).claimants.first() is some(heir) { found.push(heir.person) }
   }
 
   found

@@ -1,4 +1,5 @@
 import ./law { Law }
+import ./lines
 import ./samples { aldmark, holders, named, royal_family, thorne, two_houses, valmont }
 import ./year
 
@@ -43,7 +44,7 @@ test "a title that passed a noble by stays with its holder when they take their 
   anne = named(world, "Anne")
   for id in [anne, named(world, "King")] { _ = renounce(edit world, valmont, id, aldmark) }
   expect take_back(edit world, valmont, anne, aldmark).size == 1
-  expect holders(world) == "Ada Ada Ada" and titles.line(world, 0).claimants[0].person == anne
+  expect holders(world) == "Ada Ada Ada" and lines.of_title(world, 0).claimants[0].person == anne
 }
 
 test "vacant titles go to the first to take a claim back, and then it's too late for the ruler" {

@@ -1,6 +1,7 @@
 // Worlds that the tests share.
 import random
 import ./charter { RealmCharter, Realms }
+import ./deaths
 import ./law { Law }
 import ./world {
   Betrothal, House, HouseId, Person, PersonId, Proposal, Realm, RealmId, Sex, Title, World,
@@ -57,6 +58,11 @@ pub fn add(edit world: World, name: Str, sex: Sex, born: Int, parents: [Str]) {
 
 pub fn named(world: World, name: Str) -> PersonId {
   PersonId(world.people.find_where(person => person.name == name) else panic("no such person"))
+}
+
+// Returns the world after these people have died in one year.
+pub fn without(world: World, names: [Str]) -> World {
+  deaths.after_deaths(world, names.map(name => named(world, name)))
 }
 
 pub fn holders(world: World) -> Text {

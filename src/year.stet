@@ -53,7 +53,7 @@ fn bury_and_inherit(edit world: World) -> List<Entry> {
   }
 
   (dead, before) = (deaths.doomed(world), copy world.titles)
-  world = titles.after_deaths(world, dead)
+  world = deaths.after_deaths(world, dead)
   entries += dead.map(id => chronicle.death(world, id))
   entries += betrothals.end_by_deaths(edit world)
   entries + chronicle.successions(before, world)
