@@ -2,7 +2,7 @@
 import ./authority
 import ./chronicle { Entry }
 import ./refusal { Refusal }
-import ./soundness { follows, is_sound, keeps_history, keeps_renunciations }
+import ./soundness { is_sound, keeps_history, lifts_no_renunciation, undoes_nothing }
 import ./world { Betrothal, HouseId, PersonId, World }
 
 const forfeit_per_year = 24
@@ -15,7 +15,7 @@ pub fn forfeit(world: World, betrothal: Betrothal) -> Int {
 // A house frees its noble by paying the forfeit, which goes to the other house if there is one.
 pub fn break_off(edit world: World, house: HouseId, id: PersonId) -> Entry {
   proved require is_sound(world)
-  claim keeps_history(old world, world) and keeps_renunciations(old world, world)
+  claim keeps_history(old world, world) and lifts_no_renunciation(old world, world)
 
   authority.check_member(world, house, id)
   betrothal = world.betrothal(id) else fail Refusal.not_betrothed
@@ -40,11 +40,11 @@ pub fn break_off(edit world: World, house: HouseId, id: PersonId) -> Entry {
 pub fn hold_weddings(edit world: World) -> List<Entry> {
   proved require is_sound(world)
   claim never panics
-  claim follows(old world, world)
+  claim undoes_nothing(old world, world)
 
   var entries = List<Entry>()
   while world.betrothals.find_where(betrothal => are_both_adult(world, betrothal)) is some(at) {
-    invariant follows(old world, world)
+    invariant undoes_nothing(old world, world)
     decreases world.betrothals.size
 
     Betrothal { suitor, partner, children_join, .. } = world.betrothals.remove(at)
@@ -63,7 +63,7 @@ fn are_both_adult(world: World, betrothal: Betrothal) -> Bool {
 pub fn end_by_deaths(edit world: World) -> List<Entry> {
   proved require is_sound(world)
   claim never panics
-  claim follows(old world, world)
+  claim undoes_nothing(old world, world)
 
   ended = world.betrothals.filter(betrothal => not are_both_alive(world, betrothal))
   world.betrothals = world.betrothals.filter(betrothal => are_both_alive(world, betrothal))

@@ -3,7 +3,7 @@ import random { Rng }
 import ./fate
 import ./lineage
 import ./names
-import ./soundness { follows, is_sound, is_year }
+import ./soundness { is_sound, is_year, undoes_nothing }
 import ./world { Person, PersonId, RealmId, Sex, World }
 
 // A house with this many living members has no more children, which keeps a game's size in bounds.
@@ -26,12 +26,12 @@ table fertility(living_children: Int) -> Int {
 pub fn bear_children(edit world: World) -> List<PersonId> {
   proved require is_sound(world)
   claim never panics except [World.add_person]
-  claim follows(old world, world)
+  claim undoes_nothing(old world, world)
   claim every child in result { world.has_person(child) }
 
   var newborns = List<PersonId>()
   for mother in world.living() {
-    invariant follows(old world, world)
+    invariant undoes_nothing(old world, world)
     invariant every child in newborns { world.has_person(child) }
 
     var rng = fate.dice(world, :birth, mother)
@@ -73,7 +73,7 @@ pub fn add_child(
   proved require world.has_person(parent) and is_year(born)
   proved require world.people[Int(parent)].marriage is not none
   claim never panics except [World.add_person]
-  claim follows(old world, world)
+  claim undoes_nothing(old world, world)
   claim adds_one(old world, world, result) and world.people[Int(result)].born == born
   claim world.people[Int(result)].marriage is none
   claim every realm in world.people[Int(result)].blood {
@@ -111,7 +111,7 @@ pub fn add_gentry(edit world: World, edit rng: Rng, partner: PersonId) -> Person
   proved require is_sound(world)
   proved require world.has_person(partner) and 2 <= world.people[Int(partner)].born <= 9998
   claim never panics except [World.add_person]
-  claim follows(old world, world)
+  claim undoes_nothing(old world, world)
   claim adds_one(old world, world, result) and world.people[Int(result)].blood.is_empty()
   claim is_match_for(world.people[Int(result)], world.people[Int(partner)])
 

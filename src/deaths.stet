@@ -1,6 +1,6 @@
 // Who dies in a year, and the world that they leave.
 import ./fate
-import ./soundness { are_settled_from, follows, is_sound }
+import ./soundness { are_settled_from, is_sound, undoes_nothing }
 import ./titles
 import ./world { Person, PersonId, World }
 
@@ -40,7 +40,7 @@ pub fn doomed(world: World) -> List<PersonId> {
 pub fn after_deaths(world: World, deaths: [PersonId]) -> World {
   proved require is_sound(world)
   claim never panics
-  claim follows(world, result) and are_settled_from(world.titles, result)
+  claim undoes_nothing(world, result) and are_settled_from(world.titles, result)
   claim result.year == world.year
 
   var after = buried(world, deaths)

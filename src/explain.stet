@@ -42,7 +42,7 @@ pub fn place(world: World, law: Law, line: Line, at: Size) -> Text {
     return "After {name(world, line.claimants[at - 1].person)}, as {gap(world, law, line, at)}."
   }
 
-  if line.dealt_to is some(branch) { return "First, as {share(world, branch.head)}." }
+  if line.dealt_to is some(branch) { return "First, as {why_dealt(world, branch.head)}." }
   second = line.claimants.get(1) else return "First, as nobody else is living and eligible."
   "First, ahead of {name(world, second.person)}, as {gap(world, law, line, 1)}."
 }
@@ -51,7 +51,7 @@ pub fn place(world: World, law: Law, line: Line, at: Size) -> Text {
 fn gap(world: World, law: Law, line: Line, at: Size) -> Text {
   (ahead, behind) = (line.claimants[at - 1], line.claimants[at])
   if line.dealt_to is some(branch) and branch.has(ahead) and not branch.has(behind) {
-    share(world, branch.head)
+    why_dealt(world, branch.head)
   } else if law.order is :seniority {
     precedence(world, law, ahead.person, behind.person)
   } else {
@@ -59,7 +59,7 @@ fn gap(world: World, law: Law, line: Line, at: Size) -> Text {
   }
 }
 
-fn share(world: World, head: PersonId) -> Text {
+fn why_dealt(world: World, head: PersonId) -> Text {
   "the titles are divided among siblings, and this one falls to the line of {name(world, head)}"
 }
 

@@ -5,7 +5,7 @@ import ./charter { RealmCharter, Realms, Seed }
 import ./lineage { is_founder }
 import ./names
 import ./prestige
-import ./soundness { follows, is_sound }
+import ./soundness { is_sound, undoes_nothing }
 import ./titles
 import ./world { House, HouseId, Person, PersonId, Realm, RealmId, Sex, Title, World, first_year }
 
@@ -61,7 +61,7 @@ fn add_family(edit world: World, edit rng: Rng, house: HouseId) -> PersonId {
   spec seat = old world.houses[Int(house)].seat
   spec founder_at = old world.people.size
   proved require has_only_realms_below(world.people, Int(seat))
-  claim follows(old world, world) and world.houses == old world.houses
+  claim undoes_nothing(old world, world) and world.houses == old world.houses
   claim Int(result) == founder_at and is_founder(world.people, seat, founder_at)
   claim has_only_realms_below(world.people, Int(seat) + 1)
   claim world.people[founder_at].died is not none
@@ -80,7 +80,7 @@ fn add_family(edit world: World, edit rng: Rng, house: HouseId) -> PersonId {
   var sexes: List<Sex> = [:male, :female, births.draw_sex(edit rng)]
   rng.shuffle(edit sexes)
   for at, sex in sexes {
-    invariant follows(old world, world) and world.houses == old world.houses
+    invariant undoes_nothing(old world, world) and world.houses == old world.houses
     invariant is_founder(world.people, seat, founder_at)
     invariant world.people[founder_at].parents.is_empty()
       and world.people[founder_at].house == house
@@ -90,7 +90,7 @@ fn add_family(edit world: World, edit rng: Rng, house: HouseId) -> PersonId {
     child = births.add_child(edit world, edit rng, founder, sex, born)
     _ = add_spouse(edit world, edit rng, child, house)
     for age in [rng.between(30, 33), rng.between(35, 39)] {
-      invariant follows(old world, world) and world.houses == old world.houses
+      invariant undoes_nothing(old world, world) and world.houses == old world.houses
       invariant is_founder(world.people, seat, founder_at)
       invariant world.people[founder_at].parents.is_empty()
         and world.people[founder_at].house == house
@@ -111,7 +111,7 @@ fn add_spouse(edit world: World, edit rng: Rng, id: PersonId, house: HouseId) ->
   proved require world.has_person(id) and 2 <= world.people[Int(id)].born <= 9998
   proved require Int(house) < world.houses.size
   proved require world.people[Int(id)].marriage is none and world.betrothals.is_empty()
-  claim follows(old world, world)
+  claim undoes_nothing(old world, world)
   claim world.houses == old world.houses
   claim every at in old world.people.size..world.people.size { world.people[at].blood.is_empty() }
 

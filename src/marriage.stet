@@ -2,7 +2,7 @@
 import ./authority
 import ./chronicle { Entry }
 import ./refusal { Refusal }
-import ./soundness { follows, is_free, is_sound, is_sound_proposal, is_year }
+import ./soundness { is_free, is_sound, is_sound_proposal, is_year, undoes_nothing }
 import ./world { Betrothal, HouseId, Person, PersonId, Proposal, World }
 
 // Returns why two people can't be matched, or none if they can. Their ages only delay the wedding.
@@ -53,7 +53,7 @@ spec fn is_lineage_so_far(lineage: [PersonId], people: [Person], id: PersonId) -
 pub fn propose(edit world: World, house: HouseId, take proposal: Proposal) {
   proved require is_sound(world)
   proved require is_year(proposal.made)
-  claim follows(old world, world)
+  claim undoes_nothing(old world, world)
   claim if succeeds { world.person(old proposal.suitor).house == house }
 
   (suitor, partner) = (proposal.suitor, proposal.partner)
@@ -87,7 +87,7 @@ fn find(world: World, house: HouseId, id: Str) -> Proposal {
 
 pub fn accept(edit world: World, house: HouseId, id: Str) -> Entry {
   proved require is_sound(world)
-  claim follows(old world, world)
+  claim undoes_nothing(old world, world)
   claim if succeeds {
     any open in old world.proposals {
       open.id == id and (old world.people).get(Int(open.partner))?.house == house
@@ -109,7 +109,7 @@ pub fn agree(edit world: World, proposal: Proposal) -> Entry {
   proved require impediment(world, proposal.suitor, proposal.partner) is none
   proved require is_free(world, proposal.suitor), is_free(world, proposal.partner)
   claim never panics
-  claim follows(old world, world)
+  claim undoes_nothing(old world, world)
 
   Proposal { suitor, partner, children_join, .. } = proposal
   if world.is_adult(suitor) and world.is_adult(partner) {
@@ -125,7 +125,7 @@ pub fn agree(edit world: World, proposal: Proposal) -> Entry {
 // The suitor's house withdraws a proposal, or the partner's declines it.
 pub fn cancel(edit world: World, house: HouseId, id: Str) {
   proved require is_sound(world)
-  claim follows(old world, world)
+  claim undoes_nothing(old world, world)
 
   _ = find(world, house, id)
   world.proposals.retain(open => open.id != id)
@@ -139,7 +139,7 @@ pub fn wed(edit world: World, one: PersonId, other: PersonId, children_join: Hou
     is_free(world, one),
     is_free(world, other)
   claim never panics
-  claim follows(old world, world)
+  claim undoes_nothing(old world, world)
 
   world.join_in_marriage(one, other, children_join)
   drop_lapsed(edit world)
@@ -150,7 +150,7 @@ pub fn wed(edit world: World, one: PersonId, other: PersonId, children_join: Hou
 pub fn drop_lapsed(edit world: World) {
   proved require is_sound(world)
   claim never panics
-  claim follows(old world, world)
+  claim undoes_nothing(old world, world)
   claim every open in world.proposals { (old world.proposals).has(open) }
 
   world.proposals = world.proposals.filter(open => {

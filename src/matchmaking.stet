@@ -5,7 +5,7 @@ import ./chronicle { Entry }
 import ./fate
 import ./lines
 import ./marriage
-import ./soundness { follows, is_free, is_sound, is_sound_proposal }
+import ./soundness { is_free, is_sound, is_sound_proposal, undoes_nothing }
 import ./world { HouseId, PersonId, Proposal, World }
 
 const widest_age_gap = 15
@@ -25,7 +25,7 @@ data Answers { entries: List<Entry> = [], refused: List<Proposal> = [] }
 pub fn make_matches(edit world: World, played: [HouseId]) -> List<Entry> {
   proved require is_sound(world)
   claim never panics except [World.add_person]
-  claim follows(old world, world)
+  claim undoes_nothing(old world, world)
   claim world.year == old world.year
 
   heirs = holders_and_heirs(world)
@@ -56,7 +56,7 @@ pub inline fn is_unplayed(world: World, played: [HouseId], id: PersonId) -> Bool
 fn answer_proposals(edit world: World, played: [HouseId], heirs: [PersonId]) -> Answers {
   proved require is_sound(world)
   claim never panics
-  claim follows(old world, world)
+  claim undoes_nothing(old world, world)
 
   var waiting = world.proposals.filter(open => is_unplayed(world, played, open.partner))
   waiting.sort_by(open => {
@@ -67,7 +67,7 @@ fn answer_proposals(edit world: World, played: [HouseId], heirs: [PersonId]) -> 
   world.proposals.retain(open => not waiting.has(open))
   var answers = Answers {}
   for open in waiting {
-    invariant follows(old world, world) and world.year == old world.year
+    invariant undoes_nothing(old world, world) and world.year == old world.year
 
     prove is_sound_proposal(old world, open)
 
@@ -161,7 +161,7 @@ fn marry_the_unmatched(
   proved require is_sound(world), every id in held { world.has_person(id) }
   proved require covers_open_proposals(world, held)
   claim never panics except [World.add_person]
-  claim follows(old world, world)
+  claim undoes_nothing(old world, world)
 
   // Nobody marries here while their own house has a proposal open for them.
   claim every open in old world.proposals {
@@ -172,7 +172,7 @@ fn marry_the_unmatched(
 
   var entries = List<Entry>()
   for id in world.living() {
-    invariant follows(old world, world)
+    invariant undoes_nothing(old world, world)
     invariant every one in held {
       (old world).has_person(one) and world.person(one).marriage == (old world).person(one).marriage
     }

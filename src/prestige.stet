@@ -1,5 +1,5 @@
 // The score, which titles earn for houses each year.
-import ./soundness { follows, is_sound }
+import ./soundness { is_sound, undoes_nothing }
 import ./world { HouseId, World }
 
 // Every realm is worth the same, so that no house starts ahead. If it has lands, the crown is worth
@@ -19,7 +19,7 @@ pub fn land_worth(lands: Size) -> Int {
 pub fn award(edit world: World) {
   proved require is_sound(world)
   claim never panics except [award]
-  claim follows(old world, world)
+  claim undoes_nothing(old world, world)
 
   for (earner, amount) in earnings(world) {
     if earner is some(house) { world.house(house).prestige += amount }

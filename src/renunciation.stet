@@ -2,7 +2,7 @@
 import ./authority
 import ./chronicle { Entry }
 import ./refusal { Refusal }
-import ./soundness { follows, is_sound, keeps_history, keeps_promises }
+import ./soundness { is_sound, keeps_history, keeps_promises, undoes_nothing }
 import ./succession { may_inherit }
 import ./titles { is_rightly_held }
 import ./world { HouseId, PersonId, RealmId, Renunciation, World }
@@ -13,7 +13,7 @@ const max_take_backs = 10
 // Bars a person from a realm's titles. Any that they hold pass at once.
 pub fn renounce(edit world: World, house: HouseId, id: PersonId, realm: RealmId) -> List<Entry> {
   proved require is_sound(world)
-  claim follows(old world, world)
+  claim undoes_nothing(old world, world)
   claim if succeeds {
     world.person(id).house == house and not may_inherit(world, realm, id)
   }

@@ -37,16 +37,16 @@ pub spec fn is_sound_title(world: World, title: Title) -> Bool {
   Int(title.realm) < world.realms.size
     and title.worth >= 0
     and has_blood(world.people, title.realm, Int(title.last_holder))
-    and (is_open(world.people, title) or may_inherit(world, title.realm, title.last_holder))
+    and (may_pass(world.people, title) or may_inherit(world, title.realm, title.last_holder))
 }
 
 // Whether a title can be given to someone without unseating its holder.
-pub spec fn is_open(people: [Person], title: Title) -> Bool {
-  title.is_vacant or is_out(people, title.realm, Int(title.last_holder))
+pub spec fn may_pass(people: [Person], title: Title) -> Bool {
+  title.is_vacant or has_died_or_renounced(people, title.realm, Int(title.last_holder))
 }
 
 // Whether the person at position `at` has died, or has renounced the realm.
-pub spec fn is_out(people: [Person], realm: RealmId, at: Int) -> Bool {
+pub spec fn has_died_or_renounced(people: [Person], realm: RealmId, at: Int) -> Bool {
   person = people.get(at) else return false
   person.died is not none or person.renounced.has(realm)
 }
@@ -98,11 +98,12 @@ pub spec fn is_dead(people: [Person], id: PersonId) -> Bool {
 
 // What every step of a game claims of the world that it leaves, unless it breaks a betrothal or
 // takes back a renunciation.
-pub spec fn follows(was: World, now: World) -> Bool {
-  keeps_history(was, now) and keeps_promises(was, now) and keeps_renunciations(was, now)
+pub spec fn undoes_nothing(was: World, now: World) -> Bool {
+  keeps_history(was, now) and keeps_promises(was, now) and lifts_no_renunciation(was, now)
 }
 
-pub spec fn keeps_renunciations(was: World, now: World) -> Bool {
+// Every renunciation still stands, even one of this year's.
+pub spec fn lifts_no_renunciation(was: World, now: World) -> Bool {
   every at, person in was.people {
     now.people.get(at) is some(later)
       and every realm in person.renounced { later.renounced.has(realm) }
@@ -153,7 +154,7 @@ pub spec fn keeps_holders(was: World, now: World) -> Bool {
   })
     and was.titles.size == now.titles.size
     and every at, title in was.titles {
-      now.titles[at] == title or now.titles[at].realm == title.realm and is_open(now.people, title)
+      now.titles[at] == title or now.titles[at].realm == title.realm and may_pass(now.people, title)
     }
 }
 
@@ -167,6 +168,6 @@ pub spec fn are_settled_from(before: [Title], world: World) -> Bool {
 pub spec fn has_passed(world: World, title: Title, was: Title) -> Bool {
   Int(title.realm) < world.realms.size
     and has_blood(world.people, title.realm, Int(was.last_holder))
-    and is_open(world.people, was)
+    and may_pass(world.people, was)
     and (title.is_vacant or may_inherit(world, title.realm, title.last_holder))
 }

@@ -1,6 +1,6 @@
 // How titles pass along their lines of succession.
 import ./lines
-import ./soundness { are_settled_from, follows, has_passed, is_sound }
+import ./soundness { are_settled_from, has_passed, is_sound, undoes_nothing }
 import ./succession { is_eligible, may_inherit }
 import ./world { Title, World }
 
@@ -45,7 +45,7 @@ pub spec fn is_rightly_held(world: World, title: Title) -> Bool {
 pub fn settle(edit world: World) {
   proved require is_sound(world)
   claim never panics
-  claim follows(old world, world) and are_settled_from(old world.titles, world)
+  claim undoes_nothing(old world, world) and are_settled_from(old world.titles, world)
   claim identical(world, World { ..old world, titles: world.titles })
   claim world.titles.size == old world.titles.size
   claim every at, title in world.titles { title == settled(old world, at) }

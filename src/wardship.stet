@@ -3,7 +3,7 @@
 import ./authority
 import ./chronicle { Entry }
 import ./refusal { Refusal }
-import ./soundness { follows, is_sound }
+import ./soundness { is_sound, undoes_nothing }
 import ./world { HouseId, PersonId, Wardship, World }
 
 // A ward has to spend this many of their last years of childhood with a house to be raised by it.
@@ -16,7 +16,7 @@ pub fn name_guardian(
   guardian: PersonId,
 ) -> Entry {
   proved require is_sound(world)
-  claim follows(old world, world)
+  claim undoes_nothing(old world, world)
   claim if succeeds { world.person(ward).house == house }
 
   authority.check_member(world, house, ward)
@@ -37,11 +37,11 @@ pub fn name_guardian(
 pub fn release_adults(edit world: World) -> List<Entry> {
   proved require is_sound(world)
   claim never panics
-  claim follows(old world, world)
+  claim undoes_nothing(old world, world)
 
   var entries = List<Entry>()
   for ward in world.living() {
-    invariant follows(old world, world)
+    invariant undoes_nothing(old world, world)
 
     wardship = world.person(ward).wardship else continue
     if not world.is_adult(ward) { continue }

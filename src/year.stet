@@ -6,7 +6,7 @@ import ./deaths
 import ./marriage
 import ./matchmaking
 import ./prestige
-import ./soundness { follows, is_sound, is_year }
+import ./soundness { is_sound, is_year, undoes_nothing }
 import ./titles { is_rightly_held }
 import ./wardship
 import ./world { HouseId, World }
@@ -17,7 +17,7 @@ pub fn end(edit world: World, played: [HouseId] = []) -> List<Entry> {
   proved require is_sound(world)
   proved require is_year(world.year + 1)
   claim never panics except [World.add_person, prestige.award]
-  claim follows(old world, world)
+  claim undoes_nothing(old world, world)
   claim world.year == old world.year + 1 and world.recent_renunciations.is_empty()
   claim world.take_backs.is_empty()
   claim every title in world.titles { is_rightly_held(world, title) }
@@ -44,7 +44,7 @@ pub fn end(edit world: World, played: [HouseId] = []) -> List<Entry> {
 fn bury_and_inherit(edit world: World) -> List<Entry> {
   proved require is_sound(world)
   claim never panics
-  claim follows(old world, world)
+  claim undoes_nothing(old world, world)
   claim world.year == old world.year
 
   var entries = List<Entry>()
