@@ -65,16 +65,17 @@ The top of src/main.stet says what enforces each of these, under the same headin
 
 ### Marriages
 - A suitor has one open proposal at a time. It lapses at the end of the following year, or once
-  either of the couple dies, marries or is betrothed. A lapse has no chronicle entry, but an unplayed
-  house's refusal has one.
-- An unplayed house hears suitors that it raised first, and the rest by lot. If it accepts a proposal
-  for a noble whom its former player had proposed to someone else, that proposal lapses unanswered.
+  either of the couple dies, marries or is betrothed. A lapse has no chronicle entry, but an
+  unplayed house's refusal has one.
+- An unplayed house hears suitors that it raised first, and the rest by lot. If it accepts a
+  proposal for a noble whom its former player had proposed to someone else, the noble's own proposal
+  lapses unanswered.
 - An unplayed house's single nobles may marry by themselves from the age of 21 to 40. The spouse may
   be a noble of another unplayed house, or else is gentry, who have no house or claims.
 - A noble who is held back doesn't marry by themselves, and isn't picked as anyone's spouse. A
   proposal holds back its suitor, even after their player has left, and its partner only when both
-  are of one house. If it lapses as a year ends, because its partner marries by themselves or through
-  someone else's betrothal, it still holds them back through that year's end.
+  are of one house. If it lapses as a year ends, because its partner marries by themselves or
+  through someone else's betrothal, it still holds them back through that year's end.
 - Betrothed couples who are due in the same year marry in the order in which they were betrothed.
 - A betrothal that a death ends has one entry, even if both die. It comes after all of the year's
   deaths, and before the titles pass.
@@ -83,8 +84,8 @@ The top of src/main.stet says what enforces each of these, under the same headin
 - The widowed may marry again. There's no divorce.
 
 ### Births, deaths and guardians
-- Wives under 45 have children, less often the more that they have. A house of under 9 has them twice
-  as often, and one of 30 has none.
+- Wives under 45 have children, less often the more that they have. A house of under 9 has them
+  twice as often, and one of 30 has none.
 - A child may be given a dead relative's name. So a line's reasons and routes name the dead with
   their years, as in "Hugh Sable (1122-1200)".
 - About one year in 20 has a plague. Nobody outlives 90.

@@ -1,10 +1,13 @@
 # Heirs and Marriages
 
-A dynasty game, served as a JSON API. Each player guides the ruling house of one invented realm, and
-a year passes every day. Marry well, and other realms' crowns will fall to your house. The service
-runs the houses that nobody takes.
+Heirs and Marriages is a dynasty game for a group of friends, and this is its server, which has a
+JSON API. Each player guides the ruling house of one invented realm, and a year passes every day.
+Marry well, and other realms' crowns will fall to your house. The server runs the houses that nobody
+takes.
 
 ## Running it
+
+Build the server, and start it:
 
     stet build
     tmp/main
@@ -12,11 +15,10 @@ runs the houses that nobody takes.
 It listens on `HOST`:`PORT` (127.0.0.1:8080), and keeps its data in the folder `DATA` (data). Behind
 a domain name, set `HOSTS` to that name.
 
-**The server is meant for a circle of friends.** Anyone who can reach it may sign up. Orders have no
-rate limit, though each one saves its whole game, of up to about 300 KB. Two houses together can
-lengthen a chronicle without end, by making and breaking a betrothal. Games never expire.
+### A first game
 
-This plays the first year of a solo game, and proposes person 4 to the best match who is willing:
+Run this in another terminal, while the server is new. It signs Ann up, starts a solo game, proposes
+her person 4 to the best match who is willing, and ends the first year.
 
 ```sh
 field() { python3 -c "import json, sys; print(json.load(sys.stdin)['$1'])"; }
@@ -35,6 +37,28 @@ api $GAME/proposals --json '{"suitor": 4, "partner": '$PARTNER', "children_join"
 api $GAME/ready --json '{"year": 1200}'
 api $GAME/chronicle
 ```
+
+It prints six replies, each as a line of JSON:
+
+1. The game has started in 1200. Ann plays House Montclair, and nobody plays House Corwen.
+2. The living people include person 4, Bertram Montclair, who is 23 and single.
+3. Edmund Corwen holds the Crown of Brevia, and his daughter Theodora is "First, ahead of Leopold
+   Corwen, as Theodora Corwen is older than Leopold Corwen."
+4. Bertram has been proposed to Edith Corwen, who is person 23.
+5. Ann is the only player, so the year ends once she's ready. It's 1201, and each house has 48
+   prestige.
+6. The chronicle tells of 1200. Edith is under 16, so she and Bertram are betrothed, to marry as
+   1202 ends. Theodora marries, Edmund dies, and she inherits his crown.
+
+### Limits for whoever runs a server
+
+- **Anyone who can reach the server may sign up,** so keep it to people whom you trust. Orders have
+  no rate limit, though each one saves its whole game, of up to about 300 KB. Games never expire.
+- **A flooded chronicle can fill the server's memory,** which blocks new orders in every game until
+  that game is deleted. Two houses together can lengthen a chronicle without end, by making and
+  breaking a betrothal.
+- **Leaving can still fail on a server that has too little memory for its data,** with 507 or 503,
+  though the server keeps a small reserve for it.
 
 ## The game
 
@@ -158,93 +182,81 @@ test, but a name is kept as it was typed, and they count toward its limit of 40 
 text direction are refused. Letters that only look alike, such as a Latin and a Cyrillic A, count as
 different.
 
-## What's proved, and what's tested
+## How sure each rule is
 
-Proved of the game's own code. A proof doesn't rule out a panic, unless it says so.
-- **Who is in line.** A line of succession has every living, eligible person but the holder, once
-  each, and nobody else. To be of the blood is to descend from the realm's founder, and nobody's
-  parents or blood ever change.
-- **In what order.** A line is in the order that its law gives above, with each person at the best of
-  all their routes, and divided lands are dealt as described. `src/line_order.stet` and
-  `src/dealing_spec.stet` state those rules for the prover.
-- **Who holds a title.** In every saved game, each holder is living and eligible, and no title is
-  vacant while anyone could hold it. The step that passes titles on gives each to the first in its
-  line, or gives a vacant one back to its last holder if they're eligible again. That no other step
-  picks an heir is only tested.
-- **Deaths** that are handled together give the same heirs in any order. That all of a year's deaths
-  are handled together is only tested.
-- **A year can always end.** Once its day is up or everyone is ready, working out the next year
-  finishes and can't panic, whatever was ordered and whoever has left. This leaves out a game with
-  over four billion people or 2^63 prestige, and running out of memory or time. That the daily job
-  runs, and saves the year with its chronicle, is only tested.
-- **Orders.** The game refuses an order exactly when one of its listed reasons applies. The list is
-  `refusal_of`, in `src/order_refusals.stet`.
-- **Waiting for an answer.** If your house's proposal for a noble is still open once the unplayed
-  houses have answered theirs, that noble doesn't marry by themselves at that year's end, and isn't
-  picked as anyone's spouse. That's proved of the step in which nobles find their own matches. That
-  no other step marries them unasked, or drops the proposal without a refusal, a wedding or a
-  betrothal, is only tested.
-- **Betrothals.** In every saved game, nobody has two betrothals, or both a betrothal and a living
-  spouse. That the wedding comes in the right year, and that a death does end one, is only tested.
-- **Prestige** is never below 0.
-- **Taking back a renunciation** lifts that one, and leaves every other standing.
-- **Who is in a list of matches.** You get one for your own living noble in a game that's under way,
-  and for nobody else. It names exactly those to whom you could propose that noble, if their own open
-  proposal were withdrawn.
-- **Who sees a game.** Only its players, someone with its invitation, and the server's own year ends
-  and checks can open it.
-- **Secrets.** A player's view of a game doesn't depend on a drawn seed before the game is over, or
-  on a proposal between two other houses. Nor does whether or why their order is refused. A player
-  may still draw conclusions, since the starting families and each year's events come from the seed,
-  and a noble whom a proposal holds back won't marry by themselves.
-- **Open proposals.** A player's view has just the proposals that they could withdraw or decline, and
-  so none once the game is over.
+The rules are listed from the surest to the least sure. These commands run the proofs and the tests:
 
-Those proofs rest on three things that are only tested:
-- Who may marry. The proofs about orders and matches take that from the code.
-- That a request is carried out as it was sent, as for the noble and the realm that it names.
-- That every reply is made from the player's view, and that the chronicle entries from an order give
-  no secret away.
+    stet prove --thorough
+    stet test --thorough --scripts
 
-Proved for every route and job, and also checked on every save:
+### Proved for every route and job, and also checked on every save
+
 - A holder keeps a title until they die or renounce it.
-- A renunciation is only taken back by the player of that noble's house, and never once the year in
-  which it was made has ended.
-- No house takes back more than ten renunciations in a year.
-- Years pass one at a time, and before their deadline only if every remaining player, the caller
-  included, has agreed to end that year. That each deadline is a day away is only tested.
+- Only a noble's own player takes back their renunciation, and only in the year that it was made. No
+  house takes back more than ten in a year.
+- A betrothal ends only in its wedding, on its terms, in a death, or when one of its players pays
+  the whole forfeit, which goes to any other house in it. No house loses prestige in another way.
+- Within a year, a player proposes, accepts, renounces and names guardians only for their own house.
+- Years pass one at a time, and early only if every remaining player is ready.
 - A player joins, leaves and is ready only for themselves, and no game is deleted while anyone else
   is in it.
-- A player proposes, renounces and names guardians only for their own house, and can only wed or
-  betroth a couple by accepting a proposal that was made to it. **This doesn't cover what happens as
-  a year ends.** It's only tested that a year's end makes nobody renounce, and makes no match for a
-  played house but to gentry, or as the player proposed or promised.
-- A betrothal ends only in its wedding, on its terms, or in a death, or when the player of one of its
-  houses pays the whole forfeit. That goes to the other house, if there is one. No house loses
-  prestige in any other way.
 - A game's seed never changes.
 
-The proofs trust the server library's sign-in and store. What they assume of a saved game is checked
-as it's read from disk.
+### Proved of the game's code
 
-Only checked on every save: the chronicle isn't rewritten, a deleted game's is queued to be cleared,
-no change clears over 1,000 entries, and a member is in at most 20 games.
+The proofs trust the library's sign-in and store, and rule out a panic only where that's said. What
+they assume of a saved game is checked as it's read from disk.
 
-Only tested:
-- The replies that show a line, and the heirs in whole games. They're compared with a separate, slow
-  model, as are lines in heavily intermarried families of several realms.
-- A match's claims, answer and wedding year, and the order of the list. Claims are compared with the
-  slow model, and answers with what the house then does.
-- That a renunciation can be taken back all through its year, that a ruler then regains the titles
-  that they left vacant, and that an abdication is too late once a title has passed.
-- That a house gets its full ten take-backs each year.
-- That you can leave a game however long its chronicle is, and that the chronicle is then cleared.
-  `slow/flood.stet`, which the gate doesn't run, tries that at full size and with the server's memory
-  full.
-- Which names are blank or repeated.
-- The explanations, and the chronicle's words.
-- That orders and reads never panic.
-- That another house's proposal never decides whether your noble marries by themselves.
-- That an open proposal isn't dropped by a third house, or by a year's end before its time.
-- Who is born and who dies, guardians' effects and what titles earn.
-- That the same seed and orders give the same history, and that games survive crashes and races.
+- **Lines.** A line has just the living, eligible people other than the holder, once each, in its
+  law's order. Divided lands are dealt as described. To be of the blood is to descend from the
+  founder.
+- **Titles.** Each holder is living and eligible, and no title is vacant while anyone could hold it.
+  The step that passes titles on picks the first in line, unless a vacant title's last holder is
+  eligible again. Deaths that are handled together give the same heirs in any order.
+- **Marriages.** Nobody has two betrothals, or a betrothal and a living spouse. The step in which
+  nobles marry by themselves leaves out anyone for whom their own house still has a proposal open.
+- **Orders.** The game refuses one exactly when `src/order_refusals.stet` gives a reason. Taking
+  back a renunciation lifts only that one. Prestige is never below 0.
+- **Lists.** You get matches for just your own living nobles, and they're exactly those to whom you
+  could propose that noble, with any open proposal of theirs withdrawn. Your view of a game has just
+  the proposals that you could withdraw or decline.
+- **Years.** Working out the next year always finishes and can't panic, short of four billion
+  people, 2^63 prestige, or running out of memory or time.
+- **Secrets.** Only its players, someone with its invitation and the server's own year ends and
+  checks can open a game. Your view of it, and your orders' refusals, don't depend on a hidden seed
+  or on a proposal between two other houses. You may still guess at those from what happens.
+
+### Only checked on every save
+
+- A member is in at most 20 games.
+- A chronicle isn't rewritten. A deleted game's is queued to be cleared, 1,000 entries at a time.
+
+### Only tested
+
+Any rule that isn't above is only tested, including these:
+
+- **Requests.** Each is carried out as it was sent, and none panics. Games survive crashes and
+  races.
+- **Lines and titles.** The lines in replies and the heirs in whole games agree with a separate,
+  slow model. A year's deaths are all handled together, and no other step picks an heir.
+- **Marriages.** The right people may marry, which the proofs on orders and matches take from the
+  code. Weddings come in the right year, and a death ends a betrothal. No other step marries a
+  held-back noble unasked, a rival's proposal holds nobody back, and no proposal is dropped too
+  soon.
+- **Orders.** A year's end makes nobody renounce, and marries a player's noble only to gentry or as
+  that player proposed or promised. A house gets all ten take-backs, all through the year. A ruler
+  regains titles that they left vacant, and is too late for one that has passed.
+- **Lists.** Each match has the right claims, answer, wedding year and place.
+- **Years.** The daily job ends and saves each year, and deadlines are a day apart. The same seed
+  and orders give the same history. Births, deaths, guardians and earnings follow their rules.
+- **Secrets.** Every reply is made from the player's view, and an order's chronicle entries give no
+  secret away.
+- **Words.** Blank and repeated names are refused, and the explanations and the chronicle read
+  rightly.
+- **Leaving.** You can leave however long the chronicle is, and it's then cleared.
+
+`slow/flood.stet` also tries leaving at full size, and with the server's memory full. It takes about
+a quarter of an hour, so the commands above leave it out. Run it from the project's top:
+
+    stet build
+    DATA=$(mktemp -d) PROGRAM=$PWD/tmp/main PORT=8091 URL=http://127.0.0.1:8091 stet run slow/flood.stet

@@ -1,6 +1,6 @@
 // Two houses flood a chronicle on the built server, and then leave. That's for what a simulation
 // can't show: real limits on memory and CPU time. It takes about a quarter of an hour, so the gate
-// doesn't run it. Run it as test/run.stet is run, with PROGRAM, PORT and URL set and no data.
+// doesn't run it. README.md gives its command.
 import exec
 import json { Json }
 import settings

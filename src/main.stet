@@ -4,8 +4,9 @@
 // headings and numbers.
 //
 // Titles
-//  1. A title passes to the right heir. titles.stet, lines.stet and succession.stet have the claims,
-//     line_order.stet and dealing_spec.stet state the law, and herald.tests has a model.
+//  1. A title passes to the right heir. See the claims in titles.stet, lines.stet and
+//     succession.stet. line_order.stet and dealing_spec.stet state the law, and herald.tests has a
+//     model.
 //  2. Nobody stands twice in a line. `lines.of_title` claims it.
 //  3. The order of deaths changes no heir. See `deaths.order_of_deaths_is_ignored`.
 //  4. Blood is descent from the founder. `Game` claims that its world is sound, and
@@ -15,7 +16,7 @@
 //
 // Marriages
 //  7. Only a house's own proposals hold its nobles back. `matchmaking.held_back` decides who, and
-//     `marry_the_unmatched` has the claim. game.tests ends years with and without rivals' proposals.
+//     `marry_the_unmatched` has the claim. game.tests tries whole years, with rivals too.
 //  8. A betrothal is exclusive, and is kept or paid for. A sound world has
 //     `soundness.are_exclusive`, and `State.rules` says how one may end.
 //  9. Only a forfeit takes prestige. See `State.rules`. In a sound world, no house has less than 0.
