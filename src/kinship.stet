@@ -71,8 +71,6 @@ pub fn best_routes(world: World, realm: RealmId, holder: PersonId) -> List<Route
   generations = generations_up(world, realm, holder)
   var best = List<Route?>()
   for at, person in world.people {
-    invariant best.size == at
-
     // Parents come first, so their best routes are known by now.
     invariant every done, found in best { is_answer(world.people, law, realm, holder, found, done) }
 

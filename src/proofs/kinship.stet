@@ -50,6 +50,7 @@ pub proof fn ranks_agree(
 
   claim (a_rank < b_rank) == is_nearer(people, law, a, b)
 
+  // Equally near ancestors are ranked as siblings would be.
   precedences_agree(people, law, a.ancestor, b.ancestor, a_rank.ancestor, b_rank.ancestor)
 }
 
